@@ -1,0 +1,43 @@
+import system { FakeDisk }
+
+fn disk() -> FakeDisk {
+  var disk = FakeDisk.new()
+  for name in ["jobs.db", "hulls/7.json", "logs/today", "hulls/debug.log"] {
+    disk.files["data/{name}"] = copy "old".bytes
+  }
+
+  disk
+}
+
+with Fs, Disk, FileInfo, FileControl = disk()
+
+fn list_data(excluded: List<Text> = []) -> List<Entry> {
+  list(io.Folder.open_to_read("data"), Patterns { wildcards: excluded })
+}
+
+test "a pattern is about the last name, unless it has a slash" {
+  patterns = Patterns { wildcards: ["*.tmp", "hulls/draft-?"] }
+  expect patterns.matches(each("a.tmp", ".tmp", "hulls/a.tmp", "hulls/draft-1"))
+  expect not patterns.matches(each("", "a.tmp/b", "draft-1", "old/hulls/draft-1"))
+}
+
+test "a folder comes before what it holds, and a link isn't followed" {
+  file_details.make_symlink("hulls", "data/link")
+  expect list_data(["logs", "*.log"]).map(entry => entry.name)
+    == ["", "hulls", "jobs.db", "link", "hulls/7.json"]
+}
+
+test "a write shows even if it keeps the size and puts the time back" {
+  earlier = list_data()
+  expect list_data() == earlier
+
+  modified = io.open("data/jobs.db").stat().modified
+  io.open_to_write("data/jobs.db").write_at(0, "new")
+  file_details.set_times("data/jobs.db", modified, modified)
+  expect list_data() != earlier
+}
+
+test "a folder that can't be read isn't taken for an empty one" {
+  file_details.chmod("data/hulls", 0)
+  expect list_data() fails io.Error { reason: :denied, .. }
+}
