@@ -1,0 +1,46 @@
+import system { FakeDisk }
+import unix { FakeProcess, SignalKind }
+import ./fake_linux { add_thread, put, set_state, spawn }
+
+with Fs, Disk, FileInfo, FileControl = FakeDisk.new(),
+  Process, ProcessControl = FakeProcess { live_pids: [10, 20] }
+
+fn signals() -> List<(Int, SignalKind)> { Process.sent_signals.map(sent => (sent.pid, sent.what)) }
+
+test "a parent is stopped first and resumed last" {
+  _ = (spawn(20, start_time: 1), spawn(10, start_time: 2))
+  given = identify([10, 20, 10])
+  stop(given)
+  resume(given)
+  expect signals() == [(20, :stop), (10, :stop), (10, :cont), (20, :cont)]
+}
+
+test "a failure to resume is reported, and the rest are still resumed" {
+  given = [spawn(10), spawn(20)]
+  ProcessControl.signal_exact.answer_next(:failed(:denied))
+  expect resume(given) fails Error.not_resumed(20, :denied)
+  expect signals() == [(10, :cont)]
+}
+
+test "a new process with the same pid isn't taken for the old one" {
+  first = spawn(10)
+  fake_linux.exit(10)
+  expect identify([10]) fails Error.missing(10)
+  _ = spawn(10, start_time: 200)
+  expect first.threads() == []
+}
+
+test "a process lives on after its first thread" {
+  process = spawn(10)
+  add_thread(10, 11)
+  set_state(10, 10, "Z")
+  expect process.threads().map(thread => thread.id) == [11]
+}
+
+test "a shell's foreground job is told from its background job" {
+  job = spawn(10)
+  foreground = each(5, 10)
+  put("/proc/{spawn(5).pid}/stat", "5 (sh) S 1 5 5 34816 {foreground}{" 0".repeat(14)}")
+  put("/proc/10/stat", "10 (app) S 5 10 5 34816 {foreground}{" 0".repeat(14)}")
+  expect job.is_foreground_job() == (foreground == 10)
+}
