@@ -1,4 +1,5 @@
 // A stand-in for Linux's processes, for other modules' tests. It keeps /proc on the fake disk.
+import file_details
 import io
 import ./processes { ProcessId }
 
@@ -33,4 +34,28 @@ pub fn set_state(pid: Int, thread: Int, state: Str, switches: Int = 0) {
 
 pub fn set_write_count(pid: Int, calls: Int) {
   put("/proc/{pid}/io", "wchar: {calls}\nsyscw: {calls}\n")
+}
+
+// Returns the major and minor numbers of a file's device, and its inode.
+fn numbers_of(path: Path) -> (Int, Int, Int) {
+  file = file_details.metadata(path, true) else panic("the test made this file")
+  (file.device >> 8, file.device & 0xff, file.inode)
+}
+
+// Gives the process a descriptor, on a mount of its own. `lock` is READ or WRITE.
+pub fn open(pid: Int, number: Int, path: Path, to_write: Bool = true, lock: Str? = none) {
+  (major, minor, inode) = numbers_of(path)
+  var info = "flags:\t0{if to_write { 2 } else { 0 }}\nmnt_id:\t{pid}\nino:\t{inode}\n"
+  if lock is some(kind) { info.add("lock:\t1: POSIX  ADVISORY  {kind} {pid} 0 EOF\n") }
+  put("/proc/{pid}/task/{pid}/mountinfo", "{pid} 1 {major}:{minor} / /\n")
+  put("/proc/{pid}/task/{pid}/fdinfo/{number}", info)
+}
+
+pub fn close(pid: Int, number: Int) {
+  io.remove("/proc/{pid}/task/{pid}/fdinfo/{number}", durable: false)
+}
+
+pub fn map(pid: Int, path: Path) {
+  (major, minor, inode) = numbers_of(path)
+  put("/proc/{pid}/task/{pid}/maps", "7f00-7f10 rw-s 0 {major.hex(2)}:{minor.hex(2)} {inode} /x\n")
 }
