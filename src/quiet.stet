@@ -1,0 +1,149 @@
+// The rules for what counts as quiet, and for when a pause can be trusted. They only judge evidence
+// that others have gathered.
+import ./holds { Hold }
+import ./listing { Entry, Patterns }
+import ./processes { ProcessId }
+import ./procfs { Thread, WriteCounters }
+
+// The user's conditions for quiet.
+pub data Conditions {
+  quiet_for: Duration,
+  temporary: Patterns = Patterns {},
+  may_stay_open: Patterns = Patterns {},
+  may_stay_locked: Patterns = Patterns {},
+  ignores_counters: Bool = false,
+}
+
+// What one look found in the data folder and in the given processes.
+pub data Evidence {
+  entries: List<Entry> = [],
+  holds: List<Hold> = [],
+  counters: List<WriteCounters> = [],
+  processes: List<ProcessState> = [],
+}
+
+pub data ProcessState { id: ProcessId, threads: List<Thread> }
+
+// A moment that was picked for a pause: `evidence` had stayed the same for `length`. `writers` are
+// all those known so far, whether they were given or found.
+pub data Lull { evidence: Evidence, length: Duration, writers: List<ProcessId> }
+
+// A reason not to pause, or not to keep a copy.
+pub type Objection =
+  | temporary_file(Text)
+  | held(Hold)
+  | files_changed
+  | holds_changed
+  | counters_changed
+  | too_soon
+  | outside_writer(Int)
+  | already_stopped(Int)
+  | still_running(Int)
+  | ran_during_copy
+  | out_of_time
+
+pub Objection is Shown {
+  fn text(self) -> LogLine {
+    match self {
+      :temporary_file(name) => "the temporary file {name} exists"
+      :held(Hold { pid, file: "", way }) => "process {pid} has the data folder {way.phrase}"
+      :held(Hold { pid, file, way }) => "process {pid} has {file} {way.phrase}"
+      :files_changed => "the data folder changed"
+      :holds_changed => "a data file was opened, closed, locked or unlocked"
+      :counters_changed => "the write counters moved"
+      :too_soon => "it hadn't been quiet for long enough"
+      :outside_writer(pid) => "process {pid} is a writer, but wasn't given with --pid"
+      :already_stopped(pid) => "something else has stopped process {pid}"
+      :still_running(pid) => "process {pid} is a writer, and wasn't stopped"
+      :ran_during_copy => "a process was resumed during the copy"
+      :out_of_time => "the pause allowance ran out"
+    }
+  }
+}
+
+fn Conditions.allows(self, hold: Hold) -> Bool {
+  match hold.way {
+    :open | :mapped => @may_stay_open.matches(hold.file)
+    :locked => @may_stay_locked.matches(hold.file)
+  }
+}
+
+// Returns a sign that a save is under way, even if it's making no progress.
+pub fn Conditions.sign_of_save(self, evidence: Evidence) -> Objection? {
+  if evidence.holds.first_where(hold => not @allows(hold)) is some(held) { return :held(held) }
+  temporary = try evidence.entries.first_where(entry => @temporary.matches(entry.name))
+  :temporary_file(temporary.name)
+}
+
+pub fn Conditions.change_between(self, earlier: Evidence, later: Evidence) -> Objection? {
+  if later.entries != earlier.entries { return :files_changed }
+  if later.holds != earlier.holds { return :holds_changed }
+  if not @ignores_counters and later.counters != earlier.counters { return :counters_changed }
+  none
+}
+
+pub fn ProcessState.is_stopped(self) -> Bool {
+  not @threads.is_empty() and @threads.all(thread => thread.state is :stopped)
+}
+
+fn Evidence.first_not_stopped(self, writers: [ProcessId]) -> ProcessId? {
+  writers.first_where(
+    writer => not @processes.any(state => state.id == writer and state.is_stopped())
+  )
+}
+
+// Each writer was seen, and none of its threads was running.
+pub spec fn all_stand_still(writers: [ProcessId], evidence: Evidence) -> Bool {
+  every writer in writers {
+    any seen in evidence.processes {
+      seen.id == writer
+        and seen.threads.size > 0
+        and every thread in seen.threads { thread.state == :stopped }
+    }
+  }
+}
+
+// The user's conditions hold, and nothing has happened since the lull began.
+pub spec fn is_still_quiet(conditions: Conditions, lull: Lull, evidence: Evidence) -> Bool {
+  lull.length >= conditions.quiet_for
+    and evidence.entries == lull.evidence.entries
+    and evidence.holds == lull.evidence.holds
+    and (conditions.ignores_counters or evidence.counters == lull.evidence.counters)
+    and every entry in evidence.entries { not conditions.temporary.matches(entry.name) }
+    and every hold in evidence.holds {
+      if hold.way == :locked {
+        conditions.may_stay_locked.matches(hold.file)
+      } else {
+        conditions.may_stay_open.matches(hold.file)
+      }
+    }
+}
+
+// Judges what was found after the stop. `found` are the writers that a search turned up then.
+pub fn objection_to_pause(
+  conditions: Conditions,
+  lull: Lull,
+  stopped: Evidence,
+  found: [ProcessId],
+) -> Objection? {
+  claim (result is none)
+    == (all_stand_still(lull.writers, stopped)
+      and all_stand_still(found, stopped)
+      and is_still_quiet(conditions, lull, stopped))
+
+  running = stopped.first_not_stopped(lull.writers) else stopped.first_not_stopped(found)
+  if running is some(writer) { return :still_running(writer.pid) }
+  if lull.length < conditions.quiet_for { return :too_soon }
+  conditions.sign_of_save(stopped) else conditions.change_between(lull.evidence, stopped)
+}
+
+// Judges what was found after the copy. Equal threads have equal counts of switches, so none has
+// been resumed and stopped again. The files are compared for the sake of writers that nobody knew.
+pub fn objection_to_copy(stopped: Evidence, copied: Evidence) -> Objection? {
+  claim (result is none)
+    == (copied.processes == stopped.processes and copied.entries == stopped.entries)
+
+  if copied.processes != stopped.processes { return :ran_during_copy }
+  if copied.entries != stopped.entries { return :files_changed }
+  none
+}
