@@ -1,0 +1,36 @@
+// The application that's being backed up, and how evidence about it is gathered.
+import io
+import ./holds { DataFiles }
+import ./listing { Patterns }
+import ./processes { ProcessId }
+import ./quiet { Evidence, ProcessState }
+
+pub data Application { folder: Path, excluded: Patterns = Patterns {}, given: List<ProcessId> }
+
+// Fails if one has exited, since whatever replaces it is a writer that can't be stopped.
+pub fn Application.states(self) -> List<ProcessState> {
+  @given.map(id => {
+    threads = id.threads()
+    if threads.is_empty() { fail processes.Error.exited(id.pid) }
+    ProcessState { id, threads }
+  })
+}
+
+pub fn Application.look(self) -> Evidence {
+  // The folder is opened anew each time, since a save may replace all of it.
+  folder = io.Folder.open_to_read(@folder)
+  entries = listing.list(folder, @excluded)
+  files = DataFiles.new(folder, entries)
+  Evidence {
+    entries,
+    holds: @given.flat_map(process => files.held_by(process.pid)),
+    counters: @given.map(process => process.write_counters()),
+    processes: @states(),
+  }
+}
+
+// Searches the whole machine for processes that hold the files in `evidence`.
+pub fn Application.find_writers(self, evidence: Evidence) -> List<ProcessId> {
+  folder = io.Folder.open_to_read(@folder)
+  DataFiles.new(folder, evidence.entries).find_writers()
+}

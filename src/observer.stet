@@ -1,0 +1,100 @@
+// Looks at the running application again and again, and keeps what it learns.
+import clock
+import tasks
+import ./application { Application }
+import ./processes { ProcessId }
+import ./quiet { Conditions, Evidence, Lull, Objection }
+import ./rhythm { Rhythm }
+
+// Looks and searches that take long are spaced further apart than this, to leave the machine free.
+const look_interval = 20ms
+const search_interval = 500ms
+
+pub data Interrupted {}
+
+pub Interrupted is Shown {
+  fn text(self) -> LogLine { "interrupted" }
+}
+
+pub type Observer {
+  application: Application,
+  conditions: Conditions,
+  pub readonly rhythm: Rhythm,
+  // Writers that weren't given. Each stays known until it exits, since it may write again.
+  pub readonly outsiders: List<ProcessId> = [],
+  // The last thing that was seen to break the quiet.
+  pub readonly disturbance: Objection? = none,
+  latest: Evidence,
+  looked_at: MonotonicTime,
+  next_look: MonotonicTime,
+  next_search: MonotonicTime,
+}
+
+pub fn Observer.new(app: Application, conditions: Conditions) -> Observer {
+  latest = app.look()
+  now = Clock.monotonic()
+  Observer {
+    application: app,
+    conditions,
+    rhythm: Rhythm.new(conditions.quiet_for),
+    latest,
+    looked_at: now,
+    next_look: now + look_interval,
+    next_search: now,
+  }
+}
+
+pub fn Observer.watch_for(edit self, time: Duration) {
+  start = Clock.monotonic()
+  while clock.since(start) < time { @look_again() }
+}
+
+// Waits until the next look is due, and takes it.
+pub fn Observer.look_again(edit self) {
+  if Clock.monotonic() >= @next_search { @search() }
+  if tasks.sleep(@next_look - Clock.monotonic()) is not :woke { fail Interrupted {} }
+
+  start = Clock.monotonic()
+  evidence = @application.look()
+  now = Clock.monotonic()
+  if @disturbance_in(evidence) is some(disturbance) {
+    @rhythm.saw_save(now - @looked_at)
+    @disturbance = disturbance
+  } else {
+    @rhythm.saw_quiet(now - @looked_at)
+  }
+
+  @latest = evidence
+  @looked_at = now
+  @next_look = now + max(look_interval, (now - start) * 2)
+}
+
+fn Observer.disturbance_in(self, evidence: Evidence) -> Objection? {
+  // A process that something else has stopped may be in the middle of a save, and isn't ours to
+  // resume.
+  halted =
+    evidence.processes.first_where(seen => seen.threads.any(thread => thread.state is not :running))
+  if halted is some(process) { return :already_stopped(process.id.pid) }
+
+  @conditions.sign_of_save(evidence) else @conditions.change_between(@latest, evidence)
+}
+
+fn Observer.search(edit self) {
+  start = Clock.monotonic()
+  @outsiders.retain(outsider => not outsider.threads().is_empty())
+  for writer in @application.find_writers(@latest) { @note_writer(writer) }
+  @next_search = Clock.monotonic() + max(search_interval, clock.since(start) * 10)
+}
+
+fn Observer.note_writer(edit self, writer: ProcessId) {
+  if not @application.given.has(writer) { @outsiders.push_unique(writer) }
+}
+
+// Returns the present lull, if it's worth a pause of this length.
+pub fn Observer.promising_lull(self, pause: Duration) -> Lull? {
+  // No known writer is left out of it.
+  claim if result is some(lull) { lull.writers == @application.given + @outsiders }
+
+  if not @outsiders.is_empty() or not @rhythm.is_promising(pause) { return none }
+  Lull { evidence: @latest, length: @rhythm.age, writers: @application.given }
+}

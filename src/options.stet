@@ -1,0 +1,66 @@
+// The command line. The comments beside its fields are its --help.
+import cli
+import ./listing { Patterns }
+import ./quiet { Conditions }
+
+const usual_temporary_files: List<Text> = ["*.tmp", "*.temp", "*.part", "*-journal"]
+
+// Backs up a running application's data folder, by pausing it between saves.
+pub data Options {
+  pids: Pids,                 // a process that writes the data
+  learn: Period = 30s,        // how long to watch first
+  max_pause: Period = 2s,     // the longest that one attempt may pause the processes
+  quiet_for: Period = 250ms,  // how long nothing must have changed
+  // files that exist only in a save, in place of *.tmp *.temp *.part *-journal
+  temp: List<Pattern>,
+  allow_open: List<Pattern>,  // files that stay open or mapped for writing between saves
+  allow_lock: List<Pattern>,  // files that stay locked between saves
+  ignore_counters: Bool,      // don't take writes to logs, pipes or sockets for saves
+  exclude: List<Pattern>,     // files and folders to neither watch nor copy
+  command: Action,
+}
+
+pub type Action =
+  | watch(data: cli.File)  // report the gaps between saves, and pause nothing
+
+pub Options is cli.Cli {
+  pids as "-p --pid PID"
+  learn as "--learn TIME"
+  max_pause as "--max-pause TIME"
+  quiet_for as "--quiet-for TIME"
+  temp as "--temp PATTERN"
+  allow_open as "--allow-open PATTERN"
+  allow_lock as "--allow-lock PATTERN"
+  exclude as "--exclude PATTERN"
+  command as "COMMAND"
+}
+
+// Linux doesn't let process 1 be stopped.
+pub type Pid = Int where it > 1, "has to be above 1"
+pub type Pids = List<Pid> where it.size > 0, "is required"
+pub type Period = Duration where it >= 1ms, "has to be at least 1ms"
+
+// These spellings would never match, and so would silently drop a condition.
+pub type Pattern = Text
+  where not (it.starts_with("/") or it.starts_with("./") or it.ends_with("/")),
+    "has to be a name, or a path below the data folder such as logs/*.txt"
+
+pub fn Options.conditions(self) -> Conditions {
+  Conditions {
+    quiet_for: @quiet_for,
+    temporary: if @temp.is_empty() {
+      Patterns { wildcards: usual_temporary_files }
+    } else {
+      patterns(@temp)
+    },
+    may_stay_open: patterns(@allow_open),
+    may_stay_locked: patterns(@allow_lock),
+    ignores_counters: @ignore_counters,
+  }
+}
+
+pub fn Options.excluded(self) -> Patterns { patterns(@exclude) }
+
+fn patterns(given: [Pattern]) -> Patterns {
+  Patterns { wildcards: given.map(pattern => "{pattern}") }
+}
