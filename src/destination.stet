@@ -1,0 +1,78 @@
+// The folder that backups go to. A copy is built under another name, and takes the place of the
+// previous backup in one step, once it's on the disk.
+import file_details
+import file_trees
+import io
+
+pub const current = "current"
+const draft = "unfinished"
+
+// On a disk that can't swap two names, such as NFS, the old backup has this name for a moment.
+const set_aside = "previous"
+
+// This file has the data folder's path. It shows that the names above are this tool's to replace.
+const marker = "backup-of"
+
+pub type Error = not_empty | other_data(Text) | in_use
+
+pub Error is Shown {
+  fn text(self) -> LogLine {
+    match self {
+      :not_empty => "the backup folder isn't empty, and wasn't made by this tool"
+      :other_data(path) => "the backup folder is for other data, at {path}"
+      :in_use => "another run is using the backup folder"
+    }
+  }
+}
+
+pub type Destination { folder: io.Folder, lock: io.Lock }
+
+// Opens or creates the folder for this run alone, and clears up after a run that was killed.
+pub fn Destination.open(path: Path, data_path: Str) -> Destination {
+  folder = io.Folder.open_or_create(path)
+  lock = folder.lock(0s) catch io.Error { reason: :busy, .. } { fail Error.in_use }
+  if folder.exists(marker) {
+    marked = folder.read_text(marker)
+    if marked != "{data_path}\n" { fail Error.other_data(marked.trim_suffix("\n")) }
+  } else {
+    if not folder.list_names().all(name => file_trees.is_unfinished(name)) { fail Error.not_empty }
+
+    // The data may owe its privacy to a folder above it or to an ACL, which aren't copied.
+    file_details.set_metadata(folder, mode: 0o700)
+    folder.save(marker, "{data_path}\n")
+  }
+
+  destination = Destination { folder, lock }
+  destination.tidy()
+  destination
+}
+
+// Removes all but the latest whole backup.
+pub fn Destination.tidy(self) {
+  if not @folder.exists(current) and @folder.exists(set_aside) {
+    @folder.rename(set_aside, current)
+  }
+
+  // A swap has to be on the disk first, or a power cut could bring back the backup that's removed.
+  @folder.sync()
+  @folder.remove_tree(set_aside)
+  @folder.remove_tree(draft)
+}
+
+// Returns an empty folder to copy into.
+pub fn Destination.new_draft(self) -> io.Folder {
+  @tidy()
+  @folder.make_folders(draft, mode: 0o700)
+  @folder.subfolder(draft)
+}
+
+// Makes the draft the backup. The previous one stays until `tidy`.
+pub fn Destination.keep_draft(self) {
+  @folder.sync_tree(draft)
+  if @folder.exists(current) {
+    if @folder.swap(draft, current) { return }
+    @folder.rename(current, set_aside)
+  }
+
+  @folder.rename(draft, current)
+}
