@@ -1,0 +1,101 @@
+// Copies the entries of a listing. Only the contents need the application to be paused, so the
+// metadata is a second step, and nothing here waits for a sync.
+import file_details
+import io
+import system
+import unix
+import ./listing { Entry, FileId }
+
+const chunk_bytes = 1 << 20
+
+pub data OutOfTime {}
+
+// Sockets, pipes and devices hold no data, and are left out.
+fn is_copied(entry: Entry) -> Bool { entry.kind is :file | :folder | :link }
+
+// Fills the empty folder `target`. The copies are private to this user until `copy_metadata`.
+pub fn copy_contents(
+  source: io.Folder,
+  target: io.Folder,
+  entries: [Entry],
+  deadline: MonotonicTime,
+) {
+  var first_names = Map<FileId, Text>()
+  for entry in entries {
+    if Clock.monotonic() >= deadline { fail OutOfTime {} }
+    if entry.name.is_empty() or not is_copied(entry) { continue }
+
+    if entry.kind is :folder {
+      target.make_folders(entry.name, mode: 0o700, durable: false)
+    } else if entry.kind is :link {
+      copy_link(source, target, entry.name)
+    } else if first_names.get(entry.id) is some(first) {
+      file_details.make_hard_link_in(target, first, entry.name)
+    } else {
+      copy_file(source, target, entry, deadline)
+      first_names[entry.id] = entry.name
+    }
+  }
+}
+
+// The link is kept as it's written, wherever it leads. This tool never follows one.
+fn copy_link(source: io.Folder, target: io.Folder, path: Str) {
+  leads_to = file_details.link_target_in(source, path)
+  target.with_parent(path, (parent, name) => {
+    made = FileControl.any_link_in(leads_to, parent.handle, system.raw_name_bytes(name))
+    if made is :failed(reason) { fail reason }
+  })
+}
+
+fn copy_file(source: io.Folder, target: io.Folder, entry: Entry, deadline: MonotonicTime) {
+  original = source.open(entry.name)
+  duplicate = target.create_new(entry.name, none, mode: 0o600)
+  var at = 0
+  while at < entry.size {
+    if Clock.monotonic() >= deadline { fail OutOfTime {} }
+    at += copy_chunk(original, duplicate, at, min(chunk_bytes, entry.size - at))
+  }
+
+  duplicate.close()
+}
+
+// Returns how many bytes it copied. The kernel does that where it can, sharing blocks on some
+// disks.
+fn copy_chunk(original: io.File, duplicate: io.File, at: Int, size: Int) -> Int {
+  match Disk.copy_range(original.handle, at, duplicate.handle, at, size) {
+    :ok(0) | :failed(:cross_device | :invalid | :unsupported) => {
+      duplicate.write_at(at, original.read_exact(at, size) else fail original.error(:changed))
+      size
+    }
+    :ok(copied) => copied
+    :failed(reason) => fail duplicate.error(reason)
+    :timed_out | :canceled => fail OutOfTime {}
+    :malformed => fail duplicate.error(:other)
+  }
+}
+
+// Gives the copies the owners, modes and times in the listing.
+pub fn copy_metadata(target: io.Folder, entries: [Entry]) {
+  for entry in reverse entries {
+    if not is_copied(entry) { continue }
+    has_owner = {
+      file_details.set_metadata(target, entry.name, user: entry.user, group: entry.group)
+      true
+    } catch io.Error { reason: :denied, .. } {
+      false
+    }
+
+    mode = mode_of_copy(entry, has_owner)
+    file_details.set_metadata(target, entry.name, mode: mode, modified: entry.modified)
+  }
+}
+
+fn mode_of_copy(entry: Entry, has_owner: Bool) -> Int? {
+  if entry.kind is :link { return none }
+
+  // A set-id program mustn't come to run as whoever made the backup.
+  mode = if has_owner { entry.mode } else { entry.mode & 0o1777 }
+
+  // The next backup has to be able to remove this one's folders.
+  if entry.kind is :folder { mode | 0o700 } else { mode }
+}

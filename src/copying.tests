@@ -1,0 +1,60 @@
+import system { FakeDisk, FileTime }
+
+with Fs, Disk, FileInfo, FileControl = FakeDisk.new()
+
+fn list(path: Path) -> List<Entry> {
+  listing.list(io.Folder.open_to_read(path), listing.Patterns {})
+}
+
+fn copy_data(to: Path, time: Duration = 1m) {
+  (entries, target) = (list("data"), io.Folder.open_or_create(to))
+  copy_contents(io.Folder.open_to_read("data"), target, entries, Clock.monotonic() + time)
+  copy_metadata(target, entries)
+}
+
+fn describe(entry: Entry) -> Text {
+  "{entry.name} {entry.kind} {entry.mode} {entry.user} {entry.group} {entry.modified}"
+}
+
+test "a copy has the same bytes, on the same disk or another" {
+  contents = List.filled_by(each(0, 5, chunk_bytes + 1), i => u8(i % 251))
+  Fs.files["data/hulls/7"] = contents
+  target: Path = if each(true, false) { "copy" } else { "/tmp/copy" }
+  copy_data(target)
+  expect io.read("{target}/hulls/7") == contents
+}
+
+test "a copy keeps owners, modes, times, links and empty folders" {
+  Fs.files["data/jobs"] = [1]
+  io.make_folders("data/empty")
+  file_details.make_symlink("/etc/passwd", "data/link")
+  file_details.make_hard_link("data/jobs", "data/twin")
+  file_details.chown("data/jobs", 7, 8)
+  file_details.chmod("data/jobs", 0o4750)
+  file_details.set_times("data/jobs", FileTime.from_seconds(9), FileTime.from_seconds(9))
+  copy_data("copy")
+  expect list("copy").map(describe) == list("data").map(describe)
+  expect file_details.link_target("copy/link") == "/etc/passwd".bytes
+  expect io.is_same_file("copy/jobs", "copy/twin")
+}
+
+test "a copy that can't keep its owner isn't set-id, and a folder stays removable" {
+  Fs.files["data/tool"] = []
+  [folder, tool] = list("data") else panic("there's one file")
+  expect mode_of_copy(Entry { ..tool, mode: 0o6755 }, false) == 0o755
+  expect mode_of_copy(Entry { ..folder, mode: 0o555 }, true) == 0o755
+}
+
+test "a named pipe is left out" {
+  io.make_folders("data")
+  file_details.make_pipe("data/control", 0o600)
+  copy_data("copy")
+  expect io.list_names("copy") == []
+}
+
+test "copying ends at the deadline, or when the disk is full" {
+  Fs.files["data/jobs"] = List.filled(10_000, u8(1))
+  expect copy_data("late", 0s) fails OutOfTime {}
+  Fs.free_bytes = 5000
+  expect copy_data("full") fails io.Error { reason: :full, .. }
+}
