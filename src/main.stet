@@ -1,23 +1,112 @@
 // quiet-moment: backs up a running application's data folder, by pausing it between saves.
 import cli
 import io
+import sockets
+import tasks
+import unix
 import ./application { Application }
-import ./options { Options }
+import ./backup { Outcome, Schedule }
+import ./destination { Destination }
+import ./options { BackupOptions, Options }
+import ./pause
 import ./processes
 import ./watch
+import ./watchdog
 
-fn run(chosen: Options) {
+// There's no way around the claims of these two functions.
+claim never uses ProcessControl except [pause.attempt, processes.resume]
+claim never uses Destination.keep_draft except [backup.run]
+
+const failed: u8 = 1
+const not_quiet: u8 = 3
+
+type Refusal = folders_overlap | foreground_job(Int)
+
+Refusal is Shown {
+  fn text(self) -> LogLine {
+    match self {
+      :folders_overlap => "neither DATA nor TO may be inside the other"
+      :foreground_job(pid) => "process {pid} is a shell's foreground job, and a pause would cost it its terminal (see --allow-foreground)"
+    }
+  }
+}
+
+fn back_up(app: Application, to: Path, chosen: Options, extra: BackupOptions) -> Outcome {
+  if io.is_within(to, app.folder) or io.is_within(app.folder, to) { fail Refusal.folders_overlap }
+  for process in app.given {
+    if not extra.allow_foreground and process.is_foreground_job() {
+      fail Refusal.foreground_job(process.pid)
+    }
+  }
+
+  schedule = Schedule {
+    learn: chosen.learn,
+    wait: extra.wait,
+    allowance: chosen.max_pause,
+    attempts: extra.attempts,
+  }
+
+  backups = Destination.open(to, io.real_path(app.folder))
+  outcome = backup.run(app, chosen.conditions(), schedule, backups) catch e {
+    clean_up(backups)
+    fail e
+  }
+
+  clean_up(backups)
+  outcome
+}
+
+// A failure here doesn't change whether a backup was made, and the next run tries again.
+fn clean_up(backups: Destination) {
+  as_cleanup(() => backups.tidy()) catch e { Log.line("quiet-moment: couldn't clean up: {e}") }
+}
+
+fn report(outcome: Outcome) -> u8 {
+  match outcome {
+    :kept(files, paused_for) => {
+      Console.print(
+        "backed up {files.with_noun("file", "files")} in a pause of {paused_for.ms()} ms"
+      )
+      0
+    }
+    :no_quiet_moment(some(obstacle)) =>
+      io.report(not_quiet, "quiet-moment: no quiet moment came; last seen: {obstacle}")
+    :no_quiet_moment(none) => io.report(not_quiet, "quiet-moment: no quiet moment came")
+    :out_of_attempts => io.report(not_quiet, "quiet-moment: every attempt was abandoned")
+  }
+}
+
+fn find_application(data: cli.File, chosen: Options) -> Application {
   given = processes.identify(chosen.pids.map(pid => Int(pid)))
+  Application { folder: data.path(), excluded: chosen.excluded(), given }
+}
+
+fn run(chosen: Options) -> u8 {
   match chosen.command {
+    :backup(data, to, extra) =>
+      report(back_up(find_application(data, chosen), to.path(), chosen, extra))
     :watch(data) => {
-      app = Application { folder: data.path(), excluded: chosen.excluded(), given }
-      watch.run(app, chosen.conditions(), chosen.learn, chosen.max_pause)
+      watch.run(find_application(data, chosen), chosen.conditions(), chosen.learn, chosen.max_pause)
+      0
     }
   }
 }
 
 fn main() -> u8 {
+  // The watchdog isn't for users, so it's left out of Options and its help.
+  arguments = Env.args().map(argument => "{argument}")
+  if arguments.first() == watchdog.command {
+    has_run = watchdog.run(arguments[1..]) catch e { return io.report(failed, "quiet-moment: {e}") }
+    if has_run { return 0 }
+  }
+
   chosen = cli.read<Options>("quiet-moment") catch e { return cli.report(e) }
-  run(chosen) catch e { return io.report(1, "quiet-moment: {e}") }
-  0
+  (exit_code, received) = sockets.until_signal([:int, :term, :hup], 10s, () => {
+    run(chosen) catch e {
+      if tasks.is_canceled() { failed } else { io.report(failed, "quiet-moment: {e}") }
+    }
+  })
+
+  if received is some(signal) { Signals.exit_with_signal(signal) }
+  exit_code
 }

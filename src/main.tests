@@ -1,5 +1,7 @@
 // These tests run the real main in simulated time, beside a job tracker in a fake /proc.
+import exec { FakeExec, FakeStreams, Script, Scripts }
 import io
+import sockets { FakeSignals }
 import system { FakeDisk, FakeEnv, FakeLog, FakeStdout }
 import tasks
 import unix { FakeProcess }
@@ -8,10 +10,19 @@ import ./fake_linux { put }
 const tracker = 10
 const stranger = 20
 
+fn programs() -> FakeExec {
+  var fake = FakeExec.new()
+  fake.register("/proc/self/exe", Script { steps: [:stdout("ready\n"), :read_to_end] })
+  fake
+}
+
 with Env = FakeEnv { vars: Map(), arguments: [] },
   Fs, Disk, FileInfo, FileControl = FakeDisk.new(),
   Process, ProcessControl = FakeProcess { live_pids: [tracker, stranger] },
-  Console = FakeStdout.new(),
+  Exec, Scripts = programs(),
+  Net = FakeStreams.new(),
+  Signals = FakeSignals.new(),
+  Console, Stdout = FakeStdout.new(),
   Log = FakeLog.new()
 
 fn start_tracker() {
@@ -98,4 +109,47 @@ test "a process that's missing, or exits, ends the run" {
   })
 
   expect exit_code == 1 and logged("process 10 has exited")
+}
+
+const backup_command = "backup data backup -p 10 --learn 1s --wait 20s"
+
+fn signals() -> Text {
+  Process.sent_signals.map(sent => "{sent.what.name} {sent.pid}").join(", ")
+}
+
+fn is_told_to_stop() -> Bool { Process.sent_signals.last()?.what == :stop }
+
+fn backed_up() -> Text {
+  io.read_text("backup/current/jobs") + " " + io.read_text("backup/current/index")
+}
+
+// Plays the kernel for one pause. The tracker gets to do `last_act` before the stop reaches it.
+fn obey_pause(last_act: fn() fails io.Error) {
+  while not is_told_to_stop() { wait(5ms) }
+  last_act()
+  fake_linux.set_state(tracker, tracker, "T")
+  while is_told_to_stop() { wait(1ms) }
+  fake_linux.set_state(tracker, tracker, "S")
+}
+
+fn obey_pauses() {
+  loop {
+    obey_pause(() => {})
+  }
+}
+
+test "an idle application is stopped, copied and resumed" {
+  start_tracker()
+  put("data/debug.log", "")
+  expect run_beside("{backup_command} --exclude *.log", obey_pauses) == 0
+  expect backed_up() == "0 0" and signals() == "stop 10, cont 10"
+  expect printed().starts_with("backed up 2 files in a pause of ") and Log.lines == []
+  expect io.list_names("backup") == ["backup-of", "current"]
+  expect io.list_names("backup/current") == ["index", "jobs"]
+}
+
+test "folders that overlap are refused" {
+  start_tracker()
+  expect run_tool("backup data {each("data", "data/backup", ".")} -p 10") == 1
+  expect logged("inside the other") and io.list_names("data") == ["index", "jobs"]
 }

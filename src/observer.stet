@@ -98,3 +98,15 @@ pub fn Observer.promising_lull(self, pause: Duration) -> Lull? {
   if not @outsiders.is_empty() or not @rhythm.is_promising(pause) { return none }
   Lull { evidence: @latest, length: @rhythm.age, writers: @application.given }
 }
+
+pub fn Observer.note_failed_attempt(edit self, objection: Objection) {
+  @rhythm.abandon_gap()
+  if objection is :still_running(writers) {
+    for writer in writers { @note_writer(writer) }
+  }
+}
+
+// Returns the likeliest reason that there has been no promising lull.
+pub fn Observer.obstacle(self) -> Objection? {
+  if @outsiders.first() is some(outsider) { :outside_writer(outsider.pid) } else { @disturbance }
+}

@@ -21,7 +21,17 @@ pub data Options {
 }
 
 pub type Action =
+  // copy DATA to TO/current at a quiet moment
+  | backup(data: cli.File, to: cli.File, BackupOptions)
   | watch(data: cli.File)  // report the gaps between saves, and pause nothing
+
+pub data BackupOptions {
+  wait: Period = 10m,      // how long to wait for a quiet moment, after learning
+  attempts: Attempts = 5,  // how many pauses to try
+  allow_foreground: Bool,  // pause a shell's foreground job, which sends it to the background
+}
+
+pub BackupOptions is cli.Cli { wait as "--wait TIME" }
 
 pub Options is cli.Cli {
   pids as "-p --pid PID"
@@ -38,6 +48,7 @@ pub Options is cli.Cli {
 // Linux doesn't let process 1 be stopped.
 pub type Pid = Int where it > 1, "has to be above 1"
 pub type Pids = List<Pid> where it.size > 0, "is required"
+pub type Attempts = Int where it > 0, "has to be at least 1"
 pub type Period = Duration where it >= 1ms, "has to be at least 1ms"
 
 // These spellings would never match, and so would silently drop a condition.

@@ -38,7 +38,7 @@ pub type Objection =
   | too_soon
   | outside_writer(Int)
   | already_stopped(Int)
-  | still_running(Int)
+  | still_running(List<ProcessId>)
   | ran_during_copy
   | out_of_time
 
@@ -54,7 +54,8 @@ pub Objection is Shown {
       :too_soon => "it hadn't been quiet for long enough"
       :outside_writer(pid) => "process {pid} is a writer, but wasn't given with --pid"
       :already_stopped(pid) => "something else has stopped process {pid}"
-      :still_running(pid) => "process {pid} is a writer, and wasn't stopped"
+      :still_running(writers) =>
+        "these writers weren't stopped: {writers.map(writer => writer.pid)}"
       :ran_during_copy => "a process was resumed during the copy"
       :out_of_time => "the pause allowance ran out"
     }
@@ -86,10 +87,8 @@ pub fn ProcessState.is_stopped(self) -> Bool {
   not @threads.is_empty() and @threads.all(thread => thread.state is :stopped)
 }
 
-fn Evidence.first_not_stopped(self, writers: [ProcessId]) -> ProcessId? {
-  writers.first_where(
-    writer => not @processes.any(state => state.id == writer and state.is_stopped())
-  )
+fn Evidence.not_stopped(self, writers: [ProcessId]) -> List<ProcessId> {
+  writers.filter(writer => not @processes.any(state => state.id == writer and state.is_stopped()))
 }
 
 // Each writer was seen, and none of its threads was running.
@@ -131,8 +130,9 @@ pub fn objection_to_pause(
       and all_stand_still(found, stopped)
       and is_still_quiet(conditions, lull, stopped))
 
-  running = stopped.first_not_stopped(lull.writers) else stopped.first_not_stopped(found)
-  if running is some(writer) { return :still_running(writer.pid) }
+  writers = lull.writers + found.filter(writer => not lull.writers.has(writer))
+  running = stopped.not_stopped(writers)
+  if not running.is_empty() { return :still_running(running) }
   if lull.length < conditions.quiet_for { return :too_soon }
   conditions.sign_of_save(stopped) else conditions.change_between(lull.evidence, stopped)
 }

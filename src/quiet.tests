@@ -32,11 +32,11 @@ fn judge(
 test "every thread of every writer has to be stopped" {
   expect judge(calm(), found: [app]) is none
   expect judge(Evidence { processes: app_with([:stopped, each(:running, :traced)]) })
-    == :still_running(10)
-  expect judge(Evidence { processes: app_with([]) }) == :still_running(10)
-  expect judge(Evidence {}) == :still_running(10)
-  expect judge(calm(), found: [ProcessId { pid: 20, start_time: 1 }]) == :still_running(20)
-  expect judge(calm(), found: [ProcessId { pid: 10, start_time: 2 }]) == :still_running(10)
+    == :still_running([app])
+  expect judge(Evidence { processes: app_with([]) }) == :still_running([app])
+  expect judge(Evidence {}) == :still_running([app])
+  other = each(ProcessId { ..app, pid: 20 }, ProcessId { ..app, start_time: 2 })
+  expect judge(calm(), found: [app, other]) == :still_running([other])
 }
 
 test "a save that has stalled isn't quiet" {

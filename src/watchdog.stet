@@ -22,7 +22,7 @@ pub NotStarted is Shown {
   }
 }
 
-pub type Watchdog { child: exec.ChildId, input: net.ConnId }
+pub unique type Watchdog { child: exec.ChildId, input: net.ConnId }
 
 pub fn Watchdog.start(given: [ProcessId], allowance: Duration) -> Watchdog {
   ids = given.map(process => "{process.pid}:{process.start_time}")

@@ -1,0 +1,67 @@
+// The command `backup`, which learns the application's rhythm and then tries its promising gaps.
+import ./application { Application }
+import ./copying
+import ./destination { Destination }
+import ./observer { Observer }
+import ./pause
+import ./quiet { Conditions, Lull, Objection }
+
+pub data Schedule { learn: Duration, wait: Duration, allowance: Duration, attempts: Int }
+
+pub type Outcome =
+  | kept(files: Size, paused_for: Duration)
+  | no_quiet_moment(Objection?)
+  | out_of_attempts
+
+pub fn run(
+  app: Application,
+  conditions: Conditions,
+  schedule: Schedule,
+  to: Destination,
+) -> Outcome {
+  // Only a copy whose own attempt succeeded replaces the backup, and the user is told if it did.
+  claim before Destination.keep_draft(_) { last pause.attempt returned _ }
+  claim if succeeds { (result is :kept(_, _)) == Destination.keep_draft called }
+
+  var watcher = Observer.new(app, conditions)
+  watcher.watch_for(schedule.learn)
+  give_up_at = Clock.monotonic() + schedule.wait
+  for number in 1..=schedule.attempts {
+    draft = to.new_draft()
+
+    // Between two attempts, the application runs for at least as long as it may have been paused.
+    rest = if number == 1 { 0s } else { schedule.allowance }
+    lull = wait_for_lull(edit watcher, schedule.allowance, Clock.monotonic() + rest, give_up_at)
+      else return :no_quiet_moment(watcher.obstacle())
+
+    paused_for = pause.attempt(
+      app, conditions, lull, schedule.allowance, draft,
+    ) catch Objection(objection) {
+      Log.line("attempt {number} abandoned: {objection}")
+      watcher.note_failed_attempt(objection)
+      continue
+    }
+
+    copying.copy_metadata(draft, lull.evidence.entries)
+    to.keep_draft()
+    return :kept(lull.evidence.entries.count(entry => entry.kind is :file), paused_for)
+  }
+
+  :out_of_attempts
+}
+
+fn wait_for_lull(
+  edit watcher: Observer,
+  allowance: Duration,
+  earliest: MonotonicTime,
+  latest: MonotonicTime,
+) -> Lull? {
+  while Clock.monotonic() < latest {
+    watcher.look_again()
+    if Clock.monotonic() >= earliest and watcher.promising_lull(allowance) is some(lull) {
+      return lull
+    }
+  }
+
+  none
+}

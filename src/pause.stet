@@ -1,0 +1,144 @@
+// One attempt: stop the application, verify the pause, copy, verify again and resume.
+import clock
+import io
+import tasks
+import unix
+import ./application { Application }
+import ./copying
+import ./processes
+import ./quiet { Conditions, Evidence, Lull, Objection, all_stand_still, is_still_quiet }
+import ./watchdog { Watchdog }
+
+// Copies the lull's entries to `draft`, and returns how long the application was paused. It fails
+// with an Objection if the copy can't be kept, but a later attempt might do better.
+pub fn attempt(
+  app: Application,
+  conditions: Conditions,
+  lull: Lull,
+  allowance: Duration,
+  draft: io.Folder,
+) -> Duration {
+  // Only the given processes are stopped, and never without a watchdog.
+  claim before ProcessControl.signal_exact(pid, start_time, _) {
+    app.given.has(processes.ProcessId { pid, start_time })
+  }
+
+  claim before processes.stop(_) {
+    Watchdog.start(app.given, allowance) returned _ and Watchdog.dismiss never called
+  }
+
+  // However the attempt ends, they're resumed.
+  claim after processes.stop(_) returned _ { processes.resume(app.given) called }
+  claim after processes.stop(_) failed _ { processes.resume(app.given) called }
+
+  claim before copy_verified(_, _, _, _, _) {
+    processes.stop(app.given) returned _ and processes.resume never called
+  }
+
+  claim if succeeds { copy_verified(conditions: conditions, lull: lull) returned _ }
+
+  // The watchdog's clock starts later than this one, so it doesn't cut short a copy that's in time.
+  deadline = Clock.monotonic() + allowance
+  guard = Watchdog.start(app.given, allowance)
+  start = Clock.monotonic()
+  tasks.limit_waits(deadline - start, () => {
+    processes.stop(app.given)
+    guard.note_stops_sent()
+    wait_for_stop(app, allowance / 2)
+    _ = copy_verified(app, conditions, lull, draft, deadline)
+  }) catch e {
+    is_late = Clock.monotonic() >= deadline
+    release(app, guard)
+
+    // At the deadline, whatever was under way fails in a way of its own.
+    if is_late { fail Objection.out_of_time }
+    fail e
+  }
+
+  paused_for = clock.since(start)
+  release(app, guard)
+  paused_for
+}
+
+fn release(app: Application, take guard: Watchdog) {
+  processes.resume(app.given)
+  guard.dismiss()
+}
+
+// A thread that's in a system call, such as a sync, only stops when that's over. It also shows as
+// stopped just before its last switch is counted, so this waits for two readings that agree.
+fn wait_for_stop(app: Application, patience: Duration) {
+  start = Clock.monotonic()
+  var earlier = app.states()
+  while clock.since(start) < patience and tasks.sleep(1ms) is :woke {
+    states = app.states()
+    if states == earlier and states.all(state => state.is_stopped()) { return }
+    earlier = states
+  }
+}
+
+// Returns the evidence on which the copy was begun.
+fn copy_verified(
+  app: Application,
+  conditions: Conditions,
+  lull: Lull,
+  draft: io.Folder,
+  deadline: MonotonicTime,
+) -> Evidence {
+  // Nothing is copied until a new look has found every known writer stopped, and all still quiet.
+  claim before copying.copy_contents(_, _, entries, _) {
+    any Application.look(_) returned seen {
+      entries == seen.entries
+        and is_still_quiet(conditions, lull, seen)
+        and all_stand_still(lull.writers, seen)
+        and any Application.find_writers(_, _) returned writers { all_stand_still(writers, seen) }
+    }
+  }
+
+  // It only succeeds if the copy was finished, a later look found that nothing had run or changed,
+  // and there was still time.
+  claim if succeeds { copying.copy_contents returned _ }
+  claim if succeeds {
+    all_stand_still(lull.writers, result) and is_still_quiet(conditions, lull, result)
+  }
+
+  claim if succeeds {
+    after copying.copy_contents(_, _, _, _) returned _ {
+      any Application.look(_) returned seen {
+        seen.processes == result.processes and seen.entries == result.entries
+      }
+    }
+  }
+
+  claim if succeeds {
+    after Application.look(_) returned _ {
+      any Clock.monotonic() returned now { now < deadline }
+    }
+  }
+
+  stopped = app.look()
+  found = app.find_writers(stopped)
+  if quiet.objection_to_pause(conditions, lull, stopped, found) is some(objection) {
+    fail objection
+  }
+
+  copying.copy_contents(
+    io.Folder.open_to_read(app.folder),
+    draft,
+    stopped.entries,
+    deadline,
+  ) catch e {
+    match e {
+      copying.OutOfTime(_) => fail Objection.out_of_time
+      io.Error(error) => if error.reason is :missing | :changed {
+        fail Objection.files_changed
+      } else {
+        fail error
+      }
+    }
+  }
+
+  if quiet.objection_to_copy(stopped, app.look()) is some(objection) { fail objection }
+  if Clock.monotonic() >= deadline { fail Objection.out_of_time }
+  stopped
+}
