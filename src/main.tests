@@ -76,7 +76,7 @@ test "watch reports the gaps, and the moment after a burst" {
   // A gap is measured between looks, so it comes out a little short.
   expect printed().lines() == [
     "gaps between saves: 4, of 420 to 4920 ms (median 4920)",
-    "best moment: 420 ms into a gap, when 2 of 2 had room left",
+    "best moment: 525 ms into a gap, when 2 of 2 had room left",
     "quiet now for: 3000 ms",
     "last disturbance: the data folder changed",
   ]
@@ -152,4 +152,143 @@ test "folders that overlap are refused" {
   start_tracker()
   expect run_tool("backup data {each("data", "data/backup", ".")} -p 10") == 1
   expect logged("inside the other") and io.list_names("data") == ["index", "jobs"]
+}
+
+// Makes a backup of version 0, and then has the tracker save version 1.
+fn start_with_backup() {
+  start_tracker()
+  expect run_beside(backup_command, obey_pauses) == 0
+  for name in ["jobs", "index"] { put("data/{name}", "1") }
+  Process.sent_signals.clear()
+}
+
+fn expect_resumed_with_old_backup() {
+  expect signals() == "stop 10, cont 10"
+  expect backed_up() == "0 0" and io.list_names("backup") == ["backup-of", "current"]
+}
+
+// What may happen between the last look and the stop.
+table Surprise   | reason: Str {
+  half_a_save    | "the data folder changed"
+  temporary_file | "the temporary file jobs.tmp exists"
+  descriptor     | "process 10 has jobs open for writing"
+  mapping        | "process 10 has jobs mapped for writing"
+  lock           | "process 10 has the data folder locked"
+  write          | "the write counters moved"
+  stuck_thread   | "these writers weren't stopped: [10]"
+  other_writer   | "these writers weren't stopped: [20]"
+}
+
+fn Surprise.spring(self) {
+  match self {
+    :half_a_save => put("data/jobs", "2")
+    :temporary_file => put("data/jobs.tmp", "")
+    :descriptor => fake_linux.open(tracker, 3, "data/jobs")
+    :mapping => fake_linux.map(tracker, "data/jobs")
+    :lock => fake_linux.open(tracker, 3, "data", to_write: false, lock: "WRITE")
+    :write => fake_linux.set_write_count(tracker, 1)
+    :stuck_thread => fake_linux.add_thread(tracker, 11)
+    :other_writer => fake_linux.open(fake_linux.spawn(stranger).pid, 3, "data/jobs")
+  }
+}
+
+test "if the evidence changes before the stop lands, nothing is copied" {
+  start_with_backup()
+  surprise = each(Surprise.all)
+  copies = Disk.copy_range.calls.size
+  expect run_beside("{backup_command} --attempts 1", () => obey_pause(() => surprise.spring())) == 3
+  expect logged("attempt 1 abandoned: {surprise.reason}") and Disk.copy_range.calls.size == copies
+  expect_resumed_with_old_backup()
+}
+
+test "a copy is dropped if the tracker is resumed, or a file changes, while it's made" {
+  start_with_backup()
+  for number in 0..20 { put("data/photo{number}", "x") }
+  is_resumed = each(true, false)
+  exit_code = run_beside("{backup_command} --attempts 1", () => {
+    while not is_told_to_stop() { wait(5ms) }
+    fake_linux.set_state(tracker, tracker, "T")
+    while not io.exists("backup/unfinished/photo0") { wait(100us) }
+    if is_resumed {
+      fake_linux.set_state(tracker, tracker, "T", switches: 1)
+    } else {
+      put("data/jobs", "2")
+    }
+  })
+
+  expect exit_code == 3
+    and logged(if is_resumed { "resumed during the copy" } else { "folder changed" })
+  expect_resumed_with_old_backup()
+}
+
+test "an abandoned attempt is followed by a better one" {
+  start_with_backup()
+  exit_code = run_beside(backup_command, () => {
+    obey_pause(() => put("data/jobs", "2"))
+    put("data/index", "2")
+    obey_pauses()
+  })
+
+  expect exit_code == 0 and backed_up() == "2 2" and Process.sent_signals.size == 4
+}
+
+test "a writer that wasn't given holds the backup up until it exits, and is never signaled" {
+  start_with_backup()
+  exit_code = run_beside(backup_command, () => {
+    obey_pause(() => Surprise.other_writer.spring())
+    fake_linux.close(stranger, 3)
+    wait(5s)
+    expect signals() == "stop 10, cont 10"
+    fake_linux.exit(stranger)
+    obey_pauses()
+  })
+
+  expect exit_code == 0 and backed_up() == "1 1"
+}
+
+test "an attempt is abandoned when its allowance runs out" {
+  start_with_backup()
+  for number in 0..100 { put("data/photo{number}", "x") }
+  expect run_beside("{backup_command} --attempts 1 --max-pause 80ms", obey_pauses) == 3
+  expect logged("the pause allowance ran out")
+  expect_resumed_with_old_backup()
+}
+
+test "a disk that fills during the copy ends the run" {
+  start_with_backup()
+  Disk.copy_range.answer_next(:failed(:full))
+  expect run_beside(backup_command, obey_pauses) == 1
+  expect_resumed_with_old_backup()
+}
+
+test "a signal during the pause resumes the tracker" {
+  start_with_backup()
+  Signals.after(5s, each(:int, :term, :hup))
+  _ = run_tool("{backup_command} --max-pause 1m")
+  expect_resumed_with_old_backup()
+}
+
+test "a process that something else has stopped is left that way" {
+  start_tracker()
+  fake_linux.set_state(tracker, tracker, each("T", "t"))
+  expect run_tool("{backup_command} --wait 1s") == 3 and signals() == ""
+  expect logged("something else has stopped process 10")
+}
+
+test "nothing is stopped without a watchdog" {
+  start_tracker()
+  Exec.register("/proc/self/exe", Script { code: 1 })
+  expect run_tool(backup_command) == 1 and signals() == ""
+}
+
+test "a tracker that saves in bursts is paused once, in the long gap" {
+  start_tracker()
+  learn = 500 * each(12..18)
+  exit_code = run_beside("{backup_command} --learn {learn}ms --max-pause 1s", () => {
+    _ = tasks.all(obey_pauses, () => keep_saving([400ms, 400ms, 2s]))
+  })
+
+  // The long gaps follow saves 2, 5, 8 and so on.
+  expect exit_code == 0 and signals() == "stop 10, cont 10"
+  expect backed_up() == if learn <= 8000 { "8 8" } else { "11 11" }
 }

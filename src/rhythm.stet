@@ -57,10 +57,13 @@ fn Rhythm.room_for(self, pause: Duration) -> Duration {
   min(pause, (@longest_gap() - @min_quiet) / 2)
 }
 
+// No gap repeats exactly, so one like this may still end at any time up to this age.
+fn latest_end(gap: Duration) -> Duration { gap + gap / 4 }
+
 fn Rhythm.odds(self, age: Duration, room: Duration) -> Odds {
   Odds {
     age,
-    reached: @gaps.count(gap => gap > age),
+    reached: @gaps.count(gap => latest_end(gap) > age),
     had_room: @gaps.count(gap => gap > age + room),
   }
 }
@@ -72,9 +75,9 @@ pub fn Rhythm.best_moment(self, pause: Duration) -> Odds? {
   room = @room_for(pause) + @look_interval
   var best = @odds(@min_quiet, room)
 
-  // The odds only improve at an age where some gap ended.
-  for age in @gaps.sorted() {
-    odds = @odds(age, room)
+  // The odds only improve once some gap has been outlasted.
+  for gap in @gaps.sorted() {
+    odds = @odds(latest_end(gap), room)
     if odds.chance() > best.chance() { best = odds }
   }
 

@@ -29,15 +29,15 @@ test "saves on a timer are met early in the gap, and not as the next falls due" 
 
 test "a burst of saves is waited out" {
   gaps = [300ms, 400ms, 6s, 350ms, 300ms, 5s]
-  expect after_gaps(gaps).best_moment(1s) == Odds { age: 400ms, reached: 2, had_room: 2 }
-  expect not after_gaps(gaps, 250ms).is_promising(1s)
-  expect after_gaps(gaps, 410ms).is_promising(1s)
+  expect after_gaps(gaps).best_moment(1s) == Odds { age: 500ms, reached: 2, had_room: 2 }
+  expect not after_gaps(gaps, each(250ms, 400ms, 410ms)).is_promising(1s)
+  expect after_gaps(gaps, 500ms).is_promising(1s)
 }
 
 test "if no gap holds the whole pause, the longer ones are still preferred" {
   gaps = [200ms, 900ms, 200ms, 900ms]
   expect not after_gaps(gaps, 150ms).is_promising(1m)
-  expect after_gaps(gaps, 210ms).is_promising(1m)
+  expect after_gaps(gaps, 250ms).is_promising(1m)
 }
 
 test "an idle application can be paused" {
