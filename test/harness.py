@@ -1,0 +1,84 @@
+"""Helpers for the scripts that run the built program beside real processes."""
+import contextlib
+import os
+import pathlib
+import signal
+import subprocess
+import sys
+import tempfile
+import textwrap
+import time
+
+PROGRAM = os.path.abspath(os.environ["PROGRAM"])
+PRELUDE = "import fcntl, mmap, os, sqlite3, threading, time\nready = lambda: print(flush=True)\n"
+started = []
+
+
+def start(command, **options):
+    process = subprocess.Popen(
+        command, stdout=subprocess.PIPE, text=True, start_new_session=True, **options
+    )
+    started.append(process)
+    return process
+
+
+def application(code="ready()"):
+    """Runs Python code until it calls ready(). It then lives for at most five minutes."""
+    body = f"import signal; signal.alarm(300)\n{PRELUDE}{textwrap.dedent(code)}\ntime.sleep(300)"
+    process = start([sys.executable, "-c", body])
+    assert process.stdout.readline() == "\n"
+    return process
+
+
+def start_backup(app, options=""):
+    line = f"backup data backup --pid {app.pid} --learn 100ms --quiet-for 50ms --wait 30s {options}"
+    return start([PROGRAM, *line.split()], stderr=subprocess.STDOUT)
+
+
+def expect_end(tool, code=0, says="backed up"):
+    output, _ = tool.communicate(timeout=120)
+    assert tool.returncode == code and says in output, (tool.returncode, output)
+    return output
+
+
+def back_up(app, options=""):
+    return expect_end(start_backup(app, options))
+
+
+def state(process):
+    return read(f"/proc/{process.pid}/stat").rpartition(")")[2].split()[0]
+
+
+def wait_until(condition, seconds=20):
+    deadline = time.monotonic() + seconds
+    while not condition():
+        assert time.monotonic() < deadline, "it didn't happen in time"
+        time.sleep(0.0005)
+
+
+def read(path):
+    return pathlib.Path(path).read_text()
+
+
+def write(path, text):
+    pathlib.Path(path).write_text(text)
+
+
+def case(test):
+    """Runs a test at once, in a new folder that has data/jobs, and ends what it started."""
+    home = os.getcwd()
+    with tempfile.TemporaryDirectory(dir=home) as folder:
+        os.chdir(folder)
+        os.mkdir("data")
+        write("data/jobs", "0")
+        try:
+            test()
+        finally:
+            while started:
+                process = started.pop()
+                if process.poll() is None:
+                    with contextlib.suppress(ProcessLookupError):
+                        os.killpg(process.pid, signal.SIGKILL)
+                    process.wait()
+            os.chdir(home)
+    print("passed:", test.__name__, flush=True)

@@ -1,0 +1,71 @@
+#!/usr/bin/env python3
+"""Tests that a real application is resumed, and the old backup kept, whatever befalls the tool."""
+import os
+import signal
+import subprocess
+
+from harness import (
+    application, back_up, case, expect_end, read, start_backup, state, wait_until, write,
+)
+
+
+def application_with_backup():
+    """After the backup, its data grows so that a pause lasts long enough to interrupt."""
+    app = application()
+    back_up(app)
+    write("data/jobs", "1")
+    for number in range(5000):
+        write(f"data/hull{number}", "x" * 4096)
+    return app
+
+
+def interrupt_pause(app, how, options="--max-pause 1m"):
+    tool = start_backup(app, options)
+    wait_until(lambda: state(app) == "T")
+    os.killpg(tool.pid, how)
+    return tool
+
+
+def expect_resumed_with_old_backup(app):
+    wait_until(lambda: state(app) == "S")
+    assert os.listdir("backup/current") == ["jobs"] and read("backup/current/jobs") == "0"
+
+
+@case
+def the_tool_is_killed_during_the_pause():
+    app = application_with_backup()
+    for how in [signal.SIGTERM, signal.SIGKILL]:
+        expect_end(interrupt_pause(app, how), -how, "")
+        expect_resumed_with_old_backup(app)
+
+    back_up(app, "--max-pause 1m")
+    assert sorted(os.listdir("backup")) == ["backup-of", "current"]
+
+
+@case
+def the_tool_is_suspended_during_the_pause():
+    app = application_with_backup()
+    tool = interrupt_pause(app, signal.SIGSTOP, "--max-pause 1s --attempts 1")
+    expect_resumed_with_old_backup(app)
+    tool.send_signal(signal.SIGCONT)
+    expect_end(tool, 3, "the pause allowance ran out")
+    expect_resumed_with_old_backup(app)
+
+
+@case
+def the_data_is_too_much_for_the_allowance():
+    app = application_with_backup()
+    tool = start_backup(app, "--max-pause 10ms --attempts 2")
+    expect_end(tool, 3, "attempt 2 abandoned: the pause allowance ran out")
+    expect_resumed_with_old_backup(app)
+
+
+@case
+def the_copy_is_exact():
+    os.makedirs("data/hulls/empty")
+    os.symlink("/nowhere", "data/hulls/link")
+    for name in [b"not utf-8 \xff", b"two\nlines", b"-", b"back\\slash"]:
+        with open(b"data/hulls/" + name, "wb") as file:
+            file.write(os.urandom(3_000_001))
+    back_up(application(), "--max-pause 1m")
+    subprocess.run(["diff", "-r", "--no-dereference", "data", "backup/current"], check=True)
