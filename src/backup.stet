@@ -23,6 +23,11 @@ pub fn run(
   claim before Destination.keep_draft(_) { last pause.attempt returned _ }
   claim if succeeds { (result is :kept(_, _)) == Destination.keep_draft called }
 
+  // Each attempt is held to the user's own conditions and allowance.
+  claim before pause.attempt(_, applied, _, allowance, _) {
+    applied == conditions and allowance == schedule.allowance
+  }
+
   var watcher = Observer.new(app, conditions)
   watcher.watch_for(schedule.learn)
   give_up_at = Clock.monotonic() + schedule.wait

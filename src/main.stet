@@ -13,7 +13,8 @@ import ./processes
 import ./watch
 import ./watchdog
 
-// There's no way around the claims of these two functions.
+// No other code stops a process or replaces a backup, so the claims of `pause.attempt` and
+// `backup.run` hold for the whole program.
 claim never uses ProcessControl except [pause.attempt, processes.resume]
 claim never uses Destination.keep_draft except [backup.run]
 

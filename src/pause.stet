@@ -19,6 +19,7 @@ pub fn attempt(
   draft: io.Folder,
 ) -> Duration {
   // Only the given processes are stopped, and never without a watchdog.
+  claim never uses ProcessControl except [processes.stop, processes.resume]
   claim before ProcessControl.signal_exact(pid, start_time, _) {
     app.given.has(processes.ProcessId { pid, start_time })
   }
@@ -50,8 +51,11 @@ pub fn attempt(
     is_late = Clock.monotonic() >= deadline
     release(app, guard)
 
-    // At the deadline, whatever was under way fails in a way of its own.
-    if is_late { fail Objection.out_of_time }
+    // At the deadline, whatever was under way fails in a way of its own, which says nothing. But
+    // the caller has to hear of a new writer, to remember it.
+    found_writer =
+      e is Objection(:still_running(writers)) and writers.any(writer => not app.given.has(writer))
+    if is_late and not found_writer { fail Objection.out_of_time }
     fail e
   }
 
