@@ -30,8 +30,8 @@ def application(code="ready()"):
     return process
 
 
-def start_backup(app, options=""):
-    line = f"backup data backup --pid {app.pid} --learn 100ms --quiet-for 50ms --wait 30s {options}"
+def start_backup(app, options="", to="backup"):
+    line = f"backup data {to} --pid {app.pid} --learn 100ms --quiet-for 50ms --wait 30s {options}"
     return start([PROGRAM, *line.split()], stderr=subprocess.STDOUT)
 
 

@@ -69,3 +69,15 @@ def the_copy_is_exact():
             file.write(os.urandom(3_000_001))
     back_up(application(), "--max-pause 1m")
     subprocess.run(["diff", "-r", "--no-dereference", "data", "backup/current"], check=True)
+
+
+@case
+def several_runs_pause_the_same_application():
+    app = application()
+    for number in range(300):
+        write(f"data/hull{number}", str(number))
+    tools = {to: start_backup(app, "--attempts 50 --max-pause 1s", to) for to in "abc"}
+    for to, tool in tools.items():
+        expect_end(tool)
+        subprocess.run(["diff", "-r", "data", f"{to}/current"], check=True)
+    wait_until(lambda: state(app) == "S")
