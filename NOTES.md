@@ -12,3 +12,17 @@
 4. A copy is kept only if my conditions for quiet held after the stop, and nothing had changed since the moment was picked.
 5. A failed attempt never costs me the backup that I had.
 6. My data is never changed, and no process is stopped unless I named it.
+
+## Other rules
+- A gap is picked at the age where the last 64 gaps most often had room left for the allowance, or for half of what the longest offers if that's less. With no gaps seen, or after quiet of twice the longest, any quiet moment will do.
+- After an abandoned attempt, the application runs for at least one allowance, and the tool waits for a new gap or for it to go idle.
+- A process has half of the allowance to stop in. Metadata and syncs come after the resume, and don't count against it.
+- A process that something else has stopped, or that a debugger holds, is waited for and not resumed.
+- If a given process exits, the run fails.
+- A process that this user may not inspect isn't known as a writer. Its changes to the data still break the quiet.
+- TO has to be new, empty, or made by this tool for the same DATA, whose path is in TO/backup-of. It's made private to its owner. Neither folder may be inside the other, and a second run on the same TO is refused.
+- TO needs room for two copies, on a disk that keeps Unix modes.
+- On a disk that can't swap two names, a crash may leave the backup as TO/previous, until the next run puts it back.
+- If the disk fails just as a verified copy is put in place, the run fails, and either that copy or the old one is the backup.
+- A copy keeps modes, modification times, symbolic and hard links, and owners where this user may set them. Otherwise it drops set-id bits. Its folders are always open to their owner.
+- What a symbolic link leads to isn't copied. Nor are sockets, pipes, devices, ACLs or extended attributes, and a sparse file's holes may be filled.
