@@ -48,9 +48,9 @@ Patterns have `*` and `?`, and each such option can be repeated. One with a slas
 ## What's proved
 
 - The backup is only replaced after an attempt that succeeded, under your own conditions.
-- Nothing is copied until a look after the stop has found every thread of every known writer stopped, your conditions met, and no change since the moment was picked. Evidence like that is never refused.
+- Nothing is copied until a look after the stop has found every thread of every known writer stopped, your conditions met, and no change since the moment was picked. The rule that judges that look accepts all such evidence.
 - An attempt only succeeds if a look after the copy found the same threads and files, before its deadline.
 - Only the processes that the attempt was given are stopped, and only once a watchdog has started. Whether the attempt then succeeds or fails, each is sent the signal to resume.
 - `watch` signals no process and changes no file.
 
-Those proofs are about the evidence as it was gathered. Gathering it is only tested: reading /proc and the folder, finding and remembering writers, matching patterns and timing the quiet. So are the choice of gap, the length of a pause, the watchdog, the copy itself, and the old backup's survival of a kill, a failing disk or a power cut. The tests in src/ use a simulated machine, and those in test/ use real processes. That nothing outside TO is written is checked at run time.
+Those proofs are about the evidence as it was gathered. Gathering it is only tested: reading /proc and the folder, finding and remembering writers, matching patterns and timing the quiet. So are the choice of gap, the length of a pause, the watchdog, the copy itself, and the old backup's survival of a kill, a failing disk or a power cut. The tests in src/ use a simulated machine, and those in test/ use real processes. That no file outside TO is written is checked at run time.
