@@ -201,6 +201,23 @@ test "if the evidence changes before the stop lands, nothing is copied" {
   expect_resumed_with_old_backup()
 }
 
+test "a save that begins just before a late stop is noticed, whichever part of a look it falls in" {
+  start_with_backup()
+  surprise = each(Surprise.descriptor, :lock, :write)
+
+  // The tool gives up waiting for the stop after half of the allowance, and takes its look.
+  delay = 195ms + 1ms * each(0..20)
+  exit_code = run_beside("{backup_command} --attempts 1 --max-pause 400ms", () => {
+    obey_pause(() => {
+      wait(delay)
+      surprise.spring()
+    })
+  })
+
+  expect exit_code == 3
+  expect_resumed_with_old_backup()
+}
+
 test "a copy is dropped if the tracker is resumed, or a file changes, while it's made" {
   start_with_backup()
   for number in 0..20 { put("data/photo{number}", "x") }

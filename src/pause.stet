@@ -99,8 +99,8 @@ fn copy_verified(
     }
   }
 
-  // It only succeeds if the copy was finished, a later look found that nothing had run or changed,
-  // and there was still time.
+  // It only succeeds if the copy was finished, a later look found that nothing had run and all was
+  // still quiet, and there was still time.
   claim if succeeds { copying.copy_contents returned _ }
   claim if succeeds {
     all_stand_still(lull.writers, result) and is_still_quiet(conditions, lull, result)
@@ -109,7 +109,7 @@ fn copy_verified(
   claim if succeeds {
     after copying.copy_contents(_, _, _, _) returned _ {
       any Application.look(_) returned seen {
-        seen.processes == result.processes and seen.entries == result.entries
+        seen.processes == result.processes and is_still_quiet(conditions, lull, seen)
       }
     }
   }
@@ -142,7 +142,7 @@ fn copy_verified(
     }
   }
 
-  if quiet.objection_to_copy(stopped, app.look()) is some(objection) { fail objection }
+  if quiet.objection_to_copy(conditions, stopped, app.look()) is some(objection) { fail objection }
   if Clock.monotonic() >= deadline { fail Objection.out_of_time }
   stopped
 }

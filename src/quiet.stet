@@ -102,12 +102,16 @@ pub spec fn all_stand_still(writers: [ProcessId], evidence: Evidence) -> Bool {
   }
 }
 
+pub spec fn is_unchanged(conditions: Conditions, earlier: Evidence, later: Evidence) -> Bool {
+  later.entries == earlier.entries
+    and later.holds == earlier.holds
+    and (conditions.ignores_counters or later.counters == earlier.counters)
+}
+
 // The user's conditions hold, and nothing has happened since the lull began.
 pub spec fn is_still_quiet(conditions: Conditions, lull: Lull, evidence: Evidence) -> Bool {
   lull.length >= conditions.quiet_for
-    and evidence.entries == lull.evidence.entries
-    and evidence.holds == lull.evidence.holds
-    and (conditions.ignores_counters or evidence.counters == lull.evidence.counters)
+    and is_unchanged(conditions, lull.evidence, evidence)
     and every entry in evidence.entries { not conditions.temporary.matches(entry.name) }
     and every hold in evidence.holds {
       if hold.way == :locked {
@@ -138,12 +142,16 @@ pub fn objection_to_pause(
 }
 
 // Judges what was found after the copy. Equal threads have equal counts of switches, so none has
-// been resumed and stopped again. The files are compared for the sake of writers that nobody knew.
-pub fn objection_to_copy(stopped: Evidence, copied: Evidence) -> Objection? {
+// been resumed and stopped again. The rest is compared for the sake of writers that nobody knew,
+// and because a look takes time: a stop may have landed only as the first one was ending.
+pub fn objection_to_copy(
+  conditions: Conditions,
+  stopped: Evidence,
+  copied: Evidence,
+) -> Objection? {
   claim (result is none)
-    == (copied.processes == stopped.processes and copied.entries == stopped.entries)
+    == (copied.processes == stopped.processes and is_unchanged(conditions, stopped, copied))
 
   if copied.processes != stopped.processes { return :ran_during_copy }
-  if copied.entries != stopped.entries { return :files_changed }
-  none
+  conditions.change_between(stopped, copied)
 }

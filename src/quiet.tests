@@ -61,8 +61,16 @@ test "a save that slipped in before the stop is noticed" {
 }
 
 test "a copy is refused if a process ran during it, even one that's stopped again" {
-  expect objection_to_copy(calm(), calm()) is none
+  expect objection_to_copy(strict, calm(), calm()) is none
   again = Evidence { ..calm(), processes: app_with([:stopped], switches: 1) }
-  expect objection_to_copy(calm(), again) == :ran_during_copy
-  expect objection_to_copy(calm(), Evidence { ..calm(), entries: [] }) == :files_changed
+  expect objection_to_copy(strict, calm(), again) == :ran_during_copy
+  expect objection_to_copy(strict, calm(), Evidence { ..calm(), entries: [] }) == :files_changed
+}
+
+test "a copy is refused if the look after it finds a hold or a write that the first one missed" {
+  holding = Evidence { ..calm(), holds: [Hold { pid: 10, file: "jobs", way: each(Way.all) }] }
+  expect objection_to_copy(strict, calm(), holding) == :holds_changed
+  wrote = Evidence { ..calm(), counters: [WriteCounters { bytes: 1, calls: 1 }] }
+  expect objection_to_copy(strict, calm(), wrote) == :counters_changed
+  expect objection_to_copy(Conditions { ..strict, ignores_counters: true }, calm(), wrote) is none
 }
