@@ -9,6 +9,11 @@ pub data Application { folder: Path, excluded: Patterns = Patterns {}, given: Li
 
 // Fails if one has exited, since whatever replaces it is a writer that can't be stopped.
 pub fn Application.states(self) -> List<ProcessState> {
+  claim if succeeds { result.map(state => state.id) == @given }
+  claim if succeeds {
+    every state in result { ProcessId.threads(state.id) returned state.threads }
+  }
+
   @given.map(id => {
     threads = id.threads()
     if threads.is_empty() { fail processes.Error.exited(id.pid) }
@@ -17,6 +22,26 @@ pub fn Application.states(self) -> List<ProcessState> {
 }
 
 pub fn Application.look(self) -> Evidence {
+  // It has the whole listing, and the holds, counters and threads of every given process.
+  claim if succeeds { listing.list(excluded: @excluded) returned result.entries }
+  claim if succeeds {
+    every process in @given {
+      any DataFiles.held_by(_, pid) returned held {
+        pid == process.pid and every hold in held { result.holds.has(hold) }
+      }
+    }
+  }
+
+  claim if succeeds {
+    result.counters.size == @given.size and every at, process in @given {
+      any ProcessId.write_counters(id) returned counted {
+        id == process and counted == result.counters[at]
+      }
+    }
+  }
+
+  claim if succeeds { Application.states(self) returned result.processes }
+
   // The folder is opened anew each time, since a save may replace all of it.
   folder = io.Folder.open_to_read(@folder)
   entries = listing.list(folder, @excluded)

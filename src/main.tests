@@ -127,9 +127,10 @@ fn backed_up() -> Text {
 fn obey_pause(last_act: fn() fails io.Error) {
   while not is_told_to_stop() { wait(5ms) }
   last_act()
-  fake_linux.set_state(tracker, tracker, "T")
+  signaled = Set.of(Process.sent_signals.map(sent => sent.pid))
+  for pid in signaled { fake_linux.set_state(pid, pid, "T") }
   while is_told_to_stop() { wait(1ms) }
-  fake_linux.set_state(tracker, tracker, "S")
+  for pid in signaled { fake_linux.set_state(pid, pid, "S") }
 }
 
 fn obey_pauses() {
@@ -199,6 +200,28 @@ test "if the evidence changes before the stop lands, nothing is copied" {
   expect run_beside("{backup_command} --attempts 1", () => obey_pause(() => surprise.spring())) == 3
   expect logged("attempt 1 abandoned: {surprise.reason}") and Disk.copy_range.calls.size == copies
   expect_resumed_with_old_backup()
+}
+
+// Starts another of the application's processes, and returns the option that names it.
+fn start_helper(pid: Int) -> Text {
+  Process.live_pids.push(fake_linux.spawn(pid).pid)
+  "-p {pid}"
+}
+
+test "every given process is stopped and resumed, and a bystander isn't" {
+  start_tracker()
+  _ = fake_linux.spawn(stranger)
+  expect run_beside("{backup_command} {start_helper(30)} {start_helper(5)}", obey_pauses) == 0
+  expect signals() == "stop 5, stop 10, stop 30, cont 30, cont 10, cont 5"
+}
+
+test "the evidence comes from every given process, wherever it is among them" {
+  start_with_backup()
+  surprise = each(Surprise.all)
+  (one, another) = each((4, 5), (5, 30), (30, 31))
+  command = "{backup_command} --attempts 1 {start_helper(one)} {start_helper(another)}"
+  expect run_beside(command, () => obey_pause(() => surprise.spring())) == 3
+  expect logged("attempt 1 abandoned: {surprise.reason}") and backed_up() == "0 0"
 }
 
 test "a save that begins just before a late stop is noticed, whichever part of a look it falls in" {

@@ -97,6 +97,12 @@ def another_writer_is_found_whatever_name_it_used():
 
 
 @case
+def a_second_given_process_in_mid_save_holds_the_backup_up():
+    app, second = application(), application("file = open('data/jobs', 'a'); ready()")
+    expect_never_quiet(app, f"process {second.pid} has jobs open", f"--pid {second.pid}")
+
+
+@case
 def processes_and_threads_that_come_and_go_are_no_trouble():
     start(["timeout", "60", "sh", "-c", "while :; do cat data/jobs > /dev/null; done"])
     app = application("""
