@@ -17,6 +17,40 @@ import ./watchdog
 // `backup.run` hold for the whole program.
 claim never uses ProcessControl except [pause.attempt, processes.resume]
 claim never uses Destination.keep_draft except [backup.run]
+claim never uses pause.attempt except [backup.run]
+
+// Each command only runs if the command line names it, and then with just what that says.
+claim before backup.run(app, conditions, schedule, _) {
+  any cli.read<Options>(_, _, _, _, _) returned chosen {
+    chosen.command is :backup(_, _, extra)
+      and is_named_by(chosen, app)
+      and options.asks_for(chosen, conditions)
+      and schedule.learn == chosen.learn
+      and schedule.allowance == chosen.max_pause
+      and schedule.wait == extra.wait
+      and schedule.attempts == extra.attempts
+  }
+}
+
+claim before watch.run(app, conditions, time, allowance) {
+  any cli.read<Options>(_, _, _, _, _) returned chosen {
+    chosen.command is :watch(_)
+      and is_named_by(chosen, app)
+      and options.asks_for(chosen, conditions)
+      and time == chosen.learn
+      and allowance == chosen.max_pause
+  }
+}
+
+spec fn is_named_by(chosen: Options, app: Application) -> Bool {
+  app.excluded.wildcards == chosen.exclude
+    and every process in app.given {
+      any pid in chosen.pids { process.pid == pid }
+    }
+    and every pid in chosen.pids {
+      any process in app.given { process.pid == pid }
+    }
+}
 
 const failed: u8 = 1
 const not_quiet: u8 = 3

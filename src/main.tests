@@ -1,6 +1,8 @@
 // These tests run the real main in simulated time, beside a job tracker in a fake /proc.
+import clock
 import exec { FakeExec, FakeStreams, Script, Scripts }
 import io
+import sim
 import sockets { FakeSignals }
 import system { FakeDisk, FakeEnv, FakeLog, FakeStdout }
 import tasks
@@ -331,4 +333,60 @@ test "a tracker that saves in bursts is paused once, in the long gap" {
   // The long gaps follow saves 2, 5, 8 and so on.
   expect exit_code == 0 and signals() == "stop 10, cont 10"
   expect backed_up() == if learn <= 8000 { "8 8" } else { "11 11" }
+}
+
+test "the quiet has to last for as long as the user asked, whatever broke it" {
+  sim.set_max_delay(0ms)
+  start_tracker()
+  (option, asked) = each(("", 250ms), ("--quiet-for 100ms", 100ms), ("--quiet-for 3s", 3s))
+  is_by_counters = each(true, false)
+  exit_code = run_beside("{backup_command} {option}", () => {
+    for number in 0..40 {
+      wait(30ms)
+      if is_by_counters {
+        fake_linux.set_write_count(tracker, number)
+      } else {
+        put("data/jobs", "")
+      }
+    }
+
+    last_write = Clock.monotonic()
+    obey_pause(() => { expect asked <= clock.since(last_write) <= asked + 50ms })
+  })
+
+  expect exit_code == 0
+}
+
+test "the usual temporary files hold a backup up, unless --temp names others" {
+  start_tracker()
+  name = each("jobs.tmp", "jobs.temp", "hulls/7.part", "jobs.db-journal")
+  Fs.write_file("data/{name}", [])
+  expect run_tool("{backup_command} --wait 1s") == 3 and signals() == ""
+  expect logged("the temporary file {name} exists")
+  expect run_beside("{backup_command} --temp *.new", obey_pauses) == 0
+}
+
+test "each option excuses its own sign of a save, and no other" {
+  start_tracker()
+  sign = each(Surprise.temporary_file, :descriptor, :mapping, :lock, :write)
+  (option, excused) = each<(Str, List<Surprise>)>(
+    ("--allow-open jobs", [:descriptor, :mapping]),
+    ("--allow-lock *", [:lock]),
+    ("--ignore-counters", [:write]),
+    ("--allow-open index --allow-lock index --temp *.new --temp jobs.?mp", []),
+  )
+
+  // The write comes as the stop does, and the other signs are there all along.
+  if sign != :write { sign.spring() }
+  exit_code = run_beside("{backup_command} --wait 1s --attempts 1 {option}", () => {
+    obey_pause(() => {
+      if sign == :write { sign.spring() }
+    })
+  })
+
+  if excused.has(sign) {
+    expect exit_code == 0
+  } else {
+    expect exit_code == 3 and logged(sign.reason)
+  }
 }

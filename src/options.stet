@@ -56,7 +56,23 @@ pub type Pattern = Text
   where not (it.starts_with("/") or it.starts_with("./") or it.ends_with("/")),
     "has to be a name, or a path below the data folder such as logs/*.txt"
 
+// These are the conditions that README.md promises for the options. It spells out the usual
+// temporary files again, so that a slip in the constant breaks the proof.
+pub spec fn asks_for(chosen: Options, conditions: Conditions) -> Bool {
+  conditions.quiet_for == chosen.quiet_for
+    and conditions.ignores_counters == chosen.ignore_counters
+    and conditions.may_stay_open.wildcards == chosen.allow_open
+    and conditions.may_stay_locked.wildcards == chosen.allow_lock
+    and if chosen.temp.is_empty() {
+      conditions.temporary.wildcards == ["*.tmp", "*.temp", "*.part", "*-journal"]
+    } else {
+      conditions.temporary.wildcards == chosen.temp
+    }
+}
+
 pub fn Options.conditions(self) -> Conditions {
+  claim asks_for(self, result)
+
   Conditions {
     quiet_for: @quiet_for,
     temporary: if @temp.is_empty() {

@@ -60,6 +60,16 @@ pub fn find(pid: Int) -> ProcessId? { ProcessId { pid, start_time: (try stat(pid
 
 // Returns the processes that the user named, oldest first, so that a parent precedes its children.
 pub fn identify(pids: [Int]) -> List<ProcessId> {
+  claim if succeeds {
+    every process in result { pids.has(process.pid) }
+  }
+
+  claim if succeeds {
+    every pid in pids {
+      any process in result { process.pid == pid }
+    }
+  }
+
   var found = List<ProcessId>()
   for pid in pids {
     leader = read_proc("/proc/{pid}/status", procfs.parse_status) else fail Error.missing(pid)
