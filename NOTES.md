@@ -18,6 +18,7 @@
 - After an abandoned attempt, the application runs for at least one allowance, and the tool waits for a new gap or for it to go idle.
 - A process has half of the allowance to stop in. Metadata and syncs come after the resume, and don't count against it.
 - A process that something else has stopped, or that a debugger holds, is waited for and not resumed.
+- A pattern with an empty, `.` or `..` part could never match, and is refused. The empty pattern stands for DATA itself, as in `--allow-lock ''`.
 - If a given process exits, the run fails.
 - A process that this user may not inspect isn't known as a writer. Its changes to the data still break the quiet.
 - TO has to be new, empty, or made by this tool for the same DATA, whose path is in TO/backup-of. It's made private to its owner. Neither folder may be inside the other, and a second run on the same TO is refused.

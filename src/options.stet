@@ -51,10 +51,14 @@ pub type Pids = List<Pid> where it.size > 0, "is required"
 pub type Attempts = Int where it > 0, "has to be at least 1"
 pub type Period = Duration where it >= 1ms, "has to be at least 1ms"
 
-// These spellings would never match, and so would silently drop a condition.
 pub type Pattern = Text
-  where not (it.starts_with("/") or it.starts_with("./") or it.ends_with("/")),
+  where is_spelled_as_listed(it),
     "has to be a name, or a path below the data folder such as logs/*.txt"
+
+// Other spellings would never match, and so would silently drop a condition.
+fn is_spelled_as_listed(pattern: Str) -> Bool {
+  pattern.is_empty() or not pattern.split('/').any(name => name is "" | "." | "..")
+}
 
 // These are the conditions that README.md promises for the options. It spells out the usual
 // temporary files again, so that a slip in the constant breaks the proof.

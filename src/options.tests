@@ -12,3 +12,9 @@ test "the defaults are those in README.md"
   expect chosen.command is :backup(_, _, extra)
     and extra == BackupOptions { wait: 10m, attempts: 5, allow_foreground: false }
 }
+
+test "a pattern that no path below the data folder could match is refused" {
+  expect Pattern.of(each("/a", "./a", "a/", ".", "..", "../data/a", "a//b", "a/./b", "a/../b"))
+    is none
+  expect Pattern.of(each("", "a", ".a", "..a", "a/.b/*", "*.")) is not none
+}
