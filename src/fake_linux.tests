@@ -13,6 +13,13 @@ pub fn spawn(pid: Int, start_time: Int = 100) -> ProcessId {
   ProcessId { pid, start_time }
 }
 
+// Makes the process a job of a shell that has a terminal. The shell is process 5.
+pub fn make_shell_job(pid: Int, is_foreground: Bool) {
+  terminal = "34816 {if is_foreground { pid } else { 5 }}{" 0".repeat(13)} 100\n"
+  put("/proc/{spawn(5).pid}/stat", "5 (sh) S 1 5 5 {terminal}")
+  put("/proc/{pid}/stat", "{pid} (app) S 5 {pid} 5 {terminal}")
+}
+
 pub fn exit(pid: Int) { io.remove_tree("/proc/{pid}") }
 
 pub fn add_thread(pid: Int, thread: Int) {

@@ -67,6 +67,17 @@ Refusal is Shown {
 }
 
 fn back_up(app: Application, to: Path, chosen: Options, extra: BackupOptions) -> Outcome {
+  // A shell's foreground job is only paused if the user allows it, and only refused if they don't.
+  claim before backup.run(_, _, _, _) {
+    extra.allow_foreground or every process in app.given {
+      processes.ProcessId.is_foreground_job(process) returned false
+    }
+  }
+
+  claim if fails Refusal.foreground_job(_) {
+    not extra.allow_foreground and processes.ProcessId.is_foreground_job returned true
+  }
+
   if io.is_within(to, app.folder) or io.is_within(app.folder, to) { fail Refusal.folders_overlap }
   for process in app.given {
     if not extra.allow_foreground and process.is_foreground_job() {

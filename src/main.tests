@@ -390,3 +390,16 @@ test "each option excuses its own sign of a save, and no other" {
     expect exit_code == 3 and logged(sign.reason)
   }
 }
+
+test "a shell's foreground job is only paused with --allow-foreground" {
+  start_tracker()
+  (is_foreground, option) = (each(true, false), each("", "--allow-foreground"))
+  fake_linux.make_shell_job(tracker, is_foreground)
+  exit_code = run_beside("{backup_command} {start_helper(each(4, 30))} {option}", obey_pauses)
+  if is_foreground and option == "" {
+    expect exit_code == 1 and logged("process 10 is a shell's foreground job")
+    expect signals() == "" and not io.exists("backup")
+  } else {
+    expect exit_code == 0 and backed_up() == "0 0"
+  }
+}

@@ -39,8 +39,7 @@ test "a process lives on after its first thread" {
 
 test "a shell's foreground job is told from its background job" {
   job = spawn(10)
-  foreground = each(5, 10)
-  put("/proc/{spawn(5).pid}/stat", "5 (sh) S 1 5 5 34816 {foreground}{" 0".repeat(14)}")
-  put("/proc/10/stat", "10 (app) S 5 10 5 34816 {foreground}{" 0".repeat(14)}")
-  expect job.is_foreground_job() == (foreground == 10)
+  is_foreground = each(false, true)
+  fake_linux.make_shell_job(10, is_foreground)
+  expect job.is_foreground_job() == is_foreground
 }

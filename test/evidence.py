@@ -103,6 +103,23 @@ def a_second_given_process_in_mid_save_holds_the_backup_up():
 
 
 @case
+def a_real_foreground_job_is_refused_unless_allowed():
+    # The job ends with its shell, by the terminal's hangup.
+    shell = application("""
+        import pathlib, subprocess, termios
+        _, terminal = os.openpty()
+        fcntl.ioctl(terminal, termios.TIOCSCTTY, 0)
+        job = subprocess.Popen(["sleep", "300"], preexec_fn=os.setpgrp)
+        os.tcsetpgrp(terminal, job.pid)
+        pathlib.Path("job").write_text(str(job.pid))
+        ready()
+    """)
+    job = read("job")
+    expect_end(start_backup(shell, f"--pid {job}"), 1, f"process {job} is a shell's foreground job")
+    back_up(shell, f"--pid {job} --allow-foreground")
+
+
+@case
 def processes_and_threads_that_come_and_go_are_no_trouble():
     start(["timeout", "60", "sh", "-c", "while :; do cat data/jobs > /dev/null; done"])
     app = application("""
