@@ -23,9 +23,22 @@ pub fn run(
   claim before Destination.keep_draft(_) { last pause.attempt returned _ }
   claim if succeeds { (result is :kept(_, _)) == Destination.keep_draft called }
 
+  // That copy has been given the metadata of the very listing that it was made from.
+  claim before Destination.keep_draft(_) {
+    last pause.attempt(_, _, lull, _, filled) returned _
+      and last copying.copy_metadata(finished, lull.evidence.entries) returned _
+      and identical(finished, filled)
+  }
+
   // Each attempt is held to the user's own conditions and allowance.
   claim before pause.attempt(_, applied, _, allowance, _) {
     applied == conditions and allowance == schedule.allowance
+  }
+
+  // It pauses this application, and copies it into a draft.
+  claim before pause.attempt(paused, _, _, _, target) {
+    identical(paused, app)
+      and any Destination.new_draft(_) returned made { identical(made, target) }
   }
 
   var watcher = Observer.new(app, conditions)

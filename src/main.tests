@@ -1,10 +1,11 @@
 // These tests run the real main in simulated time, beside a job tracker in a fake /proc.
 import clock
 import exec { FakeExec, FakeStreams, Script, Scripts }
+import file_details
 import io
 import sim
 import sockets { FakeSignals }
-import system { FakeDisk, FakeEnv, FakeLog, FakeStdout }
+import system { FakeDisk, FakeEnv, FakeLog, FakeStdout, FileTime }
 import tasks
 import unix { FakeProcess }
 import ./fake_linux { put }
@@ -149,6 +150,40 @@ test "an idle application is stopped, copied and resumed" {
   expect printed().starts_with("backed up 2 files in a pause of ") and Log.lines == []
   expect io.list_names("backup") == ["backup-of", "current"]
   expect io.list_names("backup/current") == ["index", "jobs"]
+}
+
+// Returns the owner, group, mode and modification time.
+fn metadata(path: Path) -> (Int, Int, Int, FileTime) {
+  file = file_details.metadata(path, false) else panic("the file is missing")
+  (file.user, file.group, file.mode, file.modified)
+}
+
+const long_ago = FileTime.from_seconds(9)
+
+fn give_away(path: Path, mode: Int) {
+  file_details.chown(path, 7, 8)
+  file_details.chmod(path, mode)
+  file_details.set_times(path, long_ago, long_ago)
+}
+
+test "a backup has the data's owners, modes and times, in a folder that's private" {
+  start_tracker()
+  give_away("data/jobs", 0o4750)
+  give_away("data", 0o775)
+  expect run_beside(backup_command, obey_pauses) == 0
+  expect metadata("backup/current/jobs") == (7, 8, 0o4750, long_ago)
+  expect metadata("backup/current") == (7, 8, 0o775, long_ago)
+  expect metadata("backup/current/index") == metadata("data/index")
+  expect metadata("backup").2 == 0o700
+}
+
+test "a user who can't give files away still gets a backup, with no set-id bits" {
+  start_tracker()
+  give_away("data/jobs", 0o6755)
+  Fs.user = 1000
+  Fs.group = 1000
+  expect run_beside(backup_command, obey_pauses) == 0
+  expect metadata("backup/current/jobs") == (1000, 1000, 0o755, long_ago)
 }
 
 test "folders that overlap are refused" {

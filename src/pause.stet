@@ -38,6 +38,15 @@ pub fn attempt(
 
   claim if succeeds { copy_verified(conditions: conditions, lull: lull) returned _ }
 
+  // What's copied is the lull's whole listing, from the data folder into the draft.
+  claim before copying.copy_contents(source, target, entries, _) {
+    entries == lull.evidence.entries
+      and identical(target, draft)
+      and any io.Folder.open_to_read(path) returned opened {
+        identical(path, app.folder) and identical(opened, source)
+      }
+  }
+
   // The watchdog's clock starts later than this one, so it doesn't cut short a copy that's in time.
   deadline = Clock.monotonic() + allowance
   guard = Watchdog.start(app.given, allowance)

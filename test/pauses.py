@@ -1,6 +1,7 @@
 #!/usr/bin/env python3
 """Tests that a real application is resumed, and the old backup kept, whatever befalls the tool."""
 import os
+import pathlib
 import signal
 import subprocess
 
@@ -60,15 +61,38 @@ def the_data_is_too_much_for_the_allowance():
     expect_resumed_with_old_backup(app)
 
 
+KEPT = ["st_mode", "st_uid", "st_gid", "st_nlink", "st_mtime_ns"]
+
+
+def describe(folder, fields):
+    top = pathlib.Path(folder)
+    return {
+        path.relative_to(top): [getattr(path.lstat(), field) for field in fields]
+        for path in [top, *top.rglob("*")]
+    }
+
+
 @case
-def the_copy_is_exact():
+def the_copy_is_exact_and_the_data_unchanged():
     os.makedirs("data/hulls/empty")
     os.symlink("/nowhere", "data/hulls/link")
     for name in [b"not utf-8 \xff", b"two\nlines", b"-", b"back\\slash"]:
         with open(b"data/hulls/" + name, "wb") as file:
             file.write(os.urandom(3_000_001))
+    os.link("data/jobs", "data/hulls/twin")
+    os.symlink(os.path.abspath("data/jobs"), "data/link back")
+    for number, path in enumerate(["data/jobs", "data/link back", "data/hulls", "data"]):
+        if os.getuid() == 0:
+            os.lchown(path, 7 + number, 80 + number)
+        os.utime(path, ns=(0, 1_234_567_891 * number), follow_symlinks=False)
+    os.chmod("data/jobs", 0o4750)
+    os.chmod("data/hulls", 0o3775)
+
+    before = describe("data", [*KEPT, "st_ctime_ns"])
     back_up(application(), "--max-pause 1m")
     subprocess.run(["diff", "-r", "--no-dereference", "data", "backup/current"], check=True)
+    assert describe("backup/current", KEPT) == describe("data", KEPT)
+    assert describe("data", [*KEPT, "st_ctime_ns"]) == before
 
 
 @case
