@@ -41,6 +41,19 @@ pub fn run(
       and any Destination.new_draft(_) returned made { identical(made, target) }
   }
 
+  // There are no more attempts than the user allowed, and it doesn't give up on them early.
+  claim pause.attempt.calls.size <= max(schedule.attempts, 0)
+  claim if succeeds and result is :out_of_attempts { pause.attempt.calls.size >= schedule.attempts }
+
+  // After an abandoned attempt, the clock moves on by a whole allowance before the next.
+  claim before pause.attempt(_, _, _, _, _) {
+    after pause.attempt(_, _, _, _, _) failed _ {
+      any Clock.monotonic() returned start {
+        any Clock.monotonic() returned end { end >= start + schedule.allowance }
+      }
+    }
+  }
+
   var watcher = Observer.new(app, conditions)
   watcher.watch_for(schedule.learn)
   give_up_at = Clock.monotonic() + schedule.wait

@@ -438,3 +438,73 @@ test "a shell's foreground job is only paused with --allow-foreground" {
     expect exit_code == 0 and backed_up() == "0 0"
   }
 }
+
+test "it learns for --learn before any pause, and then looks for a moment for --wait" {
+  sim.set_max_delay(0ms)
+  start_tracker()
+  var start = Clock.monotonic()
+  exit_code = run_beside("{backup_command} --learn 3s", () => {
+    obey_pause(() => { expect clock.since(start).round_down(100ms) == 3s })
+  })
+
+  expect exit_code == 0
+  put("data/jobs.tmp", "")
+  start = Clock.monotonic()
+  expect run_tool("{backup_command} --learn 3s --wait 2s") == 3
+  expect clock.since(start).round_down(100ms) == 5s
+}
+
+test "the tracker runs for a whole allowance between attempts, until they're used up" {
+  sim.set_max_delay(0ms)
+  start_tracker()
+  allowance = each(700ms, 3s)
+  exit_code = run_beside("{backup_command} --attempts 3 --max-pause {allowance}", () => {
+    obey_pause(() => fake_linux.set_write_count(tracker, 1))
+    for number in 2..=3 {
+      resumed = Clock.monotonic() - 1ms  // The fake kernel takes that long to notice.
+      obey_pause(() => {
+        expect clock.since(resumed).round_down(100ms) == allowance
+        fake_linux.set_write_count(tracker, number)
+      })
+    }
+  })
+
+  expect exit_code == 3 and logged("every attempt was abandoned")
+  expect signals() == "stop 10, cont 10, stop 10, cont 10, stop 10, cont 10"
+}
+
+// Returns the time from the next signal to stop until the one to resume.
+fn time_pause(meanwhile: fn() fails io.Error) -> Duration {
+  while not is_told_to_stop() { wait(1ms) }
+  start = Clock.monotonic()
+  meanwhile()
+  while is_told_to_stop() { wait(1ms) }
+  clock.since(start)
+}
+
+test "a process has half of the allowance to stop in" {
+  start_with_backup()
+  command = "{backup_command} --attempts 1 --max-pause 4s"
+  exit_code = run_beside(command, () => {
+    expect time_pause(() => {}).round_down(100ms) == 2s
+  })
+
+  expect exit_code == 3 and logged("these writers weren't stopped: [10]")
+  expect_resumed_with_old_backup()
+  expect run_beside(command, () => obey_pause(() => wait(1900ms))) == 0
+}
+
+test "wherever in a pause the allowance runs out, the pause ends there" {
+  start_with_backup()
+  allowance = 4ms * each(2..=25)
+  exit_code = run_beside("{backup_command} --attempts 1 --max-pause {allowance}", () => {
+    expect time_pause(() => fake_linux.set_state(tracker, tracker, "T")) <= allowance
+  })
+
+  if exit_code == 0 {
+    expect backed_up() == "1 1" and allowance > 8ms
+  } else {
+    expect exit_code == 3 and logged("the pause allowance ran out") and allowance < 100ms
+    expect_resumed_with_old_backup()
+  }
+}

@@ -47,6 +47,12 @@ pub fn attempt(
       }
   }
 
+  // The deadline is one allowance after a reading of the clock that precedes the stop.
+  claim before processes.stop(_) { Clock.monotonic called }
+  claim before copy_verified(_, _, _, _, deadline) {
+    Clock.monotonic.calls.first()?.result is some(start) and deadline == start + allowance
+  }
+
   // The watchdog's clock starts later than this one, so it doesn't cut short a copy that's in time.
   deadline = Clock.monotonic() + allowance
   guard = Watchdog.start(app.given, allowance)
