@@ -19,6 +19,16 @@ claim never uses ProcessControl except [pause.attempt, processes.resume]
 claim never uses Destination.keep_draft except [backup.run]
 claim never uses pause.attempt except [backup.run]
 
+// Nothing is ever killed, and a process is only stopped if the user named it for a backup.
+claim before ProcessControl.signal_exact(pid, _, signal) {
+  signal is :cont
+    or (signal is :stop and any cli.read<Options>(_, _, _, _, _) returned chosen {
+      chosen.command is :backup(_, _, _) and any named in chosen.pids { named == pid }
+    })
+}
+
+claim never uses ProcessControl except [ProcessControl.signal_exact]
+
 // Each command only runs if the command line names it, and then with just what that says.
 claim before backup.run(app, conditions, schedule, _) {
   any cli.read<Options>(_, _, _, _, _) returned chosen {

@@ -250,6 +250,17 @@ test "every given process is stopped and resumed, and a bystander isn't" {
   _ = fake_linux.spawn(stranger)
   expect run_beside("{backup_command} {start_helper(30)} {start_helper(5)}", obey_pauses) == 0
   expect signals() == "stop 5, stop 10, stop 30, cont 30, cont 10, cont 5"
+
+  // The watchdog knows them all, and is out of reach of what's sent to the tool's job.
+  expect Exec.calls == [["/proc/self/exe", "watchdog", "2000000", "5:100", "10:100", "30:100"]]
+  expect Exec.start_settings[0].group is :new_session and Exec.stdin_of(0) == "stopped\n"
+}
+
+test "if one process can't be stopped, those that were are resumed" {
+  start_with_backup()
+  _ = fake_linux.spawn(30)  // It shows in /proc, but has gone by the time that it's signaled.
+  expect run_tool("{backup_command} -p 30") == 1 and logged("process 30 has exited")
+  expect_resumed_with_old_backup()
 }
 
 test "the evidence comes from every given process, wherever it is among them" {

@@ -32,6 +32,9 @@ pub fn attempt(
   claim after processes.stop(_) returned _ { processes.resume(app.given) called }
   claim after processes.stop(_) failed _ { processes.resume(app.given) called }
 
+  // The watchdog may leave once it hears that the stops were sent, so none comes after that.
+  claim before processes.stop(_) { Watchdog.note_stops_sent never called }
+
   claim before copy_verified(_, _, _, _, _) {
     processes.stop(app.given) returned _ and processes.resume never called
   }

@@ -121,6 +121,8 @@ pub fn resume(given: [ProcessId]) {
     ProcessControl.signal_exact(process.pid, process.start_time, :cont) called
   }
 
+  claim before ProcessControl.signal_exact(_, _, signal) { signal is :cont }
+
   var failure: Error? = none
   for process in reverse given {
     match ProcessControl.signal_exact(process.pid, process.start_time, :cont) {

@@ -85,6 +85,10 @@ fn parse_id(text: Str) -> ProcessId? {
 }
 
 fn guard(given: [ProcessId], allowance: Duration) {
+  // Once it has said that it's ready, it never leaves without resuming them, whatever it reads.
+  claim after io.write_stdout(_) returned _ { processes.resume(given) called }
+  claim after Stdin.read(_) returned _ { processes.resume(given) called }
+
   var next_resume = Clock.monotonic() + allowance, were_stops_sent = false
   io.write_stdout("ready\n")
   loop {

@@ -21,7 +21,7 @@ fn time_watchdog() -> Duration {
 test "it resumes the application when the allowance is over" with Stdin = FakeStdin { input: [] } {
   Stdin.after(10ms, "stopped\n")
   Stdin.after(1h, "\n")
-  Signals.after(1s, :term)
+  Signals.after(1s, each(:term, :int, :hup, :quit))
   expect time_watchdog() == 2s and Process.sent_signals.size == 1
 }
 

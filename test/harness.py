@@ -49,6 +49,14 @@ def state(process):
     return read(f"/proc/{process.pid}/stat").rpartition(")")[2].split()[0]
 
 
+def children(process):
+    for pid in filter(str.isdigit, os.listdir("/proc")):
+        with contextlib.suppress(FileNotFoundError, ProcessLookupError):
+            stat = pathlib.Path(f"/proc/{pid}/stat").read_bytes()
+            if int(stat.rpartition(b")")[2].split()[1]) == process.pid:
+                yield int(pid)
+
+
 def wait_until(condition, seconds=20):
     deadline = time.monotonic() + seconds
     while not condition():

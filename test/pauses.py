@@ -6,7 +6,7 @@ import signal
 import subprocess
 
 from harness import (
-    application, back_up, case, expect_end, read, start_backup, state, wait_until, write,
+    application, back_up, case, children, expect_end, read, start_backup, state, wait_until, write,
 )
 
 
@@ -41,6 +41,21 @@ def the_tool_is_killed_during_the_pause():
 
     back_up(app, "--max-pause 1m")
     assert sorted(os.listdir("backup")) == ["backup-of", "current"]
+
+
+@case
+def the_watchdog_outlasts_a_service_stop_and_resumes_every_process():
+    app, second = application_with_backup(), application()
+    tool = start_backup(app, f"--pid {second.pid} --max-pause 1m")
+    wait_until(lambda: state(app) == state(second) == "T")
+    tool.send_signal(signal.SIGSTOP)
+    [watchdog] = children(tool)
+    for how in [signal.SIGTERM, signal.SIGINT, signal.SIGHUP, signal.SIGQUIT]:
+        os.kill(watchdog, how)
+    tool.kill()
+    expect_end(tool, -signal.SIGKILL, "")
+    expect_resumed_with_old_backup(app)
+    wait_until(lambda: state(second) == "S")
 
 
 @case
