@@ -4,6 +4,7 @@ import ./copying
 import ./destination { Destination }
 import ./observer { Observer }
 import ./pause
+import ./processes { ProcessId }
 import ./quiet { Conditions, Lull, Objection }
 
 pub data Schedule { learn: Duration, wait: Duration, allowance: Duration, attempts: Int }
@@ -41,6 +42,13 @@ pub fn run(
       and any Destination.new_draft(_) returned made { identical(made, target) }
   }
 
+  // No attempt starts while a writer that any search has found is alive and can't be stopped.
+  claim before pause.attempt(_, _, lull, _, _) {
+    lull.writers == app.given and every writer: ProcessId {
+      if observer.was_found(writer) { app.given.has(writer) or observer.has_exited(writer) }
+    }
+  }
+
   // There are no more attempts than the user allowed, and it doesn't give up on them early.
   claim pause.attempt.calls.size <= max(schedule.attempts, 0)
   claim if succeeds and result is :out_of_attempts { pause.attempt.calls.size >= schedule.attempts }
@@ -58,6 +66,8 @@ pub fn run(
   watcher.watch_for(schedule.learn)
   give_up_at = Clock.monotonic() + schedule.wait
   for number in 1..=schedule.attempts {
+    invariant watcher.application.given == app.given and watcher.accounts_for_all_found()
+
     draft = to.new_draft()
 
     // Between two attempts, the application runs for at least as long as it may have been paused.
@@ -87,7 +97,11 @@ fn wait_for_lull(
   earliest: MonotonicTime,
   latest: MonotonicTime,
 ) -> Lull? {
+  claim if succeeds { watcher.remembers_since(old watcher) }
+
   while Clock.monotonic() < latest {
+    invariant watcher.remembers_since(old watcher)
+
     watcher.look_again()
     if Clock.monotonic() >= earliest and watcher.promising_lull(allowance) is some(lull) {
       return lull

@@ -334,6 +334,22 @@ test "a writer that wasn't given holds the backup up until it exits, and is neve
   expect exit_code == 0 and backed_up() == "1 1"
 }
 
+test "a writer that was only seen while learning is remembered, until its pid is another's" {
+  start_tracker()
+  exit_code = run_beside("{backup_command} --learn 3s", () => {
+    wait(1s)
+    Surprise.other_writer.spring()
+    wait(1s)
+    fake_linux.close(stranger, 3)
+    wait(5s)
+    expect signals() == ""
+    _ = fake_linux.spawn(stranger, start_time: 200)
+    obey_pauses()
+  })
+
+  expect exit_code == 0 and signals() == "stop 10, cont 10"
+}
+
 test "an attempt is abandoned when its allowance runs out" {
   start_with_backup()
   for number in 0..100 { put("data/photo{number}", "x") }

@@ -17,7 +17,7 @@ pub Interrupted is Shown {
 }
 
 pub type Observer {
-  application: Application,
+  pub readonly application: Application,
   conditions: Conditions,
   pub readonly rhythm: Rhythm,
   // Writers that weren't given. Each stays known until it exits, since it may write again.
@@ -28,6 +28,29 @@ pub type Observer {
   looked_at: MonotonicTime,
   next_look: MonotonicTime,
   next_search: MonotonicTime,
+}
+
+pub spec fn was_found(writer: ProcessId) -> Bool {
+  any Application.find_writers(_, _) returned found { found.has(writer) }
+}
+
+pub spec fn has_exited(process: ProcessId) -> Bool {
+  any ProcessId.threads(asked) returned threads { asked == process and threads.is_empty() }
+}
+
+pub spec fn Observer.accounts_for(self, writer: ProcessId) -> Bool {
+  @application.given.has(writer) or @outsiders.has(writer) or has_exited(writer)
+}
+
+pub spec fn Observer.accounts_for_all_found(self) -> Bool {
+  every writer: ProcessId { not was_found(writer) or @accounts_for(writer) }
+}
+
+// No writer that was known then, or has been found since, is forgotten until it's seen to exit.
+pub spec fn Observer.remembers_since(self, earlier: Observer) -> Bool {
+  @application.given == earlier.application.given
+    and every outsider in earlier.outsiders { @accounts_for(outsider) }
+    and @accounts_for_all_found()
 }
 
 pub fn Observer.new(app: Application, conditions: Conditions) -> Observer {
@@ -45,12 +68,20 @@ pub fn Observer.new(app: Application, conditions: Conditions) -> Observer {
 }
 
 pub fn Observer.watch_for(edit self, time: Duration) {
+  claim if succeeds { @remembers_since(old self) }
+
   start = Clock.monotonic()
-  while clock.since(start) < time { @look_again() }
+  while clock.since(start) < time {
+    invariant @remembers_since(old self)
+
+    @look_again()
+  }
 }
 
 // Waits until the next look is due, and takes it.
 pub fn Observer.look_again(edit self) {
+  claim if succeeds { @remembers_since(old self) }
+
   if Clock.monotonic() >= @next_search { @search() }
   if tasks.sleep(@next_look - Clock.monotonic()) is not :woke { fail Interrupted {} }
 
@@ -80,14 +111,34 @@ fn Observer.disturbance_in(self, evidence: Evidence) -> Objection? {
 }
 
 fn Observer.search(edit self) {
+  claim if succeeds { @remembers_since(old self) }
+
   start = Clock.monotonic()
-  @outsiders.retain(outsider => not outsider.threads().is_empty())
-  for writer in @application.find_writers(@latest) { @note_writer(writer) }
+  @outsiders = still_alive(@outsiders)
+  @note_writers(@application.find_writers(@latest))
   @next_search = Clock.monotonic() + max(search_interval, clock.since(start) * 10)
 }
 
-fn Observer.note_writer(edit self, writer: ProcessId) {
-  if not @application.given.has(writer) { @outsiders.push_unique(writer) }
+fn still_alive(known: [ProcessId]) -> List<ProcessId> {
+  claim if succeeds {
+    every process in known { result.has(process) or has_exited(process) }
+  }
+
+  var alive = List<ProcessId>()
+  for process in known {
+    if not process.threads().is_empty() { alive.push(process) }
+  }
+
+  alive
+}
+
+fn Observer.note_writers(edit self, writers: [ProcessId]) {
+  claim every outsider in old @outsiders { @outsiders.has(outsider) }
+  claim every writer in writers { @application.given.has(writer) or @outsiders.has(writer) }
+
+  for writer in writers {
+    if not @application.given.has(writer) { @outsiders.push_unique(writer) }
+  }
 }
 
 // Returns the present lull, if it's worth a pause of this length.
@@ -100,10 +151,13 @@ pub fn Observer.promising_lull(self, pause: Duration) -> Lull? {
 }
 
 pub fn Observer.note_failed_attempt(edit self, objection: Objection) {
-  @rhythm.abandon_gap()
-  if objection is :still_running(writers) {
-    for writer in writers { @note_writer(writer) }
+  claim every outsider in old @outsiders { @outsiders.has(outsider) }
+  claim every writer: ProcessId {
+    if objection.names(writer) { @application.given.has(writer) or @outsiders.has(writer) }
   }
+
+  @rhythm.abandon_gap()
+  if objection is :still_running(writers) { @note_writers(writers) }
 }
 
 // Returns the likeliest reason that there has been no promising lull.

@@ -50,6 +50,19 @@ pub fn attempt(
       }
   }
 
+  // A writer that it finds and can't stop is always reported, even if time has run out too.
+  claim if fails Objection(objection) {
+    every Application.find_writers(_, _) returned found {
+      every writer in found { app.given.has(writer) or objection.names(writer) }
+    }
+  }
+
+  claim if succeeds {
+    every Application.find_writers(_, _) returned found {
+      every writer in found { app.given.has(writer) }
+    }
+  }
+
   // The deadline is one allowance after a reading of the clock that precedes the stop.
   claim before processes.stop(_) { Clock.monotonic called }
   claim before copy_verified(_, _, _, _, deadline) {

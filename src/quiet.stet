@@ -62,6 +62,10 @@ pub Objection is Shown {
   }
 }
 
+pub spec fn Objection.names(self, writer: ProcessId) -> Bool {
+  self is :still_running(writers) and writers.has(writer)
+}
+
 fn Conditions.allows(self, hold: Hold) -> Bool {
   match hold.way {
     :open | :mapped => @may_stay_open.matches(hold.file)
@@ -133,6 +137,12 @@ pub fn objection_to_pause(
     == (all_stand_still(lull.writers, stopped)
       and all_stand_still(found, stopped)
       and is_still_quiet(conditions, lull, stopped))
+
+  // It names each writer that the look didn't cover.
+  claim every writer in found {
+    any seen in stopped.processes { seen.id == writer }
+      or (result is some(objection) and objection.names(writer))
+  }
 
   writers = lull.writers + found.filter(writer => not lull.writers.has(writer))
   running = stopped.not_stopped(writers)
