@@ -30,7 +30,7 @@ pub fn add_thread(pid: Int, thread: Int) {
   set_state(pid, thread, "S")
 }
 
-fn status(pid: Int, thread: Int, state: Str, switches: Int) -> Text {
+pub fn status(pid: Int, thread: Int, state: Str, switches: Int) -> Text {
   "State:\t{state}\nTgid:\t{pid}\nPid:\t{thread}\n"
     + "voluntary_ctxt_switches:\t{switches}\nnonvoluntary_ctxt_switches:\t0\n"
 }

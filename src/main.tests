@@ -9,6 +9,7 @@ import system { FakeDisk, FakeEnv, FakeLog, FakeStdout, FileTime }
 import tasks
 import unix { FakeProcess }
 import ./fake_linux { put }
+import ./listing
 
 const tracker = 10
 const stranger = 20
@@ -533,5 +534,72 @@ test "wherever in a pause the allowance runs out, the pause ends there" {
   } else {
     expect exit_code == 3 and logged("the pause allowance ran out") and allowance < 100ms
     expect_resumed_with_old_backup()
+  }
+}
+
+// Like `obey_pause`, but makes no call on the disk, so that only the tool meets the disk's faults.
+fn obey_pause_unseen() {
+  status = "/proc/{tracker}/task/{tracker}/status"
+  while not is_told_to_stop() { wait(5ms) }
+  Fs.write_file(status, fake_linux.status(tracker, tracker, "T", 0))
+}
+
+fn list_data() -> List<listing.Entry> {
+  listing.list(io.Folder.open_to_read("data"), listing.Patterns {})
+}
+
+const hasty_command = "backup data backup -p 10 --learn 1ms --quiet-for 1ms --attempts 1"
+
+test "whichever call fails, the tracker is resumed, its data untouched and a whole backup left" {
+  start_with_backup()
+  data = list_data()
+  call = each(0..=600)
+  Fs.failing_calls = [call]
+  exit_code = run_beside(hasty_command, obey_pause_unseen)
+  expect call < 600 or Fs.failing_calls != []  // Or else the range is too short.
+  Fs.failing_calls = []
+
+  expect signals() is "" | "stop 10, cont 10"
+  expect list_data() == data
+  if exit_code == 0 {
+    expect backed_up() == "1 1"
+  } else if FileControl.swap_in never called {
+    expect backed_up() == "0 0"
+  } else {
+    expect backed_up() is "0 0" | "1 1"
+  }
+}
+
+test "a call that fails never hides a sign of a save" {
+  start_with_backup()
+  surprise = each(Surprise.other_writer, :descriptor)
+  call = each(0..=150)
+  exit_code = run_beside(hasty_command, () => {
+    while not is_told_to_stop() { wait(5ms) }
+    surprise.spring()
+    Fs.failing_calls = [call]
+    obey_pause_unseen()
+  })
+
+  expect call < 150 or Fs.failing_calls != []
+  Fs.failing_calls = []
+  expect exit_code != 0 and backed_up() == "0 0" and signals() == "stop 10, cont 10"
+}
+
+test "whenever the power fails, a whole backup is left, with its metadata" {
+  start_with_backup()
+  Fs.write_file("data/hulls/7", "new")
+  give_away("data/hulls/7", 0o640)
+  changes = each(0..=60)
+  Disk.power_loss_after = changes
+  exit_code = run_beside(hasty_command, obey_pause_unseen)
+  expect changes < 60 or exit_code == 0
+
+  Disk.restart(each(0..3))
+  if exit_code == 0 or backed_up() != "0 0" {
+    expect backed_up() == "1 1" and io.read_text("backup/current/hulls/7") == "new"
+    expect metadata("backup/current/hulls/7") == (7, 8, 0o640, long_ago)
+  } else {
+    expect io.list_names("backup/current") == ["index", "jobs"]
   }
 }
