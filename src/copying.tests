@@ -58,3 +58,23 @@ test "copying ends at the deadline, or when the disk is full" {
   Fs.free_bytes = 5000
   expect copy_data("full") fails io.Error { reason: :full, .. }
 }
+
+test "the deadline is minded inside a large file, and among entries that have no bytes" {
+  if each(true, false) {
+    Fs.files["data/jobs"] = List.filled(chunk_bytes * 3, u8(1))
+    expect copy_data("copy", 3ms) fails OutOfTime {}
+  } else {
+    io.make_folders("data/empty")
+    expect copy_data("copy", 0s) fails OutOfTime {}
+  }
+}
+
+test "files with one inode number on two disks are copied apart, and are private at first" {
+  Fs.files["data/a"] = [1]
+  Fs.files["data/b"] = [2]
+  [top, a, b] = list("data") else panic("there are two files")
+  entries = [top, a, Entry { ..b, id: FileId { device: a.id.device + 1, inode: a.id.inode } }]
+  target = io.Folder.open_or_create("copy")
+  copy_contents(io.Folder.open_to_read("data"), target, entries, Clock.monotonic() + 1m)
+  expect io.read("copy/b") == [2] and list("copy")[2].mode == 0o600
+}

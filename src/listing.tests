@@ -18,6 +18,7 @@ fn list_data(excluded: List<Text> = []) -> List<Entry> {
 test "a pattern is about the last name, unless it has a slash" {
   patterns = Patterns { wildcards: ["*.tmp", "hulls/draft-?"] }
   expect patterns.matches(each("a.tmp", ".tmp", "hulls/a.tmp", "hulls/draft-1"))
+  expect Patterns { wildcards: ["lock"] }.matches("old/hulls/lock")
   expect not patterns.matches(each("", "a.tmp/b", "draft-1", "old/hulls/draft-1"))
 }
 
@@ -40,4 +41,28 @@ test "a write shows even if it keeps the size and puts the time back" {
 test "a folder that can't be read isn't taken for an empty one" {
   file_details.chmod("data/hulls", 0)
   expect list_data() fails io.Error { reason: :denied, .. }
+}
+
+table Name | spelling: Str {
+  plain    | "a"
+  hidden   | ".b"
+  logs     | "logs"
+}
+
+type Folders = List<Name> where it.size <= 4
+
+test "every file is listed once, at any depth, unless it or a folder above it is excluded" (
+  places: List<Folders>,
+) {
+  io.remove_tree("data")
+  io.make_folders("data")
+  var expected = Set<Text>()
+  for folders in places + [[:plain, :hidden], [:hidden, :plain, :hidden], [:plain, :plain, :logs]] {
+    path = folders.map(name => "{name.spelling}/").join("") + "file"
+    Fs.write_file("data/{path}", [])
+    if not folders.has(:logs) and not path.starts_with("a/.b/") { expected.add(path) }
+  }
+
+  files = list_data(["logs", "a/.b"]).filter(entry => entry.kind is :file)
+  expect files.map(entry => entry.name).sorted() == expected.keys().sorted()
 }
