@@ -1,10 +1,12 @@
+import file_details
 import system { FakeDisk }
 import unix { FakeProcess }
+import ./application { Application }
 import ./fake_linux { open, put, spawn }
 
 fn disk() -> FakeDisk {
   var disk = FakeDisk.new()
-  for path in ["data/jobs", "data/lock", "elsewhere"] { disk.files[path] = [] }
+  for path in ["data/jobs", "data/lock", "data/hulls/old/.7", "elsewhere"] { disk.files[path] = [] }
   disk
 }
 
@@ -52,6 +54,9 @@ test "the search passes over a process that can't be inspected, but asking about
   _ = spawn(10)
   Fs.denied = ["/proc/10/task/10/fdinfo"]
   expect find_writers() == []
+  writer = spawn(20)
+  open(20, 3, "data/jobs")
+  expect find_writers() == [writer]
   expect held_by(10) fails io.Error { reason: :denied, .. }
 }
 
@@ -62,4 +67,55 @@ test "an inode that has left the data folder since the listing doesn't count" {
   io.rename("data/jobs", "elsewhere")
   open(10, 3, "elsewhere")
   expect files.find_writers() == []
+}
+
+type Who = Int where 10 <= it <= 12
+type Target = top | deep | outside
+data Use { pid: Who, target: Target, to_write: Bool, is_locked: Bool }
+type Uses = List<Use> where it.size <= 8
+
+test "the holds and writers are those of a plain model, among any descriptors" (uses: Uses) {
+  everyone: List<ProcessId> = [spawn(10), spawn(11), spawn(12)]
+  var expected = Set<Hold>()
+  for number, Use { pid, target, to_write, is_locked } in uses {
+    path: Path = match target {
+      :top => "data/jobs"
+      :deep => "data/hulls/old/.7"
+      :outside => "elsewhere"
+    }
+
+    open(pid, number, path, to_write, if is_locked { "WRITE" } else { "READ" })
+    file = "{path.display().strip_prefix("data/") else continue}"
+    if to_write { expected.add(Hold { pid, file, way: :open }) }
+    if is_locked { expected.add(Hold { pid, file, way: :locked }) }
+  }
+
+  app = Application { folder: "data", given: everyone }
+  evidence = app.look()
+  expect Set.of(evidence.holds) == expected
+  expect app.find_writers(evidence)
+    == everyone.filter(process => expected.any(hold => hold.pid == process.pid))
+}
+
+test "a descriptor that's closed while they're read doesn't hide the rest" {
+  _ = spawn(10)
+  file_details.make_symlink("gone", "/proc/10/task/10/fdinfo/3")
+  open(10, 4, "data/jobs")
+  expect held_by(10) == [Hold { pid: 10, file: "jobs", way: :open }]
+}
+
+test "holds are read from a live thread, when earlier ones have exited or gone" {
+  _ = spawn(10)
+  fake_linux.map(10, "data/jobs")
+  io.make_folders("/proc/10/task/11")
+  fake_linux.add_thread(10, 12)
+  io.rename("/proc/10/task/10/maps", "/proc/10/task/12/maps")
+  fake_linux.set_state(10, 10, "Z")
+  expect find_writers().map(writer => writer.pid) == [10]
+}
+
+test "a descriptor that can't be understood isn't taken for a harmless one" {
+  _ = spawn(10)
+  put("/proc/10/task/10/fdinfo/3", "flags:\t02\nmnt_id:\t10\n")
+  expect find_writers() fails processes.Error.unknown_format(_)
 }

@@ -49,3 +49,9 @@ test "no text makes a parser panic" (text: List<u8>) {
   _ = (parse_stat(text), parse_status(text), parse_io(text), parse_fdinfo(text))
   _ = (parse_writable_maps(text), parse_mountinfo(text))
 }
+
+test "a thread that's asleep, stuck on a disk or in a state unknown isn't stopped or gone" {
+  for letter in 0..256 {
+    expect (state_of(u8(letter)) is :running) == not "TtZX".bytes.has(u8(letter))
+  }
+}
