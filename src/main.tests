@@ -380,6 +380,28 @@ test "a process that something else has stopped is left that way" {
   expect logged("something else has stopped process 10")
 }
 
+test "one thread that a debugger holds is enough to be waited for, in any of the processes" {
+  start_tracker()
+  fake_linux.add_thread(tracker, 11)
+  fake_linux.set_state(tracker, 11, "t")
+  expect run_tool("{backup_command} --wait 1s {start_helper(each(5, 30))}") == 3 and signals() == ""
+  expect logged("something else has stopped process 10")
+}
+
+test "a last switch that's counted just after the stop isn't taken for a run" {
+  sim.set_max_delay(0ms)
+  start_tracker()
+  exit_code = run_beside("{backup_command} --attempts 1", () => {
+    while not is_told_to_stop() { wait(100us) }
+    fake_linux.set_state(tracker, tracker, "T")
+    wait(1500us)
+    expect is_told_to_stop() and Disk.copy_range never called
+    fake_linux.set_state(tracker, tracker, "T", switches: 1)
+  })
+
+  expect exit_code == 0
+}
+
 test "nothing is stopped without a watchdog" {
   start_tracker()
   Exec.register("/proc/self/exe", Script { code: 1 })
@@ -499,6 +521,14 @@ test "the tracker runs for a whole allowance between attempts, until they're use
 
   expect exit_code == 3 and logged("every attempt was abandoned")
   expect signals() == "stop 10, cont 10, stop 10, cont 10, stop 10, cont 10"
+}
+
+test "--wait covers all of the attempts together" {
+  start_tracker()
+  expect run_tool("{backup_command} --wait 5s --attempts 9") == 3 and logged("no quiet moment came")
+
+  // The tracker never stops, so each attempt takes 1 s and is followed by a rest of 2 s.
+  expect signals() == "stop 10, cont 10, stop 10, cont 10"
 }
 
 // Returns the time from the next signal to stop until the one to resume.

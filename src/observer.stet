@@ -82,6 +82,13 @@ pub fn Observer.watch_for(edit self, time: Duration) {
 pub fn Observer.look_again(edit self) {
   claim if succeeds { @remembers_since(old self) }
 
+  // The quiet starts again from nothing unless all is unchanged, and every thread free to run.
+  claim if succeeds and @rhythm.age != 0s {
+    quiet.is_unchanged(@conditions, old @latest, @latest) and every process in @latest.processes {
+      every thread in process.threads { thread.state is :running }
+    }
+  }
+
   if Clock.monotonic() >= @next_search { @search() }
   if tasks.sleep(@next_look - Clock.monotonic()) is not :woke { fail Interrupted {} }
 
@@ -145,6 +152,7 @@ fn Observer.note_writers(edit self, writers: [ProcessId]) {
 pub fn Observer.promising_lull(self, pause: Duration) -> Lull? {
   // No known writer is left out of it.
   claim if result is some(lull) { lull.writers == @application.given + @outsiders }
+  claim if result is some(lull) { lull.evidence == @latest and lull.length == @rhythm.age }
 
   if not @outsiders.is_empty() or not @rhythm.is_promising(pause) { return none }
   Lull { evidence: @latest, length: @rhythm.age, writers: @application.given }

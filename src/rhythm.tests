@@ -56,7 +56,8 @@ test "after a failed attempt, it waits for the next gap" {
 }
 
 test "an old rhythm is forgotten" {
-  gaps = List.filled_by(remembered_gaps + 1, i => if i == 0 { 1h } else { 1s })
+  gaps = List.filled_by(65, i => if i == 0 { 1h } else { 1s })
+  expect after_gaps(gaps[..64]).longest_gap() == 1h
   expect after_gaps(gaps).longest_gap() == 1s
 }
 
