@@ -28,7 +28,9 @@ test "someone else's files are never replaced" {
   Fs.files["backup/current/thesis"] = []
   expect back_up("1") fails Error.not_empty
   _ = Destination.open("other", "/data")
-  expect Destination.open("other", "/payroll") fails Error.other_data("/data")
+  expect Destination.open("other", each("/payroll", "/dat", "/data/old")) fails Error.other_data(
+    "/data"
+  )
 }
 
 test "a second run is refused while the first goes on" {
@@ -63,5 +65,18 @@ test "whichever change the disk refuses, a whole backup is left" {
   Fs.failing_changes = []
   _ = Destination.open("backup", "/data")
   Disk.restart(each(0..2))
+  expect versions() is "11" | "22"
+}
+
+test "a swap that a killed run never synced is made durable before the old backup goes" {
+  back_up("1")
+  folder = io.Folder.open_to_edit("backup")
+  folder.make_folders(draft)
+  for name in ["jobs", "index"] { folder.save("{draft}/{name}", "2") }
+  expect folder.swap(draft, current, durable: false)
+
+  Disk.power_loss_after = each(0..10)
+  _ = Destination.open("backup", "/data") catch _ {}
+  Disk.restart(each(0..20))
   expect versions() is "11" | "22"
 }

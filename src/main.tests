@@ -189,7 +189,8 @@ test "a user who can't give files away still gets a backup, with no set-id bits"
 
 test "folders that overlap are refused" {
   start_tracker()
-  expect run_tool("backup data {each("data", "data/backup", ".")} -p 10") == 1
+  file_details.make_symlink("data", "alias")
+  expect run_tool("backup data {each("data", "data/backup", ".", "alias/backup")} -p 10") == 1
   expect logged("inside the other") and io.list_names("data") == ["index", "jobs"]
 }
 
@@ -319,6 +320,43 @@ test "an abandoned attempt is followed by a better one" {
   })
 
   expect exit_code == 0 and backed_up() == "2 2" and Process.sent_signals.size == 4
+}
+
+test "a file that goes during the copy costs one attempt, and none of that draft is kept" {
+  start_with_backup()
+  for number in 0..10 { put("data/photo{number}", "x") }
+  exit_code = run_beside(backup_command, () => {
+    _ = tasks.all(obey_pauses, () => {
+      while not io.exists("backup/unfinished/photo0") { wait(100us) }
+      for number in reverse 0..10 { io.remove("data/photo{number}", durable: false) }
+    })
+  })
+
+  expect exit_code == 0 and logged("attempt 1 abandoned: the data folder changed")
+  expect backed_up() == "1 1" and io.list_names("backup/current") == ["index", "jobs"]
+}
+
+test "a backup belongs to its data folder, and not to a link that led there" {
+  start_with_backup()
+  io.make_folders("payroll")
+  file_details.make_symlink("data", "alias")
+  command = backup_command.replace("data", "alias")
+  expect run_beside(command, obey_pauses) == 0
+
+  io.remove("alias")
+  file_details.make_symlink("payroll", "alias")
+  expect run_tool(command) == 1 and logged("is for other data") and backed_up() == "1 1"
+}
+
+// Unlike `is_told_to_stop`, this can look back from inside a `before`.
+fn was_paused() -> Bool { ProcessControl.signal_exact.calls.last()?.args.what == :stop }
+
+test "the tracker is never kept waiting for a sync" {
+  start_tracker()
+  expect run_beside(backup_command, obey_pauses) == 0 and Disk.sync called
+  expect before Disk.sync(_) { not was_paused() }
+  expect before Disk.sync_yielding(_) { not was_paused() }
+  expect before FileControl.sync_filesystem(_) { not was_paused() }
 }
 
 test "a writer that wasn't given holds the backup up until it exits, and is never signaled" {
