@@ -1,4 +1,5 @@
 import system { FakeDisk }
+import tasks
 
 fn disk() -> FakeDisk {
   var disk = FakeDisk.new()
@@ -65,4 +66,17 @@ test "every file is listed once, at any depth, unless it or a folder above it is
 
   files = list_data(["logs", "a/.b"]).filter(entry => entry.kind is :file)
   expect files.map(entry => entry.name).sorted() == expected.keys().sorted()
+}
+
+test "a folder that goes while the listing is made doesn't end it" {
+  delay = 1ms * each(0..12)
+  (entries, _) = tasks.all(
+    () => list_data(),
+    () => {
+      _ = tasks.sleep(delay)
+      io.Folder.open_to_edit("data").remove_tree("logs", durable: false)
+    },
+  )
+
+  expect entries.any(entry => entry.name == "hulls/7.json")
 }

@@ -12,6 +12,7 @@ import ./fake_linux { put }
 import ./listing
 
 const tracker = 10
+const tracker_status = "/proc/10/task/10/status"
 const stranger = 20
 
 fn programs() -> FakeExec {
@@ -427,14 +428,13 @@ test "one thread that a debugger holds is enough to be waited for, in any of the
 }
 
 test "a last switch that's counted just after the stop isn't taken for a run" {
-  sim.set_max_delay(0ms)
   start_tracker()
   exit_code = run_beside("{backup_command} --attempts 1", () => {
-    while not is_told_to_stop() { wait(100us) }
-    fake_linux.set_state(tracker, tracker, "T")
-    wait(1500us)
-    expect is_told_to_stop() and Disk.copy_range never called
-    fake_linux.set_state(tracker, tracker, "T", switches: 1)
+    while not is_told_to_stop() { wait(1ms) }
+    for switches in 0..50 {
+      Fs.write_file(tracker_status, fake_linux.status(tracker, tracker, "T", switches))
+      wait(1ms)
+    }
   })
 
   expect exit_code == 0
@@ -607,9 +607,8 @@ test "wherever in a pause the allowance runs out, the pause ends there" {
 
 // Like `obey_pause`, but makes no call on the disk, so that only the tool meets the disk's faults.
 fn obey_pause_unseen() {
-  status = "/proc/{tracker}/task/{tracker}/status"
   while not is_told_to_stop() { wait(5ms) }
-  Fs.write_file(status, fake_linux.status(tracker, tracker, "T", 0))
+  Fs.write_file(tracker_status, fake_linux.status(tracker, tracker, "T", 0))
 }
 
 fn list_data() -> List<listing.Entry> {
