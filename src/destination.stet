@@ -49,6 +49,21 @@ pub fn Destination.open(path: Path, data_path: Str) -> Destination {
 
 // Removes all but the latest whole backup.
 pub fn Destination.tidy(self) {
+  // The backup is never removed or moved away, and nothing is removed until the names are synced.
+  claim never uses files except [
+    files.read,
+    io.Folder.rename,
+    io.Folder.sync,
+    io.Folder.remove_tree,
+  ]
+  claim before io.Folder.remove_tree(_, name, _) {
+    (name == draft or name == set_aside) and io.Folder.sync returned _
+  }
+
+  claim before io.Folder.rename(_, name, _, _) {
+    name == set_aside and io.Folder.exists(_, current) returned false
+  }
+
   if not @folder.exists(current) and @folder.exists(set_aside) {
     @folder.rename(set_aside, current)
   }
@@ -68,6 +83,11 @@ pub fn Destination.new_draft(self) -> io.Folder {
 
 // Makes the draft the backup. The previous one stays until `tidy`.
 pub fn Destination.keep_draft(self) {
+  // The draft is on the disk before the old backup makes way for it, and nothing is removed.
+  claim never uses files except [files.read, io.Folder.sync_tree, io.Folder.swap, io.Folder.rename]
+  claim before io.Folder.swap(_, _, _, _) { io.Folder.sync_tree(_, draft) returned _ }
+  claim before io.Folder.rename(_, _, _, _) { io.Folder.sync_tree(_, draft) returned _ }
+
   @folder.sync_tree(draft)
   if @folder.exists(current) {
     if @folder.swap(draft, current) { return }
