@@ -29,6 +29,15 @@ claim before ProcessControl.signal_exact(pid, _, signal) {
 
 claim never uses ProcessControl except [ProcessControl.signal_exact]
 
+// No file is changed unless the command is `backup`.
+claim never uses files except [files.read, back_up]
+
+claim before back_up(_, _, _, extra) {
+  any cli.read<Options>(_, _, _, _, _) returned chosen {
+    chosen.command is :backup(_, _, asked) and extra == asked
+  }
+}
+
 // Each command only runs if the command line names it, and then with just what that says.
 claim before backup.run(app, conditions, schedule, _) {
   any cli.read<Options>(_, _, _, _, _) returned chosen {
