@@ -47,10 +47,21 @@ Patterns have `*` and `?`, and each such option can be repeated. One with a slas
 
 ## What's proved
 
-- The backup is only replaced after an attempt that succeeded, under your own conditions.
-- Nothing is copied until a look after the stop has found every thread of every known writer stopped, your conditions met, and no change since the moment was picked. The rule that judges that look accepts all such evidence.
-- An attempt only succeeds if a look after the copy found the same threads and files, before its deadline.
-- Only the processes that the attempt was given are stopped, and only once a watchdog has started. Whether the attempt then succeeds or fails, each is sent the signal to resume.
-- `watch` signals no process and changes no file.
+| Proved | Where the proof stops, and the rest is only tested |
+|-|-|
+| A run uses the processes, conditions, exclusions and times in your options, and the four usual temporary files if you name none | Parsing the command line, the other defaults, and passing on DATA and TO |
+| Only processes that you named are stopped, only by `backup`, and only once a watchdog has started. The only signals that they get are to stop and to resume | Starting the watchdog |
+| Whether an attempt succeeds or fails, each is sent the signal to resume. A watchdog that has said it's ready also sends that before it ends | Telling the watchdog which processes to resume, when it acts, and its survival of the tool |
+| A process that's found to be a foreground job is only paused with `--allow-foreground`, and is only refused for that without it | Recognizing one, which is done once, as the run starts |
+| Each look has the holds, write counters and threads of every process that you named | Reading those from /proc, and listing the folder |
+| Once a search has found a writer that you didn't name, no attempt starts until it's seen to have exited | The search itself, how often it's made, and seeing an exit |
+| Nothing is copied until a look after the signal to stop has found every thread of every known writer stopped, your conditions met, and no change since the moment was picked. The rule that judges that look accepts all such evidence | Matching patterns, timing the quiet and choosing the gap |
+| An attempt only succeeds if a look after the copy found the same threads and all still quiet, less than one allowance after the attempt began | That a pause which runs long is cut short at its allowance |
+| There are at most `--attempts` pauses, and the clock is seen to move by a whole allowance between two | That `--learn` and `--wait` last as long as they say |
+| A copy only becomes the backup after its attempt succeeded, and the steps that copy the whole listing's contents, set its metadata and sync it have all succeeded | What those steps write |
+| Clearing away drafts never removes or moves TO/current | The backup's survival of a kill, a failing disk or a power cut |
+| `watch` stops no process and changes no file | What it reports |
 
-Those proofs are about the evidence as it was gathered. Gathering it is only tested: reading /proc and the folder, finding and remembering writers, matching patterns and timing the quiet. So are the choice of gap, the length of a pause, the watchdog, the copy itself, and the old backup's survival of a kill, a failing disk or a power cut. The tests in src/ use a simulated machine, and those in test/ use real processes. That no file outside TO is written is checked at run time.
+That a backup does get made when all is quiet is only tested, as is the refusal of folders that overlap. That no file outside TO is written is checked at run time.
+
+The tests in src/ use a simulated machine, where they also fail each file call of a whole run in turn, and cut the power at each change. Those in test/ use real processes.
