@@ -618,6 +618,7 @@ fn list_data() -> List<listing.Entry> {
 const hasty_command = "backup data backup -p 10 --learn 1ms --quiet-for 1ms --attempts 1"
 
 test "whichever call fails, the tracker is resumed, its data untouched and a whole backup left" {
+  set_time_limit(120s)
   start_with_backup()
   data = list_data()
   call = each(0..=600)
