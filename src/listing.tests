@@ -29,6 +29,12 @@ test "a folder comes before what it holds, and a link isn't followed" {
     == ["", "hulls", "jobs.db", "link", "hulls/7.json"]
 }
 
+test "excluding one folder's files doesn't exclude those of the folders in it" {
+  for name in ["logs/today.txt", "logs/inspections/7.txt"] { Fs.write_file("data/{name}", []) }
+  names = list_data(["logs/*.txt"]).map(entry => entry.name)
+  expect names.filter(name => name.ends_with(".txt")) == ["logs/inspections/7.txt"]
+}
+
 test "a write shows even if it keeps the size and puts the time back" {
   earlier = list_data()
   expect list_data() == earlier
