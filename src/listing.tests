@@ -23,6 +23,15 @@ test "a pattern is about the last name, unless it has a slash" {
   expect not patterns.matches(each("", "a.tmp/b", "draft-1", "old/hulls/draft-1"))
 }
 
+test "a wildcard stands for any part of a name, and never for a slash" {
+  path = "old/hulls/.7/a.json"
+  start = each(0..path.size)
+  end = each(start + 1..=path.size)
+  wildcard = each("*", "?".repeat(end - start))
+  pattern = "top/{path[..start]}{wildcard}{path[end..]}"
+  expect Patterns { wildcards: [pattern] }.matches("top/{path}") == not path[start..end].has('/')
+}
+
 test "a folder comes before what it holds, and a link isn't followed" {
   file_details.make_symlink("hulls", "data/link")
   expect list_data(["logs", "*.log"]).map(entry => entry.name)
