@@ -37,7 +37,7 @@ It needs Linux 5.14 or later. Run it as the application's user, or as root so th
 | No data file is open or mapped for writing | `--allow-open PATTERN` |
 | No data file has a write lock | `--allow-lock PATTERN` |
 
-Patterns have `*` and `?`, and each such option can be repeated. One with a slash matches the path below DATA, and any other matches a name at any depth. SQLite keeps its files open but locks them to save, so it needs just `--allow-open 'jobs.db*'`.
+Patterns have `*` and `?`, which never match a slash, and each such option can be repeated. One with a slash matches the path below DATA, and any other matches a name at any depth. SQLite keeps its files open but locks them to save, so it needs just `--allow-open 'jobs.db*'`.
 
 ## What it can't do
 

@@ -12,8 +12,20 @@ pub data Patterns { wildcards: List<Text> = [] }
 pub fn Patterns.matches(self, path: Str) -> Bool {
   name = path.cut_last('/').1 else path
   @wildcards.any(wildcard => {
-    glob.matches_wildcard(wildcard, if wildcard.contains("/") { path } else { name })
+    matches_each_name(wildcard, if wildcard.contains("/") { path } else { name })
   })
+}
+
+// As in a shell, `*` and `?` never match a slash.
+fn matches_each_name(wildcard: Str, path: Str) -> Bool {
+  (first, other_wildcards) = wildcard.cut('/')
+  (name, other_names) = path.cut('/')
+  if not glob.matches_wildcard(first, name) { return false }
+  match (other_wildcards, other_names) {
+    (some(wildcards), some(names)) => matches_each_name(wildcards, names)
+    (none, none) => true
+    else => false
+  }
 }
 
 pub data FileId { device: Int, inode: Int }
