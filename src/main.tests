@@ -349,6 +349,26 @@ test "a backup belongs to its data folder, and not to a link that led there" {
   expect run_tool(command) == 1 and logged("is for other data") and backed_up() == "1 1"
 }
 
+// Makes a backup of the tracker's data, and returns a command that reaches that by a link.
+fn start_with_alias() -> Text {
+  start_with_backup()
+  for name in ["jobs", "index"] { Fs.write_file("payroll/{name}", "wages") }
+  file_details.make_symlink("data", "alias")
+  file_details.make_symlink("payroll", "other-alias")
+  backup_command.replace("data", "alias")
+}
+
+test "a link that's turned to other data during the run doesn't cost the backup" {
+  exit_code = run_beside(start_with_alias(), () => {
+    wait(500ms)
+    io.rename("other-alias", "alias")
+    obey_pauses()
+  })
+
+  expect backed_up() == "0 0"
+  expect exit_code == 1 and logged("is for other data") and signals() == ""
+}
+
 // Unlike `is_told_to_stop`, this can look back from inside a `before`.
 fn was_paused() -> Bool { ProcessControl.signal_exact.calls.last()?.args.what == :stop }
 
