@@ -369,6 +369,22 @@ test "a link that's turned to other data during the run doesn't cost the backup"
   expect exit_code == 1 and logged("is for other data") and signals() == ""
 }
 
+test "whenever the link is turned, and even if it's turned back, only the data is ever kept" {
+  command = "{start_with_alias()} --learn 50ms --quiet-for 50ms --max-pause 200ms"
+  (delay, stay) = (10ms * each(0..30), each(100ms, 200ms, 300ms, 1h))
+  exit_code = run_beside(command, () => {
+    _ = tasks.all(obey_pauses, () => {
+      for time in [delay, stay] {
+        wait(time)
+        _ = io.Folder.open_to_edit(".").swap("alias", "other-alias", durable: false)
+      }
+    })
+  })
+
+  expect backed_up() == if exit_code == 0 { "1 1" } else { "0 0" }
+  expect exit_code == 0 or logged("is for other data")
+}
+
 // Unlike `is_told_to_stop`, this can look back from inside a `before`.
 fn was_paused() -> Bool { ProcessControl.signal_exact.calls.last()?.args.what == :stop }
 
