@@ -1,5 +1,6 @@
 // The application that's being backed up, and how evidence about it is gathered.
 import io
+import unix
 import ./holds { DataFiles }
 import ./listing { Patterns }
 import ./processes { ProcessId }
@@ -44,13 +45,22 @@ pub fn Application.look(self) -> Evidence {
 
   // The folder is opened anew each time, since a save may replace all of it.
   folder = io.Folder.open_to_read(@folder)
+  location = real_path(folder)
   entries = listing.list(folder, @excluded)
   files = DataFiles.new(folder, entries)
   Evidence {
+    location,
     entries,
     holds: @given.flat_map(process => files.held_by(process.pid)),
     counters: @given.map(process => process.write_counters()),
     processes: @states(),
+  }
+}
+
+fn real_path(folder: io.Folder) -> Text {
+  match FileInfo.real_path_of(folder.handle) {
+    :ok(path) => path
+    :failed(reason) => fail folder.error("", reason)
   }
 }
 

@@ -42,6 +42,9 @@ pub fn run(
       and any Destination.new_draft(_) returned made { identical(made, target) }
   }
 
+  // The folder that it sets out to copy is the one that the backup is of.
+  claim before pause.attempt(_, _, lull, _, _) { lull.evidence.location == to.data_path }
+
   // No attempt starts while a writer that any search has found is alive and can't be stopped.
   claim before pause.attempt(_, _, lull, _, _) {
     lull.writers == app.given and every writer: ProcessId {
@@ -74,6 +77,9 @@ pub fn run(
     rest = if number == 1 { 0s } else { schedule.allowance }
     lull = wait_for_lull(edit watcher, schedule.allowance, Clock.monotonic() + rest, give_up_at)
       else return :no_quiet_moment(watcher.obstacle())
+
+    // A link on the way to the data may have been changed since the run began.
+    if lull.evidence.location != to.data_path { fail destination.Error.other_data(to.data_path) }
 
     paused_for = pause.attempt(
       app, conditions, lull, schedule.allowance, draft,

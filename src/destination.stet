@@ -25,7 +25,7 @@ pub Error is Shown {
   }
 }
 
-pub type Destination { folder: io.Folder, lock: io.Lock }
+pub type Destination { folder: io.Folder, lock: io.Lock, pub readonly data_path: Text }
 
 // Opens or creates the folder for this run alone, and clears up after a run that was killed.
 pub fn Destination.open(path: Path, data_path: Str) -> Destination {
@@ -42,7 +42,7 @@ pub fn Destination.open(path: Path, data_path: Str) -> Destination {
     folder.save(marker, "{data_path}\n")
   }
 
-  destination = Destination { folder, lock }
+  destination = Destination { folder, lock, data_path }
   destination.tidy()
   destination
 }

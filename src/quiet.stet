@@ -16,6 +16,7 @@ pub data Conditions {
 
 // What one look found in the data folder and in the given processes.
 pub data Evidence {
+  location: Text = "",  // the real path of the folder that was listed
   entries: List<Entry> = [],
   holds: List<Hold> = [],
   counters: List<WriteCounters> = [],
