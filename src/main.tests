@@ -563,6 +563,21 @@ test "a shell's foreground job is only paused with --allow-foreground" {
   }
 }
 
+test "a job that's brought to the foreground later in the run isn't paused either" {
+  start_with_backup()
+  is_between_attempts = each(false, true)
+  exit_code = run_beside(backup_command, () => {
+    wait(500ms)
+    if is_between_attempts { obey_pause(() => Surprise.write.spring()) }
+    fake_linux.make_shell_job(tracker, true)
+    Process.sent_signals.clear()
+    obey_pauses()
+  })
+
+  expect signals() == "" and backed_up() == "0 0"
+  expect exit_code == 1 and logged("process 10 is a shell's foreground job")
+}
+
 test "it learns for --learn before any pause, and then looks for a moment for --wait" {
   sim.set_max_delay(0ms)
   start_tracker()
