@@ -93,6 +93,13 @@ fn back_up(app: Application, to: Path, chosen: Options, extra: BackupOptions) ->
     }
   }
 
+  // A job can come to the foreground at any time, so that's asked again after the latest look.
+  claim before pause.attempt(_, _, _, _, _) {
+    extra.allow_foreground or after Application.look(_) returned _ {
+      every process in app.given { processes.ProcessId.is_foreground_job(process) returned false }
+    }
+  }
+
   claim if fails Refusal.foreground_job(_) {
     not extra.allow_foreground and processes.ProcessId.is_foreground_job returned true
   }
