@@ -52,7 +52,7 @@ Patterns have `*` and `?`, which never match a slash, and each such option can b
 | A run uses the processes, conditions, exclusions and times in your options, and the four usual temporary files if you name none | Parsing the command line, the other defaults, and passing on DATA and TO |
 | Only processes that you named are stopped, only by `backup`, and only once a watchdog has started. The only signals that they get are to stop and to resume | Starting the watchdog |
 | Whether an attempt succeeds or fails, each is sent the signal to resume. A watchdog that has said it's ready also sends that before it ends | Telling the watchdog which processes to resume, when it acts, and its survival of the tool |
-| A process that's found to be a foreground job is only paused with `--allow-foreground`, and is only refused for that without it | Recognizing one, which is done once, as the run starts |
+| Without `--allow-foreground`, each pause follows a new check that none of the processes is a foreground job. With it, none is refused for that | Recognizing one |
 | Each look has the holds, write counters and threads of every process that you named | Reading those from /proc, and listing the folder |
 | Once a search has found a writer that you didn't name, no attempt starts until it's seen to have exited | The search itself, how often it's made, and seeing an exit |
 | Nothing is copied until a look after the signal to stop has found every thread of every known writer stopped, your conditions met, and no change since the moment was picked. The rule that judges that look accepts all such evidence | Matching patterns, timing the quiet and choosing the gap |

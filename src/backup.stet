@@ -7,7 +7,13 @@ import ./pause
 import ./processes { ProcessId }
 import ./quiet { Conditions, Lull, Objection }
 
-pub data Schedule { learn: Duration, wait: Duration, allowance: Duration, attempts: Int }
+pub data Schedule {
+  learn: Duration,
+  wait: Duration,
+  allowance: Duration,
+  attempts: Int,
+  allows_foreground: Bool,
+}
 
 pub type Outcome =
   | kept(files: Size, paused_for: Duration)
@@ -45,6 +51,18 @@ pub fn run(
   // The folder that it sets out to copy is the one that the backup is of.
   claim before pause.attempt(_, _, lull, _, _) { lull.evidence.location == to.data_path }
 
+  // A job can come to the foreground at any time, so that's asked again after the latest look.
+  claim before pause.attempt(_, _, _, _, _) {
+    schedule.allows_foreground
+      or after Application.look(_) returned _ {
+        every process in app.given { ProcessId.is_foreground_job(process) returned false }
+      }
+  }
+
+  claim if fails processes.ForegroundJob { .. } {
+    not schedule.allows_foreground and ProcessId.is_foreground_job returned true
+  }
+
   // No attempt starts while a writer that any search has found is alive and can't be stopped.
   claim before pause.attempt(_, _, lull, _, _) {
     lull.writers == app.given and every writer: ProcessId {
@@ -78,8 +96,9 @@ pub fn run(
     lull = wait_for_lull(edit watcher, schedule.allowance, Clock.monotonic() + rest, give_up_at)
       else return :no_quiet_moment(watcher.obstacle())
 
-    // A link on the way to the data may have been changed since the run began.
+    // Since the run began, a link to the data may have been changed, or a job brought forward.
     if lull.evidence.location != to.data_path { fail destination.Error.other_data(to.data_path) }
+    if not schedule.allows_foreground { processes.refuse_foreground_jobs(app.given) }
 
     paused_for = pause.attempt(
       app, conditions, lull, schedule.allowance, draft,

@@ -48,6 +48,7 @@ claim before backup.run(app, conditions, schedule, _) {
       and schedule.allowance == chosen.max_pause
       and schedule.wait == extra.wait
       and schedule.attempts == extra.attempts
+      and schedule.allows_foreground == extra.allow_foreground
   }
 }
 
@@ -74,15 +75,10 @@ spec fn is_named_by(chosen: Options, app: Application) -> Bool {
 const failed: u8 = 1
 const not_quiet: u8 = 3
 
-type Refusal = folders_overlap | foreground_job(Int)
+data FoldersOverlap {}
 
-Refusal is Shown {
-  fn text(self) -> LogLine {
-    match self {
-      :folders_overlap => "neither DATA nor TO may be inside the other"
-      :foreground_job(pid) => "process {pid} is a shell's foreground job, and a pause would cost it its terminal (see --allow-foreground)"
-    }
-  }
+FoldersOverlap is Shown {
+  fn text(self) -> LogLine { "neither DATA nor TO may be inside the other" }
 }
 
 fn back_up(app: Application, to: Path, chosen: Options, extra: BackupOptions) -> Outcome {
@@ -93,29 +89,19 @@ fn back_up(app: Application, to: Path, chosen: Options, extra: BackupOptions) ->
     }
   }
 
-  // A job can come to the foreground at any time, so that's asked again after the latest look.
-  claim before pause.attempt(_, _, _, _, _) {
-    extra.allow_foreground or after Application.look(_) returned _ {
-      every process in app.given { processes.ProcessId.is_foreground_job(process) returned false }
-    }
-  }
-
-  claim if fails Refusal.foreground_job(_) {
+  claim if fails processes.ForegroundJob { .. } {
     not extra.allow_foreground and processes.ProcessId.is_foreground_job returned true
   }
 
-  if io.is_within(to, app.folder) or io.is_within(app.folder, to) { fail Refusal.folders_overlap }
-  for process in app.given {
-    if not extra.allow_foreground and process.is_foreground_job() {
-      fail Refusal.foreground_job(process.pid)
-    }
-  }
+  if io.is_within(to, app.folder) or io.is_within(app.folder, to) { fail FoldersOverlap {} }
+  if not extra.allow_foreground { processes.refuse_foreground_jobs(app.given) }
 
   schedule = Schedule {
     learn: chosen.learn,
     wait: extra.wait,
     allowance: chosen.max_pause,
     attempts: extra.attempts,
+    allows_foreground: extra.allow_foreground,
   }
 
   backups = Destination.open(to, io.real_path(app.folder))

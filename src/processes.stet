@@ -103,6 +103,26 @@ pub fn ProcessId.is_foreground_job(self) -> Bool {
   own.group == own.foreground_group and parent.session == own.session and parent.group != own.group
 }
 
+pub data ForegroundJob { pid: Int }
+
+pub ForegroundJob is Shown {
+  fn text(self) -> LogLine {
+    "process {@pid} is a shell's foreground job, and a pause would cost it its terminal (see --allow-foreground)"
+  }
+}
+
+pub fn refuse_foreground_jobs(given: [ProcessId]) {
+  claim if succeeds {
+    every process in given { ProcessId.is_foreground_job(process) returned false }
+  }
+
+  claim if fails ForegroundJob { .. } { ProcessId.is_foreground_job returned true }
+
+  for process in given {
+    if process.is_foreground_job() { fail ForegroundJob { pid: process.pid } }
+  }
+}
+
 // Asks the processes to stop, which they do a little later. Parents go first here and last in
 // `resume`, so that none is running to see its child stopped.
 pub fn stop(given: [ProcessId]) {
