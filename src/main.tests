@@ -516,6 +516,24 @@ test "the quiet has to last for as long as the user asked, whatever broke it" {
   expect exit_code == 0
 }
 
+const patient_command = "{backup_command} --quiet-for 3s --ignore-counters"
+
+test "the time in an abandoned pause doesn't count as quiet" {
+  start_tracker()
+  exit_code = run_beside(patient_command, () => {
+    obey_pause(() => {
+      Surprise.lock.spring()
+      wait(900ms)
+    })
+
+    unlocked = Clock.monotonic()
+    fake_linux.close(tracker, 3)
+    obey_pause(() => { expect clock.since(unlocked) >= 3s })
+  })
+
+  expect exit_code == 0
+}
+
 test "the usual temporary files hold a backup up, unless --temp names others" {
   start_tracker()
   name = each("jobs.tmp", "jobs.temp", "hulls/7.part", "jobs.db-journal")
