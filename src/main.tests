@@ -534,6 +534,29 @@ test "the time in an abandoned pause doesn't count as quiet" {
   expect exit_code == 0
 }
 
+test "a sign that leaves no trace restarts the quiet when it ends, whenever it was seen" {
+  start_tracker()
+  sign = each<Surprise?>(:descriptor, :mapping, :lock, none)  // With none, a debugger holds it.
+  (is_in_pause, length) = (each(true, false), 7ms * each(0..5))
+  exit_code = run_beside(patient_command, () => {
+    while is_in_pause and not is_told_to_stop() { wait(5ms) }
+    if sign is some(hold) { hold.spring() } else { fake_linux.set_state(tracker, tracker, "t") }
+    while is_told_to_stop() { wait(1ms) }
+    wait(if is_in_pause { length } else { 500ms + length })
+
+    ended = Clock.monotonic()
+    match sign {
+      none => Fs.write_file(tracker_status, fake_linux.status(tracker, tracker, "S", 0))
+      some(:mapping) => Fs.write_file("/proc/10/task/10/maps", "")
+      some(_) => fake_linux.close(tracker, 3)
+    }
+
+    obey_pause(() => { expect clock.since(ended) >= 3s })
+  })
+
+  expect exit_code == 0
+}
+
 test "the usual temporary files hold a backup up, unless --temp names others" {
   start_tracker()
   name = each("jobs.tmp", "jobs.temp", "hulls/7.part", "jobs.db-journal")
