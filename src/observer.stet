@@ -25,7 +25,8 @@ pub type Observer {
   // The last thing that was seen to break the quiet.
   pub readonly disturbance: Objection? = none,
   latest: Evidence,
-  looked_at: MonotonicTime,
+  // This is none after a stop, ours or another's, so that no time counts as quiet until a new look.
+  looked_at: MonotonicTime?,
   next_look: MonotonicTime,
   next_search: MonotonicTime,
 }
@@ -95,15 +96,17 @@ pub fn Observer.look_again(edit self) {
   start = Clock.monotonic()
   evidence = @application.look()
   now = Clock.monotonic()
+  elapsed = now - (@looked_at else now)
+  @looked_at = now
   if @disturbance_in(evidence) is some(disturbance) {
-    @rhythm.saw_save(now - @looked_at)
+    @rhythm.saw_save(elapsed)
     @disturbance = disturbance
+    if disturbance is :already_stopped(_) { @looked_at = none }
   } else {
-    @rhythm.saw_quiet(now - @looked_at)
+    @rhythm.saw_quiet(elapsed)
   }
 
   @latest = evidence
-  @looked_at = now
   @next_look = now + max(look_interval, (now - start) * 2)
 }
 
@@ -165,6 +168,7 @@ pub fn Observer.note_failed_attempt(edit self, objection: Objection) {
   }
 
   @rhythm.abandon_gap()
+  @looked_at = none
   if objection is :still_running(writers) { @note_writers(writers) }
 }
 
