@@ -337,6 +337,21 @@ test "a file that goes during the copy costs one attempt, and none of that draft
   expect backed_up() == "1 1" and io.list_names("backup/current") == ["index", "jobs"]
 }
 
+test "a save that replaces the whole data folder is waited out" {
+  start_with_backup()
+  for name in ["jobs", "index"] { Fs.write_file("next/{name}", "2") }
+  exit_code = run_beside(backup_command, () => {
+    wait(200ms)
+    io.rename("data", "last")
+    wait(2s)
+    expect signals() == ""
+    io.rename("next", "data")
+    obey_pauses()
+  })
+
+  expect exit_code == 0 and backed_up() == "2 2"
+}
+
 test "a backup belongs to its data folder, and not to a link that led there" {
   start_with_backup()
   io.make_folders("payroll")

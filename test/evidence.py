@@ -130,3 +130,23 @@ def processes_and_threads_that_come_and_go_are_no_trouble():
     """)
     for _ in range(10):
         back_up(app)
+
+
+@case
+def a_save_that_puts_a_link_in_place_of_a_folder_is_waited_out():
+    os.makedirs("data/hulls/old")
+    os.symlink("/", "link")
+    app = application("""
+        ready()
+        while not os.path.exists("backup/unfinished"):
+            time.sleep(0.001)
+        end = time.monotonic() + 2
+        while time.monotonic() < end:
+            for away, back in [("folder", "link"), ("link", "folder")]:
+                os.rename("data/hulls", away)
+                os.rename(back, "data/hulls")
+        os.remove("data/save.tmp")
+    """)
+    write("data/save.tmp", "")
+    back_up(app)
+    assert os.listdir("backup/current/hulls") == ["old"]
