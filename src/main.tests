@@ -352,6 +352,38 @@ test "a save that replaces the whole data folder is waited out" {
   expect exit_code == 0 and backed_up() == "2 2"
 }
 
+type StandIn = nothing | file | link | closed_folder
+
+test "whatever a save puts in place of any part of the data, and whenever, it's waited out" {
+  set_time_limit(120s)
+  start_tracker()
+  Fs.write_file("data/hulls/old/7", "hull")
+  (path, stand_in) = (each("data", "data/hulls", "data/jobs"), each(StandIn.all))
+  match stand_in {
+    :nothing => {}
+    :file => put("stand-in", "")
+    :link => file_details.make_symlink("nowhere", "stand-in")
+    :closed_folder => io.Folder.open_to_edit(".").make_folders("stand-in", mode: 0o200)
+  }
+
+  delay = 10ms * each(0..25)
+  exit_code = run_beside("{backup_command} --learn 1ms --quiet-for 100ms --max-pause 200ms", () => {
+    _ = tasks.all(obey_pauses, () => {
+      here = io.Folder.open_to_edit(".")
+      while not io.exists("backup/unfinished") { wait(1ms) }
+      wait(delay)
+      here.rename(path, "away", durable: false)
+      if stand_in != :nothing { here.rename("stand-in", path, durable: false) }
+      wait(50ms)
+      if stand_in != :nothing { here.rename(path, "stand-in", durable: false) }
+      here.rename("away", path, durable: false)
+    })
+  })
+
+  expect exit_code == 0 and backed_up() == "0 0"
+  expect io.read_text("backup/current/hulls/old/7") == "hull"
+}
+
 test "a backup belongs to its data folder, and not to a link that led there" {
   start_with_backup()
   io.make_folders("payroll")
