@@ -20,6 +20,7 @@
 - A process that something else has stopped, or that a debugger holds, is waited for and not resumed.
 - A pattern with an empty, `.` or `..` part could never match, and is refused. The empty pattern stands for DATA itself, as in `--allow-lock ''`.
 - If a given process exits, the run fails.
+- So it does if DATA is missing, or partly unreadable, as it starts. Later on that counts as a save, and is waited out.
 - A process that this user may not inspect isn't known as a writer. Its changes to the data still break the quiet.
 - TO has to be new, empty, or made by this tool for the same DATA, whose path is in TO/backup-of. It's made private to its owner. Neither folder may be inside the other, and a second run on the same TO is refused.
 - TO needs room for two copies, on a disk that keeps Unix modes.

@@ -4,7 +4,7 @@ import unix
 import ./holds { DataFiles }
 import ./listing { Patterns }
 import ./processes { ProcessId }
-import ./quiet { Evidence, ProcessState }
+import ./quiet { Evidence, ProcessState, blame_save }
 
 pub data Application { folder: Path, excluded: Patterns = Patterns {}, given: List<ProcessId> }
 
@@ -44,9 +44,9 @@ pub fn Application.look(self) -> Evidence {
   claim if succeeds { Application.states(self) returned result.processes }
 
   // The folder is opened anew each time, since a save may replace all of it.
-  folder = io.Folder.open_to_read(@folder)
-  location = real_path(folder)
-  entries = listing.list(folder, @excluded)
+  folder = io.Folder.open_to_read(@folder) catch e { blame_save(e) }
+  location = real_path(folder) catch e { blame_save(e) }
+  entries = listing.list(folder, @excluded) catch e { blame_save(e) }
   files = DataFiles.new(folder, entries)
   Evidence {
     location,
@@ -66,6 +66,6 @@ fn real_path(folder: io.Folder) -> Text {
 
 // Searches the whole machine for processes that hold the files in `evidence`.
 pub fn Application.find_writers(self, evidence: Evidence) -> List<ProcessId> {
-  folder = io.Folder.open_to_read(@folder)
+  folder = io.Folder.open_to_read(@folder) catch e { blame_save(e) }
   DataFiles.new(folder, evidence.entries).find_writers()
 }

@@ -6,6 +6,7 @@ import unix
 import ./listing { Entry, FileId }
 import ./processes { ProcessId, list_numbers, read_proc }
 import ./procfs
+import ./quiet { blame_save }
 
 pub table Way | phrase: LogLine {
   open        | "open for writing"
@@ -54,7 +55,8 @@ fn DataFiles.name_of(self, id: FileId) -> Text? {
   name = try @names.get(id)
 
   // The file may have been removed since the listing, and its inode given to an unrelated one.
-  if @folder.stat(name)?.inode == id.inode { name } else { none }
+  present = @folder.stat(name) catch e { blame_save(e) }
+  if present?.inode == id.inode { name } else { none }
 }
 
 fn DataFiles.name_behind(self, descriptor: procfs.Descriptor, thread_folder: Path) -> Text? {

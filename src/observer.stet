@@ -25,7 +25,7 @@ pub type Observer {
   // The last thing that was seen to break the quiet.
   pub readonly disturbance: Objection? = none,
   latest: Evidence,
-  // This is none after a stop, ours or another's, so that no time counts as quiet until a new look.
+  // This is none after any stop or a failed look, so that no time counts as quiet until a new look.
   looked_at: MonotonicTime?,
   next_look: MonotonicTime,
   next_search: MonotonicTime,
@@ -94,20 +94,27 @@ pub fn Observer.look_again(edit self) {
   if tasks.sleep(@next_look - Clock.monotonic()) is not :woke { fail Interrupted {} }
 
   start = Clock.monotonic()
-  evidence = @application.look()
+  seen = @take_look() catch Objection(objection) { objection }
   now = Clock.monotonic()
   elapsed = now - (@looked_at else now)
   @looked_at = now
-  if @disturbance_in(evidence) is some(disturbance) {
+  if seen is some(disturbance) {
     @rhythm.saw_save(elapsed)
     @disturbance = disturbance
-    if disturbance is :already_stopped(_) { @looked_at = none }
+    if disturbance is :already_stopped(_) | :unreadable(_) { @looked_at = none }
   } else {
     @rhythm.saw_quiet(elapsed)
   }
 
-  @latest = evidence
   @next_look = now + max(look_interval, (now - start) * 2)
+}
+
+// Returns what has broken the quiet since the look before, if anything has.
+fn Observer.take_look(edit self) -> Objection? {
+  evidence = @application.look()
+  disturbance = @disturbance_in(evidence)
+  @latest = evidence
+  disturbance
 }
 
 fn Observer.disturbance_in(self, evidence: Evidence) -> Objection? {
@@ -125,7 +132,10 @@ fn Observer.search(edit self) {
 
   start = Clock.monotonic()
   @outsiders = still_alive(@outsiders)
-  @note_writers(@application.find_writers(@latest))
+
+  // If a save is in the way, the search stays due.
+  found = @application.find_writers(@latest) catch Objection(_) { return }
+  @note_writers(found)
   @next_search = Clock.monotonic() + max(search_interval, clock.since(start) * 10)
 }
 

@@ -165,9 +165,9 @@ fn copy_verified(
   ) catch e {
     match e {
       copying.OutOfTime(_) => fail Objection.out_of_time
-      io.Error(error) => if error.reason is :missing | :changed {
-        fail Objection.files_changed
-      } else {
+      io.Error(error) => {
+        // If a writer that nobody knew got in the way, another attempt may do better.
+        if app.look().entries != stopped.entries { fail Objection.files_changed }
         fail error
       }
     }

@@ -1,5 +1,6 @@
 // The rules for what counts as quiet, and for when a pause can be trusted. They only judge evidence
 // that others have gathered.
+import io
 import ./holds { Hold }
 import ./listing { Entry, Patterns }
 import ./processes { ProcessId }
@@ -33,6 +34,7 @@ pub data Lull { evidence: Evidence, length: Duration, writers: List<ProcessId> }
 pub type Objection =
   | temporary_file(Text)
   | held(Hold)
+  | unreadable(io.Error)
   | files_changed
   | holds_changed
   | counters_changed
@@ -49,6 +51,7 @@ pub Objection is Shown {
       :temporary_file(name) => "the temporary file {name} exists"
       :held(Hold { pid, file: "", way }) => "process {pid} has the data folder {way.phrase}"
       :held(Hold { pid, file, way }) => "process {pid} has {file} {way.phrase}"
+      :unreadable(failure) => "the data couldn't be read: {failure}"
       :files_changed => "the data folder changed"
       :holds_changed => "a data file was opened, closed, locked or unlocked"
       :counters_changed => "the write counters moved"
@@ -65,6 +68,16 @@ pub Objection is Shown {
 
 pub spec fn Objection.names(self, writer: ProcessId) -> Bool {
   self is :still_running(writers) and writers.has(writer)
+}
+
+// Passes on a failure to read the data, as an Objection if a save could have caused it by moving or
+// replacing something. A link that has just taken a folder's place gives `denied`.
+pub fn blame_save(take failure: io.Error) -> never {
+  if failure.reason is :missing | :not_folder | :link | :denied {
+    fail Objection.unreadable(failure)
+  }
+
+  fail failure
 }
 
 fn Conditions.allows(self, hold: Hold) -> Bool {
