@@ -1,5 +1,6 @@
 import file_details
 import system { FakeDisk }
+import tasks
 import unix { FakeProcess }
 import ./application { Application }
 import ./fake_linux { open, put, spawn }
@@ -102,6 +103,23 @@ test "a descriptor that's closed while they're read doesn't hide the rest" {
   file_details.make_symlink("gone", "/proc/10/task/10/fdinfo/3")
   open(10, 4, "data/jobs")
   expect held_by(10) == [Hold { pid: 10, file: "jobs", way: :open }]
+}
+
+test "a bystander that exits as its mounts are read doesn't end the search" {
+  (_, writer) = (spawn(10), spawn(20))
+  open(10, 3, "data/jobs", to_write: false)
+  open(20, 3, "data/jobs")
+  delay = 1ms * each(0..30)
+  (found, _) = tasks.all(find_writers, () => {
+    _ = tasks.sleep(delay)
+
+    // A zombie's mountinfo is still there, but can't be read.
+    thread = io.Folder.open_to_edit("/proc/10/task/10")
+    for name in ["fdinfo/3", "mountinfo"] { thread.remove(name, durable: false) }
+    thread.make_folders("mountinfo", durable: false)
+  })
+
+  expect found == [writer]
 }
 
 test "holds are read from a live thread, when earlier ones have exited or gone" {
