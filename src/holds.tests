@@ -122,6 +122,18 @@ test "a bystander that exits as its mounts are read doesn't end the search" {
   expect found == [writer]
 }
 
+test "whichever one call fails as a process is read, its holds are still found" {
+  _ = spawn(10)
+  open(10, 3, "data/jobs")
+  fake_linux.map(10, "data/lock")
+  folder = io.Folder.open_to_read("data")
+  files = data_files(folder)
+  call = each(0..=50)
+  Fs.failing_calls = [call]
+  expect files.held_by(10).map(hold => hold.file) == ["jobs", "lock"]
+  expect call < 50 or Fs.failing_calls != []  // Or else the range is too short.
+}
+
 test "holds are read from a live thread, when earlier ones have exited or gone" {
   _ = spawn(10)
   fake_linux.map(10, "data/jobs")
