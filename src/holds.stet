@@ -80,6 +80,12 @@ fn live_thread_folder(pid: Int) -> Path? {
 }
 
 pub fn DataFiles.held_by(self, pid: Int) -> List<Hold> {
+  // A thread that exits meanwhile leaves files in /proc that can't be read. It has no descriptors
+  // by then, so a second reading doesn't need those files.
+  @read_holds(pid) catch io.Error(_) { @read_holds(pid) }
+}
+
+fn DataFiles.read_holds(self, pid: Int) -> List<Hold> {
   folder = live_thread_folder(pid) else return []
   var holds = Set<Hold>()
   for number in list_numbers("{folder}/fdinfo") {
