@@ -188,6 +188,12 @@ test "a user who can't give files away still gets a backup, with no set-id bits"
   expect metadata("backup/current/jobs") == (1000, 1000, 0o755, long_ago)
 }
 
+test "naming a file as DATA doesn't spoil TO for the right command" {
+  start_tracker()
+  expect run_tool("backup data/jobs backup -p 10") == 1 and logged("isn't a folder")
+  expect run_beside(backup_command, obey_pauses) == 0
+}
+
 test "folders that overlap are refused" {
   start_tracker()
   file_details.make_symlink("data", "alias")
