@@ -93,6 +93,9 @@ fn back_up(app: Application, to: Path, chosen: Options, extra: BackupOptions) ->
     not extra.allow_foreground and processes.ProcessId.is_foreground_job returned true
   }
 
+  // TO is only marked as this data's once the data and the processes have been read.
+  claim before Destination.open(_, _) { Application.look(app) returned _ }
+
   if io.is_within(to, app.folder) or io.is_within(app.folder, to) { fail FoldersOverlap {} }
   if not extra.allow_foreground { processes.refuse_foreground_jobs(app.given) }
 
