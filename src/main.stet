@@ -107,6 +107,7 @@ fn back_up(app: Application, to: Path, chosen: Options, extra: BackupOptions) ->
     allows_foreground: extra.allow_foreground,
   }
 
+  _ = app.look()
   backups = Destination.open(to, io.real_path(app.folder))
   outcome = backup.run(app, chosen.conditions(), schedule, backups) catch e {
     clean_up(backups)
