@@ -6,7 +6,8 @@ import signal
 import subprocess
 
 from harness import (
-    application, back_up, case, children, expect_end, read, start_backup, state, wait_until, write,
+    PROGRAM, application, back_up, case, children, expect_end, read, start_backup, state,
+    wait_until, write,
 )
 
 
@@ -74,6 +75,20 @@ def the_data_is_too_much_for_the_allowance():
     tool = start_backup(app, "--max-pause 10ms --attempts 2")
     expect_end(tool, 3, "attempt 2 abandoned: the pause allowance ran out")
     expect_resumed_with_old_backup(app)
+
+
+@case
+def output_that_is_lost_only_fails_watch():
+    options = f"--pid {application().pid} --learn 100ms --quiet-for 50ms"
+    reader, closed_pipe = os.pipe()
+    os.close(reader)
+    for output in [os.open("/dev/full", os.O_WRONLY), closed_pipe]:
+        for command, code in [("backup data backup", 0), ("watch data", 1)]:
+            line = [PROGRAM, *f"{command} {options}".split()]
+            tool = subprocess.run(line, stdout=output, stderr=subprocess.PIPE, timeout=120)
+            assert tool.returncode == code and b"standard output" in tool.stderr, tool
+        os.close(output)
+    assert read("backup/current/jobs") == "0"
 
 
 KEPT = ["st_mode", "st_uid", "st_gid", "st_nlink", "st_mtime_ns"]
