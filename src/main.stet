@@ -144,6 +144,9 @@ fn find_application(data: cli.File, chosen: Options) -> Application {
 }
 
 fn run(chosen: Options) -> u8 {
+  // A print that fails would choose the exit code itself.
+  claim never uses Console except [io.write_stdout]
+
   match chosen.command {
     :backup(data, to, extra) =>
       report(back_up(find_application(data, chosen), to.path(), chosen, extra))
