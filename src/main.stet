@@ -126,9 +126,8 @@ fn clean_up(backups: Destination) {
 fn report(outcome: Outcome) -> u8 {
   match outcome {
     :kept(files, paused_for) => {
-      Console.print(
-        "backed up {files.with_noun("file", "files")} in a pause of {paused_for.ms()} ms"
-      )
+      summary = "backed up {files.with_noun("file", "files")} in a pause of {paused_for.ms()} ms\n"
+      io.write_stdout(summary) catch e { Log.line("quiet-moment: the backup was kept, but {e}") }
       0
     }
     :no_quiet_moment(some(obstacle)) =>

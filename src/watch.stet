@@ -1,5 +1,6 @@
 // The command `watch`, which shows what a backup would learn, so that the user can choose
 // conditions.
+import io
 import unix
 import ./application { Application }
 import ./observer { Observer }
@@ -13,20 +14,23 @@ pub fn run(app: Application, conditions: Conditions, time: Duration, pause: Dura
   var watcher = Observer.new(app, conditions)
   watcher.watch_for(time)
 
+  var lines = List<Text>()
   gaps = watcher.rhythm.gaps.sorted().map(gap => gap.ms())
   if watcher.rhythm.best_moment(pause) is some(best) {
     (shortest, median, longest) = (gaps[0], gaps[gaps.size / 2], gaps[gaps.size - 1])
-    Console.line("gaps between saves: {gaps.size}, of {shortest} to {longest} ms (median {median})")
-    Console.line(
+    lines.push("gaps between saves: {gaps.size}, of {shortest} to {longest} ms (median {median})")
+    lines.push(
       "best moment: {best.age.ms()} ms into a gap, when {best.had_room} of {best.reached} had room left"
     )
   } else {
-    Console.line("gaps between saves: none seen from start to end")
+    lines.push("gaps between saves: none seen from start to end")
   }
 
-  Console.line("quiet now for: {watcher.rhythm.age.ms()} ms")
-  if watcher.disturbance is some(disturbance) { Console.line("last disturbance: {disturbance}") }
+  lines.push("quiet now for: {watcher.rhythm.age.ms()} ms")
+  if watcher.disturbance is some(disturbance) { lines.push("last disturbance: {disturbance}") }
   for outsider in watcher.outsiders {
-    Console.line("writer that wasn't given: process {outsider.pid}")
+    lines.push("writer that wasn't given: process {outsider.pid}")
   }
+
+  io.write_stdout(lines.join("\n") + "\n")
 }
