@@ -45,6 +45,22 @@ test "a copy that can't keep its owner isn't set-id, and a folder stays removabl
   expect mode_of_copy(Entry { ..folder, mode: 0o555 }, true) == 0o755
 }
 
+// Copies as user 1000, who is also a member of group 8. The fake disk knows one group at a time.
+fn copy_as_member() {
+  (Fs.user, Fs.group) = (1000, 1000)
+  (entries, target) = (list("data"), io.Folder.open_or_create("copy"))
+  copy_contents(io.Folder.open_to_read("data"), target, entries, Clock.monotonic() + 1m)
+  Fs.group = 8
+  copy_metadata(target, entries)
+}
+
+test "a colleague's file keeps its group, if this user is in that" {
+  Fs.files["data/jobs"] = [1]
+  file_details.chown("data/jobs", 7, 8)
+  copy_as_member()
+  expect list("copy")[1].group == 8
+}
+
 test "a named pipe is left out" {
   io.make_folders("data")
   file_details.make_pipe("data/control", 0o600)
