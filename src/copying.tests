@@ -61,6 +61,21 @@ test "a colleague's file keeps its group, if this user is in that" {
   expect list("copy")[1].group == 8
 }
 
+test "each kind of entry keeps what this user may set, and is only set-id if that's everything" {
+  Fs.files["data/jobs"] = [1]
+  file_details.make_symlink("jobs", "data/link")
+  (at, user, group) = (each(0..3), each(7, 1000), each(8, 9))
+  original = list("data")[at]
+  mode = if original.kind is :link { none } else { some(0o6775) }
+  data = io.Folder.open_to_edit("data")
+  file_details.set_metadata(data, original.name, mode, user: user, group: group)
+  copy_as_member()
+
+  copied = list("copy")[at]
+  expect (copied.user, copied.group) == (1000, if group == 8 { 8 } else { 1000 })
+  expect mode is none or copied.mode == if (user, group) == (1000, 8) { 0o6775 } else { 0o775 }
+}
+
 test "a named pipe is left out" {
   io.make_folders("data")
   file_details.make_pipe("data/control", 0o600)
