@@ -78,16 +78,21 @@ fn copy_chunk(original: io.File, duplicate: io.File, at: Int, size: Int) -> Int 
 pub fn copy_metadata(target: io.Folder, entries: [Entry]) {
   for entry in reverse entries {
     if not is_copied(entry) { continue }
-    has_owner = {
-      file_details.set_metadata(target, entry.name, user: entry.user, group: entry.group)
-      true
-    } catch io.Error { reason: :denied, .. } {
-      false
-    }
+    has_owner = set_owner(target, entry.name, entry.user, entry.group)
+    if not has_owner { _ = set_owner(target, entry.name, none, entry.group) }
 
     mode = mode_of_copy(entry, has_owner)
     file_details.set_metadata(target, entry.name, mode: mode, modified: entry.modified)
   }
+}
+
+// Returns false if this user isn't allowed to.
+fn set_owner(target: io.Folder, name: Str, user: Int?, group: Int) -> Bool {
+  file_details.set_metadata(target, name, user: user, group: group) catch e {
+    if e.reason is :denied { return false } else { fail e }
+  }
+
+  true
 }
 
 fn mode_of_copy(entry: Entry, has_owner: Bool) -> Int? {
