@@ -123,6 +123,11 @@ fn wait_for_lull(
   latest: MonotonicTime,
 ) -> Lull? {
   claim if succeeds { watcher.remembers_since(old watcher) }
+  claim if succeeds and result is some(lull) {
+    lull.writers == watcher.application.given
+      and watcher.outsiders.is_empty()
+      and any Clock.monotonic() returned now { now >= earliest }
+  }
 
   while Clock.monotonic() < latest {
     invariant watcher.remembers_since(old watcher)

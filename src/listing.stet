@@ -18,6 +18,8 @@ pub fn Patterns.matches(self, path: Str) -> Bool {
 
 // As in a shell, `*` and `?` never match a slash.
 fn matches_each_name(wildcard: Str, path: Str) -> Bool {
+  decreases path.size
+
   (first, other_wildcards) = wildcard.cut('/')
   (name, other_names) = path.cut('/')
   if not glob.matches_wildcard(first, name) { return false }

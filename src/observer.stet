@@ -55,6 +55,8 @@ pub spec fn Observer.remembers_since(self, earlier: Observer) -> Bool {
 }
 
 pub fn Observer.new(app: Application, conditions: Conditions) -> Observer {
+  claim if succeeds { result.application.given == app.given }
+
   latest = app.look()
   now = Clock.monotonic()
   Observer {
