@@ -12,22 +12,23 @@ pub data Patterns { wildcards: List<Text> = [] }
 pub fn Patterns.matches(self, path: Str) -> Bool {
   name = path.cut_last('/').1 else path
   @wildcards.any(wildcard => {
-    matches_each_name(wildcard, if wildcard.contains("/") { path } else { name })
+    if wildcard.contains("/") {
+      matches_each_name(wildcard, path)
+    } else {
+      glob.matches_wildcard(wildcard, name)
+    }
   })
 }
 
 // As in a shell, `*` and `?` never match a slash.
 fn matches_each_name(wildcard: Str, path: Str) -> Bool {
-  decreases path.size
-
-  (first, other_wildcards) = wildcard.cut('/')
-  (name, other_names) = path.cut('/')
-  if not glob.matches_wildcard(first, name) { return false }
-  match (other_wildcards, other_names) {
-    (some(wildcards), some(names)) => matches_each_name(wildcards, names)
-    (none, none) => true
-    else => false
+  (parts, names) = (wildcard.split('/').list(), path.split('/').list())
+  if parts.size != names.size { return false }
+  for at, name in names {
+    if not glob.matches_wildcard(parts[at], name) { return false }
   }
+
+  true
 }
 
 pub data FileId { device: Int, inode: Int }
