@@ -6,6 +6,7 @@ import ./observer { Observer }
 import ./pause
 import ./processes { ProcessId }
 import ./quiet { Conditions, Lull, Objection }
+import ./watchdog { Watchdog }
 
 pub data Schedule {
   learn: Duration,
@@ -36,6 +37,20 @@ pub fn run(
       and last copying.copy_metadata(finished, lull.evidence.entries) returned _
       and identical(finished, filled)
   }
+
+  // Nothing clears that copy away before it's kept, and no other step changes a file.
+  claim before Destination.keep_draft(_) {
+    after pause.attempt(_, _, _, _, _) returned _ { Destination.new_draft never called }
+  }
+
+  claim never uses files except [
+    files.read,
+    Destination.new_draft,
+    Watchdog.start,
+    copying.copy_contents,
+    copying.copy_metadata,
+    Destination.keep_draft,
+  ]
 
   // Each attempt is held to the user's own conditions and allowance.
   claim before pause.attempt(_, applied, _, allowance, _) {
@@ -88,6 +103,7 @@ pub fn run(
   give_up_at = Clock.monotonic() + schedule.wait
   for number in 1..=schedule.attempts {
     invariant watcher.application.given == app.given and watcher.accounts_for_all_found()
+    invariant pause.attempt never returned _
 
     draft = to.new_draft()
 

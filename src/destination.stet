@@ -29,6 +29,19 @@ pub type Destination { folder: io.Folder, lock: io.Lock, pub readonly data_path:
 
 // Opens or creates the folder for this run alone, and clears up after a run that was killed.
 pub fn Destination.open(path: Path, data_path: Str) -> Destination {
+  // It only removes or moves things by `tidy`, and the only file that it writes is the marker.
+  claim never uses files except [
+    files.read,
+    io.Folder.open_or_create,
+    io.Folder.lock,
+    io.Folder.save,
+    file_details.set_metadata,
+    Destination.tidy,
+  ]
+  claim before io.Folder.save(_, name, _, _, _) {
+    name == marker and io.Folder.exists(_, marker) returned false
+  }
+
   folder = io.Folder.open_or_create(path)
   lock = folder.lock(0s) catch io.Error { reason: :busy, .. } { fail Error.in_use }
   if folder.exists(marker) {
@@ -76,6 +89,21 @@ pub fn Destination.tidy(self) {
 
 // Returns an empty folder to copy into.
 pub fn Destination.new_draft(self) -> io.Folder {
+  // The folder is never the backup, and nothing is removed but by `tidy`.
+  claim never uses files except [
+    files.read,
+    io.Folder.make_folders,
+    io.Folder.subfolder,
+    Destination.tidy,
+  ]
+  claim before io.Folder.make_folders(_, name, _, _) {
+    name == draft and Destination.tidy returned _
+  }
+
+  claim if succeeds {
+    any io.Folder.subfolder(_, name) returned opened { name == draft and identical(opened, result) }
+  }
+
   @tidy()
   @folder.make_folders(draft, mode: 0o700)
   @folder.subfolder(draft)

@@ -93,6 +93,9 @@ fn back_up(app: Application, to: Path, chosen: Options, extra: BackupOptions) ->
     not extra.allow_foreground and processes.ProcessId.is_foreground_job returned true
   }
 
+  // Files are only changed by steps whose own claims protect the backup.
+  claim never uses files except [files.read, Destination.open, Destination.tidy, backup.run]
+
   // TO is only marked as this data's once the data and the processes have been read.
   claim before Destination.open(_, _) { Application.look(app) returned _ }
 
