@@ -146,6 +146,11 @@ fn find_application(data: cli.File, chosen: Options) -> Application {
 }
 
 fn run(chosen: Options) -> u8 {
+  // A backup that ends without an error gives 0 if its copy was kept, and 3 if not.
+  claim if succeeds and chosen.command is :backup(_, _, _) {
+    result == if Destination.keep_draft called { 0 } else { 3 }
+  }
+
   // A print that fails would choose the exit code itself.
   claim never uses Console except [io.write_stdout]
 

@@ -126,7 +126,9 @@ fn copy_verified(
       entries == seen.entries
         and is_still_quiet(conditions, lull, seen)
         and all_stand_still(lull.writers, seen)
-        and any Application.find_writers(_, _) returned writers { all_stand_still(writers, seen) }
+        and any Application.find_writers(_, searched) returned writers {
+          searched == seen and all_stand_still(writers, seen)
+        }
     }
   }
 
