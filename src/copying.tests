@@ -76,6 +76,17 @@ test "each kind of entry keeps what this user may set, and is only set-id if tha
   expect mode is none or copied.mode == if (user, group) == (1000, 8) { 0o6775 } else { 0o775 }
 }
 
+test "a folder stays this user's own until all that's in it has its metadata" {
+  Fs.files["data/hulls/old/7"] = []
+  entries = list("data").map(entry => Entry { ..entry, user: entry.name.size })
+  target = io.Folder.open_or_create("copy")
+  copy_contents(io.Folder.open_to_read("data"), target, entries, Clock.monotonic() + 1m)
+  copy_metadata(target, entries)
+
+  // Each owner's number is the length of the path.
+  expect FileControl.chown_in.calls.filter_map(call => call.args.user) == [11, 9, 5, 0]
+}
+
 test "a named pipe is left out" {
   io.make_folders("data")
   file_details.make_pipe("data/control", 0o600)

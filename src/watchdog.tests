@@ -10,10 +10,10 @@ with Process, ProcessControl = FakeProcess { live_pids: [10] },
 
 const given = [ProcessId { pid: 10, start_time: 7 }]
 
-// Runs a watchdog with an allowance of 2 s, and returns how long it lived.
-fn time_watchdog() -> Duration {
+// Runs a watchdog with this allowance, and returns how long it lived.
+fn time_watchdog(allowance: Duration = 2s) -> Duration {
   start = Clock.monotonic()
-  expect run(["2000000", "10:7"])
+  expect run(["{allowance.micros()}", "10:7"])
   expect Process.sent_signals.all(sent => sent.pid == 10 and sent.what == :cont)
   clock.since(start).round_down(100ms)
 }
@@ -35,6 +35,12 @@ test "it goes on resuming for as long as a stop may still come"
   Stdin.after(2950ms, "stopped\n")
   Stdin.after(1h, "\n")
   expect time_watchdog() == 3s and Process.sent_signals.size == 11
+}
+
+test "under a short allowance, it resumes once in each" with Stdin = FakeStdin { input: [] } {
+  Stdin.after(190ms, "stopped\n")
+  Stdin.after(1h, "\n")
+  expect time_watchdog(20ms) == 200ms and Process.sent_signals.size == 10
 }
 
 test "a watchdog only counts as started once it has answered"
