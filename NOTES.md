@@ -4,6 +4,11 @@
 - **Who is a "known writer"?** Taken as each process given by `--pid`, and any other that this run has seen holding a data file for writing, until it exits. Only the given ones are ever stopped, so any other holds the backup up.
 - **What are "the user's conditions for quiet"?** The brief lists none. They are options, and the defaults are strict: an application that always keeps a data file open isn't backed up until the user allows that file.
 - **Is one backup enough?** Taken as yes. A run makes one backup, which replaces the one before. Scheduling and history are left to other tools.
+- **Should a shell's background job be refused too?** It's paused. But a launcher such as `set -m; app & wait $!` takes the pause for the job's end and exits, and Linux then sends the stopped job SIGHUP, which kills it. Naming the launcher with `--pid` too avoided that in 15 tries of 15. Refusing would also turn away any job that was started with `&` at a prompt.
+- **Is a watchdog enough for rule 1?** Taken as yes. If it and the tool both get SIGKILL in a pause, the application stays stopped. A stop by ptrace would end with the tool, but needs a debugger's rights.
+- **Is 250 ms of quiet enough by default?** Taken as yes. A save that stalls for longer with no sign is learned as a gap, and half of it is kept as a good backup. The alternative is to require `--quiet-for`.
+- **May an empty DATA replace a backup?** It does, as when a disk isn't mounted. The alternative is to refuse unless an option allows it.
+- **Should `--exclude` win over `--temp` and locks?** It does, so `--exclude '*.tmp'` silently turns that condition off. The alternative is to watch such files without copying them.
 
 ## Rules that must always hold
 1. My application is never left paused, even if the backup fails or is killed.
@@ -17,14 +22,16 @@
 - A gap is picked at the age where the last 64 gaps most often had room left for the allowance, or for half of what the longest offers if that's less. With no gaps seen, or after quiet of twice the longest, any quiet moment will do.
 - After an abandoned attempt, the application runs for at least one allowance, and the tool waits for a new gap or for it to go idle.
 - A process has half of the allowance to stop in. Metadata and syncs come after the resume, and don't count against it.
-- A process that something else has stopped, or that a debugger holds, is waited for and not resumed.
+- A process that something else has stopped, or that a debugger holds, is waited for and not resumed. A stop that comes during an attempt is undone with ours.
 - A pattern with an empty, `.` or `..` part could never match, and is refused. The empty pattern stands for DATA itself, as in `--allow-lock ''`.
-- If a given process exits, the run fails.
-- So it does if DATA is missing, or partly unreadable, as it starts. Later on that counts as a save, and is waited out.
+- `--allow-open` and `--allow-lock` know a file with several names by one of the deepest, which is the one that `watch` shows.
+- If a given process exits, the run fails. So does a backup if a pause is due, and a process has come to the foreground or DATA now leads to another path.
+- A run fails if DATA is missing, or partly unreadable, as it starts. Later on that counts as a save, and is waited out.
+- A backup that was kept exits with 0 even if its summary can't be printed.
 - A process that this user may not inspect isn't known as a writer. Its changes to the data still break the quiet.
-- TO has to be new, empty, or made by this tool for the same DATA, whose path is in TO/backup-of. It's made private to its owner. Neither folder may be inside the other, and a second run on the same TO is refused.
+- TO has to be new, empty, or made by this tool for the same DATA, whose path is in TO/backup-of. It's made private to its owner at first use, and nothing else may change it during a run. Neither folder may be inside the other, and a second run on the same TO is refused.
 - TO needs room for two copies, on a disk that keeps Unix modes.
 - On a disk that can't swap two names, a crash may leave the backup as TO/previous, until the next run puts it back.
 - If the disk fails just as a verified copy is put in place, the run fails, and either that copy or the old one is the backup.
-- A copy keeps modes, modification times, symbolic and hard links, and owners where this user may set them. Otherwise it drops set-id bits. Its folders are always open to their owner.
+- A copy keeps modes, modification times, symbolic and hard links, and each owner and group that this user may set. Unless it keeps both, it drops set-id bits. Its folders are always open to their owner.
 - What a symbolic link leads to isn't copied. Nor are sockets, pipes, devices, ACLs or extended attributes, and a sparse file's holes may be filled.

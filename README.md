@@ -37,12 +37,16 @@ It needs Linux 5.14 or later. Run it as the application's user, or as root so th
 | No data file is open or mapped for writing | `--allow-open PATTERN` |
 | No data file has a write lock | `--allow-lock PATTERN` |
 
-Patterns have `*` and `?`, which never match a slash, and each such option can be repeated. One with a slash matches the path below DATA, and any other matches a name at any depth. SQLite keeps its files open but locks them to save, so it needs just `--allow-open 'jobs.db*'`.
+Patterns have `*` and `?`, which never match a slash, and each such option can be repeated. One with a slash matches the path below DATA, and any other matches a name at any depth. SQLite keeps its files open but locks them to save, so it needs just `--allow-open 'jobs.db*'`. In the journal modes `persist` and `truncate` its journal stays too, so add `--temp '*.tmp'`.
+
+Making or removing an excluded file still changes the folder that it's in, and so breaks the quiet. If that happens all the time, exclude that folder.
 
 ## What it can't do
 
 - A save that stalls for longer than `--quiet-for`, and shows none of those signs, looks like a gap. So can one that only writes to a mapping that you've allowed.
-- The whole copy has to fit in the pause. On one ext4 disk, 2 GB took 3 s, and 100,000 small files took 8 s.
+- The whole copy has to fit in the pause. On one ext4 disk, 2 GB took 3 s, and 100,000 small files took 8 s. The search for other writers has to fit too, and took 0.4 s among 40,000 descriptors.
+- A script that starts the application with job control on, and waits for it, may end at a pause and take the application with it. Name the script with `--pid` too.
+- It may miss the descriptors, mappings and locks of files in a Btrfs subvolume below DATA, or on an overlay of several disks.
 - A watchdog process resumes the application if the tool is killed, suspended or stuck. If both get SIGKILL during a pause, run `kill -CONT PID` yourself.
 
 ## What's proved
@@ -59,7 +63,9 @@ Patterns have `*` and `?`, which never match a slash, and each such option can b
 | An attempt only succeeds if a look after the copy found the same threads and all still quiet, less than one allowance after the attempt began | That a pause which runs long is cut short at its allowance |
 | There are at most `--attempts` pauses, and the clock is seen to move by a whole allowance between two | That `--learn` and `--wait` last as long as they say |
 | A copy only becomes the backup after its attempt succeeded, and the steps that copy the whole listing's contents, set its metadata and sync it have all succeeded | What those steps write |
-| Clearing away drafts never removes or moves TO/current | The backup's survival of a kill, a failing disk or a power cut |
+| A pause is only made for a look at the folder that TO is for | Finding where a folder is, and reading TO/backup-of |
+| Opening TO, and starting or clearing away drafts, never removes or moves TO/current | The backup's survival of a kill, a failing disk or a power cut |
+| A backup that meets no error or signal ends with 0 if a copy was kept, and with 3 if not | Handing that code to the system, and the other codes |
 | `watch` stops no process and changes no file | What it reports |
 
 That a backup does get made when all is quiet is only tested, as is the refusal of folders that overlap. That no file outside TO is written is checked at run time.
