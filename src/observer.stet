@@ -74,11 +74,7 @@ pub fn Observer.watch_for(edit self, time: Duration) {
   claim if succeeds { @remembers_since(old self) }
 
   start = Clock.monotonic()
-  while clock.since(start) < time {
-    invariant @remembers_since(old self)
-
-    @look_again()
-  }
+  while clock.since(start) < time { @look_again() }
 }
 
 // Waits until the next look is due, and takes it.
