@@ -63,7 +63,7 @@ Making or removing an excluded file still changes the folder that it's in, and s
 | An attempt only succeeds if a look after the copy found the same threads and all still quiet, less than one allowance after the attempt began | That a pause which runs long is cut short at its allowance |
 | There are at most `--attempts` pauses, and the clock is seen to move by a whole allowance between two | That `--learn` and `--wait` last as long as they say |
 | A copy only becomes the backup after its attempt succeeded, and the steps that copy the whole listing's contents, set its metadata and sync it have all succeeded | What those steps write |
-| A pause is only made for a look at the folder that TO is for | Finding where a folder is, and reading TO/backup-of |
+| No pause starts unless DATA led to the folder that TO is for, when the moment was picked | Finding where DATA leads, and checking TO/backup-of |
 | Opening TO, and starting or clearing away drafts, never removes or moves TO/current | The backup's survival of a kill, a failing disk or a power cut |
 | A backup that meets no error or signal ends with 0 if a copy was kept, and with 3 if not | Handing that code to the system, and the other codes |
 | `watch` stops no process and changes no file | What it reports |
