@@ -11,7 +11,7 @@ import time
 
 PROGRAM = os.path.abspath(os.environ["PROGRAM"])
 PRELUDE = "import fcntl, mmap, os, sqlite3, threading, time\nready = lambda: print(flush=True)\n"
-started = []
+started, launched = [], []
 
 
 def start(command, **options):
@@ -28,6 +28,28 @@ def application(code="ready()"):
     process = start([sys.executable, "-c", body])
     assert process.stdout.readline() == "\n"
     return process
+
+
+class Child:
+    """A process that one of ours started. A pidfd finds it even after its parent has gone."""
+
+    def __init__(self, pid):
+        self.pid, self.handle = pid, os.pidfd_open(pid)
+        launched.append(self)
+
+
+def launch(*command):
+    """Runs a command that starts `sleep`, and returns it and its descendants, once that's idle."""
+    family = [start(command, stdin=subprocess.DEVNULL, stderr=subprocess.DEVNULL)]
+    while True:
+        wait_until(lambda: is_idle_sleep(family[-1]) or list(children(family[-1])))
+        if is_idle_sleep(family[-1]):
+            return family
+        family.append(Child(next(children(family[-1]))))
+
+
+def is_idle_sleep(process):
+    return read(f"/proc/{process.pid}/comm") == "sleep\n" and state(process) == "S"
 
 
 def start_backup(app, options="", to="backup"):
@@ -82,6 +104,11 @@ def case(test):
         try:
             test()
         finally:
+            while launched:
+                child = launched.pop()
+                with contextlib.suppress(ProcessLookupError):
+                    signal.pidfd_send_signal(child.handle, signal.SIGKILL)
+                os.close(child.handle)
             while started:
                 process = started.pop()
                 if process.poll() is None:

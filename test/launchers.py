@@ -1,0 +1,64 @@
+#!/usr/bin/env python3
+"""Tests that whatever started a real application, and waits for it, survives a backup."""
+import os
+import sys
+import time
+
+from harness import back_up, case, expect_end, launch, start_backup, state, wait_until
+
+WAITING_SCRIPT = "set -m; sleep 300 & wait $!"
+
+# Like su, it takes the name that it's given, and stops itself when its child stops. It stands in
+# for the real ones, which need root.
+IMITATION = """
+import os, pathlib, signal, sys
+pathlib.Path("/proc/self/comm").write_text(sys.argv[1])
+child = os.posix_spawnp("sleep", ["sleep", "300"], os.environ, setsid=sys.argv[1] == "su")
+while os.WIFSTOPPED(os.waitpid(child, os.WUNTRACED)[1]):
+    os.kill(os.getpid(), signal.SIGSTOP)
+"""
+
+# It ignores its child's stops, and ends at SIGCONT, which follows any stop of its own.
+INDIFFERENT_PARENT = """
+import os, signal
+signal.signal(signal.SIGCONT, lambda *_: os._exit(1))
+os.waitpid(os.posix_spawnp("sleep", ["sleep", "300"], os.environ, setpgroup=0), 0)
+"""
+
+
+def launchers():
+    yield launch("bash", "-c", WAITING_SCRIPT)
+    for name in ["su", "runuser", "sudo"]:
+        yield launch(sys.executable, "-c", IMITATION, name)
+
+
+def expect_running(*family):
+    def are_waiting():
+        return all(state(process) == "S" for process in family)
+
+    wait_until(are_waiting, seconds=5)
+    time.sleep(0.02)  # A launcher that has seen a stop may not have acted on it yet.
+    wait_until(are_waiting, seconds=5)
+
+
+@case
+def a_launcher_that_was_not_given_is_refused():
+    for launcher, app in launchers():
+        message = expect_end(start_backup(app), 1, f"--pid {launcher.pid}")
+        assert "--allow-launcher" in message and not os.path.exists("backup")
+        expect_running(launcher, app)
+
+
+@case
+def a_script_without_job_control_is_no_launcher():
+    script, app = launch("bash", "-c", "sleep 300 & wait $!")
+    back_up(app)
+    expect_running(script, app)
+
+
+@case
+def a_launcher_that_is_allowed_gets_no_signal():
+    parent, app = launch(sys.executable, "-c", INDIFFERENT_PARENT)
+    expect_end(start_backup(app), 1, "--allow-launcher")
+    back_up(app, "--allow-launcher")
+    expect_running(parent, app)
