@@ -20,6 +20,11 @@ pub fn make_shell_job(pid: Int, is_foreground: Bool) {
   put("/proc/{pid}/stat", "{pid} (app) S 5 {pid} 5 {terminal}")
 }
 
+// Gives a process that has no terminal its name and its place among the others.
+pub fn place(pid: Int, parent: Int, group: Int, session: Int, name: Str = "app") {
+  put("/proc/{pid}/stat", "{pid} ({name}) S {parent} {group} {session} 0 -1{" 0".repeat(13)} 100\n")
+}
+
 pub fn exit(pid: Int) { io.remove_tree("/proc/{pid}") }
 
 pub fn add_thread(pid: Int, thread: Int) {

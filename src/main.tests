@@ -672,6 +672,86 @@ test "a job that's brought to the foreground later in the run isn't paused eithe
   expect exit_code == 1 and logged("process 10 is a shell's foreground job")
 }
 
+// Where the tracker is, if its parent leads group 5 and session 5.
+table Kinship | group: Int | session: Int {
+  same_group  | 5          | 5
+  own_group   | 10         | 5
+  own_session | 10         | 10
+}
+
+fn expect_launcher_refused(exit_code: u8, pid: Int) {
+  expect exit_code == 1 and signals() == "" and logged("--pid {pid}") and logged("--allow-launcher")
+}
+
+test "whatever the parent is, it's only put at risk if it's no launcher, or that's allowed" {
+  start_tracker()
+  (parent, kinship) = (start_helper(5), each(Kinship.all))
+  (name, is_switcher) = each(
+    ("su", true),
+    ("runuser", true),
+    ("sudo", true),
+    ("bash", false),
+    ("supervisord", false),
+    ("su) S (su", false),
+  )
+
+  fake_linux.place(5, parent: 1, group: 5, session: 5, name: name)
+  fake_linux.place(tracker, parent: 5, group: kinship.group, session: kinship.session)
+  option = each("", "--allow-foreground", "--allow-launcher", parent)
+  exit_code = run_beside("{hasty_command} {option}", obey_pauses)
+  if option == parent {
+    expect exit_code == 0 and signals() == "stop 5, stop 10, cont 10, cont 5"
+  } else if option == "--allow-launcher" or not (is_switcher or kinship == :own_group) {
+    expect exit_code == 0 and signals() == "stop 10, cont 10"
+  } else {
+    expect_launcher_refused(exit_code, 5)
+    expect not io.exists("backup")
+  }
+}
+
+test "any given process may have a launcher, even one that's a launcher itself" {
+  start_tracker()
+  command = "{backup_command} {start_helper(5)} {start_helper(30)}"
+  fake_linux.place(tracker, parent: 5, group: 10, session: 5)
+  fake_linux.place(fake_linux.spawn(4).pid, parent: 1, group: 4, session: 5)
+  launched = each(5, 30)
+  fake_linux.place(launched, parent: 4, group: launched, session: 5)
+  expect_launcher_refused(run_beside(command, obey_pauses), 4)
+}
+
+test "a parent that becomes a launcher later in the run isn't put at risk either" {
+  start_with_backup()
+  is_between_attempts = each(false, true)
+  exit_code = run_beside(backup_command, () => {
+    wait(500ms)
+    if is_between_attempts { obey_pause(() => Surprise.write.spring()) }
+    fake_linux.make_shell_job(tracker, false)
+    Process.sent_signals.clear()
+    obey_pauses()
+  })
+
+  expect_launcher_refused(exit_code, 5)
+  expect backed_up() == "0 0"
+}
+
+test "--allow-foreground is enough for a foreground job, and doesn't cover another job" {
+  start_tracker()
+  fake_linux.make_shell_job(tracker, true)
+  command = "{backup_command} --allow-foreground"
+  expect run_beside(command, obey_pauses) == 0
+
+  Process.sent_signals.clear()
+  other_job = start_helper(30)
+  fake_linux.make_shell_job(30, false)
+  expect_launcher_refused(run_beside("{command} {other_job}", obey_pauses), 5)
+}
+
+test "watch refuses no job" {
+  start_tracker()
+  fake_linux.make_shell_job(tracker, each(true, false))
+  expect run_tool("watch data -p 10 --learn 100ms") == 0
+}
+
 test "it learns for --learn before any pause, and then looks for a moment for --wait" {
   sim.set_max_delay(0ms)
   start_tracker()
