@@ -4,7 +4,6 @@
 - **Who is a "known writer"?** Taken as each process given by `--pid`, and any other that this run has seen holding a data file for writing, until it exits. Only the given ones are ever stopped, so any other holds the backup up.
 - **What are "the user's conditions for quiet"?** The brief lists none. They are options, and the defaults are strict: an application that always keeps a data file open isn't backed up until the user allows that file.
 - **Is one backup enough?** Taken as yes. A run makes one backup, which replaces the one before. Scheduling and history are left to other tools.
-- **Should a shell's background job be refused too?** It's paused. But a launcher such as `set -m; app & wait $!` takes the pause for the job's end and exits, and Linux then sends the stopped job SIGHUP, which kills it. Naming the launcher with `--pid` too avoided that in 15 tries of 15. Refusing would also turn away any job that was started with `&` at a prompt.
 - **Is a watchdog enough for rule 1?** Taken as yes. If it and the tool both get SIGKILL in a pause, the application stays stopped. A stop by ptrace would end with the tool, but needs a debugger's rights.
 - **Is 250 ms of quiet enough by default?** Taken as yes. A save that stalls for longer with no sign is learned as a gap, and half of it is kept as a good backup. The alternative is to require `--quiet-for`.
 - **May an empty DATA replace a backup?** It does, as when a disk isn't mounted. The alternative is to refuse unless an option allows it.
@@ -17,6 +16,7 @@
 4. A copy is kept only if my conditions for quiet held after the stop, and nothing had changed since the moment was picked.
 5. A failed attempt never costs me the backup that I had.
 6. My data is never changed, and no process is stopped unless I named it.
+7. A launcher that I didn't name is only put at risk if I allowed it.
 
 ## Other rules
 - A gap is picked at the age where the last 64 gaps most often had room left for the allowance, or for half of what the longest offers if that's less. With no gaps seen, or after quiet of twice the longest, any quiet moment will do.
@@ -25,7 +25,8 @@
 - A process that something else has stopped, or that a debugger holds, is waited for and not resumed. A stop that comes during an attempt is undone with ours.
 - A pattern with an empty, `.` or `..` part could never match, and is refused. The empty pattern stands for DATA itself, as in `--allow-lock ''`.
 - `--allow-open` and `--allow-lock` know a file with several names by one of the deepest, which is the one that `watch` shows.
-- If a given process exits, the run fails. So does a backup if a pause is due, and a process has come to the foreground or DATA now leads to another path.
+- If a given process exits, the run fails. So does a backup if a pause is due, and a process has come to the foreground or gained a launcher that wasn't given, or DATA now leads to another path.
+- `--allow-foreground` excuses the launcher of a foreground job, whatever its name, and of no other process. `--allow-launcher` doesn't excuse a foreground job.
 - A run fails if DATA is missing, or partly unreadable, as it starts. Later on that counts as a save, and is waited out.
 - A backup that was kept exits with 0 even if its summary can't be printed.
 - A process that this user may not inspect isn't known as a writer. Its changes to the data still break the quiet.

@@ -10,7 +10,7 @@ It needs Linux 5.14 or later. Run it as the application's user, or as root so th
     cd tmp && mkdir -p dock
     sh -c 'for n in $(seq 20); do echo $n > dock/jobs; echo $n > dock/index; sleep 1; done' &
     ./quiet-moment watch dock --pid $! --learn 5s
-    ./quiet-moment backup dock backups --pid $! --learn 5s
+    ./quiet-moment backup dock backups --pid $! --learn 5s --allow-launcher
     cat backups/current/jobs backups/current/index
 
 `watch DATA` pauses nothing. It reports the gaps, the best moment in one, and what last broke the quiet, so use it to choose your conditions.
@@ -26,6 +26,16 @@ It needs Linux 5.14 or later. Run it as the application's user, or as root so th
 | `--attempts N` | 5 | How many pauses to try |
 | `--exclude PATTERN` | | Files and folders to neither watch nor copy, such as logs |
 | `--allow-foreground` | | Pause even a shell's foreground job, though the shell then takes its terminal back |
+| `--allow-launcher` | | Pause even a process whose launcher wasn't given, such as a job started with `&` at a prompt |
+
+## Launchers
+
+Whatever started the application may act on a pause. A script with job control ends, and takes the application with it, and `su` stops itself for good. So a given process's parent counts as its *launcher* if it's in the same session but another process group, or is named `su`, `runuser` or `sudo`. Unless you give the launcher by `--pid` too, `backup` exits with 1 and pauses nothing. A launcher that you give may have one of its own. A foreground job needs only `--allow-foreground`.
+
+The rule is simple, and has its limits:
+- It refuses parents that would come to no harm, such as your shell at a prompt. Use `--allow-launcher` for those. A launcher that's process 1, as in a container, can't be stopped, so there it's the only choice.
+- It misses a parent with any other name that acts on its child's stop from the same process group, or from another session. Give such a parent by `--pid`.
+- It can't see a parent that /proc hides, as one outside the tool's container is.
 
 ## Conditions for quiet
 
@@ -45,7 +55,6 @@ Making or removing an excluded file still changes the folder that it's in, and s
 
 - A save that stalls for longer than `--quiet-for`, and shows none of those signs, looks like a gap. So can one that only writes to a mapping that you've allowed.
 - The whole copy has to fit in the pause. On one ext4 disk, 2 GB took 3 s, and 100,000 small files took 8 s. The search for other writers has to fit too, and took 0.4 s among 40,000 descriptors.
-- A script that starts the application with job control on, and waits for it, may end at a pause and take the application with it. Name the script with `--pid` too.
 - It may miss the descriptors, mappings and locks of files in a Btrfs subvolume below DATA, or on an overlay of several disks.
 - A watchdog process resumes the application if the tool is killed, suspended or stuck. If both get SIGKILL during a pause, run `kill -CONT PID` yourself.
 
@@ -57,6 +66,7 @@ Making or removing an excluded file still changes the folder that it's in, and s
 | Only processes that you named are stopped, only by `backup`, and only once a watchdog has started. The only signals that they get are to stop and to resume | Starting the watchdog |
 | Whether an attempt succeeds or fails, each is sent the signal to resume. A watchdog that has said it's ready also sends that before it ends | Telling the watchdog which processes to resume, when it acts, and its survival of the tool |
 | Without `--allow-foreground`, each pause follows a new check that none of the processes is a foreground job. With it, none is refused for that | Recognizing one |
+| Without `--allow-launcher`, TO is only touched, and each pause only starts, after a new check that each process has no launcher, or one that you named, or is a foreground job that you allowed. With it, none is refused for its launcher | Recognizing a launcher |
 | Each look has the holds, write counters and threads of every process that you named | Reading those from /proc, and listing the folder |
 | Once a search has found a writer that you didn't name, no attempt starts until it's seen to have exited | The search itself, how often it's made, and seeing an exit |
 | Nothing is copied until a look after the signal to stop has found every thread of every known writer stopped, your conditions met, and no change since the moment was picked. The rule that judges that look accepts all such evidence | Matching patterns, timing the quiet and choosing the gap |

@@ -14,6 +14,7 @@ pub data Schedule {
   allowance: Duration,
   attempts: Int,
   allows_foreground: Bool,
+  allows_launcher: Bool,
 }
 
 pub type Outcome =
@@ -78,6 +79,18 @@ pub fn run(
     not schedule.allows_foreground and ProcessId.is_foreground_job returned true
   }
 
+  // The same goes for launchers, since a process can change its group, its name or its parent.
+  claim before pause.attempt(_, _, _, _, _) {
+    schedule.allows_launcher
+      or after Application.look(_) returned _ {
+        every process in app.given {
+          processes.is_cleared(process, app.given, schedule.allows_foreground)
+        }
+      }
+  }
+
+  claim if fails processes.UnnamedLauncher { .. } { not schedule.allows_launcher }
+
   // No attempt starts while a writer that any search has found is alive and can't be stopped.
   claim before pause.attempt(_, _, lull, _, _) {
     lull.writers == app.given and every writer: ProcessId {
@@ -115,6 +128,9 @@ pub fn run(
     // Since the run began, a link to the data may have been changed, or a job brought forward.
     if lull.evidence.location != to.data_path { fail destination.Error.other_data(to.data_path) }
     if not schedule.allows_foreground { processes.refuse_foreground_jobs(app.given) }
+    if not schedule.allows_launcher {
+      processes.refuse_unnamed_launchers(app.given, schedule.allows_foreground)
+    }
 
     paused_for = pause.attempt(
       app, conditions, lull, schedule.allowance, draft,

@@ -49,6 +49,7 @@ claim before backup.run(app, conditions, schedule, _) {
       and schedule.wait == extra.wait
       and schedule.attempts == extra.attempts
       and schedule.allows_foreground == extra.allow_foreground
+      and schedule.allows_launcher == extra.allow_launcher
   }
 }
 
@@ -93,6 +94,15 @@ fn back_up(app: Application, to: Path, chosen: Options, extra: BackupOptions) ->
     not extra.allow_foreground and processes.ProcessId.is_foreground_job returned true
   }
 
+  // A launcher that wasn't given is refused before TO is touched, unless the user allows it.
+  claim before Destination.open(_, _) {
+    extra.allow_launcher or every process in app.given {
+      processes.is_cleared(process, app.given, extra.allow_foreground)
+    }
+  }
+
+  claim if fails processes.UnnamedLauncher { .. } { not extra.allow_launcher }
+
   // Files are only changed by steps whose own claims protect the backup.
   claim never uses files except [files.read, Destination.open, Destination.tidy, backup.run]
 
@@ -101,6 +111,9 @@ fn back_up(app: Application, to: Path, chosen: Options, extra: BackupOptions) ->
 
   if io.is_within(to, app.folder) or io.is_within(app.folder, to) { fail FoldersOverlap {} }
   if not extra.allow_foreground { processes.refuse_foreground_jobs(app.given) }
+  if not extra.allow_launcher {
+    processes.refuse_unnamed_launchers(app.given, extra.allow_foreground)
+  }
 
   schedule = Schedule {
     learn: chosen.learn,
@@ -108,6 +121,7 @@ fn back_up(app: Application, to: Path, chosen: Options, extra: BackupOptions) ->
     allowance: chosen.max_pause,
     attempts: extra.attempts,
     allows_foreground: extra.allow_foreground,
+    allows_launcher: extra.allow_launcher,
   }
 
   _ = app.look()

@@ -648,7 +648,8 @@ test "a shell's foreground job is only paused with --allow-foreground" {
   start_tracker()
   (is_foreground, option) = (each(true, false), each("", "--allow-foreground"))
   fake_linux.make_shell_job(tracker, is_foreground)
-  exit_code = run_beside("{backup_command} {start_helper(each(4, 30))} {option}", obey_pauses)
+  command = "{backup_command} --allow-launcher {start_helper(each(4, 30))} {option}"
+  exit_code = run_beside(command, obey_pauses)
   if is_foreground and option == "" {
     expect exit_code == 1 and logged("process 10 is a shell's foreground job")
     expect signals() == "" and not io.exists("backup")

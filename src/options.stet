@@ -29,6 +29,7 @@ pub data BackupOptions {
   wait: Period = 10m,      // how long to wait for a quiet moment, after learning
   attempts: Attempts = 5,  // how many pauses to try
   allow_foreground: Bool,  // pause a shell's foreground job, which sends it to the background
+  allow_launcher: Bool,    // pause a process whose launcher wasn't given, such as a prompt's & job
 }
 
 pub BackupOptions is cli.Cli { wait as "--wait TIME" }

@@ -10,7 +10,8 @@ test "the defaults are those in README.md"
   }
 
   expect chosen.command is :backup(_, _, extra)
-    and extra == BackupOptions { wait: 10m, attempts: 5, allow_foreground: false }
+    and extra
+      == BackupOptions { wait: 10m, attempts: 5, allow_foreground: false, allow_launcher: false }
 }
 
 test "a pattern that no path below the data folder could match is refused" {

@@ -123,6 +123,46 @@ pub fn refuse_foreground_jobs(given: [ProcessId]) {
   }
 }
 
+// Returns its parent, if that's likely to act on its stop. A shell with job control takes the stop
+// for the job's end, and if it then exits, Linux hangs up on the job. su and its like stop too.
+pub fn ProcessId.launcher(self) -> ProcessId? {
+  own = stat(@pid) else fail Error.exited(@pid)
+  parent = try stat(own.parent)
+  controls_job = parent.session == own.session and parent.group != own.group
+  switches_user = parent.name.utf8() is some("su" | "runuser" | "sudo")
+  if not controls_job and not switches_user { return none }
+  ProcessId { pid: own.parent, start_time: parent.start_time }
+}
+
+pub data UnnamedLauncher { pid: Int, launched: Int }
+
+pub UnnamedLauncher is Shown {
+  fn text(self) -> LogLine {
+    "process {@pid} launched process {@launched}, and a pause could end both or leave it stopped (add --pid {@pid}, or see --allow-launcher)"
+  }
+}
+
+// The process has been found to have no launcher, or one that's stopped along with it, or to be a
+// foreground job that the user allowed.
+pub spec fn is_cleared(process: ProcessId, given: [ProcessId], allows_foreground: Bool) -> Bool {
+  any ProcessId.launcher(asked) returned found {
+    asked == process and if found is some(launcher) { given.has(launcher) } else { true }
+  } or (allows_foreground and ProcessId.is_foreground_job(process) returned true)
+}
+
+pub fn refuse_unnamed_launchers(given: [ProcessId], allows_foreground: Bool) {
+  claim if succeeds {
+    every process in given { is_cleared(process, given, allows_foreground) }
+  }
+
+  for process in given {
+    if allows_foreground and process.is_foreground_job() { continue }
+    if process.launcher() is some(launcher) and not given.has(launcher) {
+      fail UnnamedLauncher { pid: launcher.pid, launched: process.pid }
+    }
+  }
+}
+
 // Asks the processes to stop, which they do a little later. Parents go first here and last in
 // `resume`, so that none is running to see its child stopped.
 pub fn stop(given: [ProcessId]) {

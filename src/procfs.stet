@@ -7,6 +7,7 @@ pub type State = running | stopped | traced | exited
 
 // From /proc/PID/stat.
 pub data Stat {
+  name: List<u8>,
   state: State,
   parent: Int,
   group: Int,
@@ -56,9 +57,11 @@ fn parse_device(text: [u8], radix: Int) -> Int? {
 
 pub fn parse_stat(text: [u8]) -> Stat? {
   // The process's name comes first, in parentheses, and may itself have spaces and parentheses.
-  fields = (try text.cut_last(')').1).words().list()
+  (name, some(rest)) = (try text.cut('(').1).cut_last(')') else return none
+  fields = rest.words().list()
   [state, parent, group, session, _, foreground_group, ..] = fields else return none
   Stat {
+    name,
     state: state_of(try state.first()),
     parent: try parent.to_int(),
     group: try group.to_int(),

@@ -1,6 +1,7 @@
 test "a process can't pass for stopped by its name" {
   line = "25 (a) T (b) S 7 25 3 0 -1 4194304 3475 6607 7 0 2 1 2 1 20 0 1 0 13589 25989120 4860\n"
   expect parse_stat(line) == Stat {
+    name: copy "a) T (b".bytes,
     state: :running,
     parent: 7,
     group: 25,
