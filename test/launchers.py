@@ -1,12 +1,13 @@
 #!/usr/bin/env python3
 """Tests that whatever started a real application, and waits for it, survives a backup."""
 import os
+import signal
 import sys
 import time
 
-from harness import back_up, case, expect_end, launch, start_backup, state, wait_until
+from harness import back_up, case, expect_end, launch, start_backup, state, wait_until, write
 
-WAITING_SCRIPT = "set -m; sleep 300 & wait $!"
+SCRIPTS = ["set -m; sleep 300 & wait $!", "set -m; sleep 300 & fg %1", "set -m; sleep 300; true"]
 
 # Like su, it takes the name that it's given, and stops itself when its child stops. It stands in
 # for the real ones, which need root.
@@ -27,7 +28,8 @@ os.waitpid(os.posix_spawnp("sleep", ["sleep", "300"], os.environ, setpgroup=0), 
 
 
 def launchers():
-    yield launch("bash", "-c", WAITING_SCRIPT)
+    for script in SCRIPTS:
+        yield launch("bash", "-c", script)
     for name in ["su", "runuser", "sudo"]:
         yield launch(sys.executable, "-c", IMITATION, name)
 
@@ -62,3 +64,27 @@ def a_launcher_that_is_allowed_gets_no_signal():
     expect_end(start_backup(app), 1, "--allow-launcher")
     back_up(app, "--allow-launcher")
     expect_running(parent, app)
+
+
+@case
+def a_launcher_that_was_given_carries_on_in_either_order():
+    for launcher, app in launchers():
+        for first, second in [(launcher, app), (app, launcher)] * 20:
+            back_up(first, f"--pid {second.pid} --learn 1ms --quiet-for 1ms")
+            expect_running(launcher, app)
+
+
+@case
+def a_launcher_that_was_given_outlives_a_pause_that_is_cut_short():
+    for number in range(3000):
+        write(f"data/hull{number}", "x")
+    for launcher, app in launchers():
+        options = f"--pid {launcher.pid} --learn 1ms --quiet-for 1ms"
+        expect_end(start_backup(app, f"{options} --max-pause 20ms --attempts 3"), 3, "abandoned")
+        expect_running(launcher, app)
+        for how in [signal.SIGTERM, signal.SIGKILL]:
+            tool = start_backup(app, f"{options} --max-pause 1m")
+            wait_until(lambda: state(app) == "T")
+            tool.send_signal(how)
+            expect_end(tool, -how, "")
+            expect_running(launcher, app)
