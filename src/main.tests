@@ -747,6 +747,52 @@ test "--allow-foreground is enough for a foreground job, and doesn't cover anoth
   expect_launcher_refused(run_beside("{command} {other_job}", obey_pauses), 5)
 }
 
+// Plays the kernel for a line of processes, each the parent of the next. A stop reaches `slow` only
+// after `delay`. It fails the test if a parent could ever see its child stopped.
+fn obey_as_family(family: [Int], slow: Int, delay: Duration) {
+  var told = Map<Int, MonotonicTime>(), stopped = Set<Int>(), handled = 0
+  loop {
+    while Process.sent_signals.get(handled) is some(sent) {
+      handled += 1
+      if sent.what == :stop {
+        told[sent.pid] = Clock.monotonic()
+      } else {
+        _ = (told.swap_remove(sent.pid), stopped.swap_remove(sent.pid))
+      }
+
+      for at in 1..family.size {
+        expect stopped.has(family[at - 1]) or not told.has(family[at])
+      }
+    }
+
+    for pid in family {
+      lag = if pid == slow { delay } else { 0s }
+      if told.get(pid) is some(time) and clock.since(time) >= lag { stopped.add(pid) }
+      status = fake_linux.status(pid, pid, if stopped.has(pid) { "T" } else { "S" }, 0)
+      Fs.write_file("/proc/{pid}/task/{pid}/status", status)
+    }
+
+    wait(1ms)
+  }
+}
+
+test "no parent can see its child stopped, whatever their pids and however late a stop lands" {
+  start_tracker()
+  command = "{hasty_command} {start_helper(30)} {start_helper(5)} --max-pause 400ms"
+
+  // They began in the same tick, and pids wrap around, so any of them may be the eldest.
+  family = each([5, 10, 30], [5, 30, 10], [10, 5, 30], [10, 30, 5], [30, 5, 10], [30, 10, 5])
+  for at in 1..family.size {
+    fake_linux.place(family[at], parent: family[at - 1], group: family[at], session: family[0])
+  }
+
+  (slow, delay) = (family[each(0..3)], each(0ms, 50ms, 1h))
+  exit_code = run_beside(command, () => obey_as_family(family, slow, delay))
+  expect exit_code == if delay == 1h { 3 } else { 0 }
+  expect signals().ends_with("cont {family[2]}, cont {family[1]}, cont {family[0]}")
+  expect Exec.calls[0][3..] == family.map(pid => "{pid}:100")  // The watchdog keeps that order.
+}
+
 test "watch refuses no job" {
   start_tracker()
   fake_linux.make_shell_job(tracker, each(true, false))
