@@ -16,12 +16,12 @@
 4. A copy is kept only if my conditions for quiet held after the stop, and nothing had changed since the moment was picked.
 5. A failed attempt never costs me the backup that I had.
 6. My data is never changed, and no process is stopped unless I named it.
-7. A launcher that I didn't name is only put at risk if I allowed it.
+7. A launcher that I named outlives the pause, and one that I didn't name is only put at risk if I allowed it.
 
 ## Other rules
 - A gap is picked at the age where the last 64 gaps most often had room left for the allowance, or for half of what the longest offers if that's less. With no gaps seen, or after quiet of twice the longest, any quiet moment will do.
 - After an abandoned attempt, the application runs for at least one allowance, and the tool waits for a new gap or for it to go idle.
-- A process has half of the allowance to stop in. Metadata and syncs come after the resume, and don't count against it.
+- The processes have half of the allowance to stop in. One whose parent was given is only stopped once that parent has stopped, and is resumed first. Metadata and syncs come after the resume, and don't count against it.
 - A process that something else has stopped, or that a debugger holds, is waited for and not resumed. A stop that comes during an attempt is undone with ours.
 - A pattern with an empty, `.` or `..` part could never match, and is refused. The empty pattern stands for DATA itself, as in `--allow-lock ''`.
 - `--allow-open` and `--allow-lock` know a file with several names by one of the deepest, which is the one that `watch` shows.

@@ -30,7 +30,7 @@ It needs Linux 5.14 or later. Run it as the application's user, or as root so th
 
 ## Launchers
 
-Whatever started the application may act on a pause. A script with job control ends, and takes the application with it, and `su` stops itself for good. So a given process's parent counts as its *launcher* if it's in the same session but another process group, or is named `su`, `runuser` or `sudo`. Unless you give the launcher by `--pid` too, `backup` exits with 1 and pauses nothing. A launcher that you give may have one of its own. A foreground job needs only `--allow-foreground`.
+Whatever started the application may act on a pause. A script with job control ends, and takes the application with it, and `su` stops itself for good. So a given process's parent counts as its *launcher* if it's in the same session but another process group, or is named `su`, `runuser` or `sudo`. Unless you give the launcher by `--pid` too, `backup` exits with 1 and pauses nothing. One that you give is stopped before its child and resumed after it, so it never sees the pause. It may have a launcher of its own. A foreground job needs only `--allow-foreground`.
 
 The rule is simple, and has its limits:
 - It refuses parents that would come to no harm, such as your shell at a prompt. Use `--allow-launcher` for those. A launcher that's process 1, as in a container, can't be stopped, so there it's the only choice.
@@ -67,6 +67,7 @@ Making or removing an excluded file still changes the folder that it's in, and s
 | Whether an attempt succeeds or fails, each is sent the signal to resume. A watchdog that has said it's ready also sends that before it ends | Telling the watchdog which processes to resume, when it acts, and its survival of the tool |
 | Without `--allow-foreground`, each pause follows a new check that none of the processes is a foreground job. With it, none is refused for that | Recognizing one |
 | Without `--allow-launcher`, TO is only touched, and each pause only starts, after a new check that each process has no launcher, or one that you named, or is a foreground job that you allowed. With it, none is refused for its launcher | Recognizing a launcher |
+| A process whose parent was found among those that you named is only sent its stop once no thread of that parent is seen running | Finding the parents, and resuming each after its child |
 | Each look has the holds, write counters and threads of every process that you named | Reading those from /proc, and listing the folder |
 | Once a search has found a writer that you didn't name, no attempt starts until it's seen to have exited | The search itself, how often it's made, and seeing an exit |
 | Nothing is copied until a look after the signal to stop has found every thread of every known writer stopped, your conditions met, and no change since the moment was picked. The rule that judges that look accepts all such evidence | Matching patterns, timing the quiet and choosing the gap |

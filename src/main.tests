@@ -132,9 +132,15 @@ fn backed_up() -> Text {
 fn obey_pause(last_act: fn() fails io.Error) {
   while not is_told_to_stop() { wait(5ms) }
   last_act()
-  signaled = Set.of(Process.sent_signals.map(sent => sent.pid))
-  for pid in signaled { fake_linux.set_state(pid, pid, "T") }
-  while is_told_to_stop() { wait(1ms) }
+  var signaled = Set<Int>()
+  while is_told_to_stop() {
+    for pid in Process.sent_signals.map(sent => sent.pid) {
+      if signaled.add(pid) { fake_linux.set_state(pid, pid, "T") }
+    }
+
+    wait(1ms)
+  }
+
   for pid in signaled { fake_linux.set_state(pid, pid, "S") }
 }
 

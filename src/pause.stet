@@ -24,19 +24,26 @@ pub fn attempt(
     app.given.has(processes.ProcessId { pid, start_time })
   }
 
-  claim before processes.stop(_) {
+  claim before processes.stop(_, _, _) {
     Watchdog.start(app.given, allowance) returned _ and Watchdog.dismiss never called
   }
 
+  // So that `stop` can wait for each parent, it's told what has just been read of them.
+  claim before processes.stop(stopped, known, _) {
+    stopped == app.given and any processes.parents_among(asked) returned found {
+      asked == app.given and identical(found, known)
+    }
+  }
+
   // However the attempt ends, they're resumed.
-  claim after processes.stop(_) returned _ { processes.resume(app.given) called }
-  claim after processes.stop(_) failed _ { processes.resume(app.given) called }
+  claim after processes.stop(_, _, _) returned _ { processes.resume(app.given) called }
+  claim after processes.stop(_, _, _) failed _ { processes.resume(app.given) called }
 
   // The watchdog may leave once it hears that the stops were sent, so none comes after that.
-  claim before processes.stop(_) { Watchdog.note_stops_sent never called }
+  claim before processes.stop(_, _, _) { Watchdog.note_stops_sent never called }
 
   claim before copy_verified(_, _, _, _, _) {
-    processes.stop(app.given) returned _ and processes.resume never called
+    processes.stop(app.given, _, _) returned _ and processes.resume never called
   }
 
   claim if succeeds { copy_verified(conditions: conditions, lull: lull) returned _ }
@@ -64,19 +71,22 @@ pub fn attempt(
   }
 
   // The deadline is one allowance after a reading of the clock that precedes the stop.
-  claim before processes.stop(_) { Clock.monotonic called }
+  claim before processes.stop(_, _, _) { Clock.monotonic called }
   claim before copy_verified(_, _, _, _, deadline) {
     Clock.monotonic.calls.first()?.result is some(start) and deadline == start + allowance
   }
+
+  parents = processes.parents_among(app.given)
 
   // The watchdog's clock starts later than this one, so it doesn't cut short a copy that's in time.
   deadline = Clock.monotonic() + allowance
   guard = Watchdog.start(app.given, allowance)
   start = Clock.monotonic()
+  stop_by = start + allowance / 2
   tasks.limit_waits(deadline - start, () => {
-    processes.stop(app.given)
+    processes.stop(app.given, parents, stop_by)
     guard.note_stops_sent()
-    wait_for_stop(app, allowance / 2)
+    wait_for_stop(app, stop_by)
     _ = copy_verified(app, conditions, lull, draft, deadline)
   }) catch e {
     is_late = Clock.monotonic() >= deadline
@@ -102,10 +112,9 @@ fn release(app: Application, take guard: Watchdog) {
 
 // A thread that's in a system call, such as a sync, only stops when that's over. It also shows as
 // stopped just before its last switch is counted, so this waits for two readings that agree.
-fn wait_for_stop(app: Application, patience: Duration) {
-  start = Clock.monotonic()
+fn wait_for_stop(app: Application, limit: MonotonicTime) {
   var earlier = app.states()
-  while clock.since(start) < patience and tasks.sleep(1ms) is :woke {
+  while Clock.monotonic() < limit and tasks.sleep(1ms) is :woke {
     states = app.states()
     if states == earlier and states.all(state => state.is_stopped()) { return }
     earlier = states

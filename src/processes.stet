@@ -1,6 +1,7 @@
 // Identifies other processes, reads their state from /proc, and stops and resumes them.
 import io
 import system
+import tasks
 import unix
 import ./procfs { Thread, WriteCounters }
 
@@ -77,7 +78,28 @@ pub fn identify(pids: [Int]) -> List<ProcessId> {
     found.push_unique(find(pid) else fail Error.missing(pid))
   }
 
-  found.sorted_by(process => (process.start_time, process.pid))
+  // A start time is only counted in ticks, and a child has the lower pid once pids wrap around.
+  parents = parents_among(found)
+  found.sorted_by(process => (process.start_time, generation(process, parents), process.pid))
+}
+
+// Each given process whose parent was given too, and that parent.
+pub type Parents = Map<ProcessId, ProcessId>
+
+pub fn parents_among(given: [ProcessId]) -> Parents {
+  var parents = Map<ProcessId, ProcessId>()
+  for process in given {
+    own = stat(process.pid) else continue
+    parents[process] = given.first_where(other => other.pid == own.parent) else continue
+  }
+
+  parents
+}
+
+fn generation(process: ProcessId, parents: Parents) -> Size {
+  var ancestors = Set<ProcessId>(), eldest = process
+  while parents.get(eldest) is some(parent) and ancestors.add(parent) { eldest = parent }
+  ancestors.size
 }
 
 // Returns its threads that haven't exited. The first thread may exit and leave the others running.
@@ -163,10 +185,33 @@ pub fn refuse_unnamed_launchers(given: [ProcessId], allows_foreground: Bool) {
   }
 }
 
+// Waits for all of its threads to stop, and returns whether that was seen with time left.
+fn ProcessId.stops_before(self, limit: MonotonicTime) -> Bool {
+  claim if succeeds and result {
+    last ProcessId.threads(self) returned threads
+      and every thread in threads { thread.state is :stopped }
+  }
+
+  loop {
+    has_stopped = @threads().all(thread => thread.state is :stopped)
+    if Clock.monotonic() >= limit { return false }
+    if has_stopped { return true }
+    if tasks.sleep(1ms) is not :woke { return false }
+  }
+}
+
 // Asks the processes to stop, which they do a little later. Parents go first here and last in
-// `resume`, so that none is running to see its child stopped.
-pub fn stop(given: [ProcessId]) {
+// `resume`, so that none is running to see its child stopped. If one hasn't stopped by `limit`,
+// its child and the rest are left running.
+pub fn stop(given: [ProcessId], parents: Parents, limit: MonotonicTime) {
+  claim before ProcessControl.signal_exact(pid, start_time, _) {
+    if parents.get(ProcessId { pid, start_time }) is some(parent) {
+      last ProcessId.stops_before(parent, limit) returned true
+    }
+  }
+
   for process in given {
+    if parents.get(process) is some(parent) and not parent.stops_before(limit) { return }
     match ProcessControl.signal_exact(process.pid, process.start_time, :stop) {
       :done => {}
       :failed(:missing) => fail Error.exited(process.pid)

@@ -10,7 +10,7 @@ fn signals() -> List<(Int, SignalKind)> { Process.sent_signals.map(sent => (sent
 test "a parent is stopped first and resumed last" {
   _ = (spawn(20, start_time: 1), spawn(10, start_time: 2))
   given = identify([10, 20, 10])
-  stop(given)
+  stop(given, Map(), Clock.monotonic() + 1s)
   resume(given)
   expect signals() == [(20, :stop), (10, :stop), (10, :cont), (20, :cont)]
 }
@@ -58,5 +58,5 @@ test "a thread's id isn't taken for its process's" {
 
 test "a stop that's refused is reported" {
   ProcessControl.signal_exact.answer_next(:failed(:denied))
-  expect stop([spawn(10)]) fails Error.not_stopped(10, :denied)
+  expect stop([spawn(10)], Map(), Clock.monotonic() + 1s) fails Error.not_stopped(10, :denied)
 }
