@@ -444,6 +444,22 @@ test "whenever the link is turned, and even if it's turned back, only the data i
   expect exit_code == 0 or logged("is for other data")
 }
 
+test "data with no file to copy only replaces the backup with --allow-empty" {
+  _ = fake_linux.spawn(tracker)
+  Fs.write_file("data/hulls/7", "hull")
+  expect run_beside(backup_command, obey_pauses) == 0
+  io.remove("data/hulls/7")
+  file_details.make_symlink("a.log", "data/link")
+  put("data/a.log", "log")
+  Process.sent_signals.clear()
+
+  command = "{backup_command} --exclude *.log"
+  expect run_beside(command, obey_pauses) == 1 and signals() == "" and logged("--allow-empty")
+  expect io.read_text("backup/current/hulls/7") == "hull"
+  expect run_beside("{command} --allow-empty", obey_pauses) == 0
+  expect io.walk("backup/current", _ => true).map(entry => entry.name) == ["hulls", "link"]
+}
+
 // Unlike `is_told_to_stop`, this can look back from inside a `before`.
 fn was_paused() -> Bool { ProcessControl.signal_exact.calls.last()?.args.what == :stop }
 
