@@ -457,7 +457,94 @@ test "data with no file to copy only replaces the backup with --allow-empty" {
   expect run_beside(command, obey_pauses) == 1 and signals() == "" and logged("--allow-empty")
   expect io.read_text("backup/current/hulls/7") == "hull"
   expect run_beside("{command} --allow-empty", obey_pauses) == 0
-  expect io.walk("backup/current", _ => true).map(entry => entry.name) == ["hulls", "link"]
+  expect list_backup() == ["hulls", "link"]
+}
+
+table Contents | has_file: Bool {
+  nothing      | false
+  folders      | false
+  link         | false
+  pipe         | false
+  empty_file   | true
+  deep_file    | true
+  log          | true
+}
+
+// Makes this all that the data folder holds.
+fn Contents.lay_out(self) {
+  io.remove_tree("data")
+  io.make_folders("data")
+  match self {
+    :nothing => {}
+    :folders => io.make_folders("data/hulls/old")
+    :link => file_details.make_symlink("/proc/10/stat", "data/jobs")
+    :pipe => file_details.make_pipe("data/jobs", 0o600)
+    :empty_file => put("data/jobs", "")
+    :deep_file => Fs.write_file("data/hulls/old/.7", "hull")
+    :log => put("data/a.log", "log")
+  }
+}
+
+fn list_backup() -> List<Text> {
+  io.walk("backup/current", _ => true).map(entry => entry.name)
+}
+
+test "whatever the backup and the data hold, only a backup that would lose all its files is spared" {
+  _ = fake_linux.spawn(tracker)
+  (earlier, later) = (each(Contents.all), each(Contents.all))
+  earlier.lay_out()
+  expect run_beside(hasty_command, obey_pauses) == 0
+  kept = list_backup()
+  Process.sent_signals.clear()
+
+  later.lay_out()
+  option = each("", "--allow-empty")
+  exit_code = run_beside("{hasty_command} --exclude *.log {option}", obey_pauses)
+  if earlier.has_file and (not later.has_file or later == :log) and option == "" {
+    expect exit_code == 1 and signals() == "" and list_backup() == kept
+  } else {
+    expect exit_code == 0
+  }
+}
+
+test "whenever the data is emptied, the backup keeps its files" {
+  start_with_backup()
+  io.make_folders("mount-point")
+  delay = 10ms * each(0..30)
+  command = "{backup_command} --learn 50ms --quiet-for 50ms --max-pause 200ms"
+  exit_code = run_beside(command, () => {
+    _ = tasks.all(obey_pauses, () => {
+      wait(delay)
+      _ = io.Folder.open_to_edit(".").swap("data", "mount-point", durable: false)
+    })
+  })
+
+  expect list_backup() == ["index", "jobs"]
+  expect backed_up() == if exit_code == 0 { "1 1" } else { "0 0" }
+  expect exit_code == 0 or (exit_code == 1 and logged("--allow-empty"))
+}
+
+test "data that's only empty before a pause is due is backed up" {
+  start_with_backup()
+  Contents.nothing.lay_out()
+  exit_code = run_beside(backup_command, () => {
+    wait(500ms)
+    for name in ["jobs", "index"] { put("data/{name}", "2") }
+    obey_pauses()
+  })
+
+  expect exit_code == 0 and backed_up() == "2 2"
+}
+
+test "a call that fails never lets empty data replace the backup" {
+  start_with_backup()
+  Contents.nothing.lay_out()
+  call = each(0..=300)
+  Fs.failing_calls = [call]
+  exit_code = run_beside(hasty_command, obey_pause_unseen)
+  expect call < 300 or Fs.failing_calls != []
+  Fs.failing_calls = []
+  expect exit_code != 0 and backed_up() == "0 0"
 }
 
 // Unlike `is_told_to_stop`, this can look back from inside a `before`.
