@@ -6,7 +6,6 @@
 - **Is one backup enough?** Taken as yes. A run makes one backup, which replaces the one before. Scheduling and history are left to other tools.
 - **Is a watchdog enough for rule 1?** Taken as yes. If it and the tool both get SIGKILL in a pause, the application stays stopped. A stop by ptrace would end with the tool, but needs a debugger's rights.
 - **Is 250 ms of quiet enough by default?** Taken as yes. A save that stalls for longer with no sign is learned as a gap, and half of it is kept as a good backup. The alternative is to require `--quiet-for`.
-- **May an empty DATA replace a backup?** It does, as when a disk isn't mounted. The alternative is to refuse unless an option allows it.
 - **Should `--exclude` win over `--temp` and locks?** It does, so `--exclude '*.tmp'` silently turns that condition off. The alternative is to watch such files without copying them.
 
 ## Rules that must always hold
@@ -17,6 +16,7 @@
 5. A failed attempt never costs me the backup that I had.
 6. My data is never changed, and no process is stopped unless I named it.
 7. A launcher that I named outlives the pause, and one that I didn't name is only put at risk if I allowed it.
+8. A copy with no files never replaces a backup that has some, unless I allowed it.
 
 ## Other rules
 - A gap is picked at the age where the last 64 gaps most often had room left for the allowance, or for half of what the longest offers if that's less. With no gaps seen, or after quiet of twice the longest, any quiet moment will do.
@@ -28,6 +28,7 @@
 - If a given process exits, the run fails. So does a backup if a pause is due, and a process has come to the foreground or gained a launcher that wasn't given, or DATA now leads to another path.
 - `--allow-foreground` excuses the launcher of a foreground job, whatever its name, and of no other process. `--allow-launcher` doesn't excuse a foreground job.
 - A run fails if DATA is missing, or partly unreadable, as it starts. Later on that counts as a save, and is waited out.
+- DATA is only judged to be empty when a pause is due. A file of no bytes counts, and so does one in the backup that's now excluded.
 - A backup that was kept exits with 0 even if its summary can't be printed.
 - A process that this user may not inspect isn't known as a writer. Its changes to the data still break the quiet.
 - TO has to be new, empty, or made by this tool for the same DATA, whose path is in TO/backup-of. It's made private to its owner at first use, and nothing else may change it during a run. Neither folder may be inside the other, and a second run on the same TO is refused.

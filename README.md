@@ -27,6 +27,7 @@ It needs Linux 5.14 or later. Run it as the application's user, or as root so th
 | `--exclude PATTERN` | | Files and folders to neither watch nor copy, such as logs |
 | `--allow-foreground` | | Pause even a shell's foreground job, though the shell then takes its terminal back |
 | `--allow-launcher` | | Pause even a process whose launcher wasn't given, such as a job started with `&` at a prompt |
+| `--allow-empty` | | Let a copy with no regular files replace a backup that has some. Otherwise `backup` exits with 1 and pauses nothing, since a disk may not be mounted |
 
 ## Launchers
 
@@ -75,6 +76,7 @@ Making or removing an excluded file still changes the folder that it's in, and s
 | There are at most `--attempts` pauses, and the clock is seen to move by a whole allowance between two | That `--learn` and `--wait` last as long as they say |
 | A copy only becomes the backup after its attempt succeeded, and the steps that copy the whole listing's contents, set its metadata and sync it have all succeeded | What those steps write |
 | No pause starts unless DATA led to the folder that TO is for, when the moment was picked | Finding where DATA leads, and checking TO/backup-of |
+| Without `--allow-empty`, no pause starts for a listing with no regular file, unless the backup was found to have none either. With it, none is refused for that | Looking through the backup |
 | Opening TO, and starting or clearing away drafts, never removes or moves TO/current | The backup's survival of a kill, a failing disk or a power cut |
 | A backup that meets no error or signal ends with 0 if a copy was kept, and with 3 if not | Handing that code to the system, and the other codes |
 | `watch` stops no process and changes no file | What it reports |

@@ -2,6 +2,7 @@
 import ./application { Application }
 import ./copying
 import ./destination { Destination }
+import ./listing
 import ./observer { Observer }
 import ./pause
 import ./processes { ProcessId }
@@ -15,12 +16,21 @@ pub data Schedule {
   attempts: Int,
   allows_foreground: Bool,
   allows_launcher: Bool,
+  allows_empty: Bool,
 }
 
 pub type Outcome =
   | kept(files: Size, paused_for: Duration)
   | no_quiet_moment(Objection?)
   | out_of_attempts
+
+pub data NothingToCopy {}
+
+pub NothingToCopy is Shown {
+  fn text(self) -> LogLine {
+    "DATA has no files to copy, so the backup, which has some, wasn't replaced (see --allow-empty)"
+  }
+}
 
 pub fn run(
   app: Application,
@@ -66,6 +76,17 @@ pub fn run(
 
   // The folder that it sets out to copy is the one that the backup is of.
   claim before pause.attempt(_, _, lull, _, _) { lull.evidence.location == to.data_path }
+
+  // It doesn't set out to replace a backup that has files with a copy that has none.
+  claim before pause.attempt(_, _, lull, _, _) {
+    schedule.allows_empty
+      or listing.has_file(lull.evidence.entries)
+      or last Destination.has_file(to) returned false
+  }
+
+  claim if fails NothingToCopy {} {
+    not schedule.allows_empty and Destination.has_file returned true
+  }
 
   // A job can come to the foreground at any time, so that's asked again after the latest look.
   claim before pause.attempt(_, _, _, _, _) {
@@ -125,8 +146,12 @@ pub fn run(
     lull = wait_for_lull(edit watcher, schedule.allowance, Clock.monotonic() + rest, give_up_at)
       else return :no_quiet_moment(watcher.obstacle())
 
-    // Since the run began, a link to the data may have been changed, or a job brought forward.
+    // Since the run began, the data may have been moved or emptied, or a job brought forward.
     if lull.evidence.location != to.data_path { fail destination.Error.other_data(to.data_path) }
+    if not schedule.allows_empty and not listing.has_file(lull.evidence.entries) and to.has_file() {
+      fail NothingToCopy {}
+    }
+
     if not schedule.allows_foreground { processes.refuse_foreground_jobs(app.given) }
     if not schedule.allows_launcher {
       processes.refuse_unnamed_launchers(app.given, schedule.allows_foreground)

@@ -3,6 +3,7 @@
 import file_details
 import file_trees
 import io
+import ./listing { Patterns }
 
 pub const current = "current"
 const draft = "unfinished"
@@ -85,6 +86,12 @@ pub fn Destination.tidy(self) {
   @folder.sync()
   @folder.remove_tree(set_aside)
   @folder.remove_tree(draft)
+}
+
+// Whether there's a backup, with a regular file at any depth.
+pub fn Destination.has_file(self) -> Bool {
+  @folder.exists(current)
+    and listing.has_file(listing.list(@folder.subfolder(current), Patterns {}))
 }
 
 // Returns an empty folder to copy into.

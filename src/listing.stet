@@ -50,6 +50,12 @@ fn Entry.of(name: Str, metadata: unix.Metadata) -> Entry {
   Entry { name, id: FileId { device, inode }, kind, size, mode, user, group, modified, changed }
 }
 
+pub fn has_file(entries: [Entry]) -> Bool {
+  claim result == any entry in entries { entry.kind == :file }
+
+  entries.any(entry => entry.kind is :file)
+}
+
 // Lists the folder and all below it, with each folder before what it holds. No link is followed.
 pub fn list(folder: io.Folder, excluded: Patterns) -> List<Entry> {
   var entries: List<Entry> = [Entry.of("", file_details.metadata_of(folder))]

@@ -50,6 +50,7 @@ claim before backup.run(app, conditions, schedule, _) {
       and schedule.attempts == extra.attempts
       and schedule.allows_foreground == extra.allow_foreground
       and schedule.allows_launcher == extra.allow_launcher
+      and schedule.allows_empty == extra.allow_empty
   }
 }
 
@@ -122,6 +123,7 @@ fn back_up(app: Application, to: Path, chosen: Options, extra: BackupOptions) ->
     attempts: extra.attempts,
     allows_foreground: extra.allow_foreground,
     allows_launcher: extra.allow_launcher,
+    allows_empty: extra.allow_empty,
   }
 
   _ = app.look()

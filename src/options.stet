@@ -30,6 +30,7 @@ pub data BackupOptions {
   attempts: Attempts = 5,  // how many pauses to try
   allow_foreground: Bool,  // pause a shell's foreground job, which sends it to the background
   allow_launcher: Bool,    // pause a process whose launcher wasn't given, such as a prompt's & job
+  allow_empty: Bool,       // let a copy that has no files replace a backup that has some
 }
 
 pub BackupOptions is cli.Cli { wait as "--wait TIME" }

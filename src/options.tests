@@ -10,8 +10,13 @@ test "the defaults are those in README.md"
   }
 
   expect chosen.command is :backup(_, _, extra)
-    and extra
-      == BackupOptions { wait: 10m, attempts: 5, allow_foreground: false, allow_launcher: false }
+    and extra == BackupOptions {
+      wait: 10m,
+      attempts: 5,
+      allow_foreground: false,
+      allow_launcher: false,
+      allow_empty: false,
+    }
 }
 
 test "a pattern that no path below the data folder could match is refused" {
