@@ -728,6 +728,19 @@ test "the usual temporary files hold a backup up, unless --temp names others" {
   expect run_beside("{backup_command} --temp *.new", obey_pauses) == 0
 }
 
+test "an excluded temporary file still holds a backup up, unless its folder is excluded" {
+  start_tracker()
+  put("data/save.tmp", "")
+  command = "{backup_command} --wait 1s --exclude *.tmp"
+  expect run_beside(command, obey_pauses) == 3 and logged("the temporary file save.tmp exists")
+  expect run_beside("{command} --temp *.new", obey_pauses) == 0
+  expect list_backup() == ["index", "jobs"]
+
+  io.make_folders("data/cache")
+  io.rename("data/save.tmp", "data/cache/save.tmp")
+  expect run_beside("{backup_command} --exclude cache", obey_pauses) == 0
+}
+
 test "each option excuses its own sign of a save, and no other" {
   start_tracker()
   sign = each(Surprise.temporary_file, :descriptor, :mapping, :lock, :write)

@@ -1,6 +1,7 @@
 #!/usr/bin/env python3
 """Tests that the built program reads real descriptors, locks, mappings and counters rightly."""
 import os
+import shutil
 import sqlite3
 
 from harness import application, back_up, case, expect_end, read, start, start_backup, write
@@ -62,6 +63,21 @@ def a_descriptor_and_its_lock_are_allowed_separately():
     expect_never_quiet(app, "has jobs open for writing")
     expect_never_quiet(app, "has jobs locked", "--allow-open jobs")
     back_up(app, "--allow-open jobs --allow-lock jobs")
+
+
+@case
+def a_lock_on_an_excluded_file_counts_whoever_holds_it():
+    opening, options = "file = open('data/jobs.lock', 'a'); ", "--exclude *.lock"
+    back_up(application(f"{opening}ready()"), options)
+    shutil.rmtree("backup")
+
+    holder = application(f"{opening}fcntl.lockf(file, fcntl.LOCK_EX); ready()")
+    bystander = application()
+    expect_never_quiet(holder, "has jobs.lock locked", options)
+    expect_never_quiet(bystander, f"process {holder.pid} is a writer", options)
+    for app in [holder, bystander]:
+        back_up(app, f"{options} --allow-lock jobs.lock")
+        assert os.listdir("backup/current") == ["jobs"]
 
 
 @case
