@@ -741,6 +741,94 @@ test "an excluded temporary file still holds a backup up, unless its folder is e
   expect run_beside("{backup_command} --exclude cache", obey_pauses) == 0
 }
 
+// What a process may be doing with a file that's excluded.
+type Handling = idle | writing | mapping | read_lock | write_lock
+
+fn Handling.begin(self, pid: Int, path: Path) {
+  match self {
+    :idle => {}
+    :writing => {
+      fake_linux.open(pid, 3, path)
+      io.open_to_write(path, durable: false).write_at(0, "more")
+    }
+    :mapping => fake_linux.map(pid, path)
+    :read_lock => fake_linux.open(pid, 3, path, lock: "READ")
+    :write_lock => fake_linux.open(pid, 3, path, to_write: false, lock: "WRITE")
+  }
+}
+
+test "only a write lock on an excluded file counts, whoever takes it and whenever" {
+  set_time_limit(120s)
+  start_tracker()
+  _ = fake_linux.spawn(stranger)
+  Fs.write_file("data/hulls/7.lock", "")
+  (options, is_watched) = each(
+    ("--exclude *.lock", true),
+    ("--exclude hulls/7.* --allow-open * --allow-lock jobs", true),
+    ("--exclude *.lock --allow-lock hulls/7.lock", false),
+    ("--exclude hulls", false),
+  )
+
+  (handling, pid, is_in_pause) = (each(Handling.all), each(tracker, stranger), each(false, true))
+  if not is_in_pause { handling.begin(pid, "data/hulls/7.lock") }
+  exit_code = run_beside("{hasty_command} --wait 500ms {options}", () => {
+    obey_pause(() => {
+      if is_in_pause { handling.begin(pid, "data/hulls/7.lock") }
+    })
+  })
+
+  if is_watched and handling == :write_lock {
+    expect exit_code == 3 and not io.exists("backup/current")
+    expect is_in_pause or signals() == ""
+  } else {
+    expect exit_code == 0 and not io.exists("backup/current/hulls/7.lock")
+  }
+}
+
+test "any excluded name that's temporary counts while it exists, at any depth" {
+  start_tracker()
+  (name, temp) =
+    each(("a.part", ""), ("hulls/a-journal", ""), ("hulls/a.new", "--temp hulls/*.new"))
+  Fs.write_file(if each(true, false) { "data/{name}" } else { "data/{name}/inside" }, "")
+  exit_code = run_beside("{backup_command} --exclude a* {temp}", () => {
+    wait(3s)
+    expect signals() == ""
+    io.remove_tree("data/{name}")
+    obey_pauses()
+  })
+
+  expect exit_code == 0 and signals() == "stop 10, cont 10"
+}
+
+test "watch reports the signs of a save among excluded files" {
+  start_tracker()
+  (name, sign) = each(
+    ("save.tmp", "the temporary file save.tmp exists"),
+    ("save.lock", "process 10 has save.lock locked"),
+  )
+
+  put("data/{name}", "")
+  if name == "save.lock" { Handling.write_lock.begin(tracker, "data/{name}") }
+  expect run_tool("watch data -p 10 --learn 1s --exclude save.*") == 0
+  expect printed().lines()[1..] == ["quiet now for: 0 ms", "last disturbance: {sign}"]
+}
+
+test "a data file isn't let off for having an excluded name too" {
+  start_tracker()
+  file_details.make_hard_link("data/jobs", "data/{each("a", "z")}.log")
+  Surprise.descriptor.spring()
+  expect run_tool("{backup_command} --wait 1s --exclude *.log") == 3
+  expect logged(Surprise.descriptor.reason)
+}
+
+test "an excluded folder is left alone, even if it can't be looked up or is locked" {
+  start_tracker()
+  io.make_folders("data/mount")
+  Handling.write_lock.begin(tracker, "data/mount")
+  if each(true, false) { Fs.denied = ["data/mount"] }
+  expect run_beside("{backup_command} --exclude mount", obey_pauses) == 0
+}
+
 test "each option excuses its own sign of a save, and no other" {
   start_tracker()
   sign = each(Surprise.temporary_file, :descriptor, :mapping, :lock, :write)
@@ -1046,6 +1134,18 @@ test "a call that fails never hides a sign of a save" {
   expect call < 150 or Fs.failing_calls != []
   Fs.failing_calls = []
   expect exit_code != 0 and backed_up() == "0 0" and signals() == "stop 10, cont 10"
+}
+
+test "a call that fails never hides a lock on an excluded file" {
+  start_with_backup()
+  put("data/jobs.lock", "")
+  Handling.write_lock.begin(each(tracker, fake_linux.spawn(stranger).pid), "data/jobs.lock")
+  call = each(0..=300)
+  Fs.failing_calls = [call]
+  exit_code = run_beside("{hasty_command} --wait 100ms --exclude *.lock", obey_pause_unseen)
+  expect call < 300 or Fs.failing_calls != []
+  Fs.failing_calls = []
+  expect exit_code != 0 and backed_up() == "0 0"
 }
 
 test "whenever the power fails, a whole backup is left, with its metadata" {
