@@ -6,7 +6,7 @@
 - **Is one backup enough?** Taken as yes. A run makes one backup, which replaces the one before. Scheduling and history are left to other tools.
 - **Is a watchdog enough for rule 1?** Taken as yes. If it and the tool both get SIGKILL in a pause, the application stays stopped. A stop by ptrace would end with the tool, but needs a debugger's rights.
 - **Is 250 ms of quiet enough by default?** Taken as yes. A save that stalls for longer with no sign is learned as a gap, and half of it is kept as a good backup. The alternative is to require `--quiet-for`.
-- **Should `--exclude` win over `--temp` and locks?** It does, so `--exclude '*.tmp'` silently turns that condition off. The alternative is to watch such files without copying them.
+- **Does a lock on an excluded folder itself count?** Taken as no, since the ticket only names excluded files, and such a folder may be a mount that never answers. The alternative is to look it up like an excluded file.
 
 ## Rules that must always hold
 1. My application is never left paused, even if the backup fails or is killed.
@@ -17,6 +17,7 @@
 6. My data is never changed, and no process is stopped unless I named it.
 7. A launcher that I named outlives the pause, and one that I didn't name is only put at risk if I allowed it.
 8. A copy with no files never replaces a backup that has some, unless I allowed it.
+9. Excluding a temporary file or a lock file never lets a copy be kept in mid-save.
 
 ## Other rules
 - A gap is picked at the age where the last 64 gaps most often had room left for the allowance, or for half of what the longest offers if that's less. With no gaps seen, or after quiet of twice the longest, any quiet moment will do.
@@ -24,7 +25,7 @@
 - The processes have half of the allowance to stop in. One whose parent was given is only stopped once that parent has stopped, and is resumed first. Metadata and syncs come after the resume, and don't count against it.
 - A process that something else has stopped, or that a debugger holds, is waited for and not resumed. A stop that comes during an attempt is undone with ours.
 - A pattern with an empty, `.` or `..` part could never match, and is refused. The empty pattern stands for DATA itself, as in `--allow-lock ''`.
-- `--allow-open` and `--allow-lock` know a file with several names by one of the deepest, which is the one that `watch` shows.
+- `--allow-open` and `--allow-lock` know a file with several names by one of the deepest, which is the one that `watch` shows. A name that's excluded is only used if they all are.
 - If a given process exits, the run fails. So does a backup if a pause is due, and a process has come to the foreground or gained a launcher that wasn't given, or DATA now leads to another path.
 - `--allow-foreground` excuses the launcher of a foreground job, whatever its name, and of no other process. `--allow-launcher` doesn't excuse a foreground job.
 - A run fails if DATA is missing, or partly unreadable, as it starts. Later on that counts as a save, and is waited out.

@@ -24,7 +24,7 @@ It needs Linux 5.14 or later. Run it as the application's user, or as root so th
 | `--max-pause TIME` | 2s | The pause allowance of one attempt |
 | `--wait TIME` | 10m | How long to look for a moment, after learning |
 | `--attempts N` | 5 | How many pauses to try |
-| `--exclude PATTERN` | | Files and folders to neither watch nor copy, such as logs |
+| `--exclude PATTERN` | | Files and folders not to copy, or to watch for writes, such as logs |
 | `--allow-foreground` | | Pause even a shell's foreground job, though the shell then takes its terminal back |
 | `--allow-launcher` | | Pause even a process whose launcher wasn't given, such as a job started with `&` at a prompt |
 | `--allow-empty` | | Let a copy with no regular files replace a backup that has some. Otherwise `backup` exits with 1 and pauses nothing, since a disk may not be mounted |
@@ -50,12 +50,14 @@ The rule is simple, and has its limits:
 
 Patterns have `*` and `?`, which never match a slash, and each such option can be repeated. One with a slash matches the path below DATA, and any other matches a name at any depth. SQLite keeps its files open but locks them to save, so it needs just `--allow-open 'jobs.db*'`. In the journal modes `persist` and `truncate` its journal stays too, so add `--temp '*.tmp'`.
 
+An excluded name is still a sign of a save if it's temporary, and so is a write lock on an excluded file, whoever holds it, unless `--allow-lock` matches that file. Writing to such a file or holding it open isn't one, though the write counters count every write. Nothing inside an excluded folder counts.
+
 Making or removing an excluded file still changes the folder that it's in, and so breaks the quiet. If that happens all the time, exclude that folder.
 
 ## What it can't do
 
 - A save that stalls for longer than `--quiet-for`, and shows none of those signs, looks like a gap. So can one that only writes to a mapping that you've allowed.
-- The whole copy has to fit in the pause. On one ext4 disk, 2 GB took 3 s, and 100,000 small files took 8 s. The search for other writers has to fit too, and took 0.4 s among 40,000 descriptors.
+- The whole copy has to fit in the pause. On one ext4 disk, 2 GB took 3 s, and 100,000 small files took 8 s. As many excluded ones took 0.4 s, unless it's their folder that's excluded. The search for other writers has to fit too, and took 0.4 s among 40,000 descriptors.
 - It may miss the descriptors, mappings and locks of files in a Btrfs subvolume below DATA, or on an overlay of several disks.
 - A watchdog process resumes the application if the tool is killed, suspended or stuck. If both get SIGKILL during a pause, run `kill -CONT PID` yourself.
 
@@ -69,9 +71,10 @@ Making or removing an excluded file still changes the folder that it's in, and s
 | Without `--allow-foreground`, each pause follows a new check that none of the processes is a foreground job. With it, none is refused for that | Recognizing one |
 | Without `--allow-launcher`, TO is only touched, and each pause only starts, after a new check that each process has no launcher, or one that you named, or is a foreground job that you allowed. With it, none is refused for its launcher | Recognizing a launcher |
 | A process whose parent was found among those that you named is only sent its stop once no thread of that parent is seen running | Finding the parents, and resuming each after its child |
-| Each look has the holds, write counters and threads of every process that you named | Reading those from /proc, and listing the folder |
+| Each look has the holds, write counters and threads of every process that you named | Reading those from /proc, which includes finding the locks on excluded files, and listing the folder |
 | Once a search has found a writer that you didn't name, no attempt starts until it's seen to have exited | The search itself, how often it's made, and seeing an exit |
 | Nothing is copied until a look after the signal to stop has found every thread of every known writer stopped, your conditions met, and no change since the moment was picked. The rule that judges that look accepts all such evidence | Matching patterns, timing the quiet and choosing the gap |
+| No name that the listing set aside as excluded is a temporary one, in the look before a kept copy or the one after it | Listing those names |
 | An attempt only succeeds if a look after the copy found the same threads and all still quiet, less than one allowance after the attempt began | That a pause which runs long is cut short at its allowance |
 | There are at most `--attempts` pauses, and the clock is seen to move by a whole allowance between two | That `--learn` and `--wait` last as long as they say |
 | A copy only becomes the backup after its attempt succeeded, and the steps that copy the whole listing's contents, set its metadata and sync it have all succeeded | What those steps write |

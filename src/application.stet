@@ -2,11 +2,16 @@
 import io
 import unix
 import ./holds { DataFiles }
-import ./listing { Patterns }
+import ./listing { Listing, Patterns }
 import ./processes { ProcessId }
 import ./quiet { Evidence, ProcessState, blame_save }
 
-pub data Application { folder: Path, excluded: Patterns = Patterns {}, given: List<ProcessId> }
+pub data Application {
+  folder: Path,
+  excluded: Patterns = Patterns {},
+  may_stay_locked: Patterns = Patterns {},  // Such a lock on an excluded file isn't even a hold.
+  given: List<ProcessId>,
+}
 
 // Fails if one has exited, since whatever replaces it is a writer that can't be stopped.
 pub fn Application.states(self) -> List<ProcessState> {
@@ -24,7 +29,14 @@ pub fn Application.states(self) -> List<ProcessState> {
 
 pub fn Application.look(self) -> Evidence {
   // It has the whole listing, and the holds, counters and threads of every given process.
-  claim if succeeds { listing.list(excluded: @excluded) returned result.entries }
+  claim if succeeds {
+    any listing.list(_, patterns) returned listed {
+      patterns == @excluded
+        and listed.entries == result.entries
+        and listed.excluded == result.excluded
+    }
+  }
+
   claim if succeeds {
     every process in @given {
       any DataFiles.held_by(_, pid) returned held {
@@ -46,12 +58,14 @@ pub fn Application.look(self) -> Evidence {
   // The folder is opened anew each time, since a save may replace all of it.
   folder = io.Folder.open_to_read(@folder) catch e { blame_save(e) }
   location = real_path(folder) catch e { blame_save(e) }
-  entries = listing.list(folder, @excluded) catch e { blame_save(e) }
-  files = DataFiles.new(folder, entries)
+  Listing { entries, excluded } = listing.list(folder, @excluded) catch e { blame_save(e) }
+  files = DataFiles.new(folder, entries, excluded, @may_stay_locked)
+  holds = @given.flat_map(process => files.held_by(process.pid))
   Evidence {
     location,
     entries,
-    holds: @given.flat_map(process => files.held_by(process.pid)),
+    excluded,
+    holds,
     counters: @given.map(process => process.write_counters()),
     processes: @states(),
   }
@@ -67,5 +81,5 @@ fn real_path(folder: io.Folder) -> Text {
 // Searches the whole machine for processes that hold the files in `evidence`.
 pub fn Application.find_writers(self, evidence: Evidence) -> List<ProcessId> {
   folder = io.Folder.open_to_read(@folder) catch e { blame_save(e) }
-  DataFiles.new(folder, evidence.entries).find_writers()
+  DataFiles.new(folder, evidence.entries, evidence.excluded, @may_stay_locked).find_writers()
 }

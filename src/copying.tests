@@ -3,7 +3,7 @@ import system { FakeDisk, FileTime }
 with Fs, Disk, FileInfo, FileControl = FakeDisk.new()
 
 fn list(path: Path) -> List<Entry> {
-  listing.list(io.Folder.open_to_read(path), listing.Patterns {})
+  listing.list(io.Folder.open_to_read(path), listing.Patterns {}).entries
 }
 
 fn copy_data(to: Path, time: Duration = 1m) {

@@ -91,7 +91,7 @@ pub fn Destination.tidy(self) {
 // Whether there's a backup, with a regular file at any depth.
 pub fn Destination.has_file(self) -> Bool {
   @folder.exists(current)
-    and listing.has_file(listing.list(@folder.subfolder(current), Patterns {}))
+    and listing.has_file(listing.list(@folder.subfolder(current), Patterns {}).entries)
 }
 
 // Returns an empty folder to copy into.

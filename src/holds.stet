@@ -1,9 +1,9 @@
 // Finds the data files that a process holds in a way that lets it save: by a descriptor, a mapping
 // or a lock. Files are matched by device and inode, so it doesn't matter by what path they were
-// opened.
+// opened. An excluded file is only held by a write lock.
 import io
 import unix
-import ./listing { Entry, FileId }
+import ./listing { Entry, Excluded, FileId, Patterns }
 import ./processes { ProcessId, list_numbers, read_proc }
 import ./procfs
 import ./quiet { blame_save }
@@ -21,51 +21,76 @@ pub type DataFiles {
   folder: read io.Folder,
   names: Map<FileId, Text>,
   inodes: Set<Int>,
+  excluded: [Excluded],
+  may_stay_locked: read Patterns,
   own_mounts: Map<Int, Int>,
+  // On Btrfs, a listing gives the device of the subvolume, and /proc that of the file system.
+  listed_device: Int,
+  mount_device: Int?,
 }
 
-pub fn DataFiles.new(folder: io.Folder, entries: [Entry]) -> DataFiles {
-  from folder
+pub fn DataFiles.new(
+  folder: io.Folder,
+  entries: [Entry],
+  excluded: [Excluded],
+  may_stay_locked: Patterns,
+) -> DataFiles {
+  from folder, excluded, may_stay_locked
 
   own_mounts = mounts("/proc/{Process.pid()}")
-
-  // On Btrfs, a listing gives the device of the subvolume, and /proc that of the file system.
   mount_device = match FileInfo.id_of(folder.handle) {
     :ok(identity) => own_mounts.get(identity.mount)
     :unsupported => none
     :failed(reason) => fail folder.error("", reason)
   }
 
-  var names = Map<FileId, Text>()
-  for entry in entries {
-    names[entry.id] = entry.name
-    if mount_device is some(device) and entry.id.device == entries[0].id.device {
-      names[FileId { ..entry.id, device }] = entry.name
-    }
+  DataFiles {
+    folder,
+    names: Map.of(entries, entry => (entry.id, entry.name)),
+    inodes: Set.of(entries.map(entry => entry.id.inode)),
+    excluded,
+    may_stay_locked,
+    own_mounts,
+    listed_device: entries[0].id.device,
+    mount_device,
   }
-
-  DataFiles { folder, names, inodes: Set.of(entries.map(entry => entry.id.inode)), own_mounts }
 }
 
 fn mounts(process_folder: Path) -> Map<Int, Int> {
   read_proc("{process_folder}/mountinfo", procfs.parse_mountinfo) else Map()
 }
 
-fn DataFiles.name_of(self, id: FileId) -> Text? {
-  name = try @names.get(id)
-
-  // The file may have been removed since the listing, and its inode given to an unrelated one.
-  present = @folder.stat(name) catch e { blame_save(e) }
-  if present?.inode == id.inode { name } else { none }
+// Returns the other id that the listing may have for what /proc calls `id`.
+fn DataFiles.alias_of(self, id: FileId) -> FileId {
+  if id.device == @mount_device { FileId { ..id, device: @listed_device } } else { id }
 }
 
-fn DataFiles.name_behind(self, descriptor: procfs.Descriptor, thread_folder: Path) -> Text? {
-  if not @inodes.has(descriptor.inode) { return none }
+// The file may have been removed since the listing, and its inode given to an unrelated one.
+fn DataFiles.is_still_at(self, id: FileId, name: Str) -> Bool {
+  present = @folder.stat(name) catch e { blame_save(e) }
+  present?.inode == id.inode
+}
+
+fn DataFiles.name_of(self, id: FileId) -> Text? {
+  name = try (@names.get(id) else @names.get(@alias_of(id)))
+  if @is_still_at(id, name) { name } else { none }
+}
+
+// Names an excluded file, unless it may stay locked.
+fn DataFiles.lock_file_name_of(self, id: FileId) -> Text? {
+  alias = @alias_of(id)
+  name = (try @excluded.last_where(file => file.id == id or file.id == alias)).name
+  if not @may_stay_locked.matches(name) and @is_still_at(id, name) { name } else { none }
+}
+
+fn DataFiles.file_behind(self, descriptor: procfs.Descriptor, thread_folder: Path) -> FileId? {
+  may_lock_excluded = descriptor.has_write_lock and not @excluded.is_empty()
+  if not @inodes.has(descriptor.inode) and not may_lock_excluded { return none }
 
   // A process in a container has mounts of its own. A pipe or a socket is on none that's listed.
   var device = @own_mounts.get(descriptor.mount)
   if device is none { device = mounts(thread_folder).get(descriptor.mount) }
-  @name_of(FileId { device: try device, inode: descriptor.inode })
+  FileId { device: try device, inode: descriptor.inode }
 }
 
 // Threads share their descriptors and memory, but one that has exited no longer shows them.
@@ -90,9 +115,13 @@ fn DataFiles.read_holds(self, pid: Int) -> List<Hold> {
   var holds = Set<Hold>()
   for number in list_numbers("{folder}/fdinfo") {
     descriptor = read_proc("{folder}/fdinfo/{number}", procfs.parse_fdinfo) else continue
-    file = @name_behind(descriptor, folder) else continue
-    if descriptor.is_writable { holds.add(Hold { pid, file, way: :open }) }
-    if descriptor.has_write_lock { holds.add(Hold { pid, file, way: :locked }) }
+    id = @file_behind(descriptor, folder) else continue
+    if @name_of(id) is some(file) {
+      if descriptor.is_writable { holds.add(Hold { pid, file, way: :open }) }
+      if descriptor.has_write_lock { holds.add(Hold { pid, file, way: :locked }) }
+    } else if descriptor.has_write_lock and @lock_file_name_of(id) is some(file) {
+      holds.add(Hold { pid, file, way: :locked })
+    }
   }
 
   for id in read_proc("{folder}/maps", procfs.parse_writable_maps) else [] {

@@ -5,6 +5,8 @@ import unix { FakeProcess }
 import ./application { Application }
 import ./fake_linux { open, put, spawn }
 
+const no_patterns = Patterns {}
+
 fn disk() -> FakeDisk {
   var disk = FakeDisk.new()
   for path in ["data/jobs", "data/lock", "data/hulls/old/.7", "elsewhere"] { disk.files[path] = [] }
@@ -14,7 +16,7 @@ fn disk() -> FakeDisk {
 with Fs, Disk, FileInfo, FileControl = disk(), Process = FakeProcess.new()
 
 fn data_files(folder: io.Folder) -> DataFiles {
-  DataFiles.new(folder, listing.list(folder, listing.Patterns {}))
+  DataFiles.new(folder, listing.list(folder, no_patterns).entries, [], no_patterns)
 }
 
 fn held_by(pid: Int) -> List<Hold> { data_files(io.Folder.open_to_read("data")).held_by(pid) }
@@ -49,6 +51,27 @@ test "the same inode on another device is another file, unless that's the data's
   put("/proc/{spawn(Process.pid()).pid}/mountinfo", mounts)
   FileInfo.id_of.answer_next(:ok(unix.FileIdentity { mount: 10, created: none }))
   expect held_by(10) == [Hold { pid: 10, file: "jobs", way: :open }]
+}
+
+test "an excluded file's lock is matched by device and inode, as a data file's is" {
+  app = Application {
+    folder: "data",
+    excluded: Patterns { wildcards: ["lock"] },
+    given: [spawn(10)],
+  }
+
+  file_details.make_hard_link("data/lock", "alias")
+  open(10, 3, "alias", lock: "WRITE")
+  locked: List<Hold> = [Hold { pid: 10, file: "lock", way: :locked }]
+  expect app.look().holds == locked
+
+  mounts = "10 1 0:77 / /\n"
+  put("/proc/10/task/10/mountinfo", mounts)
+  expect app.look().holds == []
+
+  put("/proc/{spawn(Process.pid()).pid}/mountinfo", mounts)
+  FileInfo.id_of.answer_next(:ok(unix.FileIdentity { mount: 10, created: none }))
+  expect app.look().holds == locked
 }
 
 test "the search passes over a process that can't be inspected, but asking about it fails" {

@@ -56,30 +56,78 @@ pub fn has_file(entries: [Entry]) -> Bool {
   entries.any(entry => entry.kind is :file)
 }
 
-// Lists the folder and all below it, with each folder before what it holds. No link is followed.
-pub fn list(folder: io.Folder, excluded: Patterns) -> List<Entry> {
-  var entries: List<Entry> = [Entry.of("", file_details.metadata_of(folder))]
+// A name that's left out of the copy, but may still be a sign of a save. Writing to the file
+// changes nothing here. A folder has no id, since no lock on it or in it counts.
+pub data Excluded { name: Text, id: FileId? }
+
+pub data Listing { entries: List<Entry> = [], excluded: List<Excluded> = [] }
+
+// Lists the folder and all below it, with each folder before what it holds. No link is followed,
+// and no excluded folder is entered.
+pub fn list(folder: io.Folder, excluded: Patterns) -> Listing {
+  var listed = Listing { entries: [Entry.of("", file_details.metadata_of(folder))] }
   var next = 0
-  while next < entries.size {
-    if entries[next].kind is :folder {
+  while next < listed.entries.size {
+    if listed.entries[next].kind is :folder {
       // A running application may have removed it since. That shows in its parent's times.
-      children = list_children(folder, entries[next].name, excluded) catch e {
-        if e.reason is :missing | :not_folder | :link { [] } else { fail e }
+      children = list_children(folder, listed.entries[next].name, excluded) catch e {
+        if e.reason is :missing | :not_folder | :link { Listing {} } else { fail e }
       }
 
-      entries.append(children)
+      listed.entries.append(take children.entries)
+      listed.excluded.append(take children.excluded)
     }
 
     next += 1
   }
 
-  entries
+  listed
 }
 
-fn list_children(top: io.Folder, parent: Str, excluded: Patterns) -> List<Entry> {
-  top.list_names(parent).filter_map(name => {
-    path = if parent.is_empty() { "{name}" } else { "{parent}/{name}" }
-    if excluded.matches(path) { return none }
-    Entry.of(path, try file_details.metadata_in(top, path))
-  })
+fn path_of(parent: Str, name: Str) -> Text {
+  if parent.is_empty() { "{name}" } else { "{parent}/{name}" }
+}
+
+fn list_children(top: io.Folder, parent: Str, excluded: Patterns) -> Listing {
+  var entries = List<Entry>(), left_out = List<Text>()
+  for name in top.list_names(parent) {
+    path = path_of(parent, name)
+    if excluded.matches(path) {
+      left_out.push(path)
+    } else if file_details.metadata_in(top, path) is some(metadata) {
+      entries.push(Entry.of(path, metadata))
+    }
+  }
+
+  if left_out.is_empty() { return Listing { entries } }
+
+  // An excluded folder may be a mount that refuses or never answers, so it isn't even looked up.
+  folders = folders_in(top, parent)
+  Listing {
+    entries,
+    excluded: left_out.map(name => {
+      Excluded { name, id: if folders.has(name) { none } else { file_id(top, name) } }
+    }),
+  }
+}
+
+// Returns the paths that the parent itself says are folders. Some file systems don't say.
+fn folders_in(top: io.Folder, parent: Str) -> Set<Text> {
+  answer = if parent.is_empty() {
+    FileInfo.read_folder(top.handle)
+  } else {
+    FileInfo.read_folder(top.subfolder(parent).handle)
+  }
+
+  match answer {
+    :ok(children) => Set.of(
+      children.filter(child => child.kind is :folder).map(child => path_of(parent, child.text()))
+    )
+    :failed(reason) => fail top.error(parent, reason)
+  }
+}
+
+fn file_id(top: io.Folder, path: Str) -> FileId? {
+  unix.Metadata { device, inode, kind, .. } = try file_details.metadata_in(top, path)
+  if kind is :folder { none } else { FileId { device, inode } }
 }

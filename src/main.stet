@@ -66,6 +66,7 @@ claim before watch.run(app, conditions, time, allowance) {
 
 spec fn is_named_by(chosen: Options, app: Application) -> Bool {
   app.excluded.wildcards == chosen.exclude
+    and app.may_stay_locked.wildcards == chosen.allow_lock
     and every process in app.given {
       any pid in chosen.pids { process.pid == pid }
     }
@@ -158,7 +159,12 @@ fn report(outcome: Outcome) -> u8 {
 
 fn find_application(data: cli.File, chosen: Options) -> Application {
   given = processes.identify(chosen.pids.map(pid => Int(pid)))
-  Application { folder: data.path(), excluded: chosen.excluded(), given }
+  Application {
+    folder: data.path(),
+    excluded: chosen.excluded(),
+    may_stay_locked: chosen.conditions().may_stay_locked,
+    given,
+  }
 }
 
 fn run(chosen: Options) -> u8 {

@@ -793,7 +793,7 @@ test "any excluded name that's temporary counts while it exists, at any depth" {
   exit_code = run_beside("{backup_command} --exclude a* {temp}", () => {
     wait(3s)
     expect signals() == ""
-    io.remove_tree("data/{name}")
+    io.Folder.open_to_edit("data").remove_tree(name)
     obey_pauses()
   })
 
@@ -1094,7 +1094,7 @@ fn obey_pause_unseen() {
 }
 
 fn list_data() -> List<listing.Entry> {
-  listing.list(io.Folder.open_to_read("data"), listing.Patterns {})
+  listing.list(io.Folder.open_to_read("data"), listing.Patterns {}).entries
 }
 
 const hasty_command = "backup data backup -p 10 --learn 1ms --quiet-for 1ms --attempts 1"
@@ -1137,13 +1137,14 @@ test "a call that fails never hides a sign of a save" {
 }
 
 test "a call that fails never hides a lock on an excluded file" {
+  set_time_limit(120s)
   start_with_backup()
   put("data/jobs.lock", "")
   Handling.write_lock.begin(each(tracker, fake_linux.spawn(stranger).pid), "data/jobs.lock")
-  call = each(0..=300)
+  call = each(0..=450)
   Fs.failing_calls = [call]
   exit_code = run_beside("{hasty_command} --wait 100ms --exclude *.lock", obey_pause_unseen)
-  expect call < 300 or Fs.failing_calls != []
+  expect call < 450 or Fs.failing_calls != []
   Fs.failing_calls = []
   expect exit_code != 0 and backed_up() == "0 0"
 }

@@ -2,7 +2,7 @@
 // that others have gathered.
 import io
 import ./holds { Hold }
-import ./listing { Entry, Patterns }
+import ./listing { Entry, Excluded, Patterns }
 import ./processes { ProcessId }
 import ./procfs { Thread, WriteCounters }
 
@@ -19,6 +19,7 @@ pub data Conditions {
 pub data Evidence {
   location: Text = "",  // the real path of the folder that was listed
   entries: List<Entry> = [],
+  excluded: List<Excluded> = [],
   holds: List<Hold> = [],
   counters: List<WriteCounters> = [],
   processes: List<ProcessState> = [],
@@ -90,12 +91,19 @@ fn Conditions.allows(self, hold: Hold) -> Bool {
 // Returns a sign that a save is under way, even if it's making no progress.
 pub fn Conditions.sign_of_save(self, evidence: Evidence) -> Objection? {
   if evidence.holds.first_where(hold => not @allows(hold)) is some(held) { return :held(held) }
-  temporary = try evidence.entries.first_where(entry => @temporary.matches(entry.name))
-  :temporary_file(temporary.name)
+  if evidence.entries.first_where(entry => @temporary.matches(entry.name)) is some(entry) {
+    return :temporary_file(entry.name)
+  }
+
+  excluded = try evidence.excluded.first_where(file => @temporary.matches(file.name))
+  :temporary_file(excluded.name)
 }
 
 pub fn Conditions.change_between(self, earlier: Evidence, later: Evidence) -> Objection? {
-  if later.entries != earlier.entries { return :files_changed }
+  if later.entries != earlier.entries or later.excluded != earlier.excluded {
+    return :files_changed
+  }
+
   if later.holds != earlier.holds { return :holds_changed }
   if not @ignores_counters and later.counters != earlier.counters { return :counters_changed }
   none
@@ -122,6 +130,7 @@ pub spec fn all_stand_still(writers: [ProcessId], evidence: Evidence) -> Bool {
 
 pub spec fn is_unchanged(conditions: Conditions, earlier: Evidence, later: Evidence) -> Bool {
   later.entries == earlier.entries
+    and later.excluded == earlier.excluded
     and later.holds == earlier.holds
     and (conditions.ignores_counters or later.counters == earlier.counters)
 }
@@ -131,6 +140,7 @@ pub spec fn is_still_quiet(conditions: Conditions, lull: Lull, evidence: Evidenc
   lull.length >= conditions.quiet_for
     and is_unchanged(conditions, lull.evidence, evidence)
     and every entry in evidence.entries { not conditions.temporary.matches(entry.name) }
+    and every file in evidence.excluded { not conditions.temporary.matches(file.name) }
     and every hold in evidence.holds {
       if hold.way == :locked {
         conditions.may_stay_locked.matches(hold.file)
