@@ -91,6 +91,30 @@ def output_that_is_lost_only_fails_watch():
     assert read("backup/current/jobs") == "0"
 
 
+def run_backup(app, options="", **streams):
+    line = f"backup data backup --pid {app.pid} --learn 100ms --quiet-for 50ms --wait 2s {options}"
+    return subprocess.run([PROGRAM, *line.split()], stdout=subprocess.PIPE, timeout=120, **streams)
+
+
+@case
+def links_that_lead_out_of_the_data_are_reported():
+    app = application()
+    os.makedirs("big/db")
+    links = dict(db="../big/db", again="db", here=os.path.abspath("data/jobs"), gone="../nowhere")
+    for name, target in links.items():
+        os.symlink(target, f"data/{name}")
+
+    tool = run_backup(app, stderr=subprocess.PIPE, text=True)
+    assert tool.returncode == 0 and tool.stderr.splitlines() == [
+        f"quiet-moment: the link {name} leads outside DATA, and what it leads to isn't backed up"
+        for name in ["again", "db"]
+    ], tool
+    assert {name: os.readlink(f"backup/current/{name}") for name in links} == links
+
+    tool = run_backup(app, "--exclude db --exclude again", stderr=subprocess.PIPE)
+    assert tool.returncode == 0 and tool.stderr == b"", tool
+
+
 KEPT = ["st_mode", "st_uid", "st_gid", "st_nlink", "st_mtime_ns"]
 
 
