@@ -547,6 +547,65 @@ test "a call that fails never lets empty data replace the backup" {
   expect exit_code != 0 and backed_up() == "0 0"
 }
 
+// What a link in data/hulls may be written to lead to.
+table Lead     | target: Str             | is_reported: Bool {
+  file         | "../jobs"               | false
+  data_itself  | ".."                    | false
+  excluded     | "../a.log"              | false
+  out_and_back | "../../data-old/back"   | false
+  nowhere      | "../../nowhere"         | false
+  through_file | "../../data-old/jobs/x" | false
+  itself       | "link"                  | false
+  pipe         | "../../data-old/pipe"   | false
+  above        | "../.."                 | true
+  similar_name | "../../data-old"        | true
+  outer_file   | "../../data-old/jobs"   | true
+  absolute     | "/proc/10/stat"         | true
+  by_link      | "../door.log"           | true
+  through_link | "../door.log/jobs"      | true
+  up_from_link | "../door.log/.."        | true
+}
+
+fn make_link(folder: Path, name: Str, target: Str) {
+  expect FileControl.any_link_in(target, io.Folder.open_to_edit(folder).handle, name) is :done
+}
+
+fn warning(link: Str) -> Text {
+  "quiet-moment: the link {link} leads outside DATA, and what it leads to isn't backed up"
+}
+
+test "a link is reported just if it finally leads to a file or folder outside the data" {
+  start_tracker()
+  for path in ["data/hulls/7", "data/a.log", "data-old/jobs"] { Fs.write_file(path, "") }
+  file_details.make_pipe("data-old/pipe", 0o600)
+  make_link("data-old", "back", "../data/jobs")
+  make_link("data", "door.log", "../data-old")
+  make_link(".", "alias", "data")
+  lead = each(Lead.all)
+  make_link("data/hulls", "link", lead.target)
+
+  command = hasty_command.replace("data", each("data", "alias"))
+  expect run_beside("{command} --exclude *.log", obey_pauses) == 0
+  expect Log.lines == if lead.is_reported { [warning("hulls/link")] } else { [] }
+  expect file_details.link_target("backup/current/hulls/link") == lead.target.bytes
+}
+
+test "the links that are reported are those that were kept, whatever the data has since" {
+  start_tracker()
+  make_link("data", "db", "/proc")
+  is_kept = each(true, false)
+  exit_code = run_beside(hasty_command, () => {
+    obey_pause(() => {
+      if not is_kept { Surprise.write.spring() }
+    })
+
+    io.remove("data/db")
+  })
+
+  expect exit_code == if is_kept { 0 } else { 3 }
+  expect Log.lines.has(warning("db")) == is_kept
+}
+
 // Unlike `is_told_to_stop`, this can look back from inside a `before`.
 fn was_paused() -> Bool { ProcessControl.signal_exact.calls.last()?.args.what == :stop }
 

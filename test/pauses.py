@@ -115,6 +115,24 @@ def links_that_lead_out_of_the_data_are_reported():
     assert tool.returncode == 0 and tool.stderr == b"", tool
 
 
+@case
+def a_link_is_reported_in_one_line_whatever_its_name_and_even_if_that_is_lost():
+    app = application()
+    os.mkdir(b"big \xff")
+    os.mkfifo("pipe")
+    os.symlink(b"../big \xff", b"data/two\nlines \xff")
+    for target in ["/dev/null", "../pipe"]:
+        os.symlink(target, f"data/{os.path.basename(target)}")
+    tool = run_backup(app, stderr=subprocess.PIPE)
+    assert tool.returncode == 0 and tool.stderr.count(b"\n") == 1 and b"two" in tool.stderr, tool
+
+    reader, closed_pipe = os.pipe()
+    os.close(reader)
+    for output in [os.open("/dev/full", os.O_WRONLY), closed_pipe]:
+        assert run_backup(app, stderr=output).returncode == 0
+        os.close(output)
+
+
 KEPT = ["st_mode", "st_uid", "st_gid", "st_nlink", "st_mtime_ns"]
 
 
