@@ -30,11 +30,12 @@
 - `--allow-foreground` excuses the launcher of a foreground job, whatever its name, and of no other process. `--allow-launcher` doesn't excuse a foreground job.
 - A run fails if DATA is missing, or partly unreadable, as it starts. Later on that counts as a save, and is waited out.
 - DATA is only judged to be empty when a pause is due. A file of no bytes counts, and so does one in the backup that's now excluded.
-- A backup that was kept exits with 0 even if its summary can't be printed.
+- A backup that was kept exits with 0 even if its summary, or a line about a link, can't be printed.
 - A process that this user may not inspect isn't known as a writer. Its changes to the data still break the quiet.
 - TO has to be new, empty, or made by this tool for the same DATA, whose path is in TO/backup-of. It's made private to its owner at first use, and nothing else may change it during a run. Neither folder may be inside the other, and a second run on the same TO is refused.
 - TO needs room for two copies, on a disk that keeps Unix modes.
 - On a disk that can't swap two names, a crash may leave the backup as TO/previous, until the next run puts it back.
 - If the disk fails just as a verified copy is put in place, the run fails, and either that copy or the old one is the backup.
 - A copy keeps modes, modification times, symbolic and hard links, and each owner and group that this user may set. Unless it keeps both, it drops set-id bits. Its folders are always open to their owner.
-- What a symbolic link leads to isn't copied. Nor are sockets, pipes, devices, ACLs or extended attributes, and a sparse file's holes may be filled.
+- A link is followed after the resume, by what the copy says, through the disk as it is then. It gets no line if it leads nowhere, loops or can't be followed, or leads to a device, a pipe, a socket or an excluded part of DATA.
+- Sockets, pipes, devices, ACLs and extended attributes aren't copied, and a sparse file's holes may be filled.

@@ -17,6 +17,8 @@ It needs Linux 5.14 or later. Run it as the application's user, or as root so th
 
 `backup DATA TO` makes one backup, as the plain folder TO/current. To restore it, stop the application and copy that folder back. It exits with 0 if a backup was kept, 3 if no moment was quiet enough or every attempt was abandoned, 2 for a wrong command line and 1 for any other failure.
 
+A symbolic link is copied as a link. After a backup is kept, a line on standard error names each one that finally leads to a file or folder outside DATA, since that isn't backed up.
+
 | Option | Default | Meaning |
 |-|-|-|
 | `--pid PID` | | A process to stop. Repeat it for each writer, including children |
@@ -82,6 +84,7 @@ Making or removing an excluded file still changes the folder that it's in, and s
 | Without `--allow-empty`, no pause starts for a listing with no regular file, unless the backup was found to have none either. With it, none is refused for that | Looking through the backup |
 | Opening TO, and starting or clearing away drafts, never removes or moves TO/current | The backup's survival of a kill, a failing disk or a power cut |
 | A backup that meets no error or signal ends with 0 if a copy was kept, and with 3 if not | Handing that code to the system, and the other codes |
+| The search for links that lead out of DATA only starts once the copy is kept, and changes no file | Which links it finds, and printing them |
 | `watch` stops no process and changes no file | What it reports |
 
 That a backup does get made when all is quiet is only tested, as is the refusal of folders that overlap. That no file outside TO is written is checked at run time.

@@ -2,6 +2,8 @@ stet 55 sha384:26ddffcae810c9e652173bd82c143449b901fbec22662ef3d37be99e9c436ea6b
 
 // All that this program may access. If its code needs more, stet check says what to add.
 limits src/main.stet
-  may read $1, /proc
+  // A link in DATA may lead anywhere, and has to be followed to tell whether it leads to anything.
+  may read anything
   may edit $2
   may run /proc/self/exe watchdog *
+  only src/links may use system.any_path

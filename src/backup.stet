@@ -2,6 +2,7 @@
 import ./application { Application }
 import ./copying
 import ./destination { Destination }
+import ./links
 import ./listing
 import ./observer { Observer }
 import ./pause
@@ -20,7 +21,7 @@ pub data Schedule {
 }
 
 pub type Outcome =
-  | kept(files: Size, paused_for: Duration)
+  | kept(files: Size, paused_for: Duration, outward_links: List<Text>)
   | no_quiet_moment(Objection?)
   | out_of_attempts
 
@@ -40,7 +41,7 @@ pub fn run(
 ) -> Outcome {
   // Only a copy whose own attempt succeeded replaces the backup, and the user is told if it did.
   claim before Destination.keep_draft(_) { last pause.attempt returned _ }
-  claim if succeeds { (result is :kept(_, _)) == Destination.keep_draft called }
+  claim if succeeds { (result is :kept(_, _, _)) == Destination.keep_draft called }
 
   // That copy has been given the metadata of the very listing that it was made from.
   claim before Destination.keep_draft(_) {
@@ -62,6 +63,9 @@ pub fn run(
     copying.copy_metadata,
     Destination.keep_draft,
   ]
+
+  // Links are only followed once the copy is kept, so that adds nothing to a pause.
+  claim before links.leading_out(_, _, _) { Destination.keep_draft returned _ }
 
   // Each attempt is held to the user's own conditions and allowance.
   claim before pause.attempt(_, applied, _, allowance, _) {
@@ -167,7 +171,8 @@ pub fn run(
 
     copying.copy_metadata(draft, lull.evidence.entries)
     to.keep_draft()
-    return :kept(lull.evidence.entries.count(entry => entry.kind is :file), paused_for)
+    files = lull.evidence.entries.count(entry => entry.kind is :file)
+    return :kept(files, paused_for, links.leading_out(draft, lull.evidence.entries, to.data_path))
   }
 
   :out_of_attempts

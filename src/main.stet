@@ -145,9 +145,15 @@ fn clean_up(backups: Destination) {
 
 fn report(outcome: Outcome) -> u8 {
   match outcome {
-    :kept(files, paused_for) => {
+    :kept(files, paused_for, outward_links) => {
       summary = "backed up {files.with_noun("file", "files")} in a pause of {paused_for.ms()} ms\n"
       io.write_stdout(summary) catch e { Log.line("quiet-moment: the backup was kept, but {e}") }
+      for link in outward_links {
+        Log.line(
+          "quiet-moment: the link {link} leads outside DATA, and what it leads to isn't backed up"
+        )
+      }
+
       0
     }
     :no_quiet_moment(some(obstacle)) =>
