@@ -1,11 +1,6 @@
 # Notes
 
 ## Open questions
-- **Who is a "known writer"?** Taken as each process given by `--pid`, and any other that this run has seen holding a data file for writing, until it exits. Only the given ones are ever stopped, so any other holds the backup up.
-- **What are "the user's conditions for quiet"?** The brief lists none. They are options, and the defaults are strict: an application that always keeps a data file open isn't backed up until the user allows that file.
-- **Is one backup enough?** Taken as yes. A run makes one backup, which replaces the one before. Scheduling and history are left to other tools.
-- **Is a watchdog enough for rule 1?** Taken as yes. If it and the tool both get SIGKILL in a pause, the application stays stopped. A stop by ptrace would end with the tool, but needs a debugger's rights.
-- **Is 250 ms of quiet enough by default?** Taken as yes. A save that stalls for longer with no sign is learned as a gap, and half of it is kept as a good backup. The alternative is to require `--quiet-for`.
 - **Does a lock on an excluded folder itself count?** Taken as no, since the ticket only names excluded files, and such a folder may be a mount that never answers. The alternative is to look it up like an excluded file.
 
 ## Rules that must always hold
@@ -20,6 +15,11 @@
 9. Excluding a temporary file or a lock file never lets a copy be kept in mid-save.
 
 ## Other rules
+- A known writer is each process given by `--pid`, and any other that this run has seen holding a data file for writing, or a write lock that counts on an excluded one, until it exits. Only the given ones are ever stopped, so any other holds the backup up.
+- The conditions for quiet are options, and the defaults are strict: an application that always keeps a data file open isn't backed up until the user allows that file.
+- A run makes one backup, which replaces the one before. Scheduling and history are left to other tools.
+- A watchdog is enough for rule 1. If it and the tool both get SIGKILL in a pause, the application stays stopped.
+- 250 ms of quiet is enough by default, though a save that stalls for longer with no sign is taken for a gap.
 - A gap is picked at the age where the last 64 gaps most often had room left for the allowance, or for half of what the longest offers if that's less. With no gaps seen, or after quiet of twice the longest, any quiet moment will do.
 - After an abandoned attempt, the application runs for at least one allowance, and the tool waits for a new gap or for it to go idle.
 - The processes have half of the allowance to stop in. One whose parent was given is only stopped once that parent has stopped, and is resumed first. Metadata and syncs come after the resume, and don't count against it.
