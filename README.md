@@ -26,7 +26,7 @@ A symbolic link is copied as a link. After a backup is kept, a line on standard 
 | `--max-pause TIME` | 2s | The pause allowance of one attempt |
 | `--wait TIME` | 10m | How long to look for a moment, after learning |
 | `--attempts N` | 5 | How many pauses to try |
-| `--exclude PATTERN` | | Files and folders not to copy, or to watch for writes, such as logs |
+| `--exclude PATTERN` | | Files and folders not to copy, such as logs. Changes to their contents don't break the quiet |
 | `--allow-foreground` | | Pause even a shell's foreground job, though the shell then takes its terminal back |
 | `--allow-launcher` | | Pause even a process whose launcher wasn't given, such as a job started with `&` at a prompt |
 | `--allow-empty` | | Let a copy with no regular files replace a backup that has some. Otherwise `backup` exits with 1 and pauses nothing, since a disk may not be mounted |
@@ -39,6 +39,7 @@ The rule is simple, and has its limits:
 - It refuses parents that would come to no harm, such as your shell at a prompt. Use `--allow-launcher` for those. A launcher that's process 1, as in a container, can't be stopped, so there it's the only choice.
 - It misses a parent with any other name that acts on its child's stop from the same process group, or from another session. Give such a parent by `--pid`.
 - It can't see a parent that /proc hides, as one outside the tool's container is.
+- A launcher that you gave can still see its child stopped if something resumes it in mid-pause, so don't overlap two backups of one application. The watchdog could do that too, if the tool stalled for half of the allowance in the instant before it signals the child.
 
 ## Conditions for quiet
 

@@ -16,7 +16,7 @@ pub data Options {
   allow_open: List<Pattern>,  // files that stay open or mapped for writing between saves
   allow_lock: List<Pattern>,  // files that stay locked between saves
   ignore_counters: Bool,      // don't take writes to logs, pipes or sockets for saves
-  exclude: List<Pattern>,     // files and folders not to copy, or to watch for writes
+  exclude: List<Pattern>,     // files and folders not to copy, such as logs
   command: Action,
 }
 

@@ -28,7 +28,7 @@ pub fn attempt(
     Watchdog.start(app.given, allowance) returned _ and Watchdog.dismiss never called
   }
 
-  // So that `stop` can wait for each parent, it's told what has just been read of them.
+  // So that `stop` can wait for each parent, it's given the parents that were just read.
   claim before processes.stop(stopped, known, _) {
     stopped == app.given and any processes.parents_among(asked) returned found {
       asked == app.given and identical(found, known)
