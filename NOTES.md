@@ -1,7 +1,7 @@
 # Notes
 
 ## Open questions
-- **Does a lock on an excluded folder itself count?** Taken as no, since the ticket only names excluded files, and such a folder may be a mount that never answers. The alternative is to look it up like an excluded file.
+- **When does catching up happen?** Taken as once, straight after the abandoned attempt. A file that only comes to qualify while the tool waits for the next moment is left for that pause. The alternative is another round when the moment comes, which would use that moment up.
 
 ## Rules that must always hold
 1. My application is never left paused, even if the backup fails or is killed.
@@ -13,6 +13,8 @@
 7. A launcher that I named outlives the pause, and one that I didn't name is only put at risk if I allowed it.
 8. A copy with no files never replaces a backup that has some, unless I allowed it.
 9. Excluding a temporary file or a lock file never lets a copy be kept in mid-save.
+10. A kept backup is DATA as it stood in the pause. No early copy is kept of a file that has changed since, or that README.md's rule doesn't let stay.
+11. Copying ahead never pauses my application, changes my data or touches the backup that I have.
 
 ## Other rules
 - A known writer is each process given by `--pid`, and any other that this run has seen holding a data file for writing, or a write lock that counts on an excluded one, until it exits. Only the given ones are ever stopped, so any other holds the backup up.
@@ -22,7 +24,14 @@
 - 250 ms of quiet is enough by default, though a save that stalls for longer with no sign is taken for a gap.
 - A gap is picked at the age where the last 64 gaps most often had room left for the allowance, or for half of what the longest offers if that's less. With no gaps seen, or after quiet of twice the longest, any quiet moment will do.
 - After an abandoned attempt, the application runs for at least one allowance, and the tool waits for a new gap or for it to go idle.
-- The processes have half of the allowance to stop in. One whose parent was given is only stopped once that parent has stopped, and is resumed first. Metadata and syncs come after the resume, and don't count against it.
+- After a round of copying ahead, the quiet starts again from nothing, and the tool waits for a new gap in the same way. A round with nothing to do costs no gap.
+- A round can't begin while a save keeps DATA from being read. That's waited out for up to `--wait`, which then starts afresh if it was the first round.
+- A file that can't be opened ahead, or has changed since its round began, is left for the pause. So one that stays unreadable fails the run there.
+- Early copies that can't stay are removed before a pause, and before a round. The time that this takes before a pause isn't counted as quiet, and the tool looks again after it.
+- A file is known by its device and inode. So its early copy survives the renaming of its folder, and a new file that gets the inode of one that was seen mapped is copied in the pause.
+- A file with several names is copied in the pause if `--copy-in-pause` covers any that isn't excluded.
+- A lock on an excluded folder doesn't count.
+- The processes have half of the allowance to stop in. One whose parent was given is only stopped once that parent has stopped, and is resumed first. Putting early copies in place, metadata and syncs come after the resume, and don't count against it.
 - A process that something else has stopped, or that a debugger holds, is waited for and not resumed. A stop that comes during an attempt is undone with ours.
 - A pattern with an empty, `.` or `..` part could never match, and is refused. The empty pattern stands for DATA itself, as in `--allow-lock ''`.
 - `--allow-open` and `--allow-lock` know a file with several names by one of the deepest, which is the one that `watch` shows. A name that's excluded is only used if they all are.
@@ -33,7 +42,7 @@
 - A backup that was kept exits with 0 even if its summary, or a line about a link, can't be printed.
 - A process that this user may not inspect isn't known as a writer. Its changes to the data still break the quiet.
 - TO has to be new, empty, or made by this tool for the same DATA, whose path is in TO/backup-of. It's made private to its owner at first use, and nothing else may change it during a run. Neither folder may be inside the other, and a second run on the same TO is refused.
-- TO needs room for two copies, on a disk that keeps Unix modes.
+- TO needs room for two copies, on a disk that keeps Unix modes. Early copies wait in TO/copied-ahead, and the next run removes any that a killed one left.
 - On a disk that can't swap two names, a crash may leave the backup as TO/previous, until the next run puts it back.
 - If the disk fails just as a verified copy is put in place, the run fails, and either that copy or the old one is the backup.
 - A copy keeps modes, modification times, symbolic and hard links, and each owner and group that this user may set. Unless it keeps both, it drops set-id bits. Its folders are always open to their owner.
