@@ -1,9 +1,10 @@
 // The command `backup`, which learns the application's rhythm and then tries its promising gaps.
+import system
 import ./application { Application }
 import ./copying
 import ./destination { Destination }
 import ./links
-import ./listing
+import ./listing { Entry, Tally }
 import ./observer { Observer }
 import ./pause
 import ./processes { ProcessId }
@@ -21,7 +22,7 @@ pub data Schedule {
 }
 
 pub type Outcome =
-  | kept(files: Size, paused_for: Duration, outward_links: List<Text>)
+  | kept(files: Size, paused_for: Duration, in_pause: Tally, outward_links: List<Text>)
   | no_quiet_moment(Objection?)
   | out_of_attempts
 
@@ -41,7 +42,9 @@ pub fn run(
 ) -> Outcome {
   // Only a copy whose own attempt succeeded replaces the backup, and the user is told if it did.
   claim before Destination.keep_draft(_) { last pause.attempt returned _ }
-  claim if succeeds { (result is :kept(_, _, _)) == Destination.keep_draft called }
+  claim if succeeds {
+    (result is :kept(_, _, _, _)) == Destination.keep_draft called
+  }
 
   // That copy has been given the metadata of the very listing that it was made from.
   claim before Destination.keep_draft(_) {
@@ -164,7 +167,7 @@ pub fn run(
     paused_for = pause.attempt(
       app, conditions, lull, schedule.allowance, draft,
     ) catch Objection(objection) {
-      Log.line("attempt {number} abandoned: {objection}")
+      Log.line("attempt {number} abandoned: {explain(objection, lull.evidence.entries)}")
       watcher.note_failed_attempt(objection)
       continue
     }
@@ -172,10 +175,21 @@ pub fn run(
     copying.copy_metadata(draft, lull.evidence.entries)
     to.keep_draft()
     files = lull.evidence.entries.count(entry => entry.kind is :file)
-    return :kept(files, paused_for, links.leading_out(draft, lull.evidence.entries, to.data_path))
+    outward_links = links.leading_out(draft, lull.evidence.entries, to.data_path)
+    return :kept(files, paused_for, listing.tally(lull.evidence.entries), outward_links)
   }
 
   :out_of_attempts
+}
+
+// `left` is what the abandoned attempt had to copy.
+fn explain(objection: Objection, left: [Entry]) -> LogLine {
+  if objection is :out_of_time and listing.largest_file(left) is some(file) {
+    size = system.unquoted_line(file.size.with_noun("byte"))
+    return "{objection}, and the largest file left for the pause was {file.name} ({size})"
+  }
+
+  "{objection}"
 }
 
 fn wait_for_lull(

@@ -56,6 +56,20 @@ pub fn has_file(entries: [Entry]) -> Bool {
   entries.any(entry => entry.kind is :file)
 }
 
+pub data Tally { files: Size, bytes: Int }
+
+// Adds up the regular files. One with several names counts once.
+pub fn tally(entries: [Entry]) -> Tally {
+  sizes = Map.of(entries.filter(entry => entry.kind is :file), file => (file.id, file.size))
+  Tally { files: sizes.size, bytes: sizes.values().sum() }
+}
+
+// A tie goes to the first path, in the order of the bytes that it has on the disk.
+pub fn largest_file(entries: [Entry]) -> Entry? {
+  files = entries.filter(entry => entry.kind is :file)
+  files.min_by(file => (-file.size, system.raw_name_bytes(file.name)))
+}
+
 // A name that's left out of the copy, but may still be a sign of a save. Writing to the file
 // changes nothing here. A folder has no id, since no lock on it or in it counts.
 pub data Excluded { name: Text, id: FileId? }

@@ -95,3 +95,19 @@ test "a folder that goes while the listing is made doesn't end it" {
 
   expect entries.any(entry => entry.name == "hulls/7.json")
 }
+
+test "of the largest files, the first path in byte order is chosen, however it's listed" {
+  [top, _, file, ..] = list_data() else panic("jobs.db comes third")
+  (first, second) = each<(List<u8>, List<u8>)>(
+    (['a', '/', 'z'], ['b']),
+    (['a', '.'], ['a', '/', 'b']),
+    (['Z'], ['a']),
+    (['a', '/', 0x80], ['a', '/', 0xc3, 0xa9]),
+    ([0xf4, 0x8f, 0xbf, 0xbd], [0xff]),
+  )
+
+  tied = [first, second].map(name => Entry { ..file, name: system.decode_file_name(name), size: 9 })
+  entries = [Entry { ..top, size: 99 }, Entry { ..file, name: "A" }] + each(tied, tied.reversed())
+  expect largest_file(entries) == tied[0]
+  expect largest_file([top]) is none
+}

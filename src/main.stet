@@ -145,8 +145,10 @@ fn clean_up(backups: Destination) {
 
 fn report(outcome: Outcome) -> u8 {
   match outcome {
-    :kept(files, paused_for, outward_links) => {
+    :kept(files, paused_for, in_pause, outward_links) => {
       summary = "backed up {files.with_noun("file", "files")} in a pause of {paused_for.ms()} ms\n"
+        + "copied {in_pause.files.with_noun("file")} ({in_pause.bytes.with_noun("byte")})"
+        + " in the pause\n"
       io.write_stdout(summary) catch e { Log.line("quiet-moment: the backup was kept, but {e}") }
       for link in outward_links {
         Log.line(

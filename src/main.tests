@@ -655,6 +655,28 @@ test "an attempt is abandoned when its allowance runs out" {
   expect_resumed_with_old_backup()
 }
 
+test "the second line counts the regular files that the pause copied, each once" {
+  _ = fake_linux.spawn(tracker)
+  (size, expected) = each((0, "0 bytes"), (1, "1 byte"), (4106, "4,106 bytes"))
+  Fs.write_file("data/hulls/7", "x".repeat(size))
+  file_details.make_hard_link("data/hulls/7", "data/twin")
+  make_link("data", "link", "twin")
+  expect run_beside(backup_command, obey_pauses) == 0 and printed().starts_with("backed up 2 files")
+  expect printed().lines()[1..] == ["copied 1 file ({expected}) in the pause"]
+}
+
+test "only an attempt that runs out of time names the largest file that it had to copy" {
+  start_tracker()
+  for number in 0..100 { put("data/photo{number}", "x".repeat(1000 + number % 10)) }
+  expect run_beside("{hasty_command} --max-pause 80ms", obey_pauses) == 3
+  expect Log.lines[0]
+    == "attempt 1 abandoned: the pause allowance ran out, "
+      + "and the largest file left for the pause was photo19 (1,009 bytes)"
+
+  expect run_beside(hasty_command, () => obey_pause(() => Surprise.write.spring())) == 3
+  expect Log.lines[2] == "attempt 1 abandoned: the write counters moved"
+}
+
 test "a disk that fills during the copy ends the run" {
   start_with_backup()
   Disk.copy_range.answer_next(:failed(:full))
