@@ -1,7 +1,7 @@
 // The application that's being backed up, and how evidence about it is gathered.
 import io
 import unix
-import ./holds { DataFiles }
+import ./holds { DataFiles, Sightings }
 import ./listing { Listing, Patterns }
 import ./processes { ProcessId }
 import ./quiet { Evidence, ProcessState, blame_save }
@@ -27,7 +27,7 @@ pub fn Application.states(self) -> List<ProcessState> {
   })
 }
 
-pub fn Application.look(self) -> Evidence {
+pub fn Application.look(self, edit sightings: Sightings) -> Evidence {
   // It has the whole listing, and the holds, counters and threads of every given process.
   claim if succeeds {
     any listing.list(_, patterns) returned listed {
@@ -39,7 +39,7 @@ pub fn Application.look(self) -> Evidence {
 
   claim if succeeds {
     every process in @given {
-      any DataFiles.held_by(_, pid) returned held {
+      any DataFiles.held_by(_, pid, _) returned held {
         pid == process.pid and every hold in held { result.holds.has(hold) }
       }
     }
@@ -60,7 +60,7 @@ pub fn Application.look(self) -> Evidence {
   location = real_path(folder) catch e { blame_save(e) }
   Listing { entries, excluded } = listing.list(folder, @excluded) catch e { blame_save(e) }
   files = DataFiles.new(folder, entries, excluded, @may_stay_locked)
-  holds = @given.flat_map(process => files.held_by(process.pid))
+  holds = @given.flat_map(process => files.held_by(process.pid, edit sightings))
   Evidence {
     location,
     entries,
@@ -79,7 +79,12 @@ fn real_path(folder: io.Folder) -> Text {
 }
 
 // Searches the whole machine for processes that hold the files in `evidence`.
-pub fn Application.find_writers(self, evidence: Evidence) -> List<ProcessId> {
+pub fn Application.find_writers(
+  self,
+  evidence: Evidence,
+  edit sightings: Sightings,
+) -> List<ProcessId> {
   folder = io.Folder.open_to_read(@folder) catch e { blame_save(e) }
-  DataFiles.new(folder, evidence.entries, evidence.excluded, @may_stay_locked).find_writers()
+  DataFiles.new(folder, evidence.entries, evidence.excluded, @may_stay_locked)
+    .find_writers(edit sightings)
 }

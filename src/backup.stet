@@ -3,6 +3,7 @@ import system
 import ./application { Application }
 import ./copying
 import ./destination { Destination }
+import ./holds { Sightings }
 import ./links
 import ./listing { Entry, Tally }
 import ./observer { Observer }
@@ -39,6 +40,7 @@ pub fn run(
   conditions: Conditions,
   schedule: Schedule,
   to: Destination,
+  take sightings: Sightings,
 ) -> Outcome {
   // Only a copy whose own attempt succeeded replaces the backup, and the user is told if it did.
   claim before Destination.keep_draft(_) { last pause.attempt returned _ }
@@ -48,14 +50,14 @@ pub fn run(
 
   // That copy has been given the metadata of the very listing that it was made from.
   claim before Destination.keep_draft(_) {
-    last pause.attempt(_, _, lull, _, filled) returned _
+    last pause.attempt(_, _, lull, _, filled, _) returned _
       and last copying.copy_metadata(finished, lull.evidence.entries) returned _
       and identical(finished, filled)
   }
 
   // Nothing clears that copy away before it's kept, and no other step changes a file.
   claim before Destination.keep_draft(_) {
-    after pause.attempt(_, _, _, _, _) returned _ { Destination.new_draft never called }
+    after pause.attempt(_, _, _, _, _, _) returned _ { Destination.new_draft never called }
   }
 
   claim never uses files except [
@@ -71,21 +73,21 @@ pub fn run(
   claim before links.leading_out(_, _, _) { Destination.keep_draft returned _ }
 
   // Each attempt is held to the user's own conditions and allowance.
-  claim before pause.attempt(_, applied, _, allowance, _) {
+  claim before pause.attempt(_, applied, _, allowance, _, _) {
     applied == conditions and allowance == schedule.allowance
   }
 
   // It pauses this application, and copies it into a draft.
-  claim before pause.attempt(paused, _, _, _, target) {
+  claim before pause.attempt(paused, _, _, _, target, _) {
     identical(paused, app)
       and any Destination.new_draft(_) returned made { identical(made, target) }
   }
 
   // The folder that it sets out to copy is the one that the backup is of.
-  claim before pause.attempt(_, _, lull, _, _) { lull.evidence.location == to.data_path }
+  claim before pause.attempt(_, _, lull, _, _, _) { lull.evidence.location == to.data_path }
 
   // It doesn't set out to replace a backup that has files with a copy that has none.
-  claim before pause.attempt(_, _, lull, _, _) {
+  claim before pause.attempt(_, _, lull, _, _, _) {
     schedule.allows_empty
       or listing.has_file(lull.evidence.entries)
       or last Destination.has_file(to) returned false
@@ -96,9 +98,9 @@ pub fn run(
   }
 
   // A job can come to the foreground at any time, so that's asked again after the latest look.
-  claim before pause.attempt(_, _, _, _, _) {
+  claim before pause.attempt(_, _, _, _, _, _) {
     schedule.allows_foreground
-      or after Application.look(_) returned _ {
+      or after Application.look(_, _) returned _ {
         every process in app.given { ProcessId.is_foreground_job(process) returned false }
       }
   }
@@ -108,9 +110,9 @@ pub fn run(
   }
 
   // The same goes for launchers, since a process can change its group, its name or its parent.
-  claim before pause.attempt(_, _, _, _, _) {
+  claim before pause.attempt(_, _, _, _, _, _) {
     schedule.allows_launcher
-      or after Application.look(_) returned _ {
+      or after Application.look(_, _) returned _ {
         every process in app.given {
           processes.is_cleared(process, app.given, schedule.allows_foreground)
         }
@@ -120,7 +122,7 @@ pub fn run(
   claim if fails processes.UnnamedLauncher { .. } { not schedule.allows_launcher }
 
   // No attempt starts while a writer that any search has found is alive and can't be stopped.
-  claim before pause.attempt(_, _, lull, _, _) {
+  claim before pause.attempt(_, _, lull, _, _, _) {
     lull.writers == app.given and every writer: ProcessId {
       if observer.was_found(writer) { app.given.has(writer) or observer.has_exited(writer) }
     }
@@ -131,15 +133,15 @@ pub fn run(
   claim if succeeds and result is :out_of_attempts { pause.attempt.calls.size >= schedule.attempts }
 
   // After an abandoned attempt, the clock moves on by a whole allowance before the next.
-  claim before pause.attempt(_, _, _, _, _) {
-    after pause.attempt(_, _, _, _, _) failed _ {
+  claim before pause.attempt(_, _, _, _, _, _) {
+    after pause.attempt(_, _, _, _, _, _) failed _ {
       any Clock.monotonic() returned start {
         any Clock.monotonic() returned end { end >= start + schedule.allowance }
       }
     }
   }
 
-  var watcher = Observer.new(app, conditions)
+  var watcher = Observer.new(app, conditions, sightings)
   watcher.watch_for(schedule.learn)
   give_up_at = Clock.monotonic() + schedule.wait
   for number in 1..=schedule.attempts {
@@ -165,7 +167,12 @@ pub fn run(
     }
 
     paused_for = pause.attempt(
-      app, conditions, lull, schedule.allowance, draft,
+      app,
+      conditions,
+      lull,
+      schedule.allowance,
+      draft,
+      edit watcher.sightings,
     ) catch Objection(objection) {
       Log.line("attempt {number} abandoned: {explain(objection, lull.evidence.entries)}")
       watcher.note_failed_attempt(objection)

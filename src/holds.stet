@@ -16,6 +16,10 @@ pub table Way | phrase: LogLine {
 
 pub data Hold { pid: Int, file: Text, way: Way }
 
+// The data files that any process has been seen to hold for writing. They're noted as /proc is
+// read, so none is lost if the file has just moved, its holder exits or the look then fails.
+pub data Sightings { open: Set<FileId> = Set(), mapped: Set<FileId> = Set() }
+
 // The files of one listing, by what /proc calls them.
 pub type DataFiles {
   folder: read io.Folder,
@@ -71,8 +75,12 @@ fn DataFiles.is_still_at(self, id: FileId, name: Str) -> Bool {
   present?.inode == id.inode
 }
 
+fn DataFiles.as_listed(self, id: FileId) -> FileId? {
+  [id, @alias_of(id)].first_where(listed => @names.has(listed))
+}
+
 fn DataFiles.name_of(self, id: FileId) -> Text? {
-  name = try (@names.get(id) else @names.get(@alias_of(id)))
+  name = try @names.get(try @as_listed(id))
   if @is_still_at(id, name) { name } else { none }
 }
 
@@ -104,18 +112,19 @@ fn live_thread_folder(pid: Int) -> Path? {
   none
 }
 
-pub fn DataFiles.held_by(self, pid: Int) -> List<Hold> {
+pub fn DataFiles.held_by(self, pid: Int, edit sightings: Sightings) -> List<Hold> {
   // A thread that exits meanwhile leaves files in /proc that can't be read. It has no descriptors
   // by then, so a second reading doesn't need those files.
-  @read_holds(pid) catch io.Error(_) { @read_holds(pid) }
+  @read_holds(pid, edit sightings) catch io.Error(_) { @read_holds(pid, edit sightings) }
 }
 
-fn DataFiles.read_holds(self, pid: Int) -> List<Hold> {
+fn DataFiles.read_holds(self, pid: Int, edit sightings: Sightings) -> List<Hold> {
   folder = live_thread_folder(pid) else return []
   var holds = Set<Hold>()
   for number in list_numbers("{folder}/fdinfo") {
     descriptor = read_proc("{folder}/fdinfo/{number}", procfs.parse_fdinfo) else continue
     id = @file_behind(descriptor, folder) else continue
+    if descriptor.is_writable and @as_listed(id) is some(listed) { sightings.open.add(listed) }
     if @name_of(id) is some(file) {
       if descriptor.is_writable { holds.add(Hold { pid, file, way: :open }) }
       if descriptor.has_write_lock { holds.add(Hold { pid, file, way: :locked }) }
@@ -125,6 +134,7 @@ fn DataFiles.read_holds(self, pid: Int) -> List<Hold> {
   }
 
   for id in read_proc("{folder}/maps", procfs.parse_writable_maps) else [] {
+    if @as_listed(id) is some(listed) { sightings.mapped.add(listed) }
     if @name_of(id) is some(file) { holds.add(Hold { pid, file, way: :mapped }) }
   }
 
@@ -132,10 +142,10 @@ fn DataFiles.read_holds(self, pid: Int) -> List<Hold> {
 }
 
 // Searches every process that this user may inspect, which for root is normally all of them.
-pub fn DataFiles.find_writers(self) -> List<ProcessId> {
+pub fn DataFiles.find_writers(self, edit sightings: Sightings) -> List<ProcessId> {
   var writers = List<ProcessId>()
   for pid in list_numbers("/proc") {
-    holds = @held_by(pid) catch io.Error { reason: :denied, .. } { continue }
+    holds = @held_by(pid, edit sightings) catch io.Error { reason: :denied, .. } { continue }
     if not holds.is_empty() and processes.find(pid) is some(writer) { writers.push(writer) }
   }
 

@@ -19,8 +19,15 @@ fn data_files(folder: io.Folder) -> DataFiles {
   DataFiles.new(folder, listing.list(folder, no_patterns).entries, [], no_patterns)
 }
 
-fn held_by(pid: Int) -> List<Hold> { data_files(io.Folder.open_to_read("data")).held_by(pid) }
-fn find_writers() -> List<ProcessId> { data_files(io.Folder.open_to_read("data")).find_writers() }
+fn held_by(pid: Int) -> List<Hold> {
+  var seen = Sightings {}
+  data_files(io.Folder.open_to_read("data")).held_by(pid, edit seen)
+}
+
+fn find_writers() -> List<ProcessId> {
+  var seen = Sightings {}
+  data_files(io.Folder.open_to_read("data")).find_writers(edit seen)
+}
 
 test "descriptors, write locks and mappings are holds" {
   _ = spawn(10)
@@ -62,16 +69,17 @@ test "an excluded file's lock is matched by device and inode, as a data file's i
 
   file_details.make_hard_link("data/lock", "alias")
   open(10, 3, "alias", lock: "WRITE")
+  var seen = Sightings {}
   locked: List<Hold> = [Hold { pid: 10, file: "lock", way: :locked }]
-  expect app.look().holds == locked
+  expect app.look(edit seen).holds == locked
 
   mounts = "10 1 0:77 / /\n"
   put("/proc/10/task/10/mountinfo", mounts)
-  expect app.look().holds == []
+  expect app.look(edit seen).holds == []
 
   put("/proc/{spawn(Process.pid()).pid}/mountinfo", mounts)
   FileInfo.id_of.answer_next(:ok(unix.FileIdentity { mount: 10, created: none }))
-  expect app.look().holds == locked
+  expect app.look(edit seen).holds == locked
 }
 
 test "the search passes over a process that can't be inspected, but asking about it fails" {
@@ -90,7 +98,8 @@ test "an inode that has left the data folder since the listing doesn't count" {
   files = data_files(folder)
   io.rename("data/jobs", "elsewhere")
   open(10, 3, "elsewhere")
-  expect files.find_writers() == []
+  var seen = Sightings {}
+  expect files.find_writers(edit seen) == []
 }
 
 type Who = Int where 10 <= it <= 12
@@ -115,9 +124,10 @@ test "the holds and writers are those of a plain model, among any descriptors" (
   }
 
   app = Application { folder: "data", given: everyone }
-  evidence = app.look()
+  var seen = Sightings {}
+  evidence = app.look(edit seen)
   expect Set.of(evidence.holds) == expected
-  expect app.find_writers(evidence)
+  expect app.find_writers(evidence, edit seen)
     == everyone.filter(process => expected.any(hold => hold.pid == process.pid))
 }
 
@@ -153,7 +163,8 @@ test "whichever one call fails as a process is read, its holds are still found" 
   files = data_files(folder)
   call = each(0..=50)
   Fs.failing_calls = [call]
-  expect files.held_by(10).map(hold => hold.file) == ["jobs", "lock"]
+  var seen = Sightings {}
+  expect files.held_by(10, edit seen).map(hold => hold.file) == ["jobs", "lock"]
   expect call < 50 or Fs.failing_calls != []  // Or else the range is too short.
 }
 
@@ -171,4 +182,33 @@ test "a descriptor that can't be understood isn't taken for a harmless one" {
   _ = spawn(10)
   put("/proc/10/task/10/fdinfo/3", "flags:\t02\nmnt_id:\t10\n")
   expect find_writers() fails processes.Error.unknown_format(_)
+}
+
+test "a file that's open or mapped for writing is sighted, even if it has moved since the listing" {
+  _ = spawn(10)
+  open(10, 3, "data/jobs")
+  open(10, 4, "data/lock", to_write: false, lock: "WRITE")
+  open(10, 5, "elsewhere")
+  fake_linux.map(10, "data/hulls/old/.7")
+  folder = io.Folder.open_to_read("data")
+  files = data_files(folder)
+  if each(true, false) {
+    for name in ["jobs", "hulls"] { io.rename("data/{name}", "./{name}") }
+  }
+
+  var seen = Sightings {}
+  _ = files.find_writers(edit seen)
+  expect seen.open.map(id => files.names[id]) == ["jobs"]
+  expect seen.mapped.map(id => files.names[id]) == ["hulls/old/.7"]
+}
+
+test "a sighting has the listing's id, where /proc gives the file another device" {
+  fake_linux.map(spawn(10).pid, "data/jobs")
+  folder = io.Folder.open_to_read("data")
+  files = DataFiles { ..data_files(folder), mount_device: 0x77 }
+  jobs = listing.list(folder, no_patterns).entries[2]
+  put("/proc/10/task/10/maps", "7f00-7f10 rw-s 0 00:77 {jobs.id.inode} /x\n")
+  var seen = Sightings {}
+  _ = files.held_by(10, edit seen)
+  expect seen.mapped.keys() == [jobs.id]
 }

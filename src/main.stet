@@ -7,6 +7,7 @@ import unix
 import ./application { Application }
 import ./backup { Outcome, Schedule }
 import ./destination { Destination }
+import ./holds { Sightings }
 import ./options { BackupOptions, Options }
 import ./pause
 import ./processes
@@ -39,7 +40,7 @@ claim before back_up(_, _, _, extra) {
 }
 
 // Each command only runs if the command line names it, and then with just what that says.
-claim before backup.run(app, conditions, schedule, _) {
+claim before backup.run(app, conditions, schedule, _, _) {
   any cli.read<Options>(_, _, _, _, _) returned chosen {
     chosen.command is :backup(_, _, extra)
       and is_named_by(chosen, app)
@@ -86,7 +87,7 @@ FoldersOverlap is Shown {
 
 fn back_up(app: Application, to: Path, chosen: Options, extra: BackupOptions) -> Outcome {
   // A shell's foreground job is only paused if the user allows it, and only refused if they don't.
-  claim before backup.run(_, _, _, _) {
+  claim before backup.run(_, _, _, _, _) {
     extra.allow_foreground or every process in app.given {
       processes.ProcessId.is_foreground_job(process) returned false
     }
@@ -127,9 +128,10 @@ fn back_up(app: Application, to: Path, chosen: Options, extra: BackupOptions) ->
     allows_empty: extra.allow_empty,
   }
 
-  _ = app.look()
+  var sightings = Sightings {}
+  _ = app.look(edit sightings)
   backups = Destination.open(to, io.real_path(app.folder))
-  outcome = backup.run(app, chosen.conditions(), schedule, backups) catch e {
+  outcome = backup.run(app, chosen.conditions(), schedule, backups, sightings) catch e {
     clean_up(backups)
     fail e
   }

@@ -2,6 +2,7 @@
 import clock
 import tasks
 import ./application { Application }
+import ./holds { Sightings }
 import ./processes { ProcessId }
 import ./quiet { Conditions, Evidence, Lull, Objection }
 import ./rhythm { Rhythm }
@@ -24,6 +25,7 @@ pub type Observer {
   pub readonly outsiders: List<ProcessId> = [],
   // The last thing that was seen to break the quiet.
   pub readonly disturbance: Objection? = none,
+  pub sightings: Sightings,
   latest: Evidence,
   // This is none after any stop or a failed look, so that no time counts as quiet until a new look.
   looked_at: MonotonicTime?,
@@ -32,7 +34,7 @@ pub type Observer {
 }
 
 pub spec fn was_found(writer: ProcessId) -> Bool {
-  any Application.find_writers(_, _) returned found { found.has(writer) }
+  any Application.find_writers(_, _, _) returned found { found.has(writer) }
 }
 
 pub spec fn has_exited(process: ProcessId) -> Bool {
@@ -54,15 +56,20 @@ pub spec fn Observer.remembers_since(self, earlier: Observer) -> Bool {
     and @accounts_for_all_found()
 }
 
-pub fn Observer.new(app: Application, conditions: Conditions) -> Observer {
+pub fn Observer.new(
+  app: Application,
+  conditions: Conditions,
+  take sightings: Sightings = Sightings {},
+) -> Observer {
   claim if succeeds { result.application.given == app.given }
 
-  latest = app.look()
+  latest = app.look(edit sightings)
   now = Clock.monotonic()
   Observer {
     application: app,
     conditions,
     rhythm: Rhythm.new(conditions.quiet_for),
+    sightings,
     latest,
     looked_at: now,
     next_look: now + look_interval,
@@ -109,7 +116,7 @@ pub fn Observer.look_again(edit self) {
 
 // Returns what has broken the quiet since the look before, if anything has.
 fn Observer.take_look(edit self) -> Objection? {
-  evidence = @application.look()
+  evidence = @application.look(edit @sightings)
   disturbance = @disturbance_in(evidence)
   @latest = evidence
   disturbance
@@ -132,7 +139,7 @@ fn Observer.search(edit self) {
   @outsiders = still_alive(@outsiders)
 
   // If a save is in the way, the search stays due.
-  found = @application.find_writers(@latest) catch Objection(_) { return }
+  found = @application.find_writers(@latest, edit @sightings) catch Objection(_) { return }
   @note_writers(found)
   @next_search = Clock.monotonic() + max(search_interval, clock.since(start) * 10)
 }

@@ -5,6 +5,7 @@ import tasks
 import unix
 import ./application { Application }
 import ./copying
+import ./holds { Sightings }
 import ./processes
 import ./quiet { Conditions, Evidence, Lull, Objection, all_stand_still, is_still_quiet }
 import ./watchdog { Watchdog }
@@ -17,6 +18,7 @@ pub fn attempt(
   lull: Lull,
   allowance: Duration,
   draft: io.Folder,
+  edit sightings: Sightings,
 ) -> Duration {
   // Only the given processes are stopped, and never without a watchdog.
   claim never uses ProcessControl except [processes.stop, processes.resume]
@@ -42,7 +44,7 @@ pub fn attempt(
   // The watchdog may leave once it hears that the stops were sent, so none comes after that.
   claim before processes.stop(_, _, _) { Watchdog.note_stops_sent never called }
 
-  claim before copy_verified(_, _, _, _, _) {
+  claim before copy_verified(_, _, _, _, _, _) {
     processes.stop(app.given, _, _) returned _ and processes.resume never called
   }
 
@@ -59,20 +61,20 @@ pub fn attempt(
 
   // A writer that it finds and can't stop is always reported, even if time has run out too.
   claim if fails Objection(objection) {
-    every Application.find_writers(_, _) returned found {
+    every Application.find_writers(_, _, _) returned found {
       every writer in found { app.given.has(writer) or objection.names(writer) }
     }
   }
 
   claim if succeeds {
-    every Application.find_writers(_, _) returned found {
+    every Application.find_writers(_, _, _) returned found {
       every writer in found { app.given.has(writer) }
     }
   }
 
   // The deadline is one allowance after a reading of the clock that precedes the stop.
   claim before processes.stop(_, _, _) { Clock.monotonic called }
-  claim before copy_verified(_, _, _, _, deadline) {
+  claim before copy_verified(_, _, _, _, deadline, _) {
     Clock.monotonic.calls.first()?.result is some(start) and deadline == start + allowance
   }
 
@@ -87,7 +89,7 @@ pub fn attempt(
     processes.stop(app.given, parents, stop_by)
     guard.note_stops_sent()
     wait_for_stop(app, stop_by)
-    _ = copy_verified(app, conditions, lull, draft, deadline)
+    _ = copy_verified(app, conditions, lull, draft, deadline, edit sightings)
   }) catch e {
     is_late = Clock.monotonic() >= deadline
     release(app, guard)
@@ -128,14 +130,15 @@ fn copy_verified(
   lull: Lull,
   draft: io.Folder,
   deadline: MonotonicTime,
+  edit sightings: Sightings,
 ) -> Evidence {
   // Nothing is copied until a new look has found every known writer stopped, and all still quiet.
   claim before copying.copy_contents(_, _, entries, _) {
-    any Application.look(_) returned seen {
+    any Application.look(_, _) returned seen {
       entries == seen.entries
         and is_still_quiet(conditions, lull, seen)
         and all_stand_still(lull.writers, seen)
-        and any Application.find_writers(_, searched) returned writers {
+        and any Application.find_writers(_, searched, _) returned writers {
           searched == seen and all_stand_still(writers, seen)
         }
     }
@@ -150,20 +153,20 @@ fn copy_verified(
 
   claim if succeeds {
     after copying.copy_contents(_, _, _, _) returned _ {
-      any Application.look(_) returned seen {
+      any Application.look(_, _) returned seen {
         seen.processes == result.processes and is_still_quiet(conditions, lull, seen)
       }
     }
   }
 
   claim if succeeds {
-    after Application.look(_) returned _ {
+    after Application.look(_, _) returned _ {
       any Clock.monotonic() returned now { now < deadline }
     }
   }
 
-  stopped = app.look()
-  found = app.find_writers(stopped)
+  stopped = app.look(edit sightings)
+  found = app.find_writers(stopped, edit sightings)
   if quiet.objection_to_pause(conditions, lull, stopped, found) is some(objection) {
     fail objection
   }
@@ -178,13 +181,16 @@ fn copy_verified(
       copying.OutOfTime(_) => fail Objection.out_of_time
       io.Error(error) => {
         // If a writer that nobody knew got in the way, another attempt may do better.
-        if app.look().entries != stopped.entries { fail Objection.files_changed }
+        if app.look(edit sightings).entries != stopped.entries { fail Objection.files_changed }
         fail error
       }
     }
   }
 
-  if quiet.objection_to_copy(conditions, stopped, app.look()) is some(objection) { fail objection }
+  if quiet.objection_to_copy(conditions, stopped, app.look(edit sightings)) is some(objection) {
+    fail objection
+  }
+
   if Clock.monotonic() >= deadline { fail Objection.out_of_time }
   stopped
 }
