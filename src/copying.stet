@@ -32,7 +32,7 @@ pub fn copy_contents(
     } else if first_names.get(entry.id) is some(first) {
       file_details.make_hard_link_in(target, first, entry.name)
     } else {
-      copy_file(source, target, entry, deadline)
+      copy_file(source.open(entry.name), entry.size, target, entry.name, deadline)
       first_names[entry.id] = entry.name
     }
   }
@@ -47,13 +47,19 @@ fn copy_link(source: io.Folder, target: io.Folder, path: Str) {
   })
 }
 
-fn copy_file(source: io.Folder, target: io.Folder, entry: Entry, deadline: MonotonicTime) {
-  original = source.open(entry.name)
-  duplicate = target.create_new(entry.name, none, mode: 0o600)
+// Copies the first `size` bytes to a new file.
+pub fn copy_file(
+  original: io.File,
+  size: Int,
+  target: io.Folder,
+  name: Str,
+  deadline: MonotonicTime,
+) {
+  duplicate = target.create_new(name, none, mode: 0o600)
   var at = 0
-  while at < entry.size {
+  while at < size {
     if Clock.monotonic() >= deadline { fail OutOfTime {} }
-    at += copy_chunk(original, duplicate, at, min(chunk_bytes, entry.size - at))
+    at += copy_chunk(original, duplicate, at, min(chunk_bytes, size - at))
   }
 
   duplicate.close()

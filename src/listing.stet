@@ -20,6 +20,22 @@ pub fn Patterns.matches(self, path: Str) -> Bool {
   })
 }
 
+// Whether the path matches, or a folder that it's in does.
+pub fn Patterns.covers(self, path: Str) -> Bool {
+  @matches(path) or folders_above(path).any(folder => @matches(folder))
+}
+
+// For a/b/c, these are a/b, a and the data folder itself.
+pub fn folders_above(path: Str) -> List<Text> {
+  var folders = List<Text>(), rest = path
+  while rest.cut_last('/') is (parent, some(_)) {
+    folders.push(parent)
+    rest = parent
+  }
+
+  folders + [""]
+}
+
 // As in a shell, `*` and `?` never match a slash.
 fn matches_each_name(wildcard: Str, path: Str) -> Bool {
   (parts, names) = (wildcard.split('/').list(), path.split('/').list())
@@ -45,7 +61,7 @@ pub data Entry {
   changed: FileTime,  // Unlike `modified`, a program can't put this back.
 }
 
-fn Entry.of(name: Str, metadata: unix.Metadata) -> Entry {
+pub fn Entry.of(name: Str, metadata: unix.Metadata) -> Entry {
   unix.Metadata { device, inode, kind, size, mode, user, group, modified, changed, .. } = metadata
   Entry { name, id: FileId { device, inode }, kind, size, mode, user, group, modified, changed }
 }
