@@ -1,11 +1,13 @@
-// The command `backup`, which learns the application's rhythm and then tries its promising gaps.
+// The command `backup`, which learns the application's rhythm, copies ahead and tries its gaps.
+import io
 import system
 import ./application { Application }
 import ./copying
 import ./destination { Destination }
+import ./early { EarlyCopies }
 import ./holds { Sightings }
 import ./links
-import ./listing { Entry, Tally }
+import ./listing { Entry, Patterns, Tally }
 import ./observer { Observer }
 import ./pause
 import ./processes { ProcessId }
@@ -20,6 +22,7 @@ pub data Schedule {
   allows_foreground: Bool,
   allows_launcher: Bool,
   allows_empty: Bool,
+  in_pause: Patterns,  // what's never copied ahead
 }
 
 pub type Outcome =
@@ -50,21 +53,25 @@ pub fn run(
 
   // That copy has been given the metadata of the very listing that it was made from.
   claim before Destination.keep_draft(_) {
-    last pause.attempt(_, _, lull, _, filled, _) returned _
+    last pause.attempt(_, _, lull, _, filled, _, _) returned _
       and last copying.copy_metadata(finished, lull.evidence.entries) returned _
       and identical(finished, filled)
   }
 
   // Nothing clears that copy away before it's kept, and no other step changes a file.
   claim before Destination.keep_draft(_) {
-    after pause.attempt(_, _, _, _, _, _) returned _ { Destination.new_draft never called }
+    after pause.attempt(_, _, _, _, _, _, _) returned _ { Destination.new_draft never called }
   }
 
   claim never uses files except [
     files.read,
+    Destination.early_folder,
     Destination.new_draft,
+    EarlyCopies.copy_round,
+    EarlyCopies.discard_stale,
     Watchdog.start,
     copying.copy_contents,
+    EarlyCopies.move_into,
     copying.copy_metadata,
     Destination.keep_draft,
   ]
@@ -73,21 +80,21 @@ pub fn run(
   claim before links.leading_out(_, _, _) { Destination.keep_draft returned _ }
 
   // Each attempt is held to the user's own conditions and allowance.
-  claim before pause.attempt(_, applied, _, allowance, _, _) {
+  claim before pause.attempt(_, applied, _, allowance, _, _, _) {
     applied == conditions and allowance == schedule.allowance
   }
 
   // It pauses this application, and copies it into a draft.
-  claim before pause.attempt(paused, _, _, _, target, _) {
+  claim before pause.attempt(paused, _, _, _, target, _, _) {
     identical(paused, app)
       and any Destination.new_draft(_) returned made { identical(made, target) }
   }
 
   // The folder that it sets out to copy is the one that the backup is of.
-  claim before pause.attempt(_, _, lull, _, _, _) { lull.evidence.location == to.data_path }
+  claim before pause.attempt(_, _, lull, _, _, _, _) { lull.evidence.location == to.data_path }
 
   // It doesn't set out to replace a backup that has files with a copy that has none.
-  claim before pause.attempt(_, _, lull, _, _, _) {
+  claim before pause.attempt(_, _, lull, _, _, _, _) {
     schedule.allows_empty
       or listing.has_file(lull.evidence.entries)
       or last Destination.has_file(to) returned false
@@ -98,7 +105,7 @@ pub fn run(
   }
 
   // A job can come to the foreground at any time, so that's asked again after the latest look.
-  claim before pause.attempt(_, _, _, _, _, _) {
+  claim before pause.attempt(_, _, _, _, _, _, _) {
     schedule.allows_foreground
       or after Application.look(_, _) returned _ {
         every process in app.given { ProcessId.is_foreground_job(process) returned false }
@@ -110,7 +117,7 @@ pub fn run(
   }
 
   // The same goes for launchers, since a process can change its group, its name or its parent.
-  claim before pause.attempt(_, _, _, _, _, _) {
+  claim before pause.attempt(_, _, _, _, _, _, _) {
     schedule.allows_launcher
       or after Application.look(_, _) returned _ {
         every process in app.given {
@@ -122,7 +129,7 @@ pub fn run(
   claim if fails processes.UnnamedLauncher { .. } { not schedule.allows_launcher }
 
   // No attempt starts while a writer that any search has found is alive and can't be stopped.
-  claim before pause.attempt(_, _, lull, _, _, _) {
+  claim before pause.attempt(_, _, lull, _, _, _, _) {
     lull.writers == app.given and every writer: ProcessId {
       if observer.was_found(writer) { app.given.has(writer) or observer.has_exited(writer) }
     }
@@ -133,8 +140,8 @@ pub fn run(
   claim if succeeds and result is :out_of_attempts { pause.attempt.calls.size >= schedule.attempts }
 
   // After an abandoned attempt, the clock moves on by a whole allowance before the next.
-  claim before pause.attempt(_, _, _, _, _, _) {
-    after pause.attempt(_, _, _, _, _, _) failed _ {
+  claim before pause.attempt(_, _, _, _, _, _, _) {
+    after pause.attempt(_, _, _, _, _, _, _) failed _ {
       any Clock.monotonic() returned start {
         any Clock.monotonic() returned end { end >= start + schedule.allowance }
       }
@@ -143,7 +150,8 @@ pub fn run(
 
   var watcher = Observer.new(app, conditions, sightings)
   watcher.watch_for(schedule.learn)
-  give_up_at = Clock.monotonic() + schedule.wait
+  var copies = EarlyCopies.new(to.early_folder(), schedule.in_pause)
+  var give_up_at = Clock.monotonic() + schedule.wait
   for number in 1..=schedule.attempts {
     invariant watcher.application.given == app.given and watcher.accounts_for_all_found()
     invariant pause.attempt never returned _
@@ -151,8 +159,17 @@ pub fn run(
     draft = to.new_draft()
 
     // Between two attempts, the application runs for at least as long as it may have been paused.
-    rest = if number == 1 { 0s } else { schedule.allowance }
-    lull = wait_for_lull(edit watcher, schedule.allowance, Clock.monotonic() + rest, give_up_at)
+    earliest = Clock.monotonic() + if number == 1 { 0s } else { schedule.allowance }
+
+    // The first round takes as long as it needs, and the wait starts when it ends.
+    deadline = if number == 1 { earliest + forever } else { give_up_at }
+    while not copy_ahead(edit watcher, edit copies, to.data_path, deadline) {
+      watcher.look_again()
+      if Clock.monotonic() >= give_up_at { return :no_quiet_moment(watcher.obstacle()) }
+    }
+
+    if number == 1 { give_up_at = Clock.monotonic() + schedule.wait }
+    lull = wait_for_lull(edit watcher, edit copies, schedule.allowance, earliest, give_up_at)
       else return :no_quiet_moment(watcher.obstacle())
 
     // Since the run began, the data may have been moved or emptied, or a job brought forward.
@@ -166,24 +183,27 @@ pub fn run(
       processes.refuse_unnamed_launchers(app.given, schedule.allows_foreground)
     }
 
+    left = copies.left_of(lull.evidence.entries)
     paused_for = pause.attempt(
       app,
       conditions,
       lull,
       schedule.allowance,
       draft,
+      left,
       edit watcher.sightings,
     ) catch Objection(objection) {
-      Log.line("attempt {number} abandoned: {explain(objection, lull.evidence.entries)}")
+      Log.line("attempt {number} abandoned: {explain(objection, left)}")
       watcher.note_failed_attempt(objection)
       continue
     }
 
+    copies.move_into(draft, lull.evidence.entries)
     copying.copy_metadata(draft, lull.evidence.entries)
     to.keep_draft()
     files = lull.evidence.entries.count(entry => entry.kind is :file)
     outward_links = links.leading_out(draft, lull.evidence.entries, to.data_path)
-    return :kept(files, paused_for, listing.tally(lull.evidence.entries), outward_links)
+    return :kept(files, paused_for, listing.tally(left), outward_links)
   }
 
   :out_of_attempts
@@ -199,8 +219,45 @@ fn explain(objection: Objection, left: [Entry]) -> LogLine {
   "{objection}"
 }
 
+// Copies whatever qualifies and has no copy yet. Returns false if a save kept it from beginning.
+fn copy_ahead(
+  edit watcher: Observer,
+  edit copies: EarlyCopies,
+  data_path: Str,
+  deadline: MonotonicTime,
+) -> Bool {
+  was_busy = make_round(edit watcher, edit copies, data_path, deadline) catch Objection(_) {
+    watcher.restart()
+    return false
+  }
+
+  if was_busy { watcher.restart() } else { watcher.skip_time() }
+  true
+}
+
+// Returns whether there was anything to remove or to copy.
+fn make_round(
+  edit watcher: Observer,
+  edit copies: EarlyCopies,
+  data_path: Str,
+  deadline: MonotonicTime,
+) -> Bool {
+  evidence = watcher.application.look(edit watcher.sightings)
+  if evidence.location != data_path { return false }
+
+  // This comes first, so that TO never holds a third copy.
+  has_discarded = copies.discard_stale(evidence.entries, watcher.sightings)
+  if not copies.wants_any(evidence.entries, watcher.sightings) { return has_discarded }
+
+  source = io.Folder.open_to_read(watcher.application.folder) catch e { quiet.blame_save(e) }
+  watcher.check_for_writers(evidence)
+  copies.copy_round(source, evidence.entries, watcher.sightings, deadline) or has_discarded
+}
+
+// Only the early copies that can stay for the lull are left.
 fn wait_for_lull(
   edit watcher: Observer,
+  edit copies: EarlyCopies,
   allowance: Duration,
   earliest: MonotonicTime,
   latest: MonotonicTime,
@@ -217,7 +274,10 @@ fn wait_for_lull(
 
     watcher.look_again()
     if Clock.monotonic() >= earliest and watcher.promising_lull(allowance) is some(lull) {
-      return lull
+      if not copies.discard_stale(lull.evidence.entries, watcher.sightings) { return lull }
+
+      // Making room may have taken long enough for the moment to pass.
+      watcher.skip_time()
     }
   }
 

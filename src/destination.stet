@@ -7,6 +7,7 @@ import ./listing { Patterns }
 
 pub const current = "current"
 const draft = "unfinished"
+const early = "copied-ahead"
 
 // On a disk that can't swap two names, such as NFS, the old backup has this name for a moment.
 const set_aside = "previous"
@@ -63,6 +64,17 @@ pub fn Destination.open(path: Path, data_path: Str) -> Destination {
 
 // Removes all but the latest whole backup.
 pub fn Destination.tidy(self) {
+  claim never uses files except [Destination.remove_draft, io.Folder.remove_tree]
+  claim before io.Folder.remove_tree(_, name, _) {
+    (name == draft or name == set_aside or name == early) and io.Folder.sync returned _
+  }
+
+  @remove_draft()
+  @folder.remove_tree(early)
+}
+
+// Removes all but the latest whole backup and the early copies.
+fn Destination.remove_draft(self) {
   // The backup is never removed or moved away, and nothing is removed until the names are synced.
   claim never uses files except [
     files.read,
@@ -96,24 +108,37 @@ pub fn Destination.has_file(self) -> Bool {
 
 // Returns an empty folder to copy into.
 pub fn Destination.new_draft(self) -> io.Folder {
-  // The folder is never the backup, and nothing is removed but by `tidy`.
+  // The folder is never the backup, and nothing is removed but by `remove_draft`.
   claim never uses files except [
     files.read,
     io.Folder.make_folders,
     io.Folder.subfolder,
-    Destination.tidy,
+    Destination.remove_draft,
   ]
   claim before io.Folder.make_folders(_, name, _, _) {
-    name == draft and Destination.tidy returned _
+    name == draft and Destination.remove_draft returned _
   }
 
   claim if succeeds {
     any io.Folder.subfolder(_, name) returned opened { name == draft and identical(opened, result) }
   }
 
-  @tidy()
+  @remove_draft()
   @folder.make_folders(draft, mode: 0o700)
   @folder.subfolder(draft)
+}
+
+// Returns the folder for early copies, which outlasts a draft but not `tidy`.
+pub fn Destination.early_folder(self) -> io.Folder {
+  // It's never the backup.
+  claim never uses files except [files.read, io.Folder.make_folders, io.Folder.subfolder]
+  claim before io.Folder.make_folders(_, name, _, _) { name == early }
+  claim if succeeds {
+    any io.Folder.subfolder(_, name) returned opened { name == early and identical(opened, result) }
+  }
+
+  @folder.make_folders(early, mode: 0o700, durable: false)
+  @folder.subfolder(early)
 }
 
 // Makes the draft the backup. The previous one stays until `tidy`.

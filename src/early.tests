@@ -1,6 +1,6 @@
-import codec
 import sim
 import system { FakeDisk }
+import ./trees { describe }
 
 with Fs, Disk, FileInfo, FileControl = FakeDisk.new()
 
@@ -148,21 +148,6 @@ type Step =
   | round
 
 type Steps = List<Step> where it.size <= 12
-
-// Gives each entry's name, first name, metadata and contents.
-fn describe(path: Path) -> List<Text> {
-  (folder, entries) = (io.Folder.open_to_read(path), list(path))
-  entries.map(entry => {
-    first = entries.first_where(other => other.id == entry.id)?.name else panic("it's one of them")
-    contents: List<u8> = match entry.kind {
-      :file => folder.read(entry.name)
-      :link => file_details.link_target_in(folder, entry.name)
-      else => []
-    }
-
-    "{entry.name} {first} {entry.kind} {entry.mode} {entry.modified} {codec.hex(contents)}"
-  })
-}
 
 test "after any changes and rounds, the draft is the data, and no copy is left over" (
   steps: Steps,

@@ -52,6 +52,7 @@ claim before backup.run(app, conditions, schedule, _, _) {
       and schedule.allows_foreground == extra.allow_foreground
       and schedule.allows_launcher == extra.allow_launcher
       and schedule.allows_empty == extra.allow_empty
+      and schedule.in_pause.wildcards == extra.copy_in_pause
   }
 }
 
@@ -126,6 +127,7 @@ fn back_up(app: Application, to: Path, chosen: Options, extra: BackupOptions) ->
     allows_foreground: extra.allow_foreground,
     allows_launcher: extra.allow_launcher,
     allows_empty: extra.allow_empty,
+    in_pause: extra.in_pause(),
   }
 
   var sightings = Sightings {}

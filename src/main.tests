@@ -10,6 +10,7 @@ import tasks
 import unix { FakeProcess }
 import ./fake_linux { put }
 import ./listing
+import ./trees { describe }
 
 const tracker = 10
 const tracker_status = "/proc/10/task/10/status"
@@ -539,10 +540,10 @@ test "data that's only empty before a pause is due is backed up" {
 test "a call that fails never lets empty data replace the backup" {
   start_with_backup()
   Contents.nothing.lay_out()
-  call = each(0..=300)
+  call = each(0..=350)
   Fs.failing_calls = [call]
   exit_code = run_beside(hasty_command, obey_pause_unseen)
-  expect call < 300 or Fs.failing_calls != []
+  expect call < 350 or Fs.failing_calls != []
   Fs.failing_calls = []
   expect exit_code != 0 and backed_up() == "0 0"
 }
@@ -1094,7 +1095,7 @@ test "it learns for --learn before any pause, and then looks for a moment for --
   sim.set_max_delay(0ms)
   start_tracker()
   var start = Clock.monotonic()
-  exit_code = run_beside("{backup_command} --learn 3s", () => {
+  exit_code = run_beside("{backup_command} --learn 3s --copy-in-pause *", () => {
     obey_pause(() => { expect clock.since(start).round_down(100ms) == 3s })
   })
 
@@ -1204,7 +1205,7 @@ test "whichever call fails, the tracker is resumed, its data untouched and a who
 test "a call that fails never hides a sign of a save" {
   start_with_backup()
   surprise = each(Surprise.other_writer, :descriptor)
-  call = each(0..=150)
+  call = each(0..=170)
   exit_code = run_beside(hasty_command, () => {
     while not is_told_to_stop() { wait(5ms) }
     surprise.spring()
@@ -1212,7 +1213,7 @@ test "a call that fails never hides a sign of a save" {
     obey_pause_unseen()
   })
 
-  expect call < 150 or Fs.failing_calls != []
+  expect call < 170 or Fs.failing_calls != []
   Fs.failing_calls = []
   expect exit_code != 0 and backed_up() == "0 0" and signals() == "stop 10, cont 10"
 }
@@ -1222,10 +1223,10 @@ test "a call that fails never hides a lock on an excluded file" {
   start_with_backup()
   put("data/jobs.lock", "")
   Handling.write_lock.begin(each(tracker, fake_linux.spawn(stranger).pid), "data/jobs.lock")
-  call = each(0..=450)
+  call = each(0..=530)
   Fs.failing_calls = [call]
   exit_code = run_beside("{hasty_command} --wait 100ms --exclude *.lock", obey_pause_unseen)
-  expect call < 450 or Fs.failing_calls != []
+  expect call < 530 or Fs.failing_calls != []
   Fs.failing_calls = []
   expect exit_code != 0 and backed_up() == "0 0"
 }
@@ -1246,4 +1247,91 @@ test "whenever the power fails, a whole backup is left, with its metadata" {
   } else {
     expect io.list_names("backup/current") == ["index", "jobs"]
   }
+}
+
+const ahead_command = "backup data backup -p 10 --learn 100ms --quiet-for 50ms --wait 30s"
+
+// Lays out a database and three photos, and lets all of the data grow old enough to copy ahead.
+fn start_with_photos() {
+  _ = fake_linux.spawn(tracker)
+  Fs.write_file("data/jobs", "0123456789")
+  for number in 1..=3 {
+    Fs.write_file("data/hulls/{number}.jpg", "{number}".repeat(1000))
+  }
+
+  in_2099 = FileTime.from_seconds(4_080_000_000)
+  file_details.set_times("data/hulls/2.jpg", in_2099, in_2099)
+  wait(3s)
+}
+
+// The fake disk copies a file in several calls.
+fn files_read() -> Int { Disk.copy_range.calls.count(call => call.args.at == 0) }
+
+fn expect_exact_backup(copied: Str) {
+  expect describe("backup/current") == describe("data")
+  expect io.list_names("backup") == ["backup-of", "current"]
+  expect printed().lines().last() == "copied {copied} in the pause"
+}
+
+// A temporary file holds the pause off until the early copies are made, and then `change` is.
+fn run_held_off(options: Str, change: concurrent fn() fails io.Error) -> u8 {
+  put("data/save.tmp", "")
+  run_beside("{ahead_command} {options}", () => {
+    wait(1500ms)
+    expect io.list_names("backup/copied-ahead") != [] and signals() == ""
+    change()
+    io.remove("data/save.tmp")
+    obey_pauses()
+  })
+}
+
+test "old files are copied ahead, unless --copy-in-pause covers them" {
+  start_with_photos()
+  (options, copied) = each(
+    ("", "0 files (0 bytes)"),
+    ("--copy-in-pause jobs", "1 file (10 bytes)"),
+    ("--copy-in-pause hulls", "3 files (3,000 bytes)"),
+    ("--copy-in-pause jobs --copy-in-pause hulls/1.*", "2 files (1,010 bytes)"),
+    ("--copy-in-pause *", "4 files (3,010 bytes)"),
+  )
+
+  expect run_tool("{ahead_command} --copy-in-pause hulls/") == 2
+  expect run_beside("{ahead_command} {options}", obey_pauses) == 0
+  expect printed().starts_with("backed up 4 files") and signals() == "stop 10, cont 10"
+  expect files_read() == 4
+  expect_exact_backup(copied)
+}
+
+test "a file that's overwritten is copied again, even if its size and modification time are as before" {
+  start_with_photos()
+  exit_code = run_held_off("", () => {
+    modified = metadata("data/jobs").3
+    io.open_to_write("data/jobs").write_at(0, "9876543210")
+    file_details.set_times("data/jobs", modified, modified)
+  })
+
+  expect exit_code == 0 and io.read_text("backup/current/jobs") == "9876543210"
+  expect_exact_backup("1 file (10 bytes)")
+}
+
+test "what was removed, renamed or replaced since its early copy leaves nothing behind" {
+  _ = fake_linux.spawn(tracker)
+  for name in ["a", "b", "c", "d/1", "e/1", "f", "g"] { Fs.write_file("data/{name}", name) }
+  Fs.write_file("outside/1", "outside")
+  file_details.make_hard_link("data/f", "data/f2")
+  make_link("data", "l", "a")
+  wait(3s)
+  outside = describe("outside")
+  exit_code = run_held_off("--attempts 1", () => {
+    for name in ["a", "b", "e", "f2", "l"] { io.remove_tree("data/{name}") }
+    for name in ["b/1", "f2"] { Fs.write_file("data/{name}", name) }
+    file_details.chmod("data/c", 0o600)
+    io.rename("data/d", "data/old")
+    make_link("data", "e", "../outside")
+    file_details.make_hard_link("data/g", "data/g2")
+    make_link("data", "l", "c")
+  })
+
+  expect exit_code == 0 and Log.lines == [warning("e")] and describe("outside") == outside
+  expect_exact_backup("5 files (8 bytes)")
 }

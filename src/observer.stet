@@ -27,7 +27,8 @@ pub type Observer {
   pub readonly disturbance: Objection? = none,
   pub sightings: Sightings,
   latest: Evidence,
-  // This is none after any stop or a failed look, so that no time counts as quiet until a new look.
+  // This is none after a stop, a failed look or other work, so that no time counts until a new
+  // look.
   looked_at: MonotonicTime?,
   next_look: MonotonicTime,
   next_search: MonotonicTime,
@@ -142,6 +143,28 @@ fn Observer.search(edit self) {
   found = @application.find_writers(@latest, edit @sightings) catch Objection(_) { return }
   @note_writers(found)
   @next_search = Clock.monotonic() + max(search_interval, clock.since(start) * 10)
+}
+
+// Searches at once, and leaves `sightings.open` with just what this search found.
+pub fn Observer.check_for_writers(edit self, evidence: Evidence) {
+  claim @remembers_since(old self)
+
+  @sightings.open.clear()
+  @note_writers(@application.find_writers(evidence, edit @sightings))
+}
+
+// The time since the latest look went on other work, and doesn't count.
+pub fn Observer.skip_time(edit self) { @looked_at = none }
+
+// Starts again after work that may have hidden whole saves.
+pub fn Observer.restart(edit self) {
+  claim if succeeds { @remembers_since(old self) and @rhythm.age == 0s }
+
+  @rhythm.abandon_gap()
+  @look_again()
+
+  // A change that this look found could have come at any time, so it doesn't begin a gap either.
+  @rhythm.abandon_gap()
 }
 
 fn still_alive(known: [ProcessId]) -> List<ProcessId> {

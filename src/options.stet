@@ -26,14 +26,18 @@ pub type Action =
   | watch(data: cli.File)  // report the gaps between saves, and pause nothing
 
 pub data BackupOptions {
-  wait: Period = 10m,      // how long to wait for a quiet moment, after learning
+  wait: Period = 10m,      // how long to wait for a quiet moment, after copying ahead
   attempts: Attempts = 5,  // how many pauses to try
   allow_foreground: Bool,  // pause a shell's foreground job, which sends it to the background
   allow_launcher: Bool,    // pause a process whose launcher wasn't given, such as a prompt's & job
   allow_empty: Bool,       // let a copy that has no files replace a backup that has some
+  // files and folders never to copy ahead, since their changes may leave no trace
+  copy_in_pause: List<Pattern>,
 }
 
-pub BackupOptions is cli.Cli { wait as "--wait TIME" }
+pub BackupOptions is cli.Cli {
+  wait as "--wait TIME", copy_in_pause as "--copy-in-pause PATTERN"
+}
 
 pub Options is cli.Cli {
   pids as "-p --pid PID"
@@ -93,6 +97,8 @@ pub fn Options.conditions(self) -> Conditions {
 }
 
 pub fn Options.excluded(self) -> Patterns { patterns(@exclude) }
+
+pub fn BackupOptions.in_pause(self) -> Patterns { patterns(@copy_in_pause) }
 
 fn patterns(given: [Pattern]) -> Patterns {
   Patterns { wildcards: given.map(pattern => "{pattern}") }

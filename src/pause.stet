@@ -6,18 +6,21 @@ import unix
 import ./application { Application }
 import ./copying
 import ./holds { Sightings }
+import ./listing { Entry }
 import ./processes
 import ./quiet { Conditions, Evidence, Lull, Objection, all_stand_still, is_still_quiet }
 import ./watchdog { Watchdog }
 
-// Copies the lull's entries to `draft`, and returns how long the application was paused. It fails
-// with an Objection if the copy can't be kept, but a later attempt might do better.
+// Copies `left`, which are among the lull's entries, to `draft`, and returns how long the
+// application was paused. It fails with an Objection if the copy can't be kept, but a later attempt
+// might do better.
 pub fn attempt(
   app: Application,
   conditions: Conditions,
   lull: Lull,
   allowance: Duration,
   draft: io.Folder,
+  left: [Entry],
   edit sightings: Sightings,
 ) -> Duration {
   // Only the given processes are stopped, and never without a watchdog.
@@ -44,15 +47,15 @@ pub fn attempt(
   // The watchdog may leave once it hears that the stops were sent, so none comes after that.
   claim before processes.stop(_, _, _) { Watchdog.note_stops_sent never called }
 
-  claim before copy_verified(_, _, _, _, _, _) {
+  claim before copy_verified(_, _, _, _, _, _, _) {
     processes.stop(app.given, _, _) returned _ and processes.resume never called
   }
 
   claim if succeeds { copy_verified(conditions: conditions, lull: lull) returned _ }
 
-  // What's copied is the lull's whole listing, from the data folder into the draft.
+  // What's copied is all that was left, from the data folder into the draft.
   claim before copying.copy_contents(source, target, entries, _) {
-    entries == lull.evidence.entries
+    entries == left
       and identical(target, draft)
       and any io.Folder.open_to_read(path) returned opened {
         identical(path, app.folder) and identical(opened, source)
@@ -74,7 +77,7 @@ pub fn attempt(
 
   // The deadline is one allowance after a reading of the clock that precedes the stop.
   claim before processes.stop(_, _, _) { Clock.monotonic called }
-  claim before copy_verified(_, _, _, _, deadline, _) {
+  claim before copy_verified(_, _, _, _, _, deadline, _) {
     Clock.monotonic.calls.first()?.result is some(start) and deadline == start + allowance
   }
 
@@ -89,7 +92,7 @@ pub fn attempt(
     processes.stop(app.given, parents, stop_by)
     guard.note_stops_sent()
     wait_for_stop(app, stop_by)
-    _ = copy_verified(app, conditions, lull, draft, deadline, edit sightings)
+    _ = copy_verified(app, conditions, lull, draft, left, deadline, edit sightings)
   }) catch e {
     is_late = Clock.monotonic() >= deadline
     release(app, guard)
@@ -129,13 +132,14 @@ fn copy_verified(
   conditions: Conditions,
   lull: Lull,
   draft: io.Folder,
+  left: [Entry],
   deadline: MonotonicTime,
   edit sightings: Sightings,
 ) -> Evidence {
   // Nothing is copied until a new look has found every known writer stopped, and all still quiet.
   claim before copying.copy_contents(_, _, entries, _) {
     any Application.look(_, _) returned seen {
-      entries == seen.entries
+      entries == left
         and is_still_quiet(conditions, lull, seen)
         and all_stand_still(lull.writers, seen)
         and any Application.find_writers(_, searched, _) returned writers {
@@ -165,18 +169,14 @@ fn copy_verified(
     }
   }
 
+  known_mappings = sightings.mapped
   stopped = app.look(edit sightings)
   found = app.find_writers(stopped, edit sightings)
   if quiet.objection_to_pause(conditions, lull, stopped, found) is some(objection) {
     fail objection
   }
 
-  copying.copy_contents(
-    io.Folder.open_to_read(app.folder),
-    draft,
-    stopped.entries,
-    deadline,
-  ) catch e {
+  copying.copy_contents(io.Folder.open_to_read(app.folder), draft, left, deadline) catch e {
     match e {
       copying.OutOfTime(_) => fail Objection.out_of_time
       io.Error(error) => {
@@ -191,6 +191,9 @@ fn copy_verified(
     fail objection
   }
 
+  // A process that exited during the search isn't among `found`, but may have spoiled an early
+  // copy.
+  if sightings.mapped != known_mappings { fail Objection.holds_changed }
   if Clock.monotonic() >= deadline { fail Objection.out_of_time }
   stopped
 }

@@ -44,7 +44,7 @@ pub fn Rhythm.saw_save(edit self, elapsed: Duration) {
   @look_interval = elapsed
 }
 
-// Gives up on the present gap after a failed attempt. The pause stretched it, so it isn't learned.
+// Gives up on the present gap. A pause stretched it, or it wasn't all watched, so it isn't learned.
 pub fn Rhythm.abandon_gap(edit self) {
   @age = 0s
   @began_with_save = false

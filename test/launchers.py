@@ -79,7 +79,7 @@ def a_launcher_that_was_given_outlives_a_pause_that_is_cut_short():
     for number in range(5000):
         write(f"data/hull{number}", "x" * 4096)
     for launcher, app in launchers():
-        options = f"--pid {launcher.pid} --learn 1ms --quiet-for 1ms"
+        options = f"--pid {launcher.pid} --learn 1ms --quiet-for 1ms --copy-in-pause *"
         expect_end(start_backup(app, f"{options} --max-pause 20ms --attempts 3"), 3, "abandoned")
         expect_running(launcher, app)
         for how in [signal.SIGTERM, signal.SIGKILL]:

@@ -22,7 +22,7 @@ def application_with_backup():
 
 
 def interrupt_pause(app, how, options="--max-pause 1m"):
-    tool = start_backup(app, options)
+    tool = start_backup(app, f"{options} --copy-in-pause *")
     wait_until(lambda: state(app) == "T")
     os.killpg(tool.pid, how)
     return tool
@@ -47,7 +47,7 @@ def the_tool_is_killed_during_the_pause():
 @case
 def the_watchdog_outlasts_a_service_stop_and_resumes_every_process():
     app, second = application_with_backup(), application()
-    tool = start_backup(app, f"--pid {second.pid} --max-pause 1m")
+    tool = start_backup(app, f"--pid {second.pid} --max-pause 1m --copy-in-pause *")
     wait_until(lambda: state(app) == state(second) == "T")
     tool.send_signal(signal.SIGSTOP)
     [watchdog] = children(tool)
@@ -72,7 +72,7 @@ def the_tool_is_suspended_during_the_pause():
 @case
 def the_data_is_too_much_for_the_allowance():
     app = application_with_backup()
-    tool = start_backup(app, "--max-pause 10ms --attempts 2")
+    tool = start_backup(app, "--max-pause 10ms --attempts 2 --copy-in-pause *")
     expect_end(tool, 3, "attempt 2 abandoned: the pause allowance ran out")
     expect_resumed_with_old_backup(app)
 
