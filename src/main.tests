@@ -1335,3 +1335,177 @@ test "what was removed, renamed or replaced since its early copy leaves nothing 
   expect exit_code == 0 and Log.lines == [warning("e")] and describe("outside") == outside
   expect_exact_backup("5 files (8 bytes)")
 }
+
+// A write to a page that's already dirty moves neither of the file's times.
+fn write_by_mapping(path: Str, text: Str) {
+  listed = list_data()
+  Fs.files[path] = copy text.bytes
+  expect list_data() == listed
+}
+
+fn unmap(pid: Int) { put("/proc/{pid}/task/{pid}/maps", "") }
+
+test "a file that was mapped as the run began is copied in the pause, whoever had it" {
+  Fs.write_file("data/ledger", "1".repeat(4096))
+  start_with_photos()
+  (pid, options) = each((tracker, "--allow-open ledger"), (tracker, ""), (stranger, ""))
+  fake_linux.map(fake_linux.spawn(pid).pid, "data/ledger")
+  exit_code = run_held_off(options, () => {
+    write_by_mapping("data/ledger", "2".repeat(4096))
+    if pid == stranger { fake_linux.exit(pid) } else if options == "" { unmap(pid) }
+  })
+
+  expect exit_code == 0
+  expect_exact_backup("1 file (4,096 bytes)")
+}
+
+test "a mapping that's only seen after the early copy, even in an abandoned pause, costs that copy" {
+  start_with_photos()
+  (pid, is_in_pause) = (each(tracker, fake_linux.spawn(stranger).pid), each(false, true))
+  put("data/save.tmp", "")
+  exit_code = run_beside(ahead_command, () => {
+    wait(1s)
+    if is_in_pause {
+      io.remove("data/save.tmp")
+      obey_pause(() => fake_linux.map(pid, "data/jobs"))
+    } else {
+      fake_linux.map(pid, "data/jobs")
+      wait(1s)
+    }
+
+    Fs.write_file("/proc/{pid}/task/{pid}/maps", "")
+    write_by_mapping("data/jobs", "9876543210")
+    fake_linux.exit(stranger)
+    io.remove("data/save.tmp")
+    obey_pauses()
+  })
+
+  expect exit_code == 0
+  expect_exact_backup("1 file (10 bytes)")
+}
+
+test "a mapping that's only seen before TO is opened is remembered too" {
+  start_with_photos()
+  fake_linux.map(tracker, "data/jobs")
+  exit_code = run_beside(ahead_command, () => {
+    while not Fs.is_folder("backup") { wait(100us) }
+    Fs.write_file("/proc/10/task/10/maps", "")
+    obey_pauses()
+  })
+
+  expect exit_code == 0
+  expect_exact_backup("1 file (10 bytes)")
+}
+
+test "a mapping by a process that exits as the pause finds it costs the attempt and the early copy" {
+  start_with_photos()
+  exit_code = run_beside(ahead_command, () => {
+    obey_pause(() => {
+      fake_linux.map(fake_linux.spawn(stranger).pid, "data/jobs")
+      write_by_mapping("data/jobs", "9876543210")
+      io.remove("/proc/20/stat")
+    })
+
+    fake_linux.exit(stranger)
+    obey_pauses()
+  })
+
+  expect exit_code == 0 and logged("attempt 1 abandoned")
+  expect_exact_backup("1 file (10 bytes)")
+}
+
+test "a descriptor only keeps a file back if it's for writing, and there as the round begins" {
+  start_with_photos()
+  pid = each(tracker, fake_linux.spawn(stranger).pid)
+  (to_write, closed_after) = (each(true, false), each(800ms, 2s))
+  fake_linux.open(pid, 3, "data/jobs", to_write)
+  put("data/save.tmp", "")
+  exit_code = run_beside("{ahead_command} --learn 1s", () => {
+    wait(closed_after)
+    fake_linux.close(pid, 3)
+    fake_linux.exit(stranger)
+    io.remove("data/save.tmp")
+    obey_pauses()
+  })
+
+  expect exit_code == 0
+  expect_exact_backup(
+    if to_write and closed_after > 1s { "1 file (10 bytes)" } else { "0 files (0 bytes)" }
+  )
+}
+
+// The fake disk takes its time by the call, so this takes most of a second to copy.
+fn make_survey(folder: Str) {
+  for number in 0..60 { Fs.write_file("{folder}/{number}", "x".repeat(1000)) }
+}
+
+fn wait_for_copying() {
+  calls = Disk.copy_range.calls.size
+  while Disk.copy_range.calls.size == calls { wait(1ms) }
+}
+
+test "what has come to qualify is copied before the next attempt, and early copies aren't made twice" {
+  start_with_photos()
+  make_survey("survey")
+  exit_code = run_held_off("--max-pause 100ms --attempts 2", () => {
+    io.rename("survey", "data/survey")
+    wait(3s)
+  })
+
+  expect exit_code == 0 and logged("attempt 1 abandoned: the pause allowance ran out")
+  expect logged("survey/0 (1,000 bytes)")
+  expect Disk.copy_range.calls.count(call => (call.args.at, call.args.count) == (0, 10)) == 1
+  expect_exact_backup("0 files (0 bytes)")
+}
+
+test "the first round doesn't count against --wait, and catching up does" {
+  make_survey("data/survey")
+  start_with_photos()
+  command = "{ahead_command} --wait 400ms --max-pause 100ms"
+  expect run_beside(command, obey_pauses) == 0
+
+  io.rename("data/survey", "survey")
+  already_read = files_read()
+  exit_code = run_beside(command, () => obey_pause(() => io.rename("survey", "data/survey")))
+  expect exit_code == 3 and logged("no quiet moment came") and 4 < files_read() - already_read < 64
+  expect io.list_names("backup") == ["backup-of", "current"]
+}
+
+test "an attempt that runs out of time with no file to copy names none" {
+  start_with_photos()
+  expect run_beside("{ahead_command} --attempts 1 --max-pause 8ms", obey_pauses) == 3
+  expect Log.lines[0] == "attempt 1 abandoned: the pause allowance ran out"
+}
+
+test "after a round, the quiet has to last for all of --quiet-for again" {
+  make_survey("data/survey")
+  start_with_photos()
+  exit_code = run_beside("{ahead_command} --learn 600ms --quiet-for 500ms", () => {
+    while Fs.files.count((path, _) => path.starts_with("backup/copied-ahead/")) < 64 { wait(1ms) }
+    copied = Clock.monotonic()
+    obey_pause(() => { expect 500ms <= clock.since(copied) < 600ms })
+  })
+
+  expect exit_code == 0
+}
+
+test "a save during a round doesn't begin a gap, so the pause waits for one that's seen to" {
+  make_survey("data/survey")
+  start_with_photos()
+  exit_code = run_beside("{ahead_command} --learn 7s --max-pause 500ms", () => {
+    for number in 0..2 {
+      wait(3s)
+      put("data/jobs", "{number}")
+    }
+
+    wait_for_copying()
+    put("data/jobs", "unwatched")
+    wait(3s)
+    expect files_read() == 63 and signals() == ""
+    put("data/jobs", "watched")
+    obey_pauses()
+  })
+
+  expect exit_code == 0
+  expect_exact_backup("1 file (7 bytes)")
+}
