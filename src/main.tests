@@ -1509,3 +1509,151 @@ test "a save during a round doesn't begin a gap, so the pause waits for one that
   expect exit_code == 0
   expect_exact_backup("1 file (7 bytes)")
 }
+
+type Replacement = nothing | shorter_file | longer_file | folder | link | pipe
+
+test "whatever becomes of a file or a folder during a round, and whenever, it costs no attempt" {
+  set_time_limit(120s)
+  Fs.write_file("outside/2.jpg", "s".repeat(1000))
+  start_with_photos()
+  (name, outside) = each(("hulls", "../outside"), ("hulls/2.jpg", "../../outside/2.jpg"))
+  replacement = each(Replacement.all)
+  match replacement {
+    :nothing => {}
+    :shorter_file => put("new", "x")
+    :longer_file => put("new", "x".repeat(2000))
+    :folder => io.make_folders("new")
+    :link => make_link(".", "new", outside)
+    :pipe => file_details.make_pipe("new", 0o600)
+  }
+
+  delay = 4ms * each(0..20)
+  exit_code = run_beside("{ahead_command} --learn 1ms --attempts 1", () => {
+    here = io.Folder.open_to_edit(".")
+    while not Fs.is_folder("backup/unfinished") { wait(1ms) }
+    wait(delay)
+    here.rename("data/{name}", "away", durable: false)
+    if replacement != :nothing { here.rename("new", "data/{name}", durable: false) }
+    obey_pause(() => {
+      expect not Fs.files.any(
+        (path, bytes) => path.starts_with("backup/") and bytes.starts_with("ss")
+      )
+    })
+  })
+
+  expect exit_code == 0
+  expect describe("backup/current")
+    == describe("data").filter(line => replacement != :pipe or not line.starts_with("{name} "))
+}
+
+test "data that's missing when a round is due is waited for, and still copied ahead" {
+  start_with_photos()
+  absence = each(1s, 1h)
+  exit_code = run_beside("{ahead_command} --learn 500ms --wait 2s", () => {
+    wait(300ms)
+    io.rename("data", "away")
+    wait(absence)
+    io.rename("away", "data")
+    obey_pauses()
+  })
+
+  if absence == 1h {
+    expect exit_code == 3 and logged("the data couldn't be read") and signals() == ""
+  } else {
+    expect exit_code == 0
+    expect_exact_backup("0 files (0 bytes)")
+  }
+}
+
+// Makes a backup of the photos and returns its description, and then changes the database.
+fn start_with_photos_backed_up() -> List<Text> {
+  start_with_photos()
+  expect run_beside(hasty_command, obey_pauses) == 0
+  fake_linux.set_state(tracker, tracker, "S")
+  Process.sent_signals.clear()
+  put("data/jobs", "9876543210")
+  wait(3s)
+  describe("backup/current")
+}
+
+test "a file that stays unreadable fails the run, and one that's put right doesn't" {
+  kept = start_with_photos_backed_up()
+  file_details.chmod("data/jobs", 0o200)
+  wait(3s)
+  expect run_beside(ahead_command, obey_pauses) == 1 and logged("jobs")
+  expect describe("backup/current") == kept and io.list_names("backup") == ["backup-of", "current"]
+
+  Process.sent_signals.clear()
+  expect run_held_off("", () => file_details.chmod("data/jobs", 0o600)) == 0
+}
+
+test "a disk that fills during a round ends the run before any signal" {
+  kept = start_with_photos_backed_up()
+  Fs.free_bytes = 1500
+  expect run_tool(ahead_command) == 1 and signals() == ""
+  expect describe("backup/current") == kept and io.list_names("backup") == ["backup-of", "current"]
+}
+
+test "TO needs no room for a third copy, even if every photo changes after its early one" {
+  _ = start_with_photos_backed_up()
+  is_in_pause = each(false, true)
+  exit_code = run_beside("{ahead_command} --quiet-for 1s --max-pause 6s", () => {
+    wait(500ms)
+    while is_in_pause and not is_told_to_stop() { wait(1ms) }
+    for number in 1..=3 { Fs.write_file("data/hulls/{number}.jpg", "x".repeat(1000)) }
+    Fs.free_bytes = 500
+    while is_told_to_stop() { wait(1ms) }
+    obey_pauses()
+  })
+
+  expect exit_code == 0
+  expect_exact_backup(if is_in_pause { "0 files (0 bytes)" } else { "3 files (3,000 bytes)" })
+}
+
+test "no run uses the early copies that another left" {
+  start_with_photos()
+  for entry in list_data() {
+    Fs.write_file("stale/{entry.id.device}-{entry.id.inode}", "x".repeat(entry.size))
+  }
+
+  expect run_beside(ahead_command, obey_pauses) == 0
+  io.rename("stale", "backup/copied-ahead")
+  expect run_beside(ahead_command, obey_pauses) == 0
+  expect_exact_backup("0 files (0 bytes)")
+}
+
+test "whichever call fails in a run that copies ahead, the data is untouched and a whole backup left" {
+  set_time_limit(120s)
+  start_with_backup()
+  wait(3s)
+  data = list_data()
+  call = each(0..=800)
+  Fs.failing_calls = [call]
+  exit_code = run_beside("{hasty_command} --copy-in-pause index", obey_pause_unseen)
+  expect call < 800 or Fs.failing_calls != []
+  Fs.failing_calls = []
+
+  expect signals() is "" | "stop 10, cont 10"
+  expect list_data() == data
+  if exit_code == 0 {
+    expect backed_up() == "1 1"
+  } else if FileControl.swap_in never called {
+    expect backed_up() == "0 0"
+  } else {
+    expect backed_up() is "0 0" | "1 1"
+  }
+}
+
+test "whenever the power fails in a run that copies ahead, a whole backup is left" {
+  set_time_limit(120s)
+  kept = start_with_photos_backed_up()
+  changes = each(0..=100)
+  data = describe("data")
+  Disk.power_loss_after = changes
+  exit_code = run_beside(hasty_command, obey_pause_unseen)
+  expect changes < 100 or exit_code == 0
+
+  Disk.restart(each(0..3))
+  left = describe("backup/current")
+  expect left == data or (left == kept and exit_code != 0)
+}
