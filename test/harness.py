@@ -67,6 +67,23 @@ def back_up(app, options=""):
     return expect_end(start_backup(app, options))
 
 
+KEPT = ["st_mode", "st_uid", "st_gid", "st_nlink", "st_mtime_ns"]
+
+
+def describe(folder, fields):
+    top = pathlib.Path(folder)
+    return {
+        path.relative_to(top): [getattr(path.lstat(), field) for field in fields]
+        for path in [top, *top.rglob("*")]
+    }
+
+
+def expect_exact_backup():
+    subprocess.run(["diff", "-r", "--no-dereference", "data", "backup/current"], check=True)
+    assert describe("backup/current", KEPT) == describe("data", KEPT)
+    assert sorted(os.listdir("backup")) == ["backup-of", "current"]
+
+
 def state(process):
     return read(f"/proc/{process.pid}/stat").rpartition(")")[2].split()[0]
 

@@ -1,13 +1,12 @@
 #!/usr/bin/env python3
 """Tests that a real application is resumed, and the old backup kept, whatever befalls the tool."""
 import os
-import pathlib
 import signal
 import subprocess
 
 from harness import (
-    PROGRAM, application, back_up, case, children, expect_end, read, start_backup, state,
-    wait_until, write,
+    KEPT, PROGRAM, application, back_up, case, children, describe, expect_end, expect_exact_backup,
+    read, start_backup, state, wait_until, write,
 )
 
 
@@ -133,17 +132,6 @@ def a_link_is_reported_in_one_line_whatever_its_name_and_even_if_that_is_lost():
         os.close(output)
 
 
-KEPT = ["st_mode", "st_uid", "st_gid", "st_nlink", "st_mtime_ns"]
-
-
-def describe(folder, fields):
-    top = pathlib.Path(folder)
-    return {
-        path.relative_to(top): [getattr(path.lstat(), field) for field in fields]
-        for path in [top, *top.rglob("*")]
-    }
-
-
 @case
 def the_copy_is_exact_and_the_data_unchanged():
     os.makedirs("data/hulls/empty")
@@ -162,8 +150,7 @@ def the_copy_is_exact_and_the_data_unchanged():
 
     before = describe("data", [*KEPT, "st_ctime_ns"])
     back_up(application(), "--max-pause 1m")
-    subprocess.run(["diff", "-r", "--no-dereference", "data", "backup/current"], check=True)
-    assert describe("backup/current", KEPT) == describe("data", KEPT)
+    expect_exact_backup()
     assert describe("data", [*KEPT, "st_ctime_ns"]) == before
 
 
