@@ -58,6 +58,17 @@ pub fn run(
       and identical(finished, filled)
   }
 
+  // Each file in that listing was either left for the pause, or has an early copy that's moved in.
+  // Those can all stay, going by the user's patterns and all that was seen until the pause ended.
+  claim before Destination.keep_draft(_) {
+    last pause.attempt(_, _, lull, _, filled, copied, seen) returned _
+      and last EarlyCopies.move_into(moved, completed, lull.evidence.entries) returned _
+      and identical(completed, filled)
+      and moved.in_pause == schedule.in_pause
+      and moved.can_all_stay(lull.evidence.entries, seen)
+      and moved.complete(copied, lull.evidence.entries)
+  }
+
   // Nothing clears that copy away before it's kept, and no other step changes a file.
   claim before Destination.keep_draft(_) {
     after pause.attempt(_, _, _, _, _, _, _) returned _ { Destination.new_draft never called }
@@ -159,18 +170,21 @@ pub fn run(
     draft = to.new_draft()
 
     // Between two attempts, the application runs for at least as long as it may have been paused.
-    earliest = Clock.monotonic() + if number == 1 { 0s } else { schedule.allowance }
+    rest = if number == 1 { 0s } else { schedule.allowance }
+    earliest = Clock.monotonic() + rest
 
     // The first round takes as long as it needs, and the wait starts when it ends.
     deadline = if number == 1 { earliest + forever } else { give_up_at }
-    while not copy_ahead(edit watcher, edit copies, to.data_path, deadline) {
-      watcher.look_again()
-      if Clock.monotonic() >= give_up_at { return :no_quiet_moment(watcher.obstacle()) }
+    if not copy_ahead(edit watcher, edit copies, to.data_path, give_up_at, deadline) {
+      return :no_quiet_moment(watcher.obstacle())
     }
 
+    prove watcher.accounts_for_all_found()
     if number == 1 { give_up_at = Clock.monotonic() + schedule.wait }
     lull = wait_for_lull(edit watcher, edit copies, schedule.allowance, earliest, give_up_at)
       else return :no_quiet_moment(watcher.obstacle())
+
+    prove watcher.accounts_for_all_found()
 
     // Since the run began, the data may have been moved or emptied, or a job brought forward.
     if lull.evidence.location != to.data_path { fail destination.Error.other_data(to.data_path) }
@@ -219,20 +233,31 @@ fn explain(objection: Objection, left: [Entry]) -> LogLine {
   "{objection}"
 }
 
-// Copies whatever qualifies and has no copy yet. Returns false if a save kept it from beginning.
+// Copies whatever qualifies and has no copy yet. Returns false if saves kept the data from being
+// read until `latest_start`.
 fn copy_ahead(
   edit watcher: Observer,
   edit copies: EarlyCopies,
   data_path: Str,
+  latest_start: MonotonicTime,
   deadline: MonotonicTime,
 ) -> Bool {
-  was_busy = make_round(edit watcher, edit copies, data_path, deadline) catch Objection(_) {
-    watcher.restart()
-    return false
-  }
+  // It signals no process, and only changes files in the folder of the early copies.
+  claim never uses ProcessControl
+  claim never uses files except [files.read, EarlyCopies.copy_round, EarlyCopies.discard_stale]
 
-  if was_busy { watcher.restart() } else { watcher.skip_time() }
-  true
+  claim if succeeds { watcher.remembers_since(old watcher) }
+  claim copies.in_pause == old copies.in_pause
+
+  loop {
+    was_busy = make_round(edit watcher, edit copies, data_path, deadline) catch Objection(_) {
+      watcher.restart()
+      if Clock.monotonic() < latest_start { continue } else { return false }
+    }
+
+    if was_busy { watcher.restart() } else { watcher.skip_time() }
+    return true
+  }
 }
 
 // Returns whether there was anything to remove or to copy.
@@ -242,6 +267,15 @@ fn make_round(
   data_path: Str,
   deadline: MonotonicTime,
 ) -> Bool {
+  claim watcher.remembers_since(old watcher)
+
+  // Each round follows a search for the writers of the very files that it's given.
+  claim before EarlyCopies.copy_round(_, _, entries, known, _) {
+    last Application.find_writers(_, searched, seen) returned _
+      and entries == searched.entries
+      and identical(known, seen)
+  }
+
   evidence = watcher.application.look(edit watcher.sightings)
   if evidence.location != data_path { return false }
 
@@ -254,7 +288,6 @@ fn make_round(
   copies.copy_round(source, evidence.entries, watcher.sightings, deadline) or has_discarded
 }
 
-// Only the early copies that can stay for the lull are left.
 fn wait_for_lull(
   edit watcher: Observer,
   edit copies: EarlyCopies,
@@ -268,6 +301,12 @@ fn wait_for_lull(
       and watcher.outsiders.is_empty()
       and any Clock.monotonic() returned now { now >= earliest }
   }
+
+  claim if succeeds and result is some(lull) {
+    copies.can_all_stay(lull.evidence.entries, watcher.sightings)
+  }
+
+  claim copies.in_pause == old copies.in_pause
 
   while Clock.monotonic() < latest {
     invariant watcher.remembers_since(old watcher)

@@ -24,6 +24,33 @@ pub fn EarlyCopies.new(take folder: io.Folder, in_pause: Patterns) -> EarlyCopie
   EarlyCopies { folder, in_pause }
 }
 
+// No file in the listing has a copy unless it's as it was before it was read, has never been seen
+// mapped, and isn't one that the user wants copied in the pause.
+pub spec fn EarlyCopies.can_all_stay(self, entries: [Entry], sightings: Sightings) -> Bool {
+  every entry in entries {
+    not @originals.has(entry.id) or @is_good_for(entry, sightings)
+  }
+}
+
+pub spec fn EarlyCopies.is_good_for(self, entry: Entry, sightings: Sightings) -> Bool {
+  @originals.get(entry.id) is some(original)
+    and original.id == entry.id
+    and original.kind == :file
+    and entry.kind == :file
+    and original.size == entry.size
+    and original.modified == entry.modified
+    and original.changed == entry.changed
+    and not sightings.mapped.has(entry.id)
+    and not @in_pause.covers(entry.name)
+}
+
+// Everything but a folder is in `left` just if it has no early copy.
+pub spec fn EarlyCopies.complete(self, left: [Entry], entries: [Entry]) -> Bool {
+  every entry in entries {
+    entry.kind == :folder or left.has(entry) != @originals.has(entry.id)
+  }
+}
+
 fn name_of_copy(id: FileId) -> Text { "{id.device}-{id.inode}" }
 
 fn is_same(earlier: Entry, later: Entry) -> Bool {
@@ -39,6 +66,8 @@ fn EarlyCopies.trusts(self, entry: Entry, sightings: Sightings) -> Bool {
 }
 
 fn EarlyCopies.may_stay(self, entry: Entry, sightings: Sightings) -> Bool {
+  claim result == @is_good_for(entry, sightings)
+
   @originals.get(entry.id) is some(original)
     and is_same(original, entry)
     and @trusts(entry, sightings)
@@ -64,6 +93,23 @@ pub fn EarlyCopies.copy_round(
   sightings: Sightings,
   deadline: MonotonicTime,
 ) -> Bool {
+  // A file is only read if its change time is 2 s old, and nothing else rules it out.
+  claim before try_to_copy(_, file, _, _) {
+    not sightings.open.has(file.id)
+      and not sightings.mapped.has(file.id)
+      and not (old @in_pause).covers(file.name)
+      and any Clock.now() returned now { file.changed <= FileTime.of(now - 2s) }
+  }
+
+  // Only a copy that was finished is ever counted on.
+  claim every id, file in @originals {
+    (old @originals).get(id) == file or try_to_copy(file: file) returned true
+  }
+
+  claim never uses files except [files.read, copying.copy_file, io.Folder.remove]
+  claim before copying.copy_file(_, _, target, _, _) { identical(target, old @folder) }
+  claim before io.Folder.remove(target, _, _) { identical(target, old @folder) }
+
   var has_tried = false
   for file in @wanted(entries, sightings) {
     if not tasks.yield_now() { fail source.error(file.name, :canceled) }
@@ -79,6 +125,8 @@ pub fn EarlyCopies.copy_round(
 
 // Returns false, and leaves nothing in `target`, if the file has to wait for the pause.
 fn try_to_copy(source: io.Folder, file: Entry, target: io.Folder, deadline: MonotonicTime) -> Bool {
+  claim if succeeds and result { copying.copy_file(size: file.size) returned _ }
+
   original = open_if_same(source, file) else return false
   copying.copy_file(original, file.size, target, name_of_copy(file.id), deadline) catch e {
     match e {
@@ -114,19 +162,31 @@ fn open_if_same(source: io.Folder, file: Entry) -> io.File? {
 
 // Removes each copy that can't stand for a file in this listing, and returns whether there was one.
 pub fn EarlyCopies.discard_stale(edit self, entries: [Entry], sightings: Sightings) -> Bool {
-  listed = Set.of(entries.map(entry => entry.id))
-  barred = Set.of(entries.filter(entry => not @may_stay(entry, sightings)).map(entry => entry.id))
-  stale = @originals.keys().filter(id => barred.has(id) or not listed.has(id))
-  for id in stale {
-    _ = @originals.swap_remove(id)
-    @folder.remove(name_of_copy(id), durable: false)
+  claim if succeeds { @can_all_stay(entries, sightings) }
+
+  // A copy that's good for a listed file, under all of its names, is never thrown away.
+  claim every entry in entries {
+    @originals.has(entry.id) or any other in entries {
+      other.id == entry.id and not (old self).is_good_for(other, sightings)
+    }
   }
 
+  claim never uses files except [io.Folder.remove]
+  claim before io.Folder.remove(target, _, _) { identical(target, old @folder) }
+
+  listed = Set.of(entries.map(entry => entry.id))
+  barred = Set.of(entries.filter(entry => not @may_stay(entry, sightings)).map(entry => entry.id))
+  had = @originals.keys()
+  @originals.retain((id, _) => listed.has(id) and not barred.has(id))
+  stale = had.filter(id => not @originals.has(id))
+  for id in stale { @folder.remove(name_of_copy(id), durable: false) }
   not stale.is_empty()
 }
 
 // Returns what a pause has to copy: all that has no early copy, and just the folders that it's in.
 pub fn EarlyCopies.left_of(self, entries: [Entry]) -> List<Entry> {
+  claim @complete(result, entries)
+
   var needed = Set<Text>()
   for entry in entries {
     if entry.kind is not :folder and not @originals.has(entry.id) {

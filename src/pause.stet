@@ -53,6 +53,9 @@ pub fn attempt(
 
   claim if succeeds { copy_verified(conditions: conditions, lull: lull) returned _ }
 
+  // It only succeeds if it saw no file mapped that wasn't known to be.
+  claim if succeeds { sightings.mapped == old sightings.mapped }
+
   // What's copied is all that was left, from the data folder into the draft.
   claim before copying.copy_contents(source, target, entries, _) {
     entries == left
@@ -168,6 +171,8 @@ fn copy_verified(
       any Clock.monotonic() returned now { now < deadline }
     }
   }
+
+  claim if succeeds { sightings.mapped == old sightings.mapped }
 
   known_mappings = sightings.mapped
   stopped = app.look(edit sightings)
