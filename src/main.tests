@@ -10,6 +10,8 @@ import tasks
 import unix { FakeProcess }
 import ./fake_linux { put }
 import ./listing
+import ./observer { Observer }
+import ./quiet { Conditions }
 import ./trees { describe }
 
 const tracker = 10
@@ -1439,6 +1441,10 @@ fn make_survey(folder: Str) {
   for number in 0..60 { Fs.write_file("{folder}/{number}", "x".repeat(1000)) }
 }
 
+fn early_copy_count() -> Int {
+  Fs.files.count((path, _) => path.starts_with("backup/copied-ahead/"))
+}
+
 fn wait_for_copying() {
   calls = Disk.copy_range.calls.size
   while Disk.copy_range.calls.size == calls { wait(1ms) }
@@ -1481,7 +1487,7 @@ test "after a round, the quiet has to last for all of --quiet-for again" {
   make_survey("data/survey")
   start_with_photos()
   exit_code = run_beside("{ahead_command} --learn 600ms --quiet-for 500ms", () => {
-    while Fs.files.count((path, _) => path.starts_with("backup/copied-ahead/")) < 64 { wait(1ms) }
+    while early_copy_count() < 64 { wait(1ms) }
     copied = Clock.monotonic()
     obey_pause(() => { expect 500ms <= clock.since(copied) < 600ms })
   })
@@ -1656,4 +1662,32 @@ test "whenever the power fails in a run that copies ahead, a whole backup is lef
   Disk.restart(each(0..3))
   left = describe("backup/current")
   expect left == data or (left == kept and exit_code != 0)
+}
+
+test "a save that comes while stale copies are removed costs no attempt" {
+  make_survey("data/survey")
+  start_with_photos()
+  put("data/save.tmp", "")
+  exit_code = run_beside("{ahead_command} --attempts 1", () => {
+    wait(1500ms)
+    for name in ["survey", "save.tmp"] { io.remove_tree("data/{name}") }
+    while early_copy_count() == 64 { wait(100us) }
+    Fs.write_file("data/jobs", "new")
+    obey_pauses()
+  })
+
+  expect exit_code == 0
+  expect_exact_backup("1 file (3 bytes)")
+}
+
+test "time that went on other work adds nothing to the quiet" {
+  start_tracker()
+  app = Application { folder: "data", given: processes.identify([tracker]) }
+  var watcher = Observer.new(app, Conditions { quiet_for: 1s })
+  watcher.watch_for(500ms)
+  age = watcher.rhythm.age
+  wait(1m)
+  watcher.skip_time()
+  watcher.look_again()
+  expect watcher.rhythm.age == age
 }
