@@ -30,6 +30,7 @@
 - Early copies that can't stay are removed before a pause, and before a round. The time that this takes before a pause isn't counted as quiet, and the tool looks again after it.
 - A file is known by its device and inode. So its early copy survives the renaming of its folder, and a new file that gets the inode of one that was seen mapped is copied in the pause.
 - A file with several names is copied in the pause if `--copy-in-pause` covers any that isn't excluded.
+- A pause that's the first to see a file mapped is abandoned, even if that process has exited.
 - A lock on an excluded folder doesn't count.
 - The processes have half of the allowance to stop in. One whose parent was given is only stopped once that parent has stopped, and is resumed first. Putting early copies in place, metadata and syncs come after the resume, and don't count against it.
 - A process that something else has stopped, or that a debugger holds, is waited for and not resumed. A stop that comes during an attempt is undone with ours.
@@ -42,7 +43,7 @@
 - A backup that was kept exits with 0 even if its summary, or a line about a link, can't be printed.
 - A process that this user may not inspect isn't known as a writer. Its changes to the data still break the quiet.
 - TO has to be new, empty, or made by this tool for the same DATA, whose path is in TO/backup-of. It's made private to its owner at first use, and nothing else may change it during a run. Neither folder may be inside the other, and a second run on the same TO is refused.
-- TO needs room for two copies, on a disk that keeps Unix modes. Early copies wait in TO/copied-ahead, and the next run removes any that a killed one left.
+- TO needs room for two copies, on a disk that keeps Unix modes. Early copies wait in TO/copied-ahead, and the next run removes any that a killed one left. A run that's interrupted removes its own before it ends, which took 3 s for 5 GB.
 - On a disk that can't swap two names, a crash may leave the backup as TO/previous, until the next run puts it back.
 - If the disk fails just as a verified copy is put in place, the run fails, and either that copy or the old one is the backup.
 - A copy keeps modes, modification times, symbolic and hard links, and each owner and group that this user may set. Unless it keeps both, it drops set-id bits. Its folders are always open to their owner.

@@ -1,6 +1,6 @@
 # A Quiet Moment for Backup
 
-`quiet-moment` backs up the data folder of an application that never stops and has no backup mode. It watches the application's descriptors, locks, write counters and temporary files to learn the gaps between saves. In a promising gap it stops the application, checks again, copies the folder, checks once more and resumes it. If the evidence has changed or the pause runs long, it resumes the application and waits for a better chance.
+`quiet-moment` backs up the data folder of an application that never stops and has no backup mode. It watches the application's descriptors, locks, write counters and temporary files to learn the gaps between saves. It copies what it can while the application runs. In a promising gap it then stops the application, checks again, copies what's left, checks once more and resumes it. If the evidence has changed or the pause runs long, it resumes the application and waits for a better chance.
 
 It needs Linux 5.14 or later. Run it as the application's user, or as root so that it sees other users' writers too.
 
@@ -15,7 +15,7 @@ It needs Linux 5.14 or later. Run it as the application's user, or as root so th
 
 `watch DATA` pauses nothing. It reports the gaps, the best moment in one, and what last broke the quiet, so use it to choose your conditions.
 
-`backup DATA TO` makes one backup, as the plain folder TO/current. To restore it, stop the application and copy that folder back. It exits with 0 if a backup was kept, 3 if no moment was quiet enough or every attempt was abandoned, 2 for a wrong command line and 1 for any other failure.
+`backup DATA TO` makes one backup, as the plain folder TO/current. To restore it, stop the application and copy that folder back. It exits with 0 if a backup was kept, 3 if no moment was quiet enough or every attempt was abandoned, 2 for a wrong command line and 1 for any other failure. It prints how many files the backup has, and then how many of them were copied in the pause.
 
 A symbolic link is copied as a link. After a backup is kept, a line on standard error names each one that finally leads to a file or folder outside DATA, since that isn't backed up.
 
@@ -24,12 +24,26 @@ A symbolic link is copied as a link. After a backup is kept, a line on standard 
 | `--pid PID` | | A process to stop. Repeat it for each writer, including children |
 | `--learn TIME` | 30s | How long to watch first. Let it cover several saves |
 | `--max-pause TIME` | 2s | The pause allowance of one attempt |
-| `--wait TIME` | 10m | How long to look for a moment, after learning |
+| `--wait TIME` | 10m | How long to look for a moment, after learning and first copying ahead |
 | `--attempts N` | 5 | How many pauses to try |
 | `--exclude PATTERN` | | Files and folders not to copy, such as logs. Changes to their contents don't break the quiet |
+| `--copy-in-pause PATTERN` | | Files and folders never to copy ahead. With `'*'`, nothing is |
 | `--allow-foreground` | | Pause even a shell's foreground job, though the shell then takes its terminal back |
 | `--allow-launcher` | | Pause even a process whose launcher wasn't given, such as a job started with `&` at a prompt |
 | `--allow-empty` | | Let a copy with no regular files replace a backup that has some. Otherwise `backup` exits with 1 and pauses nothing, since a disk may not be mounted |
+
+## Copying ahead
+
+After learning, `backup` copies DATA into TO while the application runs, which needs no quiet and sends no signal. A file's early copy is used if all of these hold. Otherwise the file is copied in the pause.
+- It's still the same file, with the size, modification time and change time that it had before it was read.
+- That change time was at least 2 s old when the reading began. The run doesn't wait for files to age.
+- No process that the tool can inspect had it open or mapped for writing just before that round of copying.
+- This run has never seen it mapped for writing.
+- No `--copy-in-pause` pattern matches it, or a folder that it's in.
+
+The backup is what copying everything in the pause would give, and TO needs room for two copies. Early copies outlast an abandoned attempt, and whatever has come to qualify is copied ahead before the next, which counts against `--wait`. When an allowance runs out, the attempt's line names the largest file that was left for its pause.
+
+On one ext4 disk, with 20,000 photos (5 GB) beside a small SQLite database, the pause took 0.23 to 0.27 s. slow/full_size.py measures that.
 
 ## Launchers
 
@@ -60,7 +74,8 @@ Making or removing an excluded file still changes the folder that it's in, and s
 ## What it can't do
 
 - A save that stalls for longer than `--quiet-for`, and shows none of those signs, looks like a gap. So can one that only writes to a mapping that you've allowed.
-- The whole copy has to fit in the pause. On one ext4 disk, 2 GB took 3 s, and 100,000 small files took 8 s. As many excluded ones took 0.4 s, unless it's their folder that's excluded. The search for other writers has to fit too, and took 0.4 s among 40,000 descriptors.
+- A change that leaves no trace, such as a brief mapped write on tmpfs, doesn't stop an early copy from being used. Name such files by `--copy-in-pause`.
+- All that isn't copied ahead has to fit in the pause, and that includes a database that's always open. On one ext4 disk, 2 GB took 3 s, and 100,000 small files took 8 to 13 s. As many that were copied ahead still took 0.7 s to check, and as many excluded ones 0.4 s, unless it's their folder that's excluded. The search for other writers has to fit too, and took 0.4 s among 40,000 descriptors.
 - It may miss the descriptors, mappings and locks of files in a Btrfs subvolume below DATA, or on an overlay of several disks.
 - A watchdog process resumes the application if the tool is killed, suspended or stuck. If both get SIGKILL during a pause, run `kill -CONT PID` yourself.
 
@@ -76,14 +91,17 @@ Making or removing an excluded file still changes the folder that it's in, and s
 | A process whose parent was found among those that you named is only sent its stop once no thread of that parent is seen running | Finding the parents, and resuming each after its child |
 | Each look has the holds, write counters and threads of every process that you named | Reading those from /proc, which includes finding the locks on excluded files, and listing the folder |
 | Once a search has found a writer that you didn't name, no attempt starts until it's seen to have exited | The search itself, how often it's made, and seeing an exit |
-| Nothing is copied until a look after the signal to stop has found every thread of every known writer stopped, your conditions met, and no change since the moment was picked. The rule that judges that look accepts all such evidence | Matching patterns, timing the quiet and choosing the gap |
+| Nothing is copied in a pause until a look after the signal to stop has found every thread of every known writer stopped, your conditions met, and no change since the moment was picked. The rule that judges that look accepts all such evidence | Matching patterns, timing the quiet and choosing the gap |
 | No name that the listing set aside as excluded is a temporary one, in the look before a kept copy or the one after it | Listing those names |
 | An attempt only succeeds if a look after the copy found the same threads and all still quiet, less than one allowance after the attempt began | That a pause which runs long is cut short at its allowance |
-| There are at most `--attempts` pauses, and the clock is seen to move by a whole allowance between two | That `--learn` and `--wait` last as long as they say |
-| A copy only becomes the backup after its attempt succeeded, and the steps that copy the whole listing's contents, set its metadata and sync it have all succeeded | What those steps write |
+| There are at most `--attempts` pauses, and the clock is seen to move by a whole allowance between two | That `--learn` and `--wait` last as long as they say, and that time spent copying ahead isn't taken for quiet |
+| A copy only becomes the backup after its attempt succeeded, and the steps that copy what was left, move in the early copies, set the metadata and sync it have all succeeded. Each listed file or link is left for the pause just if it has no early copy | What those steps write, and making the folders |
+| An early copy is only kept if the pause found the file with the identity, size and times that were listed before it was read, no mapping of it had been noted by the end of that pause, and no `--copy-in-pause` pattern covers it. The check that removes the others spares all such copies | Noting and remembering mappings, and matching patterns |
+| Each round of copying ahead follows a search for writers. It only reads a file whose change time is 2 s old, that wasn't noted as open or mapped for writing, and that no pattern covers. Only a copy that was finished is counted on | What the search notes, and that all that qualifies does get copied |
+| Copying ahead signals no process, and only makes and removes files in the folder for early copies | That this folder is TO/copied-ahead, and that two copies' room is enough |
 | No pause starts unless DATA led to the folder that TO is for, when the moment was picked | Finding where DATA leads, and checking TO/backup-of |
 | Without `--allow-empty`, no pause starts for a listing with no regular file, unless the backup was found to have none either. With it, none is refused for that | Looking through the backup |
-| Opening TO, and starting or clearing away drafts, never removes or moves TO/current | The backup's survival of a kill, a failing disk or a power cut |
+| Opening TO, and starting or clearing away drafts and early copies, never removes or moves TO/current | The backup's survival of a kill, a failing disk or a power cut |
 | A backup that meets no error or signal ends with 0 if a copy was kept, and with 3 if not | Handing that code to the system, and the other codes |
 | The search for links that lead out of DATA only starts once the copy is kept, and changes no file | Which links it finds, and printing them |
 | `watch` stops no process and changes no file | What it reports |
