@@ -27,10 +27,11 @@ pub fn copy_contents(
 
     if entry.kind is :folder {
       target.make_folders(entry.name, mode: 0o700, durable: false)
-    } else if entry.kind is :link {
-      copy_link(source, target, entry.name)
     } else if first_names.get(entry.id) is some(first) {
       file_details.make_hard_link_in(target, first, entry.name)
+    } else if entry.kind is :link {
+      copy_link(source, target, entry.name)
+      first_names[entry.id] = entry.name
     } else {
       copy_file(source.open(entry.name), entry.size, target, entry.name, deadline)
       first_names[entry.id] = entry.name

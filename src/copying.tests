@@ -38,6 +38,16 @@ test "a copy keeps owners, modes, times, links and empty folders" {
   expect io.is_same_file("copy/jobs", "copy/twin")
 }
 
+test "a symbolic link with two names is still one link" {
+  Fs.files["data/jobs"] = [1]
+  data = io.Folder.open_to_edit("data")
+  file_details.make_symlink_below(data, "fresh", "jobs")
+  file_details.make_hard_link_in(data, "fresh", "hulls")
+  copy_data("copy")
+  [_, fresh, hulls, _] = list("copy") else panic("there are three names")
+  expect hulls.id == fresh.id and hulls.kind == :link
+}
+
 test "a copy that can't keep its owner isn't set-id, and a folder stays removable" {
   Fs.files["data/tool"] = []
   [folder, tool] = list("data") else panic("there's one file")

@@ -141,6 +141,8 @@ def the_copy_is_exact_and_the_data_unchanged():
             file.write(os.urandom(3_000_001))
     os.link("data/jobs", "data/hulls/twin")
     os.symlink(os.path.abspath("data/jobs"), "data/link back")
+    for link in ["hulls/link", "link back"]:
+        os.link(f"data/{link}", f"data/hulls/{os.path.basename(link)} 2", follow_symlinks=False)
     for number, path in enumerate(["data/jobs", "data/link back", "data/hulls", "data"]):
         if os.getuid() == 0:
             os.lchown(path, 7 + number, 80 + number)
