@@ -43,7 +43,7 @@ After learning, `backup` copies DATA into TO while the application runs, which n
 
 The backup is what copying everything in the pause would give, and TO needs room for two copies. Early copies outlast an abandoned attempt, and whatever has come to qualify is copied ahead before the next, which counts against `--wait`. When an allowance runs out, the attempt's line names the largest file that was left for its pause.
 
-On one ext4 disk, with 20,000 photos (5 GB) beside a small SQLite database, the pause took 0.23 to 0.27 s. slow/full_size.py measures that.
+On one ext4 disk, with 20,000 photos (5 GB) beside a small SQLite database, the pause took 0.19 to 0.27 s in four runs. slow/full_size.py measures that.
 
 ## Launchers
 
