@@ -1,7 +1,7 @@
 # Notes
 
 ## Open questions
-- **When does catching up happen?** Taken as once, straight after the abandoned attempt. A file that only comes to qualify while the tool waits for the next moment is left for that pause. The alternative is another round when the moment comes, which would use that moment up.
+- **What if `--skip-unreadable` skips every file?** The run is meant to exit with 0 however many are skipped, but rule 8 outranks that. So if the backup has files, it's spared and the run exits with 1, unless `--allow-empty` is given too. That's only found out in the pause, so it costs one.
 
 ## Rules that must always hold
 1. My application is never left paused, even if the backup fails or is killed.
@@ -13,8 +13,9 @@
 7. A launcher that I named outlives the pause, and one that I didn't name is only put at risk if I allowed it.
 8. A copy with no files never replaces a backup that has some, unless I allowed it.
 9. Excluding a temporary file or a lock file never lets a copy be kept in mid-save.
-10. A kept backup is DATA as it stood in the pause. No early copy is kept of a file that has changed since, or that README.md's rule doesn't let stay.
+10. A kept backup is DATA as it stood in the pause, less what was excluded or skipped. No early copy is kept of a file that has changed since, or that README.md's rule doesn't let stay.
 11. Copying ahead never pauses my application, changes my data or touches the backup that I have.
+12. A file is only skipped if I asked for that and I may not read it, and I'm told of each one.
 
 ## Other rules
 - A known writer is each process given by `--pid`, and any other that this run has seen holding a data file for writing, or a write lock that counts on an excluded one, until it exits. Only the given ones are ever stopped, so any other holds the backup up.
@@ -24,9 +25,12 @@
 - 250 ms of quiet is enough by default, though a save that stalls for longer with no sign is taken for a gap.
 - A gap is picked at the age where the last 64 gaps most often had room left for the allowance, or for half of what the longest offers if that's less. With no gaps seen, or after quiet of twice the longest, any quiet moment will do.
 - After an abandoned attempt, the application runs for at least one allowance, and the tool waits for a new gap or for it to go idle.
+- Catching up happens once, straight after the abandoned attempt. A file that only comes to qualify while the tool waits for the next moment is left for that pause.
 - After a round of copying ahead, the quiet starts again from nothing, and the tool waits for a new gap in the same way. A round with nothing to do costs no gap.
 - A round can't begin while a save keeps DATA from being read. That's waited out for up to `--wait`, which then starts afresh if it was the first round.
-- A file that can't be opened ahead, or has changed since its round began, is left for the pause. So one that stays unreadable fails the run there.
+- A file that can't be opened ahead, or has changed since its round began, is left for the pause. So one that stays unreadable fails the run there, or is skipped there.
+- A path is skipped if the pause is denied permission to open it. An error in reading a file that did open fails the run, whatever it is.
+- A file whose early copy can stay isn't opened again. So it's still backed up if it was closed to this user in a way that doesn't move its change time, as by a new security policy.
 - Early copies that can't stay are removed before a pause, and before a round. The time that this takes before a pause isn't counted as quiet, and the tool looks again after it.
 - A file is known by its device and inode. So its early copy survives the renaming of its folder, and a new file that gets the inode of one that was seen mapped is copied in the pause.
 - A file with several names is copied in the pause if `--copy-in-pause` covers any that isn't excluded.
@@ -40,7 +44,7 @@
 - `--allow-foreground` excuses the launcher of a foreground job, whatever its name, and of no other process. `--allow-launcher` doesn't excuse a foreground job.
 - A run fails if DATA is missing, or partly unreadable, as it starts. Later on that counts as a save, and is waited out.
 - DATA is only judged to be empty when a pause is due. A file of no bytes counts, and so does one in the backup that's now excluded.
-- A backup that was kept exits with 0 even if its summary, or a line about a link, can't be printed.
+- A backup that was kept exits with 0 even if its summary, or a line about a link or a skipped file, can't be printed.
 - A process that this user may not inspect isn't known as a writer. Its changes to the data still break the quiet.
 - TO has to be new, empty, or made by this tool for the same DATA, whose path is in TO/backup-of. It's made private to its owner at first use, and nothing else may change it during a run. Neither folder may be inside the other, and a second run on the same TO is refused.
 - TO needs room for two copies, on a disk that keeps Unix modes. Early copies wait in TO/copied-ahead, and the next run removes any that a killed one left. A run that's interrupted removes its own before it ends, which took 3 s for 5 GB.
