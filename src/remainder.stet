@@ -1,0 +1,43 @@
+// What's left for one pause to copy, and which of those files it skips as unreadable.
+import io
+import system
+import ./copying
+import ./listing { Entry }
+
+pub type Remainder {
+  pub readonly entries: List<Entry>,
+  pub readonly skips_unreadable: Bool,
+  pub readonly skipped: Set<Text> = Set(),  // paths below the data folder
+}
+  // Nothing is skipped unless the user asked for that.
+  claim @skips_unreadable or @skipped.is_empty()
+
+pub fn Remainder.new(take entries: List<Entry>, skips_unreadable: Bool) -> Remainder {
+  Remainder { entries, skips_unreadable }
+}
+
+// This is a step apart from copying, so that no refusal in TO can be taken for one in the data.
+pub fn Remainder.skip_unreadable(edit self, source: io.Folder, deadline: MonotonicTime) {
+  if not @skips_unreadable { return }
+  for entry in @entries {
+    if Clock.monotonic() >= deadline { fail copying.OutOfTime {} }
+    if entry.kind is :file and is_denied(source, entry.name) { @skipped.add(entry.name) }
+  }
+}
+
+// Only the system can say, since a mode doesn't tell of ACLs or of root's rights.
+fn is_denied(source: io.Folder, path: Str) -> Bool {
+  _ = source.open(path) catch io.Error { reason: :denied, .. } { return true }
+  false
+}
+
+pub fn Remainder.without_skipped(self, entries: [Entry]) -> List<Entry> {
+  entries.filter(entry => not @skipped.has(entry.name))
+}
+
+pub fn Remainder.to_copy(self) -> List<Entry> { @without_skipped(@entries) }
+
+// These are in the order of the bytes that they have on the disk.
+pub fn Remainder.skipped_paths(self) -> List<Text> {
+  @skipped.keys().sorted_by(path => system.raw_name_bytes(path))
+}
