@@ -12,6 +12,7 @@ import ./observer { Observer }
 import ./pause
 import ./processes { ProcessId }
 import ./quiet { Conditions, Lull, Objection }
+import ./remainder { Remainder }
 import ./watchdog { Watchdog }
 
 pub data Schedule {
@@ -22,11 +23,18 @@ pub data Schedule {
   allows_foreground: Bool,
   allows_launcher: Bool,
   allows_empty: Bool,
+  skips_unreadable: Bool,
   in_pause: Patterns,  // what's never copied ahead
 }
 
 pub type Outcome =
-  | kept(files: Size, paused_for: Duration, in_pause: Tally, outward_links: List<Text>)
+  | kept(
+    files: Size,
+    paused_for: Duration,
+    in_pause: Tally,
+    skipped: List<Text>,
+    outward_links: List<Text>,
+  )
   | no_quiet_moment(Objection?)
   | out_of_attempts
 
@@ -48,13 +56,15 @@ pub fn run(
   // Only a copy whose own attempt succeeded replaces the backup, and the user is told if it did.
   claim before Destination.keep_draft(_) { last pause.attempt returned _ }
   claim if succeeds {
-    (result is :kept(_, _, _, _)) == Destination.keep_draft called
+    (result is :kept(_, _, _, _, _)) == Destination.keep_draft called
   }
 
-  // That copy has been given the metadata of the very listing that it was made from.
+  // That copy has been given the metadata of the very listing that it was made from, less the files
+  // that its pause skipped.
   claim before Destination.keep_draft(_) {
-    last pause.attempt(_, _, lull, _, filled, _, _) returned _
-      and last copying.copy_metadata(finished, lull.evidence.entries) returned _
+    last pause.attempt(_, _, lull, _, filled, copied, _) returned _
+      and last copying.copy_metadata(finished, entries) returned _
+      and entries == copied.without_skipped(lull.evidence.entries)
       and identical(finished, filled)
   }
 
@@ -62,11 +72,12 @@ pub fn run(
   // Those can all stay, going by the user's patterns and all that was seen until the pause ended.
   claim before Destination.keep_draft(_) {
     last pause.attempt(_, _, lull, _, filled, copied, seen) returned _
-      and last EarlyCopies.move_into(moved, completed, lull.evidence.entries) returned _
+      and last EarlyCopies.move_into(moved, completed, entries) returned _
+      and entries == copied.without_skipped(lull.evidence.entries)
       and identical(completed, filled)
       and moved.in_pause == schedule.in_pause
       and moved.can_all_stay(lull.evidence.entries, seen)
-      and moved.complete(copied, lull.evidence.entries)
+      and moved.complete(copied.entries, lull.evidence.entries)
   }
 
   // Nothing clears that copy away before it's kept, and no other step changes a file.
@@ -188,39 +199,46 @@ pub fn run(
 
     // Since the run began, the data may have been moved or emptied, or a job brought forward.
     if lull.evidence.location != to.data_path { fail destination.Error.other_data(to.data_path) }
-    if not schedule.allows_empty and not listing.has_file(lull.evidence.entries) and to.has_file() {
-      fail NothingToCopy {}
-    }
-
+    if not schedule.allows_empty { refuse_to_empty(to, lull.evidence.entries) }
     if not schedule.allows_foreground { processes.refuse_foreground_jobs(app.given) }
     if not schedule.allows_launcher {
       processes.refuse_unnamed_launchers(app.given, schedule.allows_foreground)
     }
 
-    left = copies.left_of(lull.evidence.entries)
+    var left = Remainder.new(copies.left_of(lull.evidence.entries), schedule.skips_unreadable)
     paused_for = pause.attempt(
       app,
       conditions,
       lull,
       schedule.allowance,
       draft,
-      left,
+      edit left,
       edit watcher.sightings,
     ) catch Objection(objection) {
-      Log.line("attempt {number} abandoned: {explain(objection, left)}")
+      Log.line("attempt {number} abandoned: {explain(objection, left.to_copy())}")
       watcher.note_failed_attempt(objection)
       continue
     }
 
-    copies.move_into(draft, lull.evidence.entries)
-    copying.copy_metadata(draft, lull.evidence.entries)
+    // The pause may have skipped every file.
+    kept = left.without_skipped(lull.evidence.entries)
+    if not schedule.allows_empty { refuse_to_empty(to, kept) }
+
+    copies.move_into(draft, kept)
+    copying.copy_metadata(draft, kept)
     to.keep_draft()
-    files = lull.evidence.entries.count(entry => entry.kind is :file)
-    outward_links = links.leading_out(draft, lull.evidence.entries, to.data_path)
-    return :kept(files, paused_for, listing.tally(left), outward_links)
+    files = kept.count(entry => entry.kind is :file)
+    outward_links = links.leading_out(draft, kept, to.data_path)
+    in_pause = listing.tally(left.to_copy())
+    return :kept(files, paused_for, in_pause, left.skipped_paths(), outward_links)
   }
 
   :out_of_attempts
+}
+
+// Fails if the backup has files, and a copy of these entries would have none.
+fn refuse_to_empty(to: Destination, entries: [Entry]) {
+  if not listing.has_file(entries) and to.has_file() { fail NothingToCopy {} }
 }
 
 // `left` is what the abandoned attempt had to copy.

@@ -52,6 +52,7 @@ claim before backup.run(app, conditions, schedule, _, _) {
       and schedule.allows_foreground == extra.allow_foreground
       and schedule.allows_launcher == extra.allow_launcher
       and schedule.allows_empty == extra.allow_empty
+      and schedule.skips_unreadable == extra.skip_unreadable
       and schedule.in_pause.wildcards == extra.copy_in_pause
   }
 }
@@ -127,6 +128,7 @@ fn back_up(app: Application, to: Path, chosen: Options, extra: BackupOptions) ->
     allows_foreground: extra.allow_foreground,
     allows_launcher: extra.allow_launcher,
     allows_empty: extra.allow_empty,
+    skips_unreadable: extra.skip_unreadable,
     in_pause: extra.in_pause(),
   }
 
@@ -149,11 +151,15 @@ fn clean_up(backups: Destination) {
 
 fn report(outcome: Outcome) -> u8 {
   match outcome {
-    :kept(files, paused_for, in_pause, outward_links) => {
+    :kept(files, paused_for, in_pause, skipped, outward_links) => {
       summary = "backed up {files.with_noun("file", "files")} in a pause of {paused_for.ms()} ms\n"
         + "copied {in_pause.files.with_noun("file")} ({in_pause.bytes.with_noun("byte")})"
         + " in the pause\n"
       io.write_stdout(summary) catch e { Log.line("quiet-moment: the backup was kept, but {e}") }
+      for path in skipped {
+        Log.line("quiet-moment: the file {path} isn't readable, and wasn't backed up")
+      }
+
       for link in outward_links {
         Log.line(
           "quiet-moment: the link {link} leads outside DATA, and what it leads to isn't backed up"

@@ -1691,3 +1691,104 @@ test "time that went on other work adds nothing to the quiet" {
   watcher.look_again()
   expect watcher.rhythm.age == age
 }
+
+const skip_command = "{ahead_command} --skip-unreadable"
+
+fn put_unreadable(path: Path, text: Str) {
+  put(path, text)
+  file_details.chmod(path, 0)
+}
+
+// Lays out a database and an editor's private file, and lets all of the data grow old.
+fn start_with_private_file(add_more: fn() fails io.Error) {
+  _ = fake_linux.spawn(tracker)
+  Fs.write_file("data/jobs", "0123456789")
+  put_unreadable("data/notes.bak", "n".repeat(20))
+  add_more()
+  wait(3s)
+}
+
+fn skip_line(path: Str) -> Text {
+  "quiet-moment: the file {path} isn't readable, and wasn't backed up"
+}
+
+fn expect_summary(files: Str, copied: Str) {
+  lines = printed().lines().map(line => "{line}")
+  expect lines[lines.size - 2].starts_with("backed up {files} in a pause of ")
+  expect lines.last() == "copied {copied} in the pause"
+}
+
+test "--skip-unreadable leaves a file out, names it and counts it nowhere" {
+  start_with_private_file(() => {})
+  data = list_data()
+  (option, copied) = each(("", "0 files (0 bytes)"), ("--copy-in-pause *", "1 file (10 bytes)"))
+  expect run_beside("{skip_command} {option}", obey_pauses) == 0
+  expect signals() == "stop 10, cont 10" and Log.lines == [skip_line("notes.bak")]
+  expect_summary("1 file", copied)
+  expect list_backup() == ["jobs"] and list_data() == data
+}
+
+test "nothing is skipped without --skip-unreadable, which only backup takes" {
+  start_with_private_file(() => {})
+  expect run_beside(ahead_command, obey_pauses) == 1 and logged("access is denied")
+  expect not io.exists("backup/current")
+  expect run_tool("watch data -p 10 --skip-unreadable") == 2
+}
+
+test "each name of a skipped file gets a line before the links do, and its folder and links stay" {
+  start_with_private_file(() => {
+    put_unreadable("data/Z", "")
+    io.make_folders("data/hulls")
+    file_details.make_hard_link("data/notes.bak", "data/hulls/twin")
+    make_link("data", "l", "notes.bak")
+    make_link("data", "out", "/proc")
+  })
+
+  (option, skipped) = each<(Str, List<Text>)>(
+    ("", ["Z", "hulls/twin", "notes.bak"]),
+    ("--exclude *.bak", ["Z", "hulls/twin"]),
+  )
+
+  expect run_beside("{skip_command} {option}", obey_pauses) == 0
+  expect Log.lines == skipped.map(path => skip_line(path)) + [warning("out")]
+  expect_summary("1 file", "0 files (0 bytes)")
+  expect list_backup() == ["hulls", "jobs", "l", "out"]
+}
+
+test "the pause decides what's skipped, and no early or older copy takes its place" {
+  start_with_private_file(() => put("data/photo", "p".repeat(1000)))
+  expect run_beside("{ahead_command} --exclude *.bak", obey_pauses) == 0
+  expect list_backup() == ["jobs", "photo"]
+  Process.sent_signals.clear()
+
+  exit_code = run_held_off("--skip-unreadable", () => {
+    expect early_copy_count() == 2
+    file_details.chmod("data/photo", 0)
+    file_details.chmod("data/notes.bak", 0o644)
+  })
+
+  expect exit_code == 0 and signals() == "stop 10, cont 10" and Log.lines == [skip_line("photo")]
+  expect_summary("2 files", "1 file (20 bytes)")
+  expect list_backup() == ["jobs", "notes.bak"]
+}
+
+test "a copy whose every file was skipped only replaces a backup with files by --allow-empty" {
+  start_with_private_file(() => {})
+  (has_backup, option) = (each(true, false), each("", "--allow-empty"))
+  if has_backup {
+    expect run_beside("{ahead_command} --exclude *.bak", obey_pauses) == 0
+  }
+
+  file_details.chmod("data/jobs", 0)
+  Process.sent_signals.clear()
+
+  exit_code = run_beside("{skip_command} {option}", obey_pauses)
+  expect signals() == "stop 10, cont 10" and io.list_names("backup") == ["backup-of", "current"]
+  if has_backup and option == "" {
+    expect exit_code == 1 and logged("--allow-empty") and Log.lines.size == 1
+    expect list_backup() == ["jobs"]
+  } else {
+    expect exit_code == 0 and Log.lines == [skip_line("jobs"), skip_line("notes.bak")]
+    expect list_backup() == []
+  }
+}

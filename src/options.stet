@@ -31,6 +31,7 @@ pub data BackupOptions {
   allow_foreground: Bool,  // pause a shell's foreground job, which sends it to the background
   allow_launcher: Bool,    // pause a process whose launcher wasn't given, such as a prompt's & job
   allow_empty: Bool,       // let a copy that has no files replace a backup that has some
+  skip_unreadable: Bool,   // leave out the files that this user may not read, and name each one
   // files and folders never to copy ahead, since their changes may leave no trace
   copy_in_pause: List<Pattern>,
 }

@@ -16,6 +16,7 @@ test "the defaults are those in README.md"
       allow_foreground: false,
       allow_launcher: false,
       allow_empty: false,
+      skip_unreadable: false,
       copy_in_pause: [],
     }
 }

@@ -6,21 +6,21 @@ import unix
 import ./application { Application }
 import ./copying
 import ./holds { Sightings }
-import ./listing { Entry }
 import ./processes
 import ./quiet { Conditions, Evidence, Lull, Objection, all_stand_still, is_still_quiet }
+import ./remainder { Remainder }
 import ./watchdog { Watchdog }
 
-// Copies `left`, which are among the lull's entries, to `draft`, and returns how long the
-// application was paused. It fails with an Objection if the copy can't be kept, but a later attempt
-// might do better.
+// Copies what's `left` of the lull's entries to `draft`, apart from the files that it marks as
+// skipped, and returns how long the application was paused. It fails with an Objection if the copy
+// can't be kept, but a later attempt might do better.
 pub fn attempt(
   app: Application,
   conditions: Conditions,
   lull: Lull,
   allowance: Duration,
   draft: io.Folder,
-  left: [Entry],
+  edit left: Remainder,
   edit sightings: Sightings,
 ) -> Duration {
   // Only the given processes are stopped, and never without a watchdog.
@@ -56,9 +56,9 @@ pub fn attempt(
   // It only succeeds if it saw no file mapped that wasn't known to be.
   claim if succeeds { sightings.mapped == old sightings.mapped }
 
-  // What's copied is all that was left, from the data folder into the draft.
+  // What's copied is all that was left and isn't skipped, from the data folder into the draft.
   claim before copying.copy_contents(source, target, entries, _) {
-    entries == left
+    remainder.is_readable_part(entries, old left.entries)
       and identical(target, draft)
       and any io.Folder.open_to_read(path) returned opened {
         identical(path, app.folder) and identical(opened, source)
@@ -95,7 +95,7 @@ pub fn attempt(
     processes.stop(app.given, parents, stop_by)
     guard.note_stops_sent()
     wait_for_stop(app, stop_by)
-    _ = copy_verified(app, conditions, lull, draft, left, deadline, edit sightings)
+    _ = copy_verified(app, conditions, lull, draft, edit left, deadline, edit sightings)
   }) catch e {
     is_late = Clock.monotonic() >= deadline
     release(app, guard)
@@ -135,14 +135,14 @@ fn copy_verified(
   conditions: Conditions,
   lull: Lull,
   draft: io.Folder,
-  left: [Entry],
+  edit left: Remainder,
   deadline: MonotonicTime,
   edit sightings: Sightings,
 ) -> Evidence {
   // Nothing is copied until a new look has found every known writer stopped, and all still quiet.
   claim before copying.copy_contents(_, _, entries, _) {
     any Application.look(_, _) returned seen {
-      entries == left
+      remainder.is_readable_part(entries, old left.entries)
         and is_still_quiet(conditions, lull, seen)
         and all_stand_still(lull.writers, seen)
         and any Application.find_writers(_, searched, _) returned writers {
@@ -181,7 +181,7 @@ fn copy_verified(
     fail objection
   }
 
-  copying.copy_contents(io.Folder.open_to_read(app.folder), draft, left, deadline) catch e {
+  left.copy_into(draft, io.Folder.open_to_read(app.folder), deadline) catch e {
     match e {
       copying.OutOfTime(_) => fail Objection.out_of_time
       io.Error(error) => {

@@ -16,8 +16,26 @@ pub fn Remainder.new(take entries: List<Entry>, skips_unreadable: Bool) -> Remai
   Remainder { entries, skips_unreadable }
 }
 
+// `part` is all of `entries` but those that a search for unreadable files has skipped.
+pub spec fn is_readable_part(part: [Entry], entries: [Entry]) -> Bool {
+  any Remainder.skip_unreadable(searched, _, _) returned _ {
+    searched.entries == entries and part == searched.to_copy()
+  }
+}
+
+// Fills the empty folder `draft`.
+pub fn Remainder.copy_into(
+  edit self,
+  draft: io.Folder,
+  source: io.Folder,
+  deadline: MonotonicTime,
+) {
+  @skip_unreadable(source, deadline)
+  copying.copy_contents(source, draft, @to_copy(), deadline)
+}
+
 // This is a step apart from copying, so that no refusal in TO can be taken for one in the data.
-pub fn Remainder.skip_unreadable(edit self, source: io.Folder, deadline: MonotonicTime) {
+fn Remainder.skip_unreadable(edit self, source: io.Folder, deadline: MonotonicTime) {
   if not @skips_unreadable { return }
   for entry in @entries {
     if Clock.monotonic() >= deadline { fail copying.OutOfTime {} }
