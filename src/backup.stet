@@ -80,6 +80,25 @@ pub fn run(
       and moved.complete(copied.entries, lull.evidence.entries)
   }
 
+  // A file is only skipped if the user asked for that and it was denied, and the outcome names
+  // each.
+  claim if succeeds and result is :kept(_, _, _, named, _) {
+    last pause.attempt(_, _, _, _, _, copied, _) returned _
+      and (schedule.skips_unreadable or copied.skipped.is_empty())
+      and copied.skips_only_denied()
+      and named == copied.skipped_paths()
+  }
+
+  // However many were skipped, a copy that has no files doesn't replace a backup that has some.
+  claim before Destination.keep_draft(_) {
+    schedule.allows_empty
+      or last Destination.has_file(to) returned false
+      or (last pause.attempt(_, _, lull, _, _, copied, _) returned _
+        and any entry in lull.evidence.entries {
+          entry.kind == :file and not copied.skipped.has(entry.name)
+        })
+  }
+
   // Nothing clears that copy away before it's kept, and no other step changes a file.
   claim before Destination.keep_draft(_) {
     after pause.attempt(_, _, _, _, _, _, _) returned _ { Destination.new_draft never called }

@@ -149,17 +149,23 @@ fn clean_up(backups: Destination) {
   as_cleanup(() => backups.tidy()) catch e { Log.line("quiet-moment: couldn't clean up: {e}") }
 }
 
+fn report_skipped(path: Str) {
+  Log.line("quiet-moment: the file {path} isn't readable, and wasn't backed up")
+}
+
 fn report(outcome: Outcome) -> u8 {
+  // Each skipped file is reported, even if the summary can't be printed.
+  claim if outcome is :kept(_, _, _, skipped, _) {
+    every path in skipped { report_skipped(path) called }
+  }
+
   match outcome {
     :kept(files, paused_for, in_pause, skipped, outward_links) => {
       summary = "backed up {files.with_noun("file", "files")} in a pause of {paused_for.ms()} ms\n"
         + "copied {in_pause.files.with_noun("file")} ({in_pause.bytes.with_noun("byte")})"
         + " in the pause\n"
       io.write_stdout(summary) catch e { Log.line("quiet-moment: the backup was kept, but {e}") }
-      for path in skipped {
-        Log.line("quiet-moment: the file {path} isn't readable, and wasn't backed up")
-      }
-
+      for path in skipped { report_skipped(path) }
       for link in outward_links {
         Log.line(
           "quiet-moment: the link {link} leads outside DATA, and what it leads to isn't backed up"

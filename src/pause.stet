@@ -56,6 +56,10 @@ pub fn attempt(
   // It only succeeds if it saw no file mapped that wasn't known to be.
   claim if succeeds { sightings.mapped == old sightings.mapped }
 
+  // It only skips a file that it was denied.
+  claim left.entries == old left.entries and left.skips_unreadable == old left.skips_unreadable
+  claim if succeeds and (old left.skipped).is_empty() { left.skips_only_denied() }
+
   // What's copied is all that was left and isn't skipped, from the data folder into the draft.
   claim before copying.copy_contents(source, target, entries, _) {
     remainder.is_readable_part(entries, old left.entries)
@@ -173,6 +177,7 @@ fn copy_verified(
   }
 
   claim if succeeds { sightings.mapped == old sightings.mapped }
+  claim if succeeds and (old left.skipped).is_empty() { left.skips_only_denied() }
 
   known_mappings = sightings.mapped
   stopped = app.look(edit sightings)

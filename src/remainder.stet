@@ -16,6 +16,16 @@ pub fn Remainder.new(take entries: List<Entry>, skips_unreadable: Bool) -> Remai
   Remainder { entries, skips_unreadable }
 }
 
+// Each skipped path is that of a regular file, which the system has refused to open.
+pub spec fn Remainder.skips_only_denied(self) -> Bool {
+  every path in @skipped { @is_denied_file(path) }
+}
+
+spec fn Remainder.is_denied_file(self, path: Str) -> Bool {
+  any entry in @entries { entry.name == path and entry.kind == :file }
+    and any io.Folder.open(_, asked) failed error { asked == path and error.reason == :denied }
+}
+
 // `part` is all of `entries` but those that a search for unreadable files has skipped.
 pub spec fn is_readable_part(part: [Entry], entries: [Entry]) -> Bool {
   any Remainder.skip_unreadable(searched, _, _) returned _ {
@@ -36,6 +46,16 @@ pub fn Remainder.copy_into(
 
 // This is a step apart from copying, so that no refusal in TO can be taken for one in the data.
 fn Remainder.skip_unreadable(edit self, source: io.Folder, deadline: MonotonicTime) {
+  claim every path in @skipped { (old @skipped).has(path) or @is_denied_file(path) }
+  claim before io.Folder.open(folder, _) { identical(folder, source) }
+
+  // Each file that it doesn't skip has been opened.
+  claim if succeeds and @skips_unreadable {
+    every entry in @entries {
+      entry.kind != :file or @skipped.has(entry.name) or io.Folder.open(_, entry.name) returned _
+    }
+  }
+
   if not @skips_unreadable { return }
   for entry in @entries {
     if Clock.monotonic() >= deadline { fail copying.OutOfTime {} }
@@ -50,6 +70,8 @@ fn is_denied(source: io.Folder, path: Str) -> Bool {
 }
 
 pub fn Remainder.without_skipped(self, entries: [Entry]) -> List<Entry> {
+  claim every entry in entries { result.has(entry) != @skipped.has(entry.name) }
+
   entries.filter(entry => not @skipped.has(entry.name))
 }
 
@@ -57,5 +79,7 @@ pub fn Remainder.to_copy(self) -> List<Entry> { @without_skipped(@entries) }
 
 // These are in the order of the bytes that they have on the disk.
 pub fn Remainder.skipped_paths(self) -> List<Text> {
+  claim result.size == @skipped.size and every path in @skipped { result.has(path) }
+
   @skipped.keys().sorted_by(path => system.raw_name_bytes(path))
 }
