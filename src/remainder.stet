@@ -23,7 +23,7 @@ pub spec fn Remainder.skips_only_denied(self) -> Bool {
 
 spec fn Remainder.is_denied_file(self, path: Str) -> Bool {
   any entry in @entries { entry.name == path and entry.kind == :file }
-    and any io.Folder.open(_, asked) failed error { asked == path and error.reason == :denied }
+    and is_denied(_, path) returned true
 }
 
 // `part` is all of `entries` but those that a search for unreadable files has skipped.
@@ -47,12 +47,12 @@ pub fn Remainder.copy_into(
 // This is a step apart from copying, so that no refusal in TO can be taken for one in the data.
 fn Remainder.skip_unreadable(edit self, source: io.Folder, deadline: MonotonicTime) {
   claim every path in @skipped { (old @skipped).has(path) or @is_denied_file(path) }
-  claim before io.Folder.open(folder, _) { identical(folder, source) }
+  claim before is_denied(folder, _) { identical(folder, source) }
 
   // Each file that it doesn't skip has been opened.
   claim if succeeds and @skips_unreadable {
     every entry in @entries {
-      entry.kind != :file or @skipped.has(entry.name) or io.Folder.open(_, entry.name) returned _
+      entry.kind != :file or @skipped.has(entry.name) or is_denied(_, entry.name) returned false
     }
   }
 
@@ -65,8 +65,17 @@ fn Remainder.skip_unreadable(edit self, source: io.Folder, deadline: MonotonicTi
 
 // Only the system can say, since a mode doesn't tell of ACLs or of root's rights.
 fn is_denied(source: io.Folder, path: Str) -> Bool {
-  _ = source.open(path) catch io.Error { reason: :denied, .. } { return true }
-  false
+  claim if succeeds and result { Disk.open(mode: :read) returned :failed(:denied) }
+  claim if succeeds and not result { Disk.open(mode: :read) returned :ok(_) }
+
+  // `source.open` looks into each refusal, which takes too long if there are very many.
+  source.with_parent(path, (parent, name) => {
+    match Disk.open(parent.handle.entry(system.raw_name_bytes(name)), :read, :private) {
+      :ok(_) => false
+      :failed(:denied) => true
+      :failed(reason) => fail reason
+    }
+  })
 }
 
 pub fn Remainder.without_skipped(self, entries: [Entry]) -> List<Entry> {
