@@ -28,9 +28,10 @@ A symbolic link is copied as a link. After a backup is kept, a line on standard 
 | `--attempts N` | 5 | How many pauses to try |
 | `--exclude PATTERN` | | Files and folders not to copy, such as logs. Changes to their contents don't break the quiet |
 | `--copy-in-pause PATTERN` | | Files and folders never to copy ahead. With `'*'`, nothing is |
+| `--skip-unreadable` | | Leave out the files that this user may not read, and name each one. Otherwise one such file ends the run with 1 |
 | `--allow-foreground` | | Pause even a shell's foreground job, though the shell then takes its terminal back |
 | `--allow-launcher` | | Pause even a process whose launcher wasn't given, such as a job started with `&` at a prompt |
-| `--allow-empty` | | Let a copy with no regular files replace a backup that has some. Otherwise `backup` exits with 1 and pauses nothing, since a disk may not be mounted |
+| `--allow-empty` | | Let a copy with no regular files replace a backup that has some. Otherwise `backup` exits with 1, since a disk may not be mounted. If DATA has no such file, it pauses nothing |
 
 ## Copying ahead
 
@@ -41,9 +42,21 @@ After learning, `backup` copies DATA into TO while the application runs, which n
 - This run has never seen it mapped for writing.
 - No `--copy-in-pause` pattern matches it, or a folder that it's in.
 
-The backup is what copying everything in the pause would give, and TO needs room for two copies. Early copies outlast an abandoned attempt, and whatever has come to qualify is copied ahead before the next, which counts against `--wait`. When an allowance runs out, the attempt's line names the largest file that was left for its pause.
+The backup is what copying everything in the pause would give, and TO needs room for two copies. Early copies outlast an abandoned attempt, and whatever has come to qualify is copied ahead before the next, which counts against `--wait`. When an allowance runs out, the attempt's line names the largest file that was left for its pause, and that it hadn't skipped.
 
 On one ext4 disk, with 20,000 photos (5 GB) beside a small SQLite database, the pause took 0.19 to 0.27 s in four runs. slow/full_size.py measures that.
+
+## Files that you may not read
+
+With `--skip-unreadable`, a regular file that this user is denied permission to read when the pause comes is left out, and the run still exits with 0. After the backup is kept, each of its names that isn't excluded gets a line on standard error. These are in byte order, before any lines about links:
+
+    quiet-moment: the file notes.bak isn't readable, and wasn't backed up
+
+- The summary doesn't count a skipped file. Its folder is still copied, and so is a symbolic link to it.
+- No older copy takes its place, so if the last backup had the file, the new one doesn't.
+- It still counts in the conditions for quiet.
+- A folder that can't be read, a failing disk and a refusal in TO aren't excused.
+- If every file is skipped, a backup that has files is only replaced with `--allow-empty`. Otherwise the run exits with 1, after that pause.
 
 ## Launchers
 
@@ -75,7 +88,7 @@ Making or removing an excluded file still changes the folder that it's in, and s
 
 - A save that stalls for longer than `--quiet-for`, and shows none of those signs, looks like a gap. So can one that only writes to a mapping that you've allowed.
 - A change that leaves no trace, such as a brief mapped write on tmpfs, doesn't stop an early copy from being used. Name such files by `--copy-in-pause`.
-- All that isn't copied ahead has to fit in the pause, and that includes a database that's always open. On one ext4 disk, 2 GB took 3 s, and 100,000 small files took 8 to 13 s. As many that were copied ahead still took 0.7 s to check, and as many excluded ones 0.4 s, unless it's their folder that's excluded. The search for other writers has to fit too, and took 0.4 s among 40,000 descriptors.
+- All that isn't copied ahead has to fit in the pause, and that includes a database that's always open. On one ext4 disk, 2 GB took 3 s, and 100,000 small files took 8 to 13 s. As many that were copied ahead still took 0.7 s to check, and as many excluded ones 0.4 s, unless it's their folder that's excluded. As many skipped ones took 1.5 s. The search for other writers has to fit too, and took 0.4 s among 40,000 descriptors.
 - It may miss the descriptors, mappings and locks of files in a Btrfs subvolume below DATA, or on an overlay of several disks.
 - A watchdog process resumes the application if the tool is killed, suspended or stuck. If both get SIGKILL during a pause, run `kill -CONT PID` yourself.
 
@@ -96,11 +109,13 @@ Making or removing an excluded file still changes the folder that it's in, and s
 | An attempt only succeeds if a look after the copy found the same threads and all still quiet, less than one allowance after the attempt began | That a pause which runs long is cut short at its allowance |
 | There are at most `--attempts` pauses, and the clock is seen to move by a whole allowance between two | That `--learn` and `--wait` last as long as they say, and that time spent copying ahead isn't taken for quiet |
 | A copy only becomes the backup after its attempt succeeded, and the steps that copy what was left, move in the early copies, set the metadata and sync it have all succeeded. Each listed file or link is left for the pause just if it has no early copy | What those steps write, and making the folders |
+| A path is only skipped with `--skip-unreadable`, if it was listed as a regular file, and the check of it was denied permission to read. All else that was left for the pause is passed on to be copied | That the check opens that very path, and that every such file is skipped |
+| A kept backup's outcome has each path that its pause skipped, and the report goes through them all | Passing the outcome to the report, the lines' words and order, and the summary's counts |
 | An early copy is only kept if the pause found the file with the identity, size and times that were listed before it was read, no mapping of it had been noted by the end of that pause, and no `--copy-in-pause` pattern covers it. The check that removes the others spares all such copies | Noting and remembering mappings, and matching patterns |
 | Each round of copying ahead follows a search for writers. It only reads a file whose change time is 2 s old, that wasn't noted as open or mapped for writing, and that no pattern covers. Only a copy that was finished is counted on | What the search notes, and that all that qualifies does get copied |
 | Copying ahead signals no process, and only makes and removes files in the folder for early copies | That this folder is TO/copied-ahead, and that two copies' room is enough |
 | No pause starts unless DATA led to the folder that TO is for, when the moment was picked | Finding where DATA leads, and checking TO/backup-of |
-| Without `--allow-empty`, no pause starts for a listing with no regular file, unless the backup was found to have none either. With it, none is refused for that | Looking through the backup |
+| Without `--allow-empty`, no pause starts for a listing with no regular file, and no copy is kept whose every file was skipped, unless the backup was found to have none either. With it, none is refused for that | Looking through the backup |
 | Opening TO, and starting or clearing away drafts and early copies, never removes or moves TO/current | The backup's survival of a kill, a failing disk or a power cut |
 | A backup that meets no error or signal ends with 0 if a copy was kept, and with 3 if not | Handing that code to the system, and the other codes |
 | The search for links that lead out of DATA only starts once the copy is kept, and changes no file | Which links it finds, and printing them |
