@@ -94,33 +94,65 @@ Making or removing an excluded file still changes the folder that it's in, and s
 
 ## What's proved
 
-| Proved | Where the proof stops, and the rest is only tested |
+The proofs are about what the tool decides, given what it has seen. For all of them, these jobs are only tested:
+- Seeing: reading /proc, listing DATA and matching patterns.
+- Copying: what gets written, and so that the backup has DATA's files, contents and metadata.
+- Finishing: that a backup does get made when all is quiet.
+
+Below, a *look* is one reading of DATA and of the processes that you named by `--pid`. A *search* goes through all the processes that the tool may inspect, to find other writers.
+
+### Stopping and resuming
+
+| Proved | Only tested |
 |-|-|
-| A run uses the processes, conditions, exclusions and times in your options, and the four usual temporary files if you name none | Parsing the command line, the other defaults, and passing on DATA and TO |
 | Only processes that you named are stopped, only by `backup`, and only once a watchdog has started. The only signals that they get are to stop and to resume | Starting the watchdog |
-| Whether an attempt succeeds or fails, each is sent the signal to resume. A watchdog that has said it's ready also sends that before it ends | Telling the watchdog which processes to resume, when it acts, and its survival of the tool |
-| Without `--allow-foreground`, each pause follows a new check that none of the processes is a foreground job. With it, none is refused for that | Recognizing one |
-| Without `--allow-launcher`, TO is only touched, and each pause only starts, after a new check that each process has no launcher, or one that you named, or is a foreground job that you allowed. With it, none is refused for its launcher | Recognizing a launcher |
-| A process whose parent was found among those that you named is only sent its stop once no thread of that parent is seen running | Finding the parents, and resuming each after its child |
-| Each look has the holds, write counters and threads of every process that you named | Reading those from /proc, which includes finding the locks on excluded files, and listing the folder |
-| Once a search has found a writer that you didn't name, no attempt starts until it's seen to have exited | The search itself, how often it's made, and seeing an exit |
-| Nothing is copied in a pause until a look after the signal to stop has found every thread of every known writer stopped, your conditions met, and no change since the moment was picked. The rule that judges that look accepts all such evidence | Matching patterns, timing the quiet and choosing the gap |
-| No name that the listing set aside as excluded is a temporary one, in the look before a kept copy or the one after it | Listing those names |
-| An attempt only succeeds if a look after the copy found the same threads and all still quiet, less than one allowance after the attempt began | That a pause which runs long is cut short at its allowance |
-| There are at most `--attempts` pauses, and the clock is seen to move by a whole allowance between two | That `--learn` and `--wait` last as long as they say, and that time spent copying ahead isn't taken for quiet |
-| A copy only becomes the backup after its attempt succeeded, and the steps that copy what was left, move in the early copies, set the metadata and sync it have all succeeded. Each listed file or link is left for the pause just if it has no early copy | What those steps write, and making the folders |
-| A path is only skipped with `--skip-unreadable`, if it was listed as a regular file, and the check of it was denied permission to read. All else that was left for the pause is passed on to be copied | That the check opens that very path, and that every such file is skipped |
-| A kept backup's outcome has each path that its pause skipped, and the report goes through them all | Passing the outcome to the report, the lines' words and order, and the summary's counts |
-| An early copy is only kept if the pause found the file with the identity, size and times that were listed before it was read, no mapping of it had been noted by the end of that pause, and no `--copy-in-pause` pattern covers it. The check that removes the others spares all such copies | Noting and remembering mappings, and matching patterns |
-| Each round of copying ahead follows a search for writers. It only reads a file whose change time is 2 s old, that wasn't noted as open or mapped for writing, and that no pattern covers. Only a copy that was finished is counted on | What the search notes, and that all that qualifies does get copied |
-| Copying ahead signals no process, and only makes and removes files in the folder for early copies | That this folder is TO/copied-ahead, and that two copies' room is enough |
-| No pause starts unless DATA led to the folder that TO is for, when the moment was picked | Finding where DATA leads, and checking TO/backup-of |
-| Without `--allow-empty`, no pause starts for a listing with no regular file, and no copy is kept whose every file was skipped, unless the backup was found to have none either. With it, none is refused for that | Looking through the backup |
-| Opening TO, and starting or clearing away drafts and early copies, never removes or moves TO/current | The backup's survival of a kill, a failing disk or a power cut |
+| Whether an attempt succeeds or fails, each process is sent the signal to resume. A watchdog that has said it's ready also sends that before it ends | Telling the watchdog which processes to resume, when it acts, and that it outlives the tool |
+| Without `--allow-foreground`, each pause follows a new check that none of the processes is a foreground job. With it, none is refused for that | Recognizing a foreground job |
+| Without `--allow-launcher`, each process must have no launcher, or one that you named, or be a foreground job that you allowed. That's checked before TO is touched, and again before each pause. With the option, none is refused for its launcher | Recognizing a launcher |
+| If you named a parent and its child, the child is only stopped once the parent is seen to have stopped | Finding the parents, and resuming each after its child |
+| There are at most `--attempts` pauses, with at least `--max-pause` between them | That a pause which runs long is cut short |
+
+### Quiet
+
+| Proved | Only tested |
+|-|-|
+| Each look covers every process that you named: its threads, its write counters, and the data files that it has open, mapped or locked for writing | |
+| Once a search has found a writer that you didn't name, no attempt starts until it's seen to have exited | The search itself, and how often it's made |
+| Nothing is copied in a pause until a new look finds every known writer stopped, your conditions met, and no change since the moment was picked. A look that finds all of that is accepted | Timing the quiet, and choosing the gap |
+| A temporary file that's seen just before or after the copy stops it from being kept, even if you excluded that file | |
+| An attempt only succeeds if a look after the copy finds the processes still stopped and all still quiet, within `--max-pause` of the attempt's start | |
+
+Your conditions are only applied to DATA and the processes that you named. When another writer closes or unlocks a file and exits, the quiet doesn't start again, so a pause can follow at once (bug 1 in REVIEWS.md).
+
+### What's copied
+
+| Proved | Only tested |
+|-|-|
+| Each round of copying ahead follows a search. It only reads a file whose change time is at least 2 s old, that wasn't found open or mapped for writing, and that no `--copy-in-pause` pattern covers. An unfinished early copy is never used | What the search finds, and that all that qualifies does get copied |
+| Copying ahead signals no process. It only copies into, and removes from, the folder for early copies | That this folder is TO/copied-ahead, and that room for two copies is enough |
+| An early copy is only kept if the pause finds the same file with the same size and times as before it was read, the run hasn't found it mapped for writing, and no `--copy-in-pause` pattern covers it. No such copy is thrown away as stale | Noticing and remembering mappings |
+| The files and links that are left for the pause are exactly those with no early copy | That each is then copied, unless it's skipped |
+| A path is only skipped with `--skip-unreadable`, and only if it's a regular file and the check of it was denied permission to read | That the check opens that very path, and that every such file is skipped |
+| A run that keeps its backup has a full list of what it skipped, and the report goes through all of the list that it's given | Handing that list to the report, the lines' words and order, and the summary's counts |
+
+### The backup that you have
+
+| Proved | Only tested |
+|-|-|
+| A copy only becomes the backup if its attempt succeeded, and there was no error in moving the early copies in, setting the metadata or syncing it to the disk | |
+| No pause starts unless DATA led to the folder that TO is for, when the moment was picked | Finding where DATA leads, checking TO/backup-of, and refusing folders that overlap |
+| Without `--allow-empty`, a backup that has files is spared: no pause starts if DATA has no regular file to copy, and no copy is kept whose every file was skipped. With the option, no run is refused for that | Finding whether the backup has files |
+| Opening TO, and starting or clearing away unfinished and early copies, never removes or moves TO/current | That the backup survives a kill, a failing disk or a power cut |
+
+### The commands
+
+| Proved | Only tested |
+|-|-|
+| A run starts with the processes, conditions, exclusions and times in your options, and the four usual temporary patterns if you name none | Parsing the command line, the other defaults, passing on DATA and TO, and that `--learn` and `--wait` last as long as they say |
 | A backup that meets no error or signal ends with 0 if a copy was kept, and with 3 if not | Handing that code to the system, and the other codes |
-| The search for links that lead out of DATA only starts once the copy is kept, and changes no file | Which links it finds, and printing them |
+| Links are only followed once the copy is kept, and following them changes no file | Which links are found to lead out of DATA, and printing them |
 | `watch` stops no process and changes no file | What it reports |
 
-That a backup does get made when all is quiet is only tested, as is the refusal of folders that overlap. That no file outside TO is written is checked at run time.
+That no file outside TO is written is checked at run time.
 
 The tests in src/ use a simulated machine, where they also fail each file call of a whole run in turn, and cut the power at each change. Those in test/ use real processes.
