@@ -803,6 +803,22 @@ test "a sign that leaves no trace restarts the quiet when it ends, whenever it w
   expect exit_code == 0
 }
 
+test "a save isn't split just after a writer that wasn't given has unlocked and exited" {
+  start_tracker()
+  put("data/jobs", "1")
+  Handling.write_lock.begin(fake_linux.spawn(stranger).pid, "data/jobs")
+  exit_code = run_beside(patient_command, () => {
+    _ = tasks.all(obey_pauses, () => {
+      wait(4s)
+      fake_linux.exit(stranger)
+      wait(1s)
+      put("data/index", "1")
+    })
+  })
+
+  expect exit_code == 0 and backed_up() == "1 1"
+}
+
 test "the usual temporary files hold a backup up, unless --temp names others" {
   start_tracker()
   name = each("jobs.tmp", "jobs.temp", "hulls/7.part", "jobs.db-journal")
