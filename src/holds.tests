@@ -155,6 +155,30 @@ test "a bystander that exits as its mounts are read doesn't end the search" {
   expect found == [writer]
 }
 
+test "a process that's seen holding a file is a writer, whenever in the search it exits" {
+  _ = spawn(10)
+  open(10, 3, "data/jobs")
+  delay = 1ms * each(0..40)
+  var seen = Sightings {}
+  (found, _) = tasks.all(
+    () => data_files(io.Folder.open_to_read("data")).find_writers(edit seen),
+    () => {
+      _ = tasks.sleep(delay)
+
+      // One that has exited has no descriptors, and some of its files can't be read.
+      process = io.Folder.open_to_edit("/proc/10")
+      for name in ["stat", "task/10/fdinfo/3", "task/10/maps"] {
+        process.remove(name, durable: false)
+      }
+
+      process.make_folders("task/10/maps", durable: false)
+      Fs.write_file("/proc/10/task/10/status", fake_linux.status(10, 10, "Z", 0))
+    },
+  )
+
+  expect found.map(writer => writer.pid) == if seen.open.is_empty() { [] } else { [10] }
+}
+
 test "whichever one call fails as a process is read, its holds are still found" {
   _ = spawn(10)
   open(10, 3, "data/jobs")

@@ -819,6 +819,77 @@ test "a save isn't split just after a writer that wasn't given has unlocked and 
   expect exit_code == 0 and backed_up() == "1 1"
 }
 
+test "no pause comes within --quiet-for of a known writer's exit, however and whenever it was seen" {
+  set_time_limit(120s)
+  start_tracker()
+  put("data/jobs.lock", "")
+  (handling, path) = each<(Handling, Path)>(
+    (:writing, "data/jobs"),
+    (:mapping, "data/jobs"),
+    (:write_lock, "data/jobs"),
+    (:write_lock, "data/jobs.lock"),
+  )
+
+  // The quiet is old enough for a pause by the time that the writer is seen.
+  (is_in_pause, lingers) = (each(false, true), each(0ms, 130ms, 1700ms))
+  command = "{backup_command} --learn 2s --quiet-for 800ms --max-pause 200ms --exclude *.lock"
+  exit_code = run_beside("{command} --copy-in-pause *", () => {
+    if is_in_pause {
+      obey_pause(() => handling.begin(fake_linux.spawn(stranger).pid, path))
+    } else {
+      handling.begin(fake_linux.spawn(stranger).pid, path)
+      wait(1900ms)
+    }
+
+    wait(lingers)
+    exited = Clock.monotonic()
+    fake_linux.exit(stranger)
+    obey_pause(() => { expect 800ms <= clock.since(exited) < 1s })
+  })
+
+  expect exit_code == 0
+}
+
+test "a writer that exits just as a search reads it restarts the quiet too" {
+  start_tracker()
+  is_in_pause = each(false, true)
+  exit_code = run_beside(patient_command, () => {
+    while is_in_pause and not is_told_to_stop() { wait(1ms) }
+    _ = fake_linux.spawn(stranger)
+    io.remove("/proc/20/stat")
+    Handling.write_lock.begin(stranger, "data/jobs")
+    if is_in_pause {
+      obey_pause(() => {})
+    } else {
+      wait(2s)
+    }
+
+    fake_linux.exit(stranger)
+
+    // It was last seen by the latest search.
+    seen = Clock.monotonic() - 600ms
+    obey_pause(() => { expect clock.since(seen) >= 3s })
+  })
+
+  expect exit_code == 0 and Process.sent_signals.size == if is_in_pause { 4 } else { 2 }
+}
+
+test "watch counts the quiet from a known writer's exit, however late that comes" {
+  start_tracker()
+  Handling.write_lock.begin(fake_linux.spawn(stranger).pid, "data/jobs")
+  left = each(1000, 500, 100)
+  exit_code = run_beside("watch data -p 10 --learn 5s", () => {
+    wait(5s - 1ms * left)
+    fake_linux.exit(stranger)
+  })
+
+  [_, quiet_now, disturbance] = printed().lines() else panic("it printed {printed()}")
+  expect exit_code == 0
+    and quiet_now.words().get(3)?.to_int() is some(ms)
+    and left - 80 < ms < left + 40
+  expect disturbance == "last disturbance: process 20, a writer that wasn't given, exited"
+}
+
 test "the usual temporary files hold a backup up, unless --temp names others" {
   start_tracker()
   name = each("jobs.tmp", "jobs.temp", "hulls/7.part", "jobs.db-journal")

@@ -33,6 +33,10 @@ pub type Observer {
   next_look: MonotonicTime,
   next_search: MonotonicTime,
 }
+  // A step that forgets a writer starts the quiet again. `watch_for` only repeats such steps.
+  claim every method except [watch_for] {
+    @rhythm.age == 0s or every outsider in old @outsiders { @outsiders.has(outsider) }
+  }
 
 pub spec fn was_found(writer: ProcessId) -> Bool {
   any Application.find_writers(_, _, _) returned found { found.has(writer) }
