@@ -7,7 +7,7 @@
 1. My application is never left paused, even if the backup fails or is killed.
 2. A pause that uses up its allowance ends there, and its copy is thrown away.
 3. A copy is kept only if every known writer was stopped from before it began until after it ended.
-4. A copy is kept only if my conditions for quiet held after the stop, and nothing had changed since the moment was picked.
+4. A copy is kept only if my conditions for quiet held after the stop, and nothing had changed since the moment was picked. None is kept within `--quiet-for` of a known writer's exit.
 5. A failed attempt never costs me the backup that I had.
 6. My data is never changed, and no process is stopped unless I named it.
 7. A launcher that I named outlives the pause, and one that I didn't name is only put at risk if I allowed it.

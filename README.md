@@ -73,7 +73,8 @@ The rule is simple, and has its limits:
 | It's quiet when | To change that |
 |-|-|
 | No data file, and no descriptor, mapping or lock that could write one, has changed for 250 ms | `--quiet-for TIME` |
-| The processes' write counters haven't moved for that long either | `--ignore-counters`, if they write logs all the time |
+| Every other process that was seen holding a data file for writing, or a lock that counts, exited at least that long ago | Give it by `--pid`, if it's always running |
+| The given processes' write counters haven't moved for that long either | `--ignore-counters`, if they write logs all the time |
 | No `*.tmp`, `*.temp`, `*.part` or `*-journal` exists | `--temp PATTERN` replaces that list |
 | No data file is open or mapped for writing | `--allow-open PATTERN` |
 | No data file has a write lock | `--allow-lock PATTERN` |
@@ -87,6 +88,7 @@ Making or removing an excluded file still changes the folder that it's in, and s
 ## What it can't do
 
 - A save that stalls for longer than `--quiet-for`, and shows none of those signs, looks like a gap. So can one that only writes to a mapping that you've allowed.
+- A process that you didn't give is only noticed by a search, so a hold of less than about half a second can go unnoticed, and then doesn't restart the quiet. Where one search takes over 50 ms, that grows to eleven times as long as it takes, and a slow look at DATA can add three times its own length. There's also a search in each pause, but none during a round of copying ahead.
 - A change that leaves no trace, such as a brief mapped write on tmpfs, doesn't stop an early copy from being used. Name such files by `--copy-in-pause`.
 - All that isn't copied ahead has to fit in the pause, and that includes a database that's always open. On one ext4 disk, 2 GB took 3 s, and 100,000 small files took 8 to 13 s. As many that were copied ahead still took 0.7 s to check, and as many excluded ones 0.4 s, unless it's their folder that's excluded. As many skipped ones took 1.5 s. The search for other writers has to fit too, and took 0.4 s among 40,000 descriptors.
 - It may miss the descriptors, mappings and locks of files in a Btrfs subvolume below DATA, or on an overlay of several disks.
@@ -117,12 +119,10 @@ Below, a *look* is one reading of DATA and of the processes that you named by `-
 | Proved | Only tested |
 |-|-|
 | Each look covers every process that you named: its threads, its write counters, and the data files that it has open, mapped or locked for writing | |
-| Once a search has found a writer that you didn't name, no attempt starts until it's seen to have exited | The search itself, and how often it's made |
+| Once a search has found a writer that you didn't name, no attempt starts until it's seen to have exited, and the look that sees this starts the quiet again from nothing | The search itself, and how often it's made |
 | Nothing is copied in a pause until a new look finds every known writer stopped, your conditions met, and no change since the moment was picked. A look that finds all of that is accepted | Timing the quiet, and choosing the gap |
 | A temporary file that's seen just before or after the copy stops it from being kept, even if you excluded that file | |
 | An attempt only succeeds if a look after the copy finds the processes still stopped and all still quiet, within `--max-pause` of the attempt's start | |
-
-Your conditions are only applied to DATA and the processes that you named. When another writer closes or unlocks a file and exits, the quiet doesn't start again, so a pause can follow at once (bug 1 in REVIEWS.md).
 
 ### What's copied
 

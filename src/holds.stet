@@ -114,13 +114,17 @@ fn live_thread_folder(pid: Int) -> Path? {
 
 pub fn DataFiles.held_by(self, pid: Int, edit sightings: Sightings) -> List<Hold> {
   // A thread that exits meanwhile leaves files in /proc that can't be read. It has no descriptors
-  // by then, so a second reading doesn't need those files.
-  @read_holds(pid, edit sightings) catch io.Error(_) { @read_holds(pid, edit sightings) }
+  // by then, so a second reading doesn't need those files. What the first one found still counts.
+  var holds = Set<Hold>()
+  @read_holds(pid, edit holds, edit sightings) catch io.Error(_) {
+    @read_holds(pid, edit holds, edit sightings)
+  }
+
+  holds.keys()
 }
 
-fn DataFiles.read_holds(self, pid: Int, edit sightings: Sightings) -> List<Hold> {
-  folder = live_thread_folder(pid) else return []
-  var holds = Set<Hold>()
+fn DataFiles.read_holds(self, pid: Int, edit holds: Set<Hold>, edit sightings: Sightings) {
+  folder = live_thread_folder(pid) else return
   for number in list_numbers("{folder}/fdinfo") {
     descriptor = read_proc("{folder}/fdinfo/{number}", procfs.parse_fdinfo) else continue
     id = @file_behind(descriptor, folder) else continue
@@ -137,16 +141,15 @@ fn DataFiles.read_holds(self, pid: Int, edit sightings: Sightings) -> List<Hold>
     if @as_listed(id) is some(listed) { sightings.mapped.add(listed) }
     if @name_of(id) is some(file) { holds.add(Hold { pid, file, way: :mapped }) }
   }
-
-  holds.keys()
 }
 
-// Searches every process that this user may inspect, which for root is normally all of them.
+// Searches every process that this user may inspect, which for root is normally all of them. One
+// that has exited since it was read is a writer too, as the quiet has to start again.
 pub fn DataFiles.find_writers(self, edit sightings: Sightings) -> List<ProcessId> {
   var writers = List<ProcessId>()
   for pid in list_numbers("/proc") {
     holds = @held_by(pid, edit sightings) catch io.Error { reason: :denied, .. } { continue }
-    if not holds.is_empty() and processes.find(pid) is some(writer) { writers.push(writer) }
+    if not holds.is_empty() { writers.push(processes.find(pid) else ProcessId.gone(pid)) }
   }
 
   writers

@@ -875,6 +875,7 @@ test "a writer that exits just as a search reads it restarts the quiet too" {
 }
 
 test "watch counts the quiet from a known writer's exit, however late that comes" {
+  sim.set_max_delay(0ms)
   start_tracker()
   Handling.write_lock.begin(fake_linux.spawn(stranger).pid, "data/jobs")
   left = each(1000, 500, 100)
@@ -886,7 +887,7 @@ test "watch counts the quiet from a known writer's exit, however late that comes
   [_, quiet_now, disturbance] = printed().lines() else panic("it printed {printed()}")
   expect exit_code == 0
     and quiet_now.words().get(3)?.to_int() is some(ms)
-    and left - 80 < ms < left + 40
+    and left - 40 <= ms <= left
   expect disturbance == "last disturbance: process 20, a writer that wasn't given, exited"
 }
 

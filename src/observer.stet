@@ -105,10 +105,17 @@ pub fn Observer.look_again(edit self) {
 
   start = Clock.monotonic()
   seen = @take_look() catch Objection(objection) { objection }
+
+  // A writer's save may go on in another process, such as the script that ran it.
+  alive = still_alive(@outsiders)
+  departed = @outsiders.first_where(outsider => not alive.has(outsider))
+  broken_by = seen else departed.map(writer => Objection.writer_exited(writer.pid))
+  @outsiders = alive
+
   now = Clock.monotonic()
   elapsed = now - (@looked_at else now)
   @looked_at = now
-  if seen is some(disturbance) {
+  if broken_by is some(disturbance) {
     @rhythm.saw_save(elapsed)
     @disturbance = disturbance
     if disturbance is :already_stopped(_) | :unreadable(_) { @looked_at = none }
@@ -141,7 +148,6 @@ fn Observer.search(edit self) {
   claim if succeeds { @remembers_since(old self) }
 
   start = Clock.monotonic()
-  @outsiders = still_alive(@outsiders)
 
   // If a save is in the way, the search stays due.
   found = @application.find_writers(@latest, edit @sightings) catch Objection(_) { return }

@@ -201,8 +201,7 @@ fn copy_verified(
     fail objection
   }
 
-  // A process that exited during the search isn't among `found`, but may have spoiled an early
-  // copy.
+  // A file that was mapped may have a spoiled early copy, even if it's no longer held.
   if sightings.mapped != known_mappings { fail Objection.holds_changed }
   if Clock.monotonic() >= deadline { fail Objection.out_of_time }
   stopped

@@ -59,6 +59,9 @@ fn stat(pid: Int) -> procfs.Stat? { read_proc("/proc/{pid}/stat", procfs.parse_s
 // Returns the process that has this pid now.
 pub fn find(pid: Int) -> ProcessId? { ProcessId { pid, start_time: (try stat(pid)).start_time } }
 
+// Stands for a process that went before its start time was read. No live one is equal to it.
+pub fn ProcessId.gone(pid: Int) -> ProcessId { ProcessId { pid, start_time: -1 } }
+
 // Returns the processes that the user named, oldest first, so that a parent precedes its children.
 pub fn identify(pids: [Int]) -> List<ProcessId> {
   claim if succeeds {

@@ -41,6 +41,7 @@ pub type Objection =
   | counters_changed
   | too_soon
   | outside_writer(Int)
+  | writer_exited(Int)
   | already_stopped(Int)
   | still_running(List<ProcessId>)
   | ran_during_copy
@@ -58,6 +59,7 @@ pub Objection is Shown {
       :counters_changed => "the write counters moved"
       :too_soon => "it hadn't been quiet for long enough"
       :outside_writer(pid) => "process {pid} is a writer, but wasn't given with --pid"
+      :writer_exited(pid) => "process {pid}, a writer that wasn't given, exited"
       :already_stopped(pid) => "something else has stopped process {pid}"
       :still_running(writers) =>
         "these writers weren't stopped: {writers.map(writer => writer.pid)}"
