@@ -1,0 +1,76 @@
+#!/usr/bin/env python3
+"""Tests that the real `script`, which stops itself when its child stops, isn't left stopped."""
+import os
+import signal
+import subprocess
+import sys
+import time
+
+from harness import (
+    PROGRAM, Child, case, children, expect_end, read, start, state, wait_until, write,
+)
+
+APP = """
+import time
+for number in range(1, 240):
+    with open("data/jobs", "w") as file:
+        file.write(str(number))
+    print("x" * 20_000, flush=True)
+    time.sleep(0.5)
+"""
+
+
+class Family:
+    """An application under `script`, in a folder of its own."""
+
+    def __init__(self, number, survey_size):
+        self.folder = str(number)
+        os.makedirs(f"{self.folder}/data")
+        with open(f"{self.folder}/data/survey", "wb") as file:
+            file.truncate(survey_size)
+        write(f"{self.folder}/app.py", APP)
+        line = f"exec script -qc 'exec {sys.executable} app.py' /dev/null > /dev/null"
+        self.script = start(["sh", "-c", line], cwd=self.folder, stdin=subprocess.DEVNULL)
+        wait_until(lambda: os.path.exists(f"{self.folder}/data/jobs"))
+        self.app = Child(next(children(self.script)))
+
+    def start_backup(self, options):
+        line = f"backup data backup --pid {self.app.pid} --pid {self.script.pid} --learn 100ms"
+        line += f" --quiet-for 50ms --wait 30s --copy-in-pause * {options}"
+        return start([PROGRAM, *line.split()], cwd=self.folder, stderr=subprocess.STDOUT)
+
+    def saves(self):
+        return int(read(f"{self.folder}/data/jobs") or 0)
+
+
+def run_twenty(survey_size, options, code, says, meanwhile=lambda family, tool: time.sleep(0.15)):
+    families, tools = [Family(number, survey_size) for number in range(20)], []
+    for family in families:
+        tools.append(family.start_backup(options))
+        meanwhile(family, tools[-1])
+    for tool in tools:
+        expect_end(tool, code, says)
+
+    time.sleep(3)
+    for family, saves in [(family, family.saves()) for family in families]:
+        assert "T" not in [state(family.script), state(family.app)], family.folder
+        wait_until(lambda: family.saves() > saves)
+
+
+@case
+def the_tool_is_killed_in_a_pause():
+    def kill_in_pause(family, tool):
+        wait_until(lambda: state(family.app) == "T")
+        tool.kill()
+
+    run_twenty(1_000_000_000, "--max-pause 1m", -signal.SIGKILL, "", kill_in_pause)
+
+
+@case
+def the_run_goes_to_its_end():
+    run_twenty(0, "", 0, "backed up")
+
+
+@case
+def every_attempt_is_abandoned():
+    run_twenty(1_000_000_000, "--max-pause 20ms --attempts 2", 3, "every attempt was abandoned")
