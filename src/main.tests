@@ -5,7 +5,7 @@ import file_details
 import io
 import sim
 import sockets { FakeSignals }
-import system { FakeDisk, FakeEnv, FakeLog, FakeStdout, FileTime }
+import system { FakeDisk, FakeEnv, FakeLog, FakeStdin, FakeStdout, FileTime }
 import tasks
 import unix { FakeProcess }
 import ./fake_linux { put }
@@ -1173,6 +1173,105 @@ test "no parent can see its child stopped, whatever their pids and however late 
   expect exit_code == if delay == 1h { 3 } else { 0 }
   expect signals().ends_with("cont {family[2]}, cont {family[1]}, cont {family[0]}")
   expect Exec.calls[0][3..] == family.map(pid => "{pid}:100")  // The watchdog keeps that order.
+}
+
+// Plays the kernel for 3 s, in which process `restless` stops itself at each of these times after
+// it was first resumed. Returns the processes that are left stopped.
+fn obey_with_relapses(restless: Int, times: [Duration]) -> List<Int> {
+  start = Clock.monotonic()
+  var is_stopped = Map<Int, Bool>(), handled = 0, relapses = 0, resumed: MonotonicTime? = none
+  while clock.since(start) < 3s {
+    while Process.sent_signals.get(handled) is some(sent) {
+      handled += 1
+      is_stopped[sent.pid] = sent.what == :stop
+      if (sent.pid, sent.what) == (restless, :cont) { resumed = resumed else Clock.monotonic() }
+    }
+
+    if resumed is some(at) and times.get(relapses) is some(time) and clock.since(at) >= time {
+      relapses += 1
+      is_stopped[restless] = true
+    }
+
+    for pid, stopped in is_stopped {
+      status = fake_linux.status(pid, pid, if stopped { "T" } else { "S" }, 0)
+      Fs.write_file("/proc/{pid}/task/{pid}/status", status)
+    }
+
+    wait(2ms)
+  }
+
+  expect relapses == times.size
+  is_stopped.keys().filter(pid => is_stopped[pid])
+}
+
+// Gives the tracker the parent 5 and the grandparent 4, and returns a command that names all three.
+fn start_family() -> Text {
+  start_tracker()
+  command = "{hasty_command} {start_helper(5)} {start_helper(4)}"
+  fake_linux.place(5, parent: 4, group: 5, session: 5)
+  fake_linux.place(tracker, parent: 5, group: 10, session: 10)
+  command
+}
+
+type Ending = kept | abandoned | full_disk | interrupted | one_not_resumed
+
+test "however an attempt ends, no given parent that stops again within a second stays stopped" {
+  set_time_limit(120s)
+  var command = start_family()
+  ending = each(Ending.all)
+  match ending {
+    :kept => {}
+    :abandoned => command += " --max-pause 100ms"
+    :full_disk => Disk.copy_range.answer_next(:failed(:full))
+    :interrupted => Signals.after(400ms, :term)
+    :one_not_resumed => {}
+  }
+
+  if ending is :abandoned | :interrupted { make_survey("data/survey") }
+  (restless, times) = (each(4, 5), each<List<Duration>>([0ms], [990ms], [5ms, 300ms, 600ms]))
+  (exit_code, stopped) = tasks.all(
+    () => run_tool(command),
+    () => {
+      if ending == :one_not_resumed {
+        // The eldest is stopped, but the next two signals are refused.
+        while not is_told_to_stop() { wait(1ms) }
+        for _ in 0..2 { ProcessControl.signal_exact.answer_next(:failed(:denied)) }
+      }
+
+      obey_with_relapses(restless, times)
+    },
+  )
+
+  expect stopped == [] and signals().starts_with("stop 4") and (exit_code == 0) == (ending == :kept)
+}
+
+test "the watchdog leaves no such parent stopped either, whether the tool dies or stalls"
+    with Stdin = FakeStdin { input: [] } {
+  command = start_family()
+  expect run_beside("{command} --max-pause 500ms", () => obey_as_family([4, 5, 10], 4, 0s)) == 0
+  Process.sent_signals.clear()
+
+  Stdin.after(10ms, "stopped\n")
+  if each(false, true) { Stdin.after(1h, "\n") }
+  (restless, times) = (each(4, 5), each<List<Duration>>([0ms], [990ms], [5ms, 300ms, 600ms]))
+  arguments = Exec.calls[0][1..].join(" ")
+  expect tasks.all(() => run_tool(arguments), () => obey_with_relapses(restless, times)) == (0, [])
+}
+
+test "a process that's no parent, or stops after that second, is left stopped" {
+  command = start_family()
+  (restless, time) = each((tracker, 100ms), (5, 1200ms))
+  expect tasks.all(() => run_tool(command), () => obey_with_relapses(restless, [time]))
+    == (0, [restless])
+}
+
+test "a run with no given parent doesn't wait for one" {
+  sim.set_max_delay(0ms)
+  start_tracker()
+  fake_linux.place(tracker, parent: fake_linux.spawn(5).pid, group: 10, session: 10)
+  start = Clock.monotonic()
+  expect run_beside("{hasty_command} {start_helper(30)}", obey_pauses) == 0
+  expect clock.since(start) < 100ms
 }
 
 test "watch refuses no job" {
