@@ -4,13 +4,13 @@
 - **What if `--skip-unreadable` skips every file?** The run is meant to exit with 0 however many are skipped, but rule 8 outranks that. So if the backup has files, it's spared and the run exits with 1, unless `--allow-empty` is given too. That's only found out in the pause, so it costs one.
 
 ## Rules that must always hold
-1. My application is never left paused, even if the backup fails or is killed.
+1. A process that I named is never left stopped by a pause, even if the backup fails or is killed.
 2. A pause that uses up its allowance ends there, and its copy is thrown away.
 3. A copy is kept only if every known writer was stopped from before it began until after it ended.
 4. A copy is kept only if my conditions for quiet held after the stop, and nothing had changed since the moment was picked. None is kept within `--quiet-for` of a known writer's exit.
 5. A failed attempt never costs me the backup that I had.
 6. My data is never changed, and no process is stopped unless I named it.
-7. A launcher that I named outlives the pause, and one that I didn't name is only put at risk if I allowed it.
+7. A launcher that I named outlives the pause, unless it takes any SIGCHLD for its child's end, since it still gets one. One that I didn't name is only put at risk if I allowed it.
 8. A copy with no files never replaces a backup that has some, unless I allowed it.
 9. Excluding a temporary file or a lock file never lets a copy be kept in mid-save.
 10. A kept backup is DATA as it stood in the pause, less what was excluded or skipped. No early copy is kept of a file that has changed since, or that README.md's rule doesn't let stay.
@@ -37,6 +37,7 @@
 - A pause that's the first to see a file mapped is abandoned, even if that process has exited.
 - A lock on an excluded folder doesn't count.
 - The processes have half of the allowance to stop in. One whose parent was given is only stopped once that parent has stopped, and is resumed first. Putting early copies in place, metadata and syncs come after the resume, and don't count against it.
+- The second in which a given parent is watched isn't lengthened when it's resumed again. It doesn't count against the allowance, but does against `--wait`, and an interrupted run still waits for it. A stop in it is undone whoever sent it.
 - A process that something else has stopped, or that a debugger holds, is waited for and not resumed. A stop that comes during an attempt is undone with ours.
 - A pattern with an empty, `.` or `..` part could never match, and is refused. The empty pattern stands for DATA itself, as in `--allow-lock ''`.
 - `--allow-open` and `--allow-lock` know a file with several names by one of the deepest, which is the one that `watch` shows. A name that's excluded is only used if they all are.

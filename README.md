@@ -60,11 +60,14 @@ With `--skip-unreadable`, a regular file that this user is denied permission to 
 
 ## Launchers
 
-Whatever started the application may act on a pause. A script with job control ends, and takes the application with it, and `su` stops itself for good. So a given process's parent counts as its *launcher* if it's in the same session but another process group, or is named `su`, `runuser` or `sudo`. Unless you give the launcher by `--pid` too, `backup` exits with 1 and pauses nothing. One that you give is stopped before its child and resumed after it, so it never sees the pause. It may have a launcher of its own. A foreground job needs only `--allow-foreground`.
+Whatever started the application may act on a pause. A script with job control ends, and takes the application with it, and `su` stops itself for good. So a given process's parent counts as its *launcher* if it's in the same session but another process group, or is named `su`, `runuser` or `sudo`. Unless you give the launcher by `--pid` too, `backup` exits with 1 and pauses nothing. One that you give is stopped before its child and resumed after it. It may have a launcher of its own. A foreground job needs only `--allow-foreground`.
 
-The rule is simple, and has its limits:
+A parent still gets a SIGCHLD for the pause once it runs again, and `script` then stops itself. So however an attempt ends, a given parent of a given process that stops again within a second of the resume is resumed again. That adds a second to each attempt, though not to its pause, and nothing to a run with no such parent.
+
+The rules are simple, and have their limits:
+- A launcher that takes any SIGCHLD for its child's end quits even if you gave it, and may take the application with it.
 - It refuses parents that would come to no harm, such as your shell at a prompt. Use `--allow-launcher` for those. A launcher that's process 1, as in a container, can't be stopped, so there it's the only choice.
-- It misses a parent with any other name that acts on its child's stop from the same process group, or from another session. Give such a parent by `--pid`.
+- It misses a parent with any other name that acts on its child's stop from the same process group, or from another session. Give such a parent by `--pid`, as you should `script`, which would stay stopped, and the tmux server, which would resume the application in mid-pause.
 - It can't see a parent that /proc hides, as one outside the tool's container is.
 - A launcher that you gave can still see its child stopped if something resumes it in mid-pause, so don't overlap two backups of one application. The watchdog could do that too, if the tool stalled for half of the allowance in the instant before it signals the child.
 
@@ -109,6 +112,7 @@ Below, a *look* is one reading of DATA and of the processes that you named by `-
 |-|-|
 | Only processes that you named are stopped, only by `backup`, and only once a watchdog has started. The only signals that they get are to stop and to resume | Starting the watchdog |
 | Whether an attempt succeeds or fails, each process is sent the signal to resume. A watchdog that has said it's ready also sends that before it ends | Telling the watchdog which processes to resume, when it acts, and that it outlives the tool |
+| Both of them then go on to watch the given parents that were found | Noticing that one has stopped again within the second, and resuming it |
 | Without `--allow-foreground`, each pause follows a new check that none of the processes is a foreground job. With it, none is refused for that | Recognizing a foreground job |
 | Without `--allow-launcher`, each process must have no launcher, or one that you named, or be a foreground job that you allowed. That's checked before TO is touched, and again before each pause. With the option, none is refused for its launcher | Recognizing a launcher |
 | If you named a parent and its child, the child is only stopped once the parent is seen to have stopped | Finding the parents, and resuming each after its child |

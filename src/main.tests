@@ -1172,7 +1172,8 @@ test "no parent can see its child stopped, whatever their pids and however late 
   exit_code = run_beside(command, () => obey_as_family(family, slow, delay))
   expect exit_code == if delay == 1h { 3 } else { 0 }
   expect signals().ends_with("cont {family[2]}, cont {family[1]}, cont {family[0]}")
-  expect Exec.calls[0][3..] == family.map(pid => "{pid}:100")  // The watchdog keeps that order.
+  ids = family.map(pid => "{pid}:100")
+  expect Exec.calls[0][3..] == ids + ["parents"] + ids[..2]  // The watchdog keeps that order.
 }
 
 // Plays the kernel for 3 s, in which process `restless` stops itself at each of these times after
@@ -1217,25 +1218,22 @@ type Ending = kept | abandoned | full_disk | interrupted | one_not_resumed
 
 test "however an attempt ends, no given parent that stops again within a second stays stopped" {
   set_time_limit(120s)
-  var command = start_family()
   ending = each(Ending.all)
-  match ending {
-    :kept => {}
-    :abandoned => command += " --max-pause 100ms"
-    :full_disk => Disk.copy_range.answer_next(:failed(:full))
-    :interrupted => Signals.after(400ms, :term)
-    :one_not_resumed => {}
-  }
-
+  command = "{start_family()} --max-pause {if ending == :abandoned { 100ms } else { 2s }}"
   if ending is :abandoned | :interrupted { make_survey("data/survey") }
+  if ending == :interrupted { Signals.after(800ms, :term) }
   (restless, times) = (each(4, 5), each<List<Duration>>([0ms], [990ms], [5ms, 300ms, 600ms]))
   (exit_code, stopped) = tasks.all(
     () => run_tool(command),
     () => {
-      if ending == :one_not_resumed {
+      while not is_told_to_stop() { wait(1ms) }
+      match ending {
+        :kept | :abandoned | :interrupted => {}
+        :full_disk => Disk.copy_range.answer_next(:failed(:full))
         // The eldest is stopped, but the next two signals are refused.
-        while not is_told_to_stop() { wait(1ms) }
-        for _ in 0..2 { ProcessControl.signal_exact.answer_next(:failed(:denied)) }
+        :one_not_resumed => for _ in 0..2 {
+          ProcessControl.signal_exact.answer_next(:failed(:denied))
+        }
       }
 
       obey_with_relapses(restless, times)

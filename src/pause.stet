@@ -6,7 +6,7 @@ import unix
 import ./application { Application }
 import ./copying
 import ./holds { Sightings }
-import ./processes
+import ./processes { ProcessId }
 import ./quiet { Conditions, Evidence, Lull, Objection, all_stand_still, is_still_quiet }
 import ./remainder { Remainder }
 import ./watchdog { Watchdog }
@@ -26,11 +26,11 @@ pub fn attempt(
   // Only the given processes are stopped, and never without a watchdog.
   claim never uses ProcessControl except [processes.stop, processes.resume]
   claim before ProcessControl.signal_exact(pid, start_time, _) {
-    app.given.has(processes.ProcessId { pid, start_time })
+    app.given.has(ProcessId { pid, start_time })
   }
 
   claim before processes.stop(_, _, _) {
-    Watchdog.start(app.given, allowance) returned _ and Watchdog.dismiss never called
+    Watchdog.start(app.given, _, allowance) returned _ and Watchdog.dismiss never called
   }
 
   // So that `stop` can wait for each parent, it's given the parents that were just read.
@@ -41,8 +41,12 @@ pub fn attempt(
   }
 
   // However the attempt ends, they're resumed.
-  claim after processes.stop(_, _, _) returned _ { processes.resume(app.given) called }
-  claim after processes.stop(_, _, _) failed _ { processes.resume(app.given) called }
+  claim after processes.stop(_, _, _) returned _ { processes.resume_fully(app.given, _) called }
+  claim after processes.stop(_, _, _) failed _ { processes.resume_fully(app.given, _) called }
+
+  // Each of those parents is then watched in case it stops again, here and by the watchdog.
+  claim before Watchdog.start(_, told, _) { are_all_parents(told, app.given) }
+  claim before processes.resume_fully(_, told) { are_all_parents(told, app.given) }
 
   // The watchdog may leave once it hears that the stops were sent, so none comes after that.
   claim before processes.stop(_, _, _) { Watchdog.note_stops_sent never called }
@@ -89,10 +93,11 @@ pub fn attempt(
   }
 
   parents = processes.parents_among(app.given)
+  watched = app.given.filter(process => parents.values().has(process))
 
   // The watchdog's clock starts later than this one, so it doesn't cut short a copy that's in time.
   deadline = Clock.monotonic() + allowance
-  guard = Watchdog.start(app.given, allowance)
+  guard = Watchdog.start(app.given, watched, allowance)
   start = Clock.monotonic()
   stop_by = start + allowance / 2
   tasks.limit_waits(deadline - start, () => {
@@ -102,7 +107,7 @@ pub fn attempt(
     _ = copy_verified(app, conditions, lull, draft, edit left, deadline, edit sightings)
   }) catch e {
     is_late = Clock.monotonic() >= deadline
-    release(app, guard)
+    release(app, watched, guard)
 
     // At the deadline, whatever was under way fails in a way of its own, which says nothing. But
     // the caller has to hear of a new writer, to remember it.
@@ -113,13 +118,22 @@ pub fn attempt(
   }
 
   paused_for = clock.since(start)
-  release(app, guard)
+  release(app, watched, guard)
   paused_for
 }
 
-fn release(app: Application, take guard: Watchdog) {
-  processes.resume(app.given)
+spec fn are_all_parents(watched: [ProcessId], given: [ProcessId]) -> Bool {
+  any processes.parents_among(asked) returned found {
+    asked == given
+      and every process in given { watched.has(process) == found.values().has(process) }
+  }
+}
+
+// This process and the watchdog both do all of it, side by side, since either may be killed.
+fn release(app: Application, parents: [ProcessId], take guard: Watchdog) {
   guard.dismiss()
+  processes.resume_fully(app.given, parents)
+  guard.wait_for_end()
 }
 
 // A thread that's in a system call, such as a sync, only stops when that's over. It also shows as

@@ -5,6 +5,9 @@ import tasks
 import unix
 import ./procfs { Thread, WriteCounters }
 
+// How long a parent is watched after the resume, in case it stops again.
+const relapse_time = 1s
+
 // Linux reuses a pid, but never along with the same start time.
 pub data ProcessId { pid: Int, start_time: Int }
 
@@ -204,7 +207,7 @@ fn ProcessId.stops_before(self, limit: MonotonicTime) -> Bool {
 }
 
 // Asks the processes to stop, which they do a little later. Parents go first here and last in
-// `resume`, so that none is running to see its child stopped. If one hasn't stopped by `limit`,
+// `resume`, so that none is running while its child is stopped. If one hasn't stopped by `limit`,
 // its child and the rest are left running.
 pub fn stop(given: [ProcessId], parents: Parents, limit: MonotonicTime) {
   claim before ProcessControl.signal_exact(pid, start_time, _) {
@@ -229,7 +232,9 @@ pub fn resume(given: [ProcessId]) {
     ProcessControl.signal_exact(process.pid, process.start_time, :cont) called
   }
 
-  claim before ProcessControl.signal_exact(_, _, signal) { signal is :cont }
+  claim before ProcessControl.signal_exact(pid, start_time, signal) {
+    signal is :cont and given.has(ProcessId { pid, start_time })
+  }
 
   var failure: Error? = none
   for process in reverse given {
@@ -240,4 +245,41 @@ pub fn resume(given: [ProcessId]) {
   }
 
   if failure is some(error) { fail error }
+}
+
+// Resumes the processes, and then each of `parents` that stops again within a second. Once it runs,
+// a parent still hears that its child had stopped, and one such as `script` then stops itself.
+pub fn resume_fully(given: [ProcessId], parents: [ProcessId]) {
+  claim resume(given) called
+  claim keep_running(parents) called
+
+  resume(given) catch e {
+    keep_running(parents)
+    fail e
+  }
+
+  keep_running(parents)
+}
+
+fn keep_running(parents: [ProcessId]) {
+  claim before ProcessControl.signal_exact(pid, start_time, signal) {
+    signal is :cont and parents.has(ProcessId { pid, start_time })
+  }
+
+  if parents.is_empty() { return }
+  end = Clock.monotonic() + relapse_time
+  tasks.uncanceled(forever, () => {
+    var is_over = false
+    while not is_over {
+      _ = tasks.sleep(10ms)
+      is_over = Clock.monotonic() >= end
+      resume(parents.filter(parent => parent.may_be_stopped()))
+    }
+  })
+}
+
+// If that can't be read, a needless resume does less harm than a missed one.
+fn ProcessId.may_be_stopped(self) -> Bool {
+  threads = @threads() catch _ { return true }
+  threads.any(thread => thread.state is :stopped)
 }

@@ -14,6 +14,9 @@ import ./processes { ProcessId }
 
 pub const command = "watchdog"
 
+// On its command line, this follows the given processes, and precedes those that are parents.
+const parents_label = "parents"
+
 pub data NotStarted { reason: LogLine }
 
 pub NotStarted is Shown {
@@ -24,8 +27,9 @@ pub NotStarted is Shown {
 
 pub unique type Watchdog { child: exec.ChildId, input: net.ConnId }
 
-pub fn Watchdog.start(given: [ProcessId], allowance: Duration) -> Watchdog {
-  ids = given.map(process => "{process.pid}:{process.start_time}")
+pub fn Watchdog.start(given: [ProcessId], parents: [ProcessId], allowance: Duration) -> Watchdog {
+  var ids = format_ids(given)
+  if not parents.is_empty() { ids += [parents_label] + format_ids(parents) }
 
   // In a session of its own, it doesn't get the signals that are sent to this job.
   options = exec.Start {
@@ -52,6 +56,7 @@ pub fn Watchdog.start(given: [ProcessId], allowance: Duration) -> Watchdog {
   watchdog = Watchdog { child, input }
   if not is_ready {
     watchdog.dismiss()
+    watchdog.wait_for_end()
     fail NotStarted { reason: "it didn't answer" }
   }
 
@@ -60,8 +65,11 @@ pub fn Watchdog.start(given: [ProcessId], allowance: Duration) -> Watchdog {
 
 pub fn Watchdog.note_stops_sent(self) { @input.add("stopped\n") }
 
-pub fn Watchdog.dismiss(take self) {
-  Net.close(@input)
+// Tells it to resume the application now, and then to leave.
+pub fn Watchdog.dismiss(self) { Net.close(@input) }
+
+// One that lingers is killed, so that it can't resume anything in the next pause.
+pub fn Watchdog.wait_for_end(take self) {
   child = @child.into_owner()
   _ = tasks.uncanceled(1s, () => exec.wait_for_end(child))
 }
@@ -70,12 +78,20 @@ pub fn Watchdog.dismiss(take self) {
 pub fn run(arguments: [Text]) -> Bool {
   [micros, _, ..] = arguments else return false
   allowance = Duration.checked_from_micros(micros.to_int() else return false) else return false
-  given = arguments[1..].filter_map(id => parse_id(id))
-  if given.size != arguments.size - 1 { return false }
+  label_at = arguments.find(parents_label) else arguments.size
+  given = parse_ids(arguments[1..label_at]) else return false
+  parents = parse_ids(arguments[min(label_at + 1, arguments.size)..]) else return false
 
   // A service manager signals both processes at once, and this one has to outlast the other.
-  sockets.ignore_signals([:term, :int, :hup, :quit], () => guard(given, allowance))
+  sockets.ignore_signals([:term, :int, :hup, :quit], () => guard(given, parents, allowance))
   true
+}
+
+fn format_ids(ids: [ProcessId]) -> List<Text> { ids.map(id => "{id.pid}:{id.start_time}") }
+
+fn parse_ids(texts: [Text]) -> List<ProcessId>? {
+  ids = texts.filter_map(text => parse_id(text))
+  if ids.size == texts.size { ids } else { none }
 }
 
 fn parse_id(text: Str) -> ProcessId? {
@@ -84,10 +100,10 @@ fn parse_id(text: Str) -> ProcessId? {
   if id.pid > 1 { id } else { none }
 }
 
-fn guard(given: [ProcessId], allowance: Duration) {
+fn guard(given: [ProcessId], parents: [ProcessId], allowance: Duration) {
   // Once it has said that it's ready, it never leaves without resuming them, whatever it reads.
-  claim after io.write_stdout(_) returned _ { processes.resume(given) called }
-  claim after Stdin.read(_) returned _ { processes.resume(given) called }
+  claim after io.write_stdout(_) returned _ { processes.resume_fully(given, parents) called }
+  claim after Stdin.read(_) returned _ { processes.resume_fully(given, parents) called }
 
   var next_resume = Clock.monotonic() + allowance, were_stops_sent = false
   io.write_stdout("ready\n")
@@ -98,12 +114,12 @@ fn guard(given: [ProcessId], allowance: Duration) {
         if were_stops_sent { break }
 
         // A parent that was held up may yet send its stops, and then be held up again.
-        processes.resume(given)
+        processes.resume(given) catch _ { break }
         next_resume = Clock.monotonic() + min(allowance, 100ms)
       }
       :closed | :canceled | :failed(_) | :malformed => break
     }
   }
 
-  processes.resume(given)
+  processes.resume_fully(given, parents)
 }

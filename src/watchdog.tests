@@ -46,9 +46,11 @@ test "under a short allowance, it resumes once in each" with Stdin = FakeStdin {
 test "a watchdog only counts as started once it has answered"
     with Exec, Scripts = FakeExec.new(), Net = FakeStreams.new() {
   Exec.register("/proc/self/exe", Script { code: 1 })
-  expect Watchdog.start(given, 2s) fails NotStarted { .. }
+  expect Watchdog.start(given, [], 2s) fails NotStarted { .. }
 
   Exec.register("/proc/self/exe", Script { steps: [:stdout("ready\n"), :read_to_end] })
-  Watchdog.start(given, 2s).dismiss()
+  watchdog = Watchdog.start(given, [], 2s)
+  watchdog.dismiss()
+  watchdog.wait_for_end()
   expect Exec.calls[1] == ["/proc/self/exe", command, "2000000", "10:7"]
 }

@@ -4,6 +4,7 @@ import os
 import signal
 import sys
 import time
+from concurrent.futures import ThreadPoolExecutor
 
 from harness import back_up, case, expect_end, launch, start_backup, state, wait_until, write
 
@@ -32,6 +33,12 @@ def launchers():
         yield launch("bash", "-c", script)
     for name in ["su", "runuser", "sudo"]:
         yield launch(sys.executable, "-c", IMITATION, name)
+
+
+def side_by_side(test, families):
+    """A run that's given a parent watches it for a second, so these don't wait for each other."""
+    with ThreadPoolExecutor(len(families)) as pool:
+        list(pool.map(lambda family: test(*family), families))
 
 
 def expect_running(*family):
@@ -68,23 +75,30 @@ def a_launcher_that_is_allowed_gets_no_signal():
 
 @case
 def a_launcher_that_was_given_carries_on_in_either_order():
-    for launcher, app in launchers():
-        for first, second in [(launcher, app), (app, launcher)] * 20:
-            back_up(first, f"--pid {second.pid} --learn 1ms --quiet-for 1ms")
+    def try_orders(launcher, app):
+        for first, second in [(launcher, app), (app, launcher)] * 5:
+            options = f"--pid {second.pid} --learn 1ms --quiet-for 1ms"
+            expect_end(start_backup(first, options, f"backup{app.pid}"))
             expect_running(launcher, app)
+
+    side_by_side(try_orders, [family for _ in range(4) for family in launchers()])
 
 
 @case
 def a_launcher_that_was_given_outlives_a_pause_that_is_cut_short():
     for number in range(5000):
         write(f"data/hull{number}", "x" * 4096)
-    for launcher, app in launchers():
+
+    def cut_short(launcher, app):
         options = f"--pid {launcher.pid} --learn 1ms --quiet-for 1ms --copy-in-pause *"
-        expect_end(start_backup(app, f"{options} --max-pause 20ms --attempts 3"), 3, "abandoned")
+        to = f"backup{app.pid}"
+        expect_end(start_backup(app, f"{options} --max-pause 20ms --attempts 3", to), 3, "abandoned")
         expect_running(launcher, app)
         for how in [signal.SIGTERM, signal.SIGKILL]:
-            tool = start_backup(app, f"{options} --max-pause 1m")
+            tool = start_backup(app, f"{options} --max-pause 1m", to)
             wait_until(lambda: state(app) == "T")
             tool.send_signal(how)
             expect_end(tool, -how, "")
             expect_running(launcher, app)
+
+    side_by_side(cut_short, list(launchers()))
