@@ -203,6 +203,26 @@ test "naming a file as DATA doesn't spoil TO for the right command" {
   expect run_beside(backup_command, obey_pauses) == 0
 }
 
+test "a copy that the user keeps as TO/previous is left alone, whether or not a backup is made" {
+  start_with_backup()
+  (is_moved, is_quiet) = (each(false, true), each(true, false))
+  if is_moved {
+    io.rename("backup/current", "backup/previous")
+  } else {
+    for name in ["jobs", "index"] { Fs.write_file("backup/previous/{name}", "0") }
+  }
+
+  kept = describe("backup/previous")
+  if not is_quiet { put("data/save.tmp", "") }
+  expect run_beside("{backup_command} --wait 1s", obey_pauses) == if is_quiet { 0 } else { 3 }
+  expect io.exists("backup/previous") and describe("backup/previous") == kept
+  if is_moved and not is_quiet {
+    expect not io.exists("backup/current")
+  } else {
+    expect backed_up() == if is_quiet { "1 1" } else { "0 0" }
+  }
+}
+
 test "folders that overlap are refused" {
   start_tracker()
   file_details.make_symlink("data", "alias")
