@@ -15,6 +15,12 @@ const set_aside = "previous"
 // This file has the data folder's path. It shows that the names above are this tool's to replace.
 const marker = "backup-of"
 
+// All else in the folder is the user's. This spells out README.md's list again, so that taking
+// another name above breaks the proof.
+spec fn is_reserved(name: Str) -> Bool {
+  name is "current" | "current.being-replaced" | "unfinished" | "copied-ahead" | "backup-of"
+}
+
 pub type Error = not_empty | other_data(Text) | in_use
 
 pub Error is Shown {
@@ -41,7 +47,7 @@ pub fn Destination.open(path: Path, data_path: Str) -> Destination {
     Destination.tidy,
   ]
   claim before io.Folder.save(_, name, _, _, _) {
-    name == marker and io.Folder.exists(_, marker) returned false
+    name == marker and is_reserved(name) and io.Folder.exists(_, marker) returned false
   }
 
   folder = io.Folder.open_or_create(path)
@@ -69,6 +75,8 @@ pub fn Destination.tidy(self) {
     (name == draft or name == set_aside or name == early) and io.Folder.sync returned _
   }
 
+  claim before io.Folder.remove_tree(_, name, _) { is_reserved(name) }
+
   @remove_draft()
   @folder.remove_tree(early)
 }
@@ -89,6 +97,8 @@ fn Destination.remove_draft(self) {
   claim before io.Folder.rename(_, name, _, _) {
     name == set_aside and io.Folder.exists(_, current) returned false
   }
+
+  claim before io.Folder.rename(_, from, to, _) { is_reserved(from) and is_reserved(to) }
 
   if not @folder.exists(current) and @folder.exists(set_aside) {
     @folder.rename(set_aside, current)
@@ -116,7 +126,7 @@ pub fn Destination.new_draft(self) -> io.Folder {
     Destination.remove_draft,
   ]
   claim before io.Folder.make_folders(_, name, _, _) {
-    name == draft and Destination.remove_draft returned _
+    name == draft and is_reserved(name) and Destination.remove_draft returned _
   }
 
   claim if succeeds {
@@ -132,7 +142,7 @@ pub fn Destination.new_draft(self) -> io.Folder {
 pub fn Destination.early_folder(self) -> io.Folder {
   // It's never the backup.
   claim never uses files except [files.read, io.Folder.make_folders, io.Folder.subfolder]
-  claim before io.Folder.make_folders(_, name, _, _) { name == early }
+  claim before io.Folder.make_folders(_, name, _, _) { name == early and is_reserved(name) }
   claim if succeeds {
     any io.Folder.subfolder(_, name) returned opened { name == early and identical(opened, result) }
   }
@@ -147,6 +157,8 @@ pub fn Destination.keep_draft(self) {
   claim never uses files except [files.read, io.Folder.sync_tree, io.Folder.swap, io.Folder.rename]
   claim before io.Folder.swap(_, _, _, _) { io.Folder.sync_tree(_, draft) returned _ }
   claim before io.Folder.rename(_, _, _, _) { io.Folder.sync_tree(_, draft) returned _ }
+  claim before io.Folder.swap(_, from, to, _) { is_reserved(from) and is_reserved(to) }
+  claim before io.Folder.rename(_, from, to, _) { is_reserved(from) and is_reserved(to) }
 
   @folder.sync_tree(draft)
   if @folder.exists(current) {

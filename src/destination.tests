@@ -1,4 +1,5 @@
 import system { FakeDisk }
+import ./trees { describe }
 
 with Fs, Disk, FileInfo, FileControl = FakeDisk.new()
 
@@ -79,4 +80,34 @@ test "a swap that a killed run never synced is made durable before the old backu
   _ = Destination.open("backup", "/data") catch _ {}
   Disk.restart(each(0..20))
   expect versions() is "11" | "22"
+}
+
+const users_names: List<Text> = [
+  "previous", "monday", "old", "current.old", "current~", ".current", "unfinished.1", "tmp",
+]
+
+test "what the user keeps beside the backup is never touched, wherever a run is cut short" {
+  Fs.supports_swaps = each(true, false)
+  back_up("1")
+  for name in users_names {
+    io.make_folders("backup/{name}")
+    io.save("backup/{name}/jobs", name)
+  }
+
+  is_moved = each(false, true)
+  if is_moved { io.rename("backup/current", "backup/previous/current") }
+  kept = users_names.map(name => describe("backup/{name}"))
+
+  (changes, is_power_cut) = (each(0..=40), each(true, false))
+  if is_power_cut { Disk.power_loss_after = changes } else { Fs.failing_changes = [changes] }
+  back_up("2") catch _ { expect changes < 40 }
+  Fs.failing_changes = []
+  if is_power_cut { Disk.restart(each(0..3)) }
+
+  _ = Destination.open("backup", "/data")
+  expect users_names.all(name => io.exists("backup/{name}"))
+  expect users_names.map(name => describe("backup/{name}")) == kept
+  if io.exists("backup/current") or not is_moved {
+    expect versions() == "22" or (versions() == "11" and not is_moved)
+  }
 }
