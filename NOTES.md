@@ -16,6 +16,7 @@
 10. A kept backup is DATA as it stood in the pause, less what was excluded or skipped. No early copy is kept of a file that has changed since, or that README.md's rule doesn't let stay.
 11. Copying ahead never pauses my application, changes my data or touches the backup that I have.
 12. A file is only skipped if I asked for that and I may not read it, and I'm told of each one.
+13. What I keep in TO is never touched, outside the names that README.md reserves.
 
 ## Other rules
 - A known writer is each process given by `--pid`, and any other that this run has seen holding a data file for writing, or a write lock that counts on an excluded one, until it exits. Only the given ones are ever stopped, so any other holds the backup up.
@@ -49,7 +50,7 @@
 - A process that this user may not inspect isn't known as a writer. Its changes to the data still break the quiet.
 - TO has to be new, empty, or made by this tool for the same DATA, whose path is in TO/backup-of. It's made private to its owner at first use, and nothing else may change it during a run. Neither folder may be inside the other, and a second run on the same TO is refused.
 - TO needs room for two copies, on a disk that keeps Unix modes. Early copies wait in TO/copied-ahead, and the next run removes any that a killed one left. A run that's interrupted removes its own before it ends, which took 3 s for 5 GB.
-- On a disk that can't swap two names, a crash may leave the backup as TO/previous, until the next run puts it back.
+- On a disk that can't swap two names, a crash may leave the backup as TO/current.being-replaced, until the next run puts it back. One that an older version left as TO/previous is the user's to move back.
 - If the disk fails just as a verified copy is put in place, the run fails, and either that copy or the old one is the backup.
 - A copy keeps modes, modification times, symbolic and hard links, and each owner and group that this user may set. Unless it keeps both, it drops set-id bits. Its folders are always open to their owner.
 - A link is followed after the resume, by what the copy says, through the disk as it is then. It gets no line if it leads nowhere, loops or can't be followed, or leads to a device, a pipe, a socket or an excluded part of DATA.

@@ -33,6 +33,18 @@ A symbolic link is copied as a link. After a backup is kept, a line on standard 
 | `--allow-launcher` | | Pause even a process whose launcher wasn't given, such as a job started with `&` at a prompt |
 | `--allow-empty` | | Let a copy with no regular files replace a backup that has some. Otherwise `backup` exits with 1, since a disk may not be mounted. If DATA has no such file, it pauses nothing |
 
+## The names in TO
+
+These are the tool's own, and a run may replace or remove whatever has one of them. Once TO has been set up by a first run, any other name in it is yours, such as TO/previous or TO/monday, and no run changes, moves or removes it.
+
+| Name | What it is |
+|-|-|
+| `current` | The backup |
+| `current.being-replaced` | The old backup, for a moment, on a disk that can't swap two names. After a crash, the next run puts it back if there's no `current` |
+| `unfinished` | The copy that's being made |
+| `copied-ahead` | Early copies |
+| `backup-of` | The path of DATA. The first run writes it as `.backup-of.*.saving~` |
+
 ## Copying ahead
 
 After learning, `backup` copies DATA into TO while the application runs, which needs no quiet and sends no signal. A file's early copy is used if all of these hold. Otherwise the file is copied in the pause.
@@ -147,6 +159,7 @@ Below, a *look* is one reading of DATA and of the processes that you named by `-
 | No pause starts unless DATA led to the folder that TO is for, when the moment was picked | Finding where DATA leads, checking TO/backup-of, and refusing folders that overlap |
 | Without `--allow-empty`, a backup that has files is spared: no pause starts if DATA has no regular file to copy, and no copy is kept whose every file was skipped. With the option, no run is refused for that | Finding whether the backup has files |
 | Opening TO, and starting or clearing away unfinished and early copies, never removes or moves TO/current | That the backup survives a kill, a failing disk or a power cut |
+| In TO itself, only the tool's own names are written, moved or removed | That copying stays inside the folders that have those names |
 
 ### The commands
 

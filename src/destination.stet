@@ -10,7 +10,7 @@ const draft = "unfinished"
 const early = "copied-ahead"
 
 // On a disk that can't swap two names, such as NFS, the old backup has this name for a moment.
-const set_aside = "previous"
+const set_aside = "current.being-replaced"
 
 // This file has the data folder's path. It shows that the names above are this tool's to replace.
 const marker = "backup-of"
@@ -68,7 +68,7 @@ pub fn Destination.open(path: Path, data_path: Str) -> Destination {
   destination
 }
 
-// Removes all but the latest whole backup.
+// Removes all of this tool's copies but the latest whole backup.
 pub fn Destination.tidy(self) {
   claim never uses files except [Destination.remove_draft, io.Folder.remove_tree]
   claim before io.Folder.remove_tree(_, name, _) {
@@ -81,7 +81,7 @@ pub fn Destination.tidy(self) {
   @folder.remove_tree(early)
 }
 
-// Removes all but the latest whole backup and the early copies.
+// Does the same, but leaves the early copies.
 fn Destination.remove_draft(self) {
   // The backup is never removed or moved away, and nothing is removed until the names are synced.
   claim never uses files except [
@@ -151,7 +151,7 @@ pub fn Destination.early_folder(self) -> io.Folder {
   @folder.subfolder(early)
 }
 
-// Makes the draft the backup. The previous one stays until `tidy`.
+// Makes the draft the backup. The one that it replaces stays until `tidy`.
 pub fn Destination.keep_draft(self) {
   // The draft is on the disk before the old backup makes way for it, and nothing is removed.
   claim never uses files except [files.read, io.Folder.sync_tree, io.Folder.swap, io.Folder.rename]
