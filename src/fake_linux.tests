@@ -1,6 +1,7 @@
 // A stand-in for Linux's processes, for other modules' tests. It keeps /proc on the fake disk.
 import file_details
 import io
+import unix
 import ./processes { ProcessId }
 
 pub fn put(path: Path, text: Str) { io.save(path, text, durable: false) }
@@ -61,6 +62,31 @@ pub fn open(pid: Int, number: Int, path: Path, to_write: Bool = true, lock: Str?
   if lock is some(kind) { info.add("lock:\t1: POSIX  ADVISORY  {kind} {pid} 0 EOF\n") }
   put("/proc/{pid}/task/{pid}/mountinfo", "{pid} 1 {major}:{minor} / /\n")
   put("/proc/{pid}/task/{pid}/fdinfo/{number}", info)
+}
+
+// Says which folder of the disk that has `path` a process sees, and where.
+pub fn mount_line(id: Int, path: Path, root: Str = "/", point: Str = "/") -> Text {
+  (major, minor, _) = numbers_of(path)
+  "{id} 1 {major}:{minor} {root} {point}\n"
+}
+
+pub fn set_own_mounts(lines: Str) {
+  io.make_folders("/proc/{Process.pid()}")
+  put("/proc/{Process.pid()}/mountinfo", lines)
+}
+
+// Gives a descriptor the path that /proc shows for it.
+pub fn show_path(pid: Int, number: Int, shown: Str) {
+  folder = io.Folder.open_or_create("/proc/{pid}/task/{pid}/fd")
+  folder.remove("{number}", durable: false)
+  expect FileControl.any_link_in(shown, folder.handle, "{number}") is :done
+}
+
+// Takes its name from the file that a descriptor is for. Its inode lives on, outside the data.
+pub fn unlink(pid: Int, number: Int, path: Path) {
+  set_own_mounts(mount_line(1, path))
+  show_path(pid, number, "{io.real_path(path)} (deleted)")
+  io.rename(path, "./unlinked-{pid}-{number}", durable: false)
 }
 
 pub fn close(pid: Int, number: Int) {

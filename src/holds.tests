@@ -236,3 +236,74 @@ test "a sighting has the listing's id, where /proc gives the file another device
   _ = files.held_by(10, edit seen)
   expect seen.mapped.keys() == [jobs.id]
 }
+
+// Where a file is, and its name in the data if a lock on it counts there.
+table Place       | path: Str                | counts_as: Str? {
+  top             | "data/report"            | "report"
+  deep            | "data/hulls/old/8"       | "hulls/old/8"
+  odd_name        | "data/a\nb (deleted)"    | "a\nb (deleted)"
+  excluded        | "data/a.log"             | "a.log"
+  allowed         | "data/b (deleted).log"   | none
+  excluded_folder | "data/cache/old/x"       | none
+  beside          | "data2/report"           | none
+  same_ending     | "other/here/data/report" | none
+}
+
+// How its holder sees the disk: which folder is mounted, and where.
+table View  | root: Str | point: Str {
+  as_we_do  | "/"       | "/"
+  container | "/here"   | "/mnt/my volume"
+  own_root  | "/here"   | "/"
+  sub_mount | "/"       | "/host"
+}
+
+test "whether a file has kept its name, and however it was reached, its lock counts the same" {
+  (place, view) = (each(Place.all), each(View.all))
+  (is_removed, is_locked) = (each(true, false), each(true, false))
+  app = Application {
+    folder: "data",
+    excluded: Patterns { wildcards: ["cache", "*.log"] },
+    may_stay_locked: Patterns { wildcards: ["b (deleted).log"] },
+    given: [spawn(10)],
+  }
+
+  Fs.write_file(place.path, "")
+  path = Path.inside(".", place.path) else panic("it's a plain path")
+  open(10, 3, path, to_write: is_removed, lock: if is_locked { "WRITE" } else { "READ" })
+  if is_removed { fake_linux.unlink(10, 3, path) }
+
+  below = "/here/{place.path}".trim_prefix(view.root.trim_suffix("/"))
+  ending = if is_removed { " (deleted)" } else { "" }
+  fake_linux.show_path(10, 3, "{view.point.trim_suffix("/")}{below}{ending}")
+  point = view.point.replace(" ", `\040`)
+  put("/proc/10/task/10/mountinfo", fake_linux.mount_line(10, "data", view.root, point))
+
+  var seen = Sightings {}
+  evidence = app.look(edit seen)
+  if is_locked and place.counts_as is some(file) {
+    expect evidence.holds == [Hold { pid: 10, file, way: :locked }]
+    expect app.find_writers(evidence, edit seen) == app.given
+  } else {
+    expect evidence.holds == [] and app.find_writers(evidence, edit seen) == []
+  }
+}
+
+test "a removed file is only the data's if it was in the same folder of the same disk" {
+  app = Application { folder: "data", given: [spawn(10)] }
+  open(10, 3, "data/jobs", lock: "WRITE")
+  fake_linux.unlink(10, 3, "data/jobs")
+
+  // The data folder is itself a mount, of the disk's /volumes/dock.
+  fake_linux.set_own_mounts(fake_linux.mount_line(1, "data", "/volumes/dock", "/here/data"))
+  (mounts, shown, counts) = each(
+    (fake_linux.mount_line(10, "data", "/volumes", "/srv"), "/srv/dock/jobs", true),
+    (fake_linux.mount_line(10, "data", "/volumes/dock/jobs//deleted", "/db"), "/db", true),
+    (fake_linux.mount_line(10, "data", "/volumes/dock2", "/here/data"), "/here/data/jobs", false),
+    ("10 1 0:77 /volumes/dock /here/data\n", "/here/data/jobs", false),
+  )
+
+  put("/proc/10/task/10/mountinfo", mounts)
+  fake_linux.show_path(10, 3, "{shown} (deleted)")
+  var seen = Sightings {}
+  expect app.look(edit seen).holds.map(hold => hold.file) == if counts { ["jobs"] } else { [] }
+}

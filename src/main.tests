@@ -977,6 +977,64 @@ test "only a write lock on an excluded file counts, whoever takes it and wheneve
   }
 }
 
+fn take_name(pid: Int, is_replaced: Bool) {
+  fake_linux.unlink(pid, 3, "data/hulls/7")
+  if is_replaced { put("data/hulls/7", "new") }
+}
+
+test "a write lock counts by its file's old name, whoever holds it and whenever the file went" {
+  set_time_limit(120s)
+  start_tracker()
+  _ = fake_linux.spawn(stranger)
+  Fs.write_file("data/hulls/7", "")
+  (options, counts) = each(
+    ("", true),
+    ("--exclude 7 --allow-open * --allow-lock jobs", true),
+    ("--allow-lock hulls/7", false),
+    ("--exclude hulls", false),
+  )
+
+  (lock, pid) = (each("WRITE", "READ"), each(tracker, stranger))
+  (is_replaced, is_before) = (each(true, false), each(true, false))
+  fake_linux.open(pid, 3, "data/hulls/7", to_write: is_before, lock: lock)
+  if is_before { take_name(pid, is_replaced) }
+  exit_code = run_beside("{hasty_command} --learn 500ms --wait 1s {options}", () => {
+    wait(200ms)
+    if not is_before { take_name(pid, is_replaced) }
+    obey_pauses()
+  })
+
+  if counts and lock == "WRITE" {
+    expect exit_code == 3 and signals() == "" and not io.exists("backup/current")
+    expect logged(if pid == tracker { "has hulls/7 locked" } else { "process 20 is a writer" })
+  } else {
+    expect exit_code == 0
+  }
+}
+
+test "a lock that was seen counts until it's released, wherever its file is moved" {
+  start_tracker()
+  Handling.write_lock.begin(tracker, "data/jobs")
+  io.make_folders("data/cache")
+  away = each<Path>("data/cache/jobs", "old-jobs")
+  exit_code = run_beside("{backup_command} --exclude cache", () => {
+    wait(500ms)
+    io.rename("data/jobs", away)
+    put("data/jobs", "1")
+    wait(5s)
+    expect signals() == ""
+    put("data/index", "1")
+    fake_linux.close(tracker, 3)
+    wait(100ms)
+
+    // It's no longer a data file, so a new lock on it is no sign of a save.
+    Handling.write_lock.begin(tracker, away)
+    obey_pauses()
+  })
+
+  expect exit_code == 0 and backed_up() == "1 1"
+}
+
 test "any excluded name that's temporary counts while it exists, at any depth" {
   start_tracker()
   (name, temp) =
