@@ -1,13 +1,14 @@
 # Notes
 
 ## Open questions
+- **May the tool run `readlink`?** Only /proc knows the name that a removed file had, and Stet's file calls can't read it there. So `backup` and `watch` run `readlink` when a removed file on DATA's disk is locked, and fail if they can't. The claims that no file is changed now make an exception for that one command.
 - **What if `--skip-unreadable` skips every file?** The run is meant to exit with 0 however many are skipped, but rule 8 outranks that. So if the backup has files, it's spared and the run exits with 1, unless `--allow-empty` is given too. That's only found out in the pause, so it costs one.
 
 ## Rules that must always hold
 1. A process that I named is never left stopped by a pause, even if the backup fails or is killed.
 2. A pause that uses up its allowance ends there, and its copy is thrown away.
 3. A copy is kept only if every known writer was stopped from before it began until after it ended.
-4. A copy is kept only if my conditions for quiet held after the stop, and nothing had changed since the moment was picked. None is kept within `--quiet-for` of a known writer's exit.
+4. A copy is kept only if my conditions for quiet held after the stop, and nothing had changed since the moment was picked. None is kept under a known write lock that counts, or within `--quiet-for` of a known writer's exit.
 5. A failed attempt never costs me the backup that I had.
 6. My data is never changed, and no process is stopped unless I named it.
 7. A launcher that I named outlives the pause, unless it takes any SIGCHLD for its child's end, since it still gets one. One that I didn't name is only put at risk if I allowed it.
@@ -19,7 +20,7 @@
 13. What I keep in TO is never touched, outside the names that README.md reserves.
 
 ## Other rules
-- A known writer is each process given by `--pid`, and any other that this run has seen holding a data file for writing, or a write lock that counts on an excluded one, until it exits. Only the given ones are ever stopped, so any other holds the backup up.
+- A known writer is each process given by `--pid`, and any other that this run has seen holding a data file for writing, or a write lock that counts on an excluded, replaced or removed one, until it exits. Only the given ones are ever stopped, so any other holds the backup up.
 - The conditions for quiet are options, and the defaults are strict: an application that always keeps a data file open isn't backed up until the user allows that file.
 - A run makes one backup, which replaces the one before. Scheduling and history are left to other tools.
 - A watchdog is enough for rule 1. If it and the tool both get SIGKILL in a pause, the application stays stopped.
@@ -36,7 +37,9 @@
 - A file is known by its device and inode. So its early copy survives the renaming of its folder, and a new file that gets the inode of one that was seen mapped is copied in the pause.
 - A file with several names is copied in the pause if `--copy-in-pause` covers any that isn't excluded.
 - A pause that's the first to see a file mapped is abandoned, even if that process has exited.
-- A lock on an excluded folder doesn't count.
+- A lock on an excluded folder doesn't count, even once that folder is removed.
+- A lock that the run has seen also goes on counting if its file is moved out of DATA, or into an excluded folder. One on a replaced file that still has another name in DATA goes by that name.
+- A lock on a file that was made in DATA with no name (`O_TMPFILE`) counts, by a name such as `#1234`.
 - The processes have half of the allowance to stop in. One whose parent was given is only stopped once that parent has stopped, and is resumed first. Putting early copies in place, metadata and syncs come after the resume, and don't count against it.
 - The second in which a given parent is watched isn't lengthened when it's resumed again. It doesn't count against the allowance, but does against `--wait`, and an interrupted run still waits for it. A stop in it is undone whoever sent it.
 - A process that something else has stopped, or that a debugger holds, is waited for and not resumed. A stop that comes during an attempt is undone with ours.

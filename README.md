@@ -2,7 +2,7 @@
 
 `quiet-moment` backs up the data folder of an application that never stops and has no backup mode. It watches the application's descriptors, locks, write counters and temporary files to learn the gaps between saves. It copies what it can while the application runs. In a promising gap it then stops the application, checks again, copies what's left, checks once more and resumes it. If the evidence has changed or the pause runs long, it resumes the application and waits for a better chance.
 
-It needs Linux 5.14 or later. Run it as the application's user, or as root so that it sees other users' writers too.
+It needs Linux 5.14 or later, and `readlink` from coreutils. Run it as the application's user, or as root so that it sees other users' writers too.
 
 ## Try it
 
@@ -98,12 +98,16 @@ Patterns have `*` and `?`, which never match a slash, and each such option can b
 
 An excluded name is still a sign of a save if it's temporary, and so is a write lock on an excluded file, whoever holds it, unless `--allow-lock` matches that file. Writing to such a file or holding it open isn't one, though the write counters count every write. Nothing inside an excluded folder counts.
 
+A write lock counts until it's released, whoever holds it, even if its file was replaced or removed, during the run or before. It goes by the name that the file had, for messages, `--allow-lock` and excluded folders. Just holding such a file open counts for nothing.
+
 Making or removing an excluded file still changes the folder that it's in, and so breaks the quiet. If that happens all the time, exclude that folder.
 
 ## What it can't do
 
 - A save that stalls for longer than `--quiet-for`, and shows none of those signs, looks like a gap. So can one that only writes to a mapping that you've allowed.
 - A process that you didn't give is only noticed by a search, so a hold of less than about half a second can go unnoticed, and then doesn't restart the quiet. Where one search takes over 50 ms, that grows to eleven times as long as it takes, and a slow look at DATA can add three times its own length. There's also a search in each pause, but none during a round of copying ahead.
+- The lock of a replaced or removed file is recognized by the path that it was opened by, as /proc now shows that. So unless the run saw the lock while the file was in DATA, it's missed if the file or its folder was moved out of DATA, if it was opened by a hard link outside DATA, if the path is over 4,095 bytes, or if its holder is in a `chroot` inside a container. On NFS such a file is renamed to `.nfs…`, and goes by that name.
+- It misses a lock that only a mapping keeps alive, and the descriptors and locks of a thread that doesn't share them with the rest of its process.
 - A change that leaves no trace, such as a brief mapped write on tmpfs, doesn't stop an early copy from being used. Name such files by `--copy-in-pause`.
 - All that isn't copied ahead has to fit in the pause, and that includes a database that's always open. On one ext4 disk, 2 GB took 3 s, and 100,000 small files took 8 to 13 s. As many that were copied ahead still took 0.7 s to check, and as many excluded ones 0.4 s, unless it's their folder that's excluded. As many skipped ones took 1.5 s. The search for other writers has to fit too, and took 0.4 s among 40,000 descriptors.
 - It may miss the descriptors, mappings and locks of files in a Btrfs subvolume below DATA, or on an overlay of several disks.
@@ -112,7 +116,7 @@ Making or removing an excluded file still changes the folder that it's in, and s
 ## What's proved
 
 The proofs are about what the tool decides, given what it has seen. For all of them, these jobs are only tested:
-- Seeing: reading /proc, listing DATA and matching patterns.
+- Seeing: reading /proc, listing DATA, naming removed files and matching patterns.
 - Copying: what gets written, and so that the backup has DATA's files, contents and metadata.
 - Finishing: that a backup does get made when all is quiet.
 
@@ -170,6 +174,6 @@ Below, a *look* is one reading of DATA and of the processes that you named by `-
 | Links are only followed once the copy is kept, and following them changes no file | Which links are found to lead out of DATA, and printing them |
 | `watch` stops no process and changes no file | What it reports |
 
-That no file outside TO is written is checked at run time.
+That no file outside TO is written is checked at run time. Both that and the proofs take on trust that `readlink`, which is run to name a removed file that's locked, changes nothing.
 
 The tests in src/ use a simulated machine, where they also fail each file call of a whole run in turn, and cut the power at each change. Those in test/ use real processes.

@@ -5,5 +5,7 @@ limits src/main.stet
   // A link in DATA may lead anywhere, and has to be followed to tell whether it leads to anything.
   may read anything
   may edit $2
-  may run /proc/self/exe watchdog *
+  // readlink gives the path that a locked file had before it was removed.
+  may run /proc/self/exe watchdog *, readlink -q -z -- *
   only src/links may use system.any_path
+  only src/removed may use system.Path.any_links

@@ -9,7 +9,7 @@ import ./quiet { Evidence, ProcessState, blame_save }
 pub data Application {
   folder: Path,
   excluded: Patterns = Patterns {},
-  may_stay_locked: Patterns = Patterns {},  // Such a lock on an excluded file isn't even a hold.
+  may_stay_locked: Patterns = Patterns {},  // Such a lock on an unlisted file isn't even a hold.
   given: List<ProcessId>,
 }
 
@@ -59,7 +59,7 @@ pub fn Application.look(self, edit sightings: Sightings) -> Evidence {
   folder = io.Folder.open_to_read(@folder) catch e { blame_save(e) }
   location = real_path(folder) catch e { blame_save(e) }
   Listing { entries, excluded } = listing.list(folder, @excluded) catch e { blame_save(e) }
-  files = DataFiles.new(folder, entries, excluded, @may_stay_locked)
+  files = DataFiles.new(folder, location, entries, excluded, @excluded, @may_stay_locked)
   holds = @given.flat_map(process => files.held_by(process.pid, edit sightings))
   Evidence {
     location,
@@ -85,6 +85,7 @@ pub fn Application.find_writers(
   edit sightings: Sightings,
 ) -> List<ProcessId> {
   folder = io.Folder.open_to_read(@folder) catch e { blame_save(e) }
-  DataFiles.new(folder, evidence.entries, evidence.excluded, @may_stay_locked)
-    .find_writers(edit sightings)
+  DataFiles.new(
+    folder, evidence.location, evidence.entries, evidence.excluded, @excluded, @may_stay_locked,
+  ).find_writers(edit sightings)
 }

@@ -13,6 +13,7 @@ import ./pause
 import ./processes { ProcessId }
 import ./quiet { Conditions, Lull, Objection }
 import ./remainder { Remainder }
+import ./removed
 import ./watchdog { Watchdog }
 
 pub data Schedule {
@@ -106,6 +107,7 @@ pub fn run(
 
   claim never uses files except [
     files.read,
+    removed.run_readlink,
     Destination.early_folder,
     Destination.new_draft,
     EarlyCopies.copy_round,
@@ -281,7 +283,12 @@ fn copy_ahead(
 ) -> Bool {
   // It signals no process, and only changes files in the folder of the early copies.
   claim never uses ProcessControl
-  claim never uses files except [files.read, EarlyCopies.copy_round, EarlyCopies.discard_stale]
+  claim never uses files except [
+    files.read,
+    removed.run_readlink,
+    EarlyCopies.copy_round,
+    EarlyCopies.discard_stale,
+  ]
 
   claim if succeeds { watcher.remembers_since(old watcher) }
   claim copies.in_pause == old copies.in_pause

@@ -1,10 +1,20 @@
 // A stand-in for Linux's processes, for other modules' tests. It keeps /proc on the fake disk.
+import exec { FakeExec, Script, Scripts }
 import file_details
 import io
 import unix
 import ./processes { ProcessId }
 
+with Exec, Scripts = programs()
+
 pub fn put(path: Path, text: Str) { io.save(path, text, durable: false) }
+
+// Until `show_path` is called, `readlink` finds that a descriptor has been closed.
+pub fn programs() -> FakeExec {
+  var fake = FakeExec.new()
+  fake.register("readlink", Script { code: 1 })
+  fake
+}
 
 pub fn spawn(pid: Int, start_time: Int = 100) -> ProcessId {
   add_thread(pid, pid)
@@ -80,6 +90,8 @@ pub fn show_path(pid: Int, number: Int, shown: Str) {
   folder = io.Folder.open_or_create("/proc/{pid}/task/{pid}/fd")
   folder.remove("{number}", durable: false)
   expect FileControl.any_link_in(shown, folder.handle, "{number}") is :done
+  link = "/proc/{pid}/task/{pid}/fd/{number}"
+  Exec.register("readlink", Script { steps: [:stdout("{shown}\0")] }, [link])
 }
 
 // Takes its name from the file that a descriptor is for. Its inode lives on, outside the data.

@@ -1,3 +1,4 @@
+import exec { FakeStreams, Script, Scripts }
 import file_details
 import system { FakeDisk }
 import tasks
@@ -13,10 +14,14 @@ fn disk() -> FakeDisk {
   disk
 }
 
-with Fs, Disk, FileInfo, FileControl = disk(), Process = FakeProcess.new()
+with Fs, Disk, FileInfo, FileControl = disk(),
+  Process = FakeProcess.new(),
+  Exec, Scripts = fake_linux.programs(),
+  Net = FakeStreams.new()
 
 fn data_files(folder: io.Folder) -> DataFiles {
-  DataFiles.new(folder, listing.list(folder, no_patterns).entries, [], no_patterns)
+  entries = listing.list(folder, no_patterns).entries
+  DataFiles.new(folder, "/here/data", entries, [], no_patterns, no_patterns)
 }
 
 fn held_by(pid: Int) -> List<Hold> {
@@ -306,4 +311,51 @@ test "a removed file is only the data's if it was in the same folder of the same
   fake_linux.show_path(10, 3, "{shown} (deleted)")
   var seen = Sightings {}
   expect app.look(edit seen).holds.map(hold => hold.file) == if counts { ["jobs"] } else { [] }
+}
+
+fn lock_removed_files(names: [Str]) -> Application {
+  given = [spawn(10)]
+  for number, name in names {
+    Fs.write_file("data/{name}", "")
+    open(10, number, "data/{name}", lock: "WRITE")
+    fake_linux.unlink(10, number, "data/{name}")
+  }
+
+  Application { folder: "data", given }
+}
+
+test "a descriptor that's closed before readlink runs doesn't hide or misname the rest" {
+  app = lock_removed_files(["a", "b", "c"])
+  links = [0, 1, 2].map(number => "/proc/10/task/10/fd/{number}")
+  (a, c) = ("/here/data/a (deleted)\0", "/here/data/c (deleted)\0")
+  Exec.register("readlink", Script { steps: [:stdout(a + c)], code: 1 }, links)
+  Exec.register("readlink", Script { steps: [:stdout(a)], code: 1 }, links[..2])
+  Exec.register("readlink", Script { code: 1 }, [links[1]])
+  var seen = Sightings {}
+  expect app.look(edit seen).holds.map(hold => hold.file) == ["a", "c"]
+}
+
+test "a readlink that's missing or unfit fails the search, and isn't taken for no lock" {
+  app = lock_removed_files(["a"])
+  script = each(
+    Script { runnable: false },
+    Script { steps: [:stderr("unknown option")], code: 1 },
+    Script { steps: [:stdout("/here/data/a (deleted)\n")] },
+  )
+
+  Exec.register("readlink", script, ["/proc/10/task/10/fd/0"])
+  var seen = Sightings {}
+  expect app.look(edit seen) fails removed.NotRead { .. }
+  expect find_writers() fails removed.NotRead { .. }
+}
+
+test "whichever one call fails as a process is read, its lock on a removed file is still found" {
+  _ = lock_removed_files(["a"])
+  folder = io.Folder.open_to_read("data")
+  files = data_files(folder)
+  call = each(0..=50)
+  Fs.failing_calls = [call]
+  var seen = Sightings {}
+  expect files.held_by(10, edit seen).map(hold => hold.file) == ["a"]
+  expect call < 50 or Fs.failing_calls != []
 }

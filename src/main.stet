@@ -11,6 +11,7 @@ import ./holds { Sightings }
 import ./options { BackupOptions, Options }
 import ./pause
 import ./processes
+import ./removed
 import ./watch
 import ./watchdog
 
@@ -31,7 +32,7 @@ claim before ProcessControl.signal_exact(pid, _, signal) {
 claim never uses ProcessControl except [ProcessControl.signal_exact]
 
 // No file is changed unless the command is `backup`.
-claim never uses files except [files.read, back_up]
+claim never uses files except [files.read, removed.run_readlink, back_up]
 
 claim before back_up(_, _, _, extra) {
   any cli.read<Options>(_, _, _, _, _) returned chosen {
@@ -109,7 +110,13 @@ fn back_up(app: Application, to: Path, chosen: Options, extra: BackupOptions) ->
   claim if fails processes.UnnamedLauncher { .. } { not extra.allow_launcher }
 
   // Files are only changed by steps whose own claims protect the backup.
-  claim never uses files except [files.read, Destination.open, Destination.tidy, backup.run]
+  claim never uses files except [
+    files.read,
+    removed.run_readlink,
+    Destination.open,
+    Destination.tidy,
+    backup.run,
+  ]
 
   // TO is only marked as this data's once the data and the processes have been read.
   claim before Destination.open(_, _) { Application.look(app) returned _ }

@@ -19,7 +19,7 @@ const tracker_status = "/proc/10/task/10/status"
 const stranger = 20
 
 fn programs() -> FakeExec {
-  var fake = FakeExec.new()
+  var fake = fake_linux.programs()
   fake.register("/proc/self/exe", Script { steps: [:stdout("ready\n"), :read_to_end] })
   fake
 }
@@ -1004,7 +1004,9 @@ test "a write lock counts by its file's old name, whoever holds it and whenever 
     obey_pauses()
   })
 
-  if counts and lock == "WRITE" {
+  // Whoever was seen with a lock on a listed file is a writer, even if that lock is allowed.
+  was_writer = pid == stranger and not is_before and options.starts_with("--allow-lock")
+  if (counts or was_writer) and lock == "WRITE" {
     expect exit_code == 3 and signals() == "" and not io.exists("backup/current")
     expect logged(if pid == tracker { "has hulls/7 locked" } else { "process 20 is a writer" })
   } else {

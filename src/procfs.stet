@@ -1,6 +1,8 @@
 // Parses the files that Linux keeps about a process in /proc. They're bytes, since a process or a
 // file may have any name. Each parser returns none for what isn't in the kernel's format.
+import system
 import ./listing { FileId }
+import ./mounts { Mount }
 
 // `traced` is a debugger's stop, which the debugger may end at any time.
 pub type State = running | stopped | traced | exited
@@ -112,14 +114,23 @@ pub fn parse_writable_maps(text: [u8]) -> List<FileId>? {
   files
 }
 
-// Returns the device of each mount in /proc/PID/mountinfo.
-pub fn parse_mountinfo(text: [u8]) -> Map<Int, Int>? {
-  var devices = Map<Int, Int>()
+// Returns each mount in /proc/PID/mountinfo, by its number.
+pub fn parse_mountinfo(text: [u8]) -> Map<Int, Mount>? {
+  var found = Map<Int, Mount>()
   for line in text.split('\n') {
     if line.is_empty() { continue }
-    [mount, _, device, ..] = line.words().list() else return none
-    devices[try mount.to_int()] = try parse_device(device, 10)
+    [number, _, device, root, point, ..] = line.split(' ').list() else return none
+    found[try number.to_int()] = Mount {
+      device: try parse_device(device, 10),
+      root: parse_mount_path(root.strip_suffix("//deleted") else root),
+      point: parse_mount_path(point),
+    }
   }
 
-  devices
+  found
+}
+
+fn parse_mount_path(escaped: [u8]) -> Text {
+  path = escaped.replace(`\040`, " ").replace(`\011`, "\t").replace(`\012`, "\n")
+  system.decode_file_name(path.replace(`\134`, `\`))
 }

@@ -44,7 +44,14 @@ test "only a mapping that's shared and writable can change a file" {
 
 expect parse_mountinfo(
   "32 1 259:2 / / rw - ext4 /dev/root rw\n40 32 0:300 / /tmp rw - tmpfs x rw\n"
-) == Map.of_pairs([(32, 66306), (40, 1048620)])
+)
+  == Map.of_pairs([
+    (32, Mount { device: 66306, root: "/", point: "/" }),
+    (40, Mount { device: 1048620, root: "/", point: "/tmp" }),
+  ])
+
+expect parse_mountinfo(`7 1 0:1 /a\040b\011\012//deleted /\134040 rw`)
+  == Map.of_pairs([(7, Mount { device: 1, root: "/a b\t\n", point: `/\040` })])
 
 test "no text makes a parser panic" (text: List<u8>) {
   _ = (parse_stat(text), parse_status(text), parse_io(text), parse_fdinfo(text))

@@ -5,11 +5,12 @@ import unix
 import ./application { Application }
 import ./observer { Observer }
 import ./quiet { Conditions }
+import ./removed
 
 pub fn run(app: Application, conditions: Conditions, time: Duration, pause: Duration) {
   // Watching never stops a process or changes a file.
   claim never uses ProcessControl
-  claim never uses files except [files.read]
+  claim never uses files except [files.read, removed.run_readlink]
 
   var watcher = Observer.new(app, conditions)
   watcher.watch_for(time)

@@ -10,7 +10,8 @@ REMOVE = "os.remove(path)"
 
 
 def locker(path, change, lock="fcntl.flock(file, fcntl.LOCK_EX)"):
-    write(path, "0")
+    for name in [path, "data/index"]:
+        write(name, "0")
     return application(f"path = {path!r}; file = open(path, 'a'); {lock}; {change}; ready()")
 
 
@@ -54,3 +55,60 @@ def a_lock_in_an_excluded_folder_or_beside_the_data_does_not_count():
     holder = locker("data/cache/x", REMOVE)
     back_up(holder, "--exclude cache")
     expect_held_up(holder, "has cache/x locked")
+
+
+@case
+def a_lock_on_a_removed_folder_counts_unless_that_is_excluded():
+    holder = application("""
+        os.mkdir("data/cache")
+        fcntl.flock(os.open("data/cache", os.O_RDONLY), fcntl.LOCK_EX)
+        os.rmdir("data/cache")
+        ready()
+    """)
+    expect_held_up(holder, "has cache locked")
+    back_up(holder, "--exclude cache")
+    expect_held_up(locker("data/cache", REMOVE), "has cache locked", "--exclude cache")
+
+
+@case
+def the_old_name_is_found_whatever_its_bytes_and_after_its_folder_has_gone():
+    os.makedirs("big \udcff/hulls")
+    shutil.rmtree("data")
+    os.symlink("big \udcff", "data")
+    holder = locker("data/hulls/7 \udcfe.db", f"{REMOVE}; os.rmdir('data/hulls')")
+    expect_held_up(holder, "hulls/7")
+    back_up(holder, "--allow-lock hulls/7*.db")
+
+
+@case
+def a_lock_counts_though_its_file_has_another_name_elsewhere():
+    expect_held_up(locker("data/jobs", f"os.link(path, 'snapshot'); {REPLACE}"), "has jobs locked")
+
+
+@case
+def one_lock_is_found_among_thousands_on_removed_files_elsewhere_and_the_pause_still_fits():
+    holder = application("""
+        import resource
+        resource.setrlimit(resource.RLIMIT_NOFILE, (4096, 4096))
+        files = []
+        for path in ["scratch"] * 1200 + ["data/lock"] + ["scratch"] * 1200:
+            files.append(open(path, "w"))
+            fcntl.flock(files[-1], fcntl.LOCK_EX)
+            os.remove(path)
+        ready()
+    """)
+    expect_held_up(holder, "has lock locked")
+    back_up(holder, "--allow-lock lock --max-pause 5s")
+
+
+@case
+def a_lock_elsewhere_whose_path_is_too_long_to_show_is_no_trouble():
+    holder = application("""
+        for _ in range(30):
+            os.mkdir("x" * 200)
+            os.chdir("x" * 200)
+        file = open("jobs", "w")
+        fcntl.flock(file, fcntl.LOCK_EX)
+        ready()
+    """)
+    back_up(holder)
