@@ -27,6 +27,14 @@ signal.signal(signal.SIGCONT, lambda *_: os._exit(1))
 os.waitpid(os.posix_spawnp("sleep", ["sleep", "300"], os.environ, setpgroup=0), 0)
 """
 
+# Like that parent, a wrapper ends if it's resumed.
+WRAPPER = "trap 'exit 1' CONT; $* & wait"
+
+
+def launch_wrapped(depth, setting="set -m"):
+    write("wrapper", WRAPPER)
+    return launch("bash", "-c", f"{setting}; {'sh wrapper ' * depth} sleep 300 & wait")
+
 
 def launchers():
     for script in SCRIPTS:
@@ -102,3 +110,24 @@ def a_launcher_that_was_given_outlives_a_pause_that_is_cut_short():
             expect_running(launcher, app)
 
     side_by_side(cut_short, list(launchers()))
+
+
+@case
+def a_shell_behind_wrappers_is_a_launcher():
+    for depth in [1, 2]:
+        shell, *_, app = family = launch_wrapped(depth)
+        message = expect_end(start_backup(app, to="refused"), 1, f"--pid {shell.pid}")
+        assert "--allow-launcher" in message and not os.path.exists("refused")
+        for option in [f"--pid {shell.pid}", "--allow-launcher"]:
+            back_up(app, option)
+            expect_running(*family)
+
+
+@case
+def a_wrapper_has_no_launcher_without_job_control_or_once_its_shell_has_gone():
+    back_up(launch_wrapped(1, "set +m")[-1])
+    shell, wrapper, app = launch_wrapped(1)
+    shell.kill()
+    shell.wait()
+    back_up(app)
+    expect_running(wrapper, app)
