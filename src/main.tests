@@ -1172,6 +1172,94 @@ test "whatever the parent is, it's only put at risk if it's no launcher, or that
   }
 }
 
+// Starts the tracker as a job of `shell`, through these wrappers, the outermost first.
+fn start_wrapped(shell: Int, wrappers: [Int], kinship: Kinship = :own_group) {
+  start_tracker()
+  _ = start_helper(shell)
+  fake_linux.place(shell, parent: 0, group: 5, session: 5)
+  var parent = shell
+  for pid in wrappers + [tracker] {
+    if pid != tracker { _ = start_helper(pid) }
+    fake_linux.place(pid, parent, kinship.group, kinship.session)
+    parent = pid
+  }
+}
+
+test "no pause could have a job hung up on by its shell's exit, however many wrappers it has" {
+  (shell, kinship) = (each(40, 1), each(Kinship.all))
+  wrappers = each<List<Int>>([30], [31, 30], [30, 32, 31])
+  start_wrapped(shell, wrappers, kinship)
+  option = each("", "--allow-foreground", "--allow-launcher", "-p {wrappers.last() else 0}")
+  exit_code = run_beside("{hasty_command} {option}", obey_pauses)
+
+  // Linux hangs up on a group with a stopped member once no parent ties it to its session.
+  is_at_risk = kinship == :own_group and shell != 1
+  if is_at_risk and option != "--allow-launcher" {
+    expect_launcher_refused(exit_code, shell)
+    expect not io.exists("backup")
+  } else if shell == 1 and kinship == :own_group and option == "-p 30" and wrappers.size == 1 {
+    expect_launcher_refused(exit_code, 1)  // It's the wrapper's own parent.
+  } else {
+    expect exit_code == 0 and (option.starts_with("-p") or signals() == "stop 10, cont 10")
+  }
+}
+
+test "a shell that was given is stopped all through the pause, and its wrappers get no signal" {
+  shell = each(4, 40)
+  start_wrapped(shell, each<List<Int>>([30], [31, 30]))
+  delay = each(0ms, 50ms, 1h)
+  start = Clock.monotonic()
+  exit_code = run_beside("{hasty_command} -p {shell} --max-pause 400ms", () => {
+    obey_as_family([shell, tracker], shell, delay)
+  })
+
+  // It's no parent of a given process, so it isn't watched for a second.
+  expect exit_code == (if delay == 1h { 3 } else { 0 }) and clock.since(start) < 1s
+  expect signals()
+    == "stop {shell}, {if delay == 1h { "" } else { "stop 10, " }}cont 10, cont {shell}"
+}
+
+test "a shell that comes to be behind a wrapper later in the run isn't put at risk either" {
+  start_wrapped(40, [30], :same_group)
+  exit_code = run_beside(backup_command, () => {
+    wait(500ms)
+    fake_linux.place(30, parent: 40, group: 30, session: 5)
+    fake_linux.place(tracker, parent: 30, group: 30, session: 5)
+    obey_pauses()
+  })
+
+  expect_launcher_refused(exit_code, 40)
+}
+
+test "--allow-foreground covers a wrapper that's a foreground job, and its child, if both are given" {
+  start_tracker()
+  wrapper = start_helper(30)
+  fake_linux.make_shell_job(30, true)
+  name = each("sh", "su")
+  fake_linux.place(fake_linux.spawn(31).pid, parent: 30, group: 30, session: 5, name: name)
+  fake_linux.place(tracker, parent: 31, group: 30, session: 5)
+  option = each(wrapper, "")
+  exit_code = run_beside("{hasty_command} --allow-foreground {option}", obey_pauses)
+  if name == "su" {
+    expect_launcher_refused(exit_code, 31)
+  } else if option == "" {
+    expect_launcher_refused(exit_code, 5)
+  } else {
+    expect exit_code == 0
+  }
+}
+
+test "a parent that's hidden, gone or its own ancestor ends the search for a launcher" {
+  start_wrapped(40, [31, 30])
+  match each(0..3) {
+    0 => Fs.denied = ["/proc/40/stat"]
+    1 => fake_linux.exit(31)
+    else => fake_linux.place(31, parent: 30, group: 10, session: 5)
+  }
+
+  expect run_beside(hasty_command, obey_pauses) == 0
+}
+
 test "any given process may have a launcher, even one that's a launcher itself" {
   start_tracker()
   command = "{backup_command} {start_helper(5)} {start_helper(30)}"
