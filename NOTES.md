@@ -40,13 +40,13 @@
 - A lock on an excluded folder doesn't count, even once that folder is removed.
 - A lock that the run has seen also goes on counting if its file is moved out of DATA, or into an excluded folder. One on a replaced file that still has another name in DATA goes by that name.
 - A lock on a file that was made in DATA with no name (`O_TMPFILE`) counts, by a name such as `#1234`.
-- The processes have half of the allowance to stop in. One whose parent was given is only stopped once that parent has stopped, and is resumed first. Putting early copies in place, metadata and syncs come after the resume, and don't count against it.
-- The second in which a given parent is watched isn't lengthened when it's resumed again. It doesn't count against the allowance, but does against `--wait`, and an interrupted run still waits for it. A stop in it is undone whoever sent it.
+- The processes have half of the allowance to stop in. One whose parent or launcher was given is only stopped once that has stopped, and is resumed first. Putting early copies in place, metadata and syncs come after the resume, and don't count against it.
+- The second in which a given parent is watched isn't lengthened when it's resumed again. It doesn't count against the allowance, but does against `--wait`, and an interrupted run still waits for it. A stop in it is undone whoever sent it. A launcher behind a wrapper is no parent, and isn't watched.
 - A process that something else has stopped, or that a debugger holds, is waited for and not resumed. A stop that comes during an attempt is undone with ours.
 - A pattern with an empty, `.` or `..` part could never match, and is refused. The empty pattern stands for DATA itself, as in `--allow-lock ''`.
 - `--allow-open` and `--allow-lock` know a file with several names by one of the deepest, which is the one that `watch` shows. A name that's excluded is only used if they all are.
 - If a given process exits, the run fails. So does a backup if a pause is due, and a process has come to the foreground or gained a launcher that wasn't given, or DATA now leads to another path.
-- `--allow-foreground` excuses the launcher of a foreground job, whatever its name, and of no other process. `--allow-launcher` doesn't excuse a foreground job.
+- `--allow-foreground` excuses the launcher of a foreground job that was given, whatever its name, and no other. What a wrapper runs isn't itself a foreground job, so if it's given alone, its shell needs `--pid` or `--allow-launcher`. `--allow-launcher` doesn't excuse a foreground job.
 - A run fails if DATA is missing, or partly unreadable, as it starts. Later on that counts as a save, and is waited out.
 - DATA is only judged to be empty when a pause is due. A file of no bytes counts, and so does one in the backup that's now excluded.
 - A backup that was kept exits with 0 even if its summary, or a line about a link or a skipped file, can't be printed.

@@ -72,7 +72,11 @@ With `--skip-unreadable`, a regular file that this user is denied permission to 
 
 ## Launchers
 
-Whatever started the application may act on a pause. A script with job control ends, and takes the application with it, and `su` stops itself for good. So a given process's parent counts as its *launcher* if it's in the same session but another process group, or is named `su`, `runuser` or `sudo`. Unless you give the launcher by `--pid` too, `backup` exits with 1 and pauses nothing. One that you give is stopped before its child and resumed after it. It may have a launcher of its own. A foreground job needs only `--allow-foreground`.
+Whatever started the application may act on a pause. A script with job control ends, and takes the application with it, and `su` stops itself for good. So a given process's parent counts as its *launcher* if it's in the same session but another process group, or is named `su`, `runuser` or `sudo`.
+
+A shell that exits during a pause, as at a logout, also ends an application that it started through a wrapper script. So go up from a given process through the parents that are in its process group. If the next parent is in the same session, and isn't process 1, it's that process's launcher too. The wrappers between needn't be given, and get no signal unless they are.
+
+Unless you give each launcher by `--pid` too, `backup` exits with 1 and pauses nothing. One that you give is stopped before the process that it launched, and resumed after it. It may have a launcher of its own. A foreground job needs only `--allow-foreground`. If that job is a wrapper, the same goes for what it runs, so long as you give the wrapper too.
 
 A parent still gets a SIGCHLD for the pause once it runs again, and `script` then stops itself. So however an attempt ends, a given parent of a given process that stops again within a second of the resume is resumed again. That adds a second to each attempt, though not to its pause, and nothing to a run with no such parent.
 
@@ -130,8 +134,8 @@ Below, a *look* is one reading of DATA and of the processes that you named by `-
 | Whether an attempt succeeds or fails, each process is sent the signal to resume. A watchdog that has said it's ready also sends that before it ends | Telling the watchdog which processes to resume, when it acts, and that it outlives the tool |
 | Both of them then go on to watch the given parents that were found | Noticing that one has stopped again within the second, and resuming it |
 | Without `--allow-foreground`, each pause follows a new check that none of the processes is a foreground job. With it, none is refused for that | Recognizing a foreground job |
-| Without `--allow-launcher`, each process must have no launcher, or one that you named, or be a foreground job that you allowed. That's checked before TO is touched, and again before each pause. With the option, none is refused for its launcher | Recognizing a launcher |
-| If you named a parent and its child, the child is only stopped once the parent is seen to have stopped | Finding the parents, and resuming each after its child |
+| Without `--allow-launcher`, each launcher of each process must be one that you named, or that of a foreground job that you named and allowed. That's checked before TO is touched, and again before each pause. With the option, none is refused for its launcher | Recognizing a launcher |
+| If you named a process and its parent, or else the launcher of its wrappers, it's only stopped once that one is seen to have stopped | Finding those, and resuming them in the opposite order |
 | There are at most `--attempts` pauses, with at least `--max-pause` between them | That a pause which runs long is cut short |
 
 ### Quiet

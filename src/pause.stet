@@ -6,7 +6,7 @@ import unix
 import ./application { Application }
 import ./copying
 import ./holds { Sightings }
-import ./processes { ProcessId }
+import ./processes { Elder, ProcessId }
 import ./quiet { Conditions, Evidence, Lull, Objection, all_stand_still, is_still_quiet }
 import ./remainder { Remainder }
 import ./watchdog { Watchdog }
@@ -33,9 +33,9 @@ pub fn attempt(
     Watchdog.start(app.given, _, allowance) returned _ and Watchdog.dismiss never called
   }
 
-  // So that `stop` can wait for each parent, it's given the parents that were just read.
+  // So that `stop` can wait for each elder, it's given the elders that were just read.
   claim before processes.stop(stopped, known, _) {
-    stopped == app.given and any processes.parents_among(asked) returned found {
+    stopped == app.given and any processes.elders_among(asked) returned found {
       asked == app.given and identical(found, known)
     }
   }
@@ -44,7 +44,7 @@ pub fn attempt(
   claim after processes.stop(_, _, _) returned _ { processes.resume_fully(app.given, _) called }
   claim after processes.stop(_, _, _) failed _ { processes.resume_fully(app.given, _) called }
 
-  // Each of those parents is then watched in case it stops again, here and by the watchdog.
+  // Each of them that's a parent is then watched in case it stops again, here and by the watchdog.
   claim before Watchdog.start(_, told, _) { are_all_parents(told, app.given) }
   claim before processes.resume_fully(_, told) { are_all_parents(told, app.given) }
 
@@ -92,22 +92,22 @@ pub fn attempt(
     Clock.monotonic.calls.first()?.result is some(start) and deadline == start + allowance
   }
 
-  parents = processes.parents_among(app.given)
-  watched = app.given.filter(process => parents.values().has(process))
+  elders = processes.elders_among(app.given)
+  parents = app.given.filter(id => elders.values().has(Elder { id, is_parent: true }))
 
   // The watchdog's clock starts later than this one, so it doesn't cut short a copy that's in time.
   deadline = Clock.monotonic() + allowance
-  guard = Watchdog.start(app.given, watched, allowance)
+  guard = Watchdog.start(app.given, parents, allowance)
   start = Clock.monotonic()
   stop_by = start + allowance / 2
   tasks.limit_waits(deadline - start, () => {
-    processes.stop(app.given, parents, stop_by)
+    processes.stop(app.given, elders, stop_by)
     guard.note_stops_sent()
     wait_for_stop(app, stop_by)
     _ = copy_verified(app, conditions, lull, draft, edit left, deadline, edit sightings)
   }) catch e {
     is_late = Clock.monotonic() >= deadline
-    release(app, watched, guard)
+    release(app, parents, guard)
 
     // At the deadline, whatever was under way fails in a way of its own, which says nothing. But
     // the caller has to hear of a new writer, to remember it.
@@ -118,14 +118,15 @@ pub fn attempt(
   }
 
   paused_for = clock.since(start)
-  release(app, watched, guard)
+  release(app, parents, guard)
   paused_for
 }
 
 spec fn are_all_parents(watched: [ProcessId], given: [ProcessId]) -> Bool {
-  any processes.parents_among(asked) returned found {
-    asked == given
-      and every process in given { watched.has(process) == found.values().has(process) }
+  any processes.elders_among(asked) returned found {
+    asked == given and every id in given {
+      watched.has(id) == found.values().has(Elder { id, is_parent: true })
+    }
   }
 }
 

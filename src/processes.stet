@@ -85,26 +85,34 @@ pub fn identify(pids: [Int]) -> List<ProcessId> {
   }
 
   // A start time is only counted in ticks, and a child has the lower pid once pids wrap around.
-  parents = parents_among(found)
-  found.sorted_by(process => (process.start_time, generation(process, parents), process.pid))
+  elders = elders_among(found)
+  found.sorted_by(process => (process.start_time, generation(process, elders), process.pid))
 }
 
-// Each given process whose parent was given too, and that parent.
-pub type Parents = Map<ProcessId, ProcessId>
+// A given process that has to be stopped before another: its parent, or else the launcher of its
+// wrappers.
+pub data Elder { id: ProcessId, is_parent: Bool }
 
-pub fn parents_among(given: [ProcessId]) -> Parents {
-  var parents = Map<ProcessId, ProcessId>()
+// Each given process that has an elder, and that elder.
+pub type Elders = Map<ProcessId, Elder>
+
+pub fn elders_among(given: [ProcessId]) -> Elders {
+  var elders = Map<ProcessId, Elder>()
   for process in given {
     own = stat(process.pid) else continue
-    parents[process] = given.first_where(other => other.pid == own.parent) else continue
+    if given.first_where(other => other.pid == own.parent) is some(parent) {
+      elders[process] = Elder { id: parent, is_parent: true }
+    } else if launcher_of_wrappers(own) is some(launcher) and given.has(launcher.id) {
+      elders[process] = Elder { id: launcher.id, is_parent: false }
+    }
   }
 
-  parents
+  elders
 }
 
-fn generation(process: ProcessId, parents: Parents) -> Size {
+fn generation(process: ProcessId, elders: Elders) -> Size {
   var ancestors = Set<ProcessId>(), eldest = process
-  while parents.get(eldest) is some(parent) and ancestors.add(parent) { eldest = parent }
+  while elders.get(eldest) is some(elder) and ancestors.add(elder.id) { eldest = elder.id }
   ancestors.size
 }
 
@@ -151,15 +159,45 @@ pub fn refuse_foreground_jobs(given: [ProcessId]) {
   }
 }
 
-// Returns its parent, if that's likely to act on its stop. A shell with job control takes the stop
-// for the job's end, and if it then exits, Linux hangs up on the job. su and its like stop too.
-pub fn ProcessId.launcher(self) -> ProcessId? {
+// `job` is the launcher's own child, which is the launched process or its outermost wrapper.
+pub data Launcher { id: ProcessId, job: ProcessId }
+
+// Returns the processes that could do harm if it's stopped, nearest first. A shell with job control
+// takes its child's stop for the job's end, and su and its like stop too. If a shell exits while
+// any process of a job is stopped, Linux hangs up on them all.
+pub fn ProcessId.launchers(self) -> List<Launcher> {
   own = stat(@pid) else fail Error.exited(@pid)
-  parent = try stat(own.parent)
+  parent = stat(own.parent) else return []
   controls_job = parent.session == own.session and parent.group != own.group
   switches_user = parent.name.utf8() is some("su" | "runuser" | "sudo")
-  if not controls_job and not switches_user { return none }
-  ProcessId { pid: own.parent, start_time: parent.start_time }
+  var found = List<Launcher>()
+  if controls_job or switches_user {
+    found.push(Launcher {
+      id: ProcessId { pid: own.parent, start_time: parent.start_time },
+      job: self,
+    })
+  }
+
+  if launcher_of_wrappers(own) is some(launcher) { found.push(launcher) }
+  found
+}
+
+// A process's wrappers are the parents above it that are in its group. Returns the next parent, if
+// there's a wrapper and that parent is in the same session and isn't process 1.
+fn launcher_of_wrappers(own: procfs.Stat) -> Launcher? {
+  var wrappers = List<ProcessId>(), pid = own.parent
+
+  // A pid that's reused while they're read could lead in a circle.
+  while pid > 1 and not wrappers.any(wrapper => wrapper.pid == pid) {
+    parent = try (stat(pid) catch io.Error { reason: :denied, .. } { none })
+    id = ProcessId { pid, start_time: parent.start_time }
+    if parent.session != own.session { return none }
+    if parent.group != own.group { return Launcher { id, job: try wrappers.last() } }
+    wrappers.push(id)
+    pid = parent.parent
+  }
+
+  none
 }
 
 pub data UnnamedLauncher { pid: Int, launched: Int }
@@ -170,12 +208,17 @@ pub UnnamedLauncher is Shown {
   }
 }
 
-// The process has been found to have no launcher, or one that's stopped along with it, or to be a
-// foreground job that the user allowed.
+// Each launcher that the process has been found to have is stopped along with it, or launched a
+// foreground job that the user gave and allowed.
 pub spec fn is_cleared(process: ProcessId, given: [ProcessId], allows_foreground: Bool) -> Bool {
-  any ProcessId.launcher(asked) returned found {
-    asked == process and if found is some(launcher) { given.has(launcher) } else { true }
-  } or (allows_foreground and ProcessId.is_foreground_job(process) returned true)
+  any ProcessId.launchers(asked) returned found {
+    asked == process and every launcher in found { launcher.is_excused(given, allows_foreground) }
+  }
+}
+
+pub spec fn Launcher.is_excused(self, given: [ProcessId], allows_foreground: Bool) -> Bool {
+  given.has(@id)
+    or (allows_foreground and given.has(@job) and ProcessId.is_foreground_job(@job) returned true)
 }
 
 pub fn refuse_unnamed_launchers(given: [ProcessId], allows_foreground: Bool) {
@@ -183,11 +226,19 @@ pub fn refuse_unnamed_launchers(given: [ProcessId], allows_foreground: Bool) {
     every process in given { is_cleared(process, given, allows_foreground) }
   }
 
-  for process in given {
-    if allows_foreground and process.is_foreground_job() { continue }
-    if process.launcher() is some(launcher) and not given.has(launcher) {
-      fail UnnamedLauncher { pid: launcher.pid, launched: process.pid }
-    }
+  for process in given { process.refuse_launchers(given, allows_foreground) }
+}
+
+fn ProcessId.refuse_launchers(self, given: [ProcessId], allows_foreground: Bool) {
+  claim if succeeds { is_cleared(self, given, allows_foreground) }
+
+  found = @launchers()
+  for at, Launcher { id, job } in found {
+    invariant every launcher in found[..at] { launcher.is_excused(given, allows_foreground) }
+
+    if given.has(id) { continue }
+    if allows_foreground and given.has(job) and job.is_foreground_job() { continue }
+    fail UnnamedLauncher { pid: id.pid, launched: @pid }
   }
 }
 
@@ -206,18 +257,18 @@ fn ProcessId.stops_before(self, limit: MonotonicTime) -> Bool {
   }
 }
 
-// Asks the processes to stop, which they do a little later. Parents go first here and last in
-// `resume`, so that none is running while its child is stopped. If one hasn't stopped by `limit`,
-// its child and the rest are left running.
-pub fn stop(given: [ProcessId], parents: Parents, limit: MonotonicTime) {
+// Asks the processes to stop, which they do a little later. Elders go first here and last in
+// `resume`, so that none is running while what it started is stopped. If one hasn't stopped by
+// `limit`, that process and the rest are left running.
+pub fn stop(given: [ProcessId], elders: Elders, limit: MonotonicTime) {
   claim before ProcessControl.signal_exact(pid, start_time, _) {
-    if parents.get(ProcessId { pid, start_time }) is some(parent) {
-      last ProcessId.stops_before(parent, limit) returned true
+    if elders.get(ProcessId { pid, start_time }) is some(elder) {
+      last ProcessId.stops_before(elder.id, limit) returned true
     }
   }
 
   for process in given {
-    if parents.get(process) is some(parent) and not parent.stops_before(limit) { return }
+    if elders.get(process) is some(elder) and not elder.id.stops_before(limit) { return }
     match ProcessControl.signal_exact(process.pid, process.start_time, :stop) {
       :done => {}
       :failed(:missing) => fail Error.exited(process.pid)
