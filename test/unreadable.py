@@ -81,3 +81,20 @@ def every_line_is_printed_though_the_reader_is_slow_and_the_run_interrupted():
     tool.send_signal(signal.SIGTERM)
     time.sleep(0.5)
     assert finish(tool, -signal.SIGTERM)[1] == list(map(skip_line, names))
+
+
+@case
+def files_that_are_all_unreadable_are_not_called_missing():
+    app = application()
+    write("data/index", "0")
+    finish(start_skipping(app))
+    for name in ["jobs", "index"]:
+        os.chmod(f"data/{name}", 0)
+
+    _, [line] = finish(start_skipping(app), 1)
+    assert "no file to copy is readable" in line and "index" in line, line
+    assert "has no files" not in line and "--allow-empty" not in line, line
+    assert sorted(os.listdir("backup/current")) == ["index", "jobs"]
+
+    _, lines = finish(start_skipping(app, "--allow-empty"))
+    assert lines == [skip_line("index"), skip_line("jobs")] and os.listdir("backup/current") == []
