@@ -147,6 +147,13 @@ pub fn run(
     not schedule.allows_empty and Destination.has_file returned true
   }
 
+  // It never says that there's nothing to copy after a pause that found files and skipped them.
+  claim if fails NothingToCopy {} {
+    every pause.attempt(_, _, lull, _, _, _, _) returned _ {
+      not listing.has_file(lull.evidence.entries)
+    }
+  }
+
   // A job can come to the foreground at any time, so that's asked again after the latest look.
   claim before pause.attempt(_, _, _, _, _, _, _) {
     schedule.allows_foreground

@@ -2146,6 +2146,31 @@ test "a copy whose every file was skipped only replaces a backup with files by -
   }
 }
 
+test "a spared backup's message is true of the data, whatever that holds" {
+  start_with_backup()
+  contents = each(Contents.all)
+  contents.lay_out()
+
+  // A listing has the top's files first, but these are in byte order.
+  unreadable = each<List<Text>>([], ["b"], ["Z", "b"], ["a/z", "b"], ["a-b", "a/z"])
+  io.make_folders("data/a")
+  for name in unreadable {
+    put_unreadable(Path.inside("data", name) else panic("it's a plain path"), "")
+  }
+
+  exit_code = run_beside("{hasty_command} --skip-unreadable --exclude *.log", obey_pauses)
+  if contents.has_file and contents != :log {
+    expect exit_code == 0
+  } else {
+    expect exit_code == 1 and backed_up() == "0 0" and Log.lines.size == 1
+    expect logged("has no files") == unreadable.is_empty()
+    expect logged("--allow-empty") == unreadable.is_empty()
+    if unreadable.first() is some(first) {
+      expect logged("no file to copy is readable") and logged("the first is {first})")
+    }
+  }
+}
+
 fn has_told_of_skip() -> Bool { logged("wasn't backed up") }
 
 test "an unreadable temporary file still holds the backup up" {
