@@ -2,7 +2,6 @@
 
 ## Open questions
 - **May the tool run `readlink`?** Only /proc knows the name that a removed file had, and Stet's file calls can't read it there. So `backup` and `watch` run `readlink` when a removed file on DATA's disk is locked, and fail if they can't. The claims that no file is changed now make an exception for that one command.
-- **What if `--skip-unreadable` skips every file?** The run is meant to exit with 0 however many are skipped, but rule 8 outranks that. So if the backup has files, it's spared and the run exits with 1, unless `--allow-empty` is given too. That's only found out in the pause, so it costs one.
 
 ## Rules that must always hold
 1. A process that I named is never left stopped by a pause, even if the backup fails or is killed.

@@ -68,7 +68,7 @@ With `--skip-unreadable`, a regular file that this user is denied permission to 
 - No older copy takes its place, so if the last backup had the file, the new one doesn't.
 - It still counts in the conditions for quiet.
 - A folder that can't be read, a failing disk and a refusal in TO aren't excused.
-- If every file is skipped, a backup that has files is only replaced with `--allow-empty`. Otherwise the run exits with 1, after that pause.
+- If every file is skipped, a backup that has files is only replaced with `--allow-empty`. Otherwise the run exits with 1, after that pause. It says that no file to copy is readable, and names the first in byte order.
 
 ## Launchers
 
@@ -165,7 +165,7 @@ Below, a *look* is one reading of DATA and of the processes that you named by `-
 |-|-|
 | A copy only becomes the backup if its attempt succeeded, and there was no error in moving the early copies in, setting the metadata or syncing it to the disk | |
 | No pause starts unless DATA led to the folder that TO is for, when the moment was picked | Finding where DATA leads, checking TO/backup-of, and refusing folders that overlap |
-| Without `--allow-empty`, a backup that has files is spared: no pause starts if DATA has no regular file to copy, and no copy is kept whose every file was skipped. With the option, no run is refused for that | Finding whether the backup has files |
+| Without `--allow-empty`, a backup that has files is spared: no pause starts if DATA has no regular file to copy, and no copy is kept whose every file was skipped. With the option, no run is refused for that. A pause that skipped every file never leads to the message that DATA has none | Finding whether the backup has files, and which file the message names |
 | Opening TO, and starting or clearing away unfinished and early copies, never removes or moves TO/current | That the backup survives a kill, a failing disk or a power cut |
 | In TO itself, only the tool's own names are written, moved or removed | That copying stays inside the folders that have those names |
 

@@ -47,6 +47,15 @@ pub NothingToCopy is Shown {
   }
 }
 
+// `first` is the first of the skipped files, in byte order.
+pub data NothingReadable { first: Text }
+
+pub NothingReadable is Shown {
+  fn text(self) -> LogLine {
+    "no file to copy is readable (the first is {@first}), so the backup wasn't replaced"
+  }
+}
+
 pub fn run(
   app: Application,
   conditions: Conditions,
@@ -147,6 +156,10 @@ pub fn run(
     not schedule.allows_empty and Destination.has_file returned true
   }
 
+  claim if fails NothingReadable { .. } {
+    not schedule.allows_empty and Destination.has_file returned true
+  }
+
   // It never says that there's nothing to copy after a pause that found files and skipped them.
   claim if fails NothingToCopy {} {
     every pause.attempt(_, _, lull, _, _, _, _) returned _ {
@@ -227,7 +240,7 @@ pub fn run(
 
     // Since the run began, the data may have been moved or emptied, or a job brought forward.
     if lull.evidence.location != to.data_path { fail destination.Error.other_data(to.data_path) }
-    if not schedule.allows_empty { refuse_to_empty(to, lull.evidence.entries) }
+    if not schedule.allows_empty { refuse_to_empty(to, lull.evidence.entries, []) }
     if not schedule.allows_foreground { processes.refuse_foreground_jobs(app.given) }
     if not schedule.allows_launcher {
       processes.refuse_unnamed_launchers(app.given, schedule.allows_foreground)
@@ -250,7 +263,8 @@ pub fn run(
 
     // The pause may have skipped every file.
     kept = left.without_skipped(lull.evidence.entries)
-    if not schedule.allows_empty { refuse_to_empty(to, kept) }
+    skipped = left.skipped_paths()
+    if not schedule.allows_empty { refuse_to_empty(to, kept, skipped) }
 
     copies.move_into(draft, kept)
     copying.copy_metadata(draft, kept)
@@ -258,15 +272,18 @@ pub fn run(
     files = kept.count(entry => entry.kind is :file)
     outward_links = links.leading_out(draft, kept, to.data_path)
     in_pause = listing.tally(left.to_copy())
-    return :kept(files, paused_for, in_pause, left.skipped_paths(), outward_links)
+    return :kept(files, paused_for, in_pause, skipped, outward_links)
   }
 
   :out_of_attempts
 }
 
-// Fails if the backup has files, and a copy of these entries would have none.
-fn refuse_to_empty(to: Destination, entries: [Entry]) {
-  if not listing.has_file(entries) and to.has_file() { fail NothingToCopy {} }
+// Fails if the backup has files, and a copy of these entries would have none. `skipped` are the
+// files that were left out of them as unreadable.
+fn refuse_to_empty(to: Destination, entries: [Entry], skipped: [Text]) {
+  if listing.has_file(entries) or not to.has_file() { return }
+  if skipped.first() is some(first) { fail NothingReadable { first } }
+  fail NothingToCopy {}
 }
 
 // `left` is what the abandoned attempt had to copy.

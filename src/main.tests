@@ -2138,7 +2138,7 @@ test "a copy whose every file was skipped only replaces a backup with files by -
   exit_code = run_beside("{skip_command} {option}", obey_pauses)
   expect signals() == "stop 10, cont 10" and io.list_names("backup") == ["backup-of", "current"]
   if has_backup and option == "" {
-    expect exit_code == 1 and logged("--allow-empty") and Log.lines.size == 1
+    expect exit_code == 1 and logged("no file to copy is readable") and Log.lines.size == 1
     expect list_backup() == ["jobs"]
   } else {
     expect exit_code == 0 and Log.lines == [skip_line("jobs"), skip_line("notes.bak")]
