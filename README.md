@@ -132,7 +132,7 @@ Below, a *look* is one reading of DATA and of the processes that you named by `-
 |-|-|
 | Only processes that you named are stopped, only by `backup`, and only once a watchdog has started. The only signals that they get are to stop and to resume | Starting the watchdog |
 | Whether an attempt succeeds or fails, each process is sent the signal to resume. A watchdog that has said it's ready also sends that before it ends | Telling the watchdog which processes to resume, when it acts, and that it outlives the tool |
-| Both of them then go on to watch the given parents that were found | Noticing that one has stopped again within the second, and resuming it |
+| After that signal, the tool watches the given parents that it found, and the watchdog those that it was told of | Noticing that one has stopped again within the second, and resuming it |
 | Without `--allow-foreground`, each pause follows a new check that none of the processes is a foreground job. With it, none is refused for that | Recognizing a foreground job |
 | Without `--allow-launcher`, each launcher of each process must be one that you named, or that of a foreground job that you named and allowed. That's checked before TO is touched, and again before each pause. With the option, none is refused for its launcher | Recognizing a launcher |
 | If you named a process and its parent, or else the launcher of its wrappers, it's only stopped once that one is seen to have stopped | Finding those, and resuming them in the opposite order |

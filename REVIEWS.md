@@ -1,5 +1,7 @@
 # Reviews
 
+Each review describes the commit that it names. Of their bugs, 3 and 6 are still open. Bugs 1, 2 and 5 are fixed, and so is 4, but for a limit that the owner has accepted and README.md gives.
+
 ## 2027-01-08, at 14aa437
 
 I ran the built tool beside real processes, on ext4. These gave the right answers:

@@ -303,6 +303,7 @@ pub fn resume(given: [ProcessId]) {
 pub fn resume_fully(given: [ProcessId], parents: [ProcessId]) {
   claim resume(given) called
   claim keep_running(parents) called
+  claim before keep_running(_) { resume(given) called }
 
   resume(given) catch e {
     keep_running(parents)
