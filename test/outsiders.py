@@ -3,6 +3,7 @@
 import os
 import re
 import subprocess
+import time
 
 from harness import PROGRAM, application, case, expect_end, read, start, wait_until, write
 
@@ -42,6 +43,9 @@ def watch_counts_the_quiet_from_the_exit():
     app = application()
     writer = application("file = open('data/jobs'); fcntl.flock(file, fcntl.LOCK_EX); ready()")
     tool = start([PROGRAM, "watch", "data", "--pid", str(app.pid), "--learn", "5s"])
-    start(["sh", "-c", f"sleep 4.2; kill {writer.pid}"])
+    time.sleep(3)
+    exited = time.monotonic()
+    writer.kill()
     report = expect_end(tool, 0, "quiet now for")
-    assert int(re.search(r"quiet now for: (\d+)", report)[1]) < 1500, report
+    quiet_for = int(re.search(r"quiet now for: (\d+)", report)[1]) / 1000
+    assert 0 < quiet_for <= time.monotonic() - exited, report
