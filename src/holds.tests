@@ -335,6 +335,17 @@ test "a descriptor that's closed before readlink runs doesn't hide or misname th
   expect app.look(edit seen).holds.map(hold => hold.file) == ["a", "c"]
 }
 
+test "a process that exits with many such locks costs one run of readlink" {
+  app = lock_removed_files(["a", "b", "c", "d", "e", "f", "g", "h"])
+  for number in 0..8 {
+    script = Script { steps: [:stdout("77\0".repeat(8))], code: 1 }
+    Exec.register("readlink", script, ["/proc/10/task/10/fd/{number}"])
+  }
+
+  var seen = Sightings {}
+  expect app.look(edit seen).holds == [] and Exec.calls.size == 1
+}
+
 test "a readlink that's missing or unfit fails the search, and isn't taken for no lock" {
   app = lock_removed_files(["a"])
   script = each(
