@@ -9,10 +9,18 @@ with Exec, Scripts = programs()
 
 pub fn put(path: Path, text: Str) { io.save(path, text, durable: false) }
 
-// Until `show_path` is called, `readlink` finds that a descriptor has been closed.
+// Plays `readlink` as process 77, for links with these targets that are each followed by
+// /proc/self.
+pub fn readlink_of(targets: [Str?]) -> Script {
+  lines = targets.flat_map(target => if target is some(path) { [path, "77"] } else { ["77"] })
+  output = lines.join("\0") + "\0"
+  Script { steps: [:stdout(output)], code: if targets.has(none) { 1 } else { 0 } }
+}
+
+// Until `show_path` is called, `readlink` finds that the one descriptor it's asked about is closed.
 pub fn programs() -> FakeExec {
   var fake = FakeExec.new()
-  fake.register("readlink", Script { code: 1 })
+  fake.register("readlink", readlink_of([none]))
   fake
 }
 
@@ -91,7 +99,7 @@ pub fn show_path(pid: Int, number: Int, shown: Str) {
   folder.remove("{number}", durable: false)
   expect FileControl.any_link_in(shown, folder.handle, "{number}") is :done
   link = "/proc/{pid}/task/{pid}/fd/{number}"
-  Exec.register("readlink", Script { steps: [:stdout("{shown}\0")] }, [link])
+  Exec.register("readlink", readlink_of([shown]), [link])
 }
 
 // Takes its name from the file that a descriptor is for. Its inode lives on, outside the data.

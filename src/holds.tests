@@ -123,6 +123,7 @@ test "the holds and writers are those of a plain model, among any descriptors" (
     }
 
     open(pid, number, path, to_write, if is_locked { "WRITE" } else { "READ" })
+    fake_linux.show_path(pid, number, io.real_path(path))
     file = "{path.display().strip_prefix("data/") else continue}"
     if to_write { expected.add(Hold { pid, file, way: :open }) }
     if is_locked { expected.add(Hold { pid, file, way: :locked }) }
@@ -324,15 +325,21 @@ fn lock_removed_files(names: [Str]) -> Application {
   Application { folder: "data", given }
 }
 
-test "a descriptor that's closed before readlink runs doesn't hide or misname the rest" {
-  app = lock_removed_files(["a", "b", "c"])
-  links = [0, 1, 2].map(number => "/proc/10/task/10/fd/{number}")
-  (a, c) = ("/here/data/a (deleted)\0", "/here/data/c (deleted)\0")
-  Exec.register("readlink", Script { steps: [:stdout(a + c)], code: 1 }, links)
-  Exec.register("readlink", Script { steps: [:stdout(a)], code: 1 }, links[..2])
-  Exec.register("readlink", Script { code: 1 }, [links[1]])
+test "whichever descriptors are closed before readlink runs, one run names all of the rest" {
+  names: List<Str> = ["a", "b", "c", "d"]
+  app = lock_removed_files(names)
+  left = names.filter(_ => each(true, false))
+  shown = names.map(name => "/here/data/{name} (deleted)")
+  var targets = List<Str?>()
+  for at, name in names {
+    targets.push(if left.has(name) { shown[at] } else { none })
+  }
+
+  links = [0, 1, 2, 3].map(number => "/proc/10/task/10/fd/{number}")
+  Exec.register("readlink", fake_linux.readlink_of(targets), links)
   var seen = Sightings {}
-  expect app.look(edit seen).holds.map(hold => hold.file) == ["a", "c"]
+  expect app.look(edit seen).holds.map(hold => hold.file).join("") == left.join("")
+  expect Exec.calls.size == 1
 }
 
 test "a process that exits with many such locks costs one run of readlink" {

@@ -29,7 +29,12 @@ pub fn old_paths(thread: Path, numbers: [Int]) -> Map<Int, Text> {
     targets.push((number, target))
   }
 
-  for batch in nameless.chunks(batch_size) { read_links(thread, batch, edit targets) }
+  for batch in nameless.chunks(batch_size) {
+    for at, found in run_readlink(batch.map(number => link_of(thread, number))) {
+      if found is some(target) { targets.push((batch[at], target)) }
+    }
+  }
+
   Map.of_pairs(
     targets.filter_map(((number, target)) => (number, "{try target.strip_suffix(" (deleted)")}"))
   )
@@ -44,29 +49,34 @@ fn link_of(thread: Path, number: Int) -> Path {
   link.any_links()
 }
 
-fn read_links(thread: Path, numbers: [Int], edit targets: List<(Int, Text)>) {
-  if run_readlink(numbers.map(number => link_of(thread, number))) is some(found) {
-    for at, number in numbers { targets.push((number, found[at])) }
-  } else if numbers.size > 1 {
-    // It doesn't say which link it couldn't read.
-    for half in numbers.chunks(numbers.size.ceil_div(2)) { read_links(thread, half, edit targets) }
-  }
-}
-
-// Returns the target of each link, or none if any can't be read.
+// Returns the target of each link, or none for one that can't be read.
 //
 // Any other program might change files, so the claims that none is changed make an exception for
 // this function. It does nothing but run this command, which package.stet also holds it to.
-pub fn run_readlink(links: [Path]) -> List<Text>? {
+pub fn run_readlink(links: [Path]) -> List<Text?> {
   claim never uses files except [exec.run]
   claim exec.run.calls.size <= 1
 
-  answer = exec.run("readlink -q -z -- {exec.any_argument(links)}") catch e {
+  // It prints nothing for a link that it can't read. So each is followed by one that's always
+  // there, and whose target is a number, as no descriptor's is.
+  divider: Path = "/proc/self"
+  asked = links.flat_map(link => [link, divider])
+  answer = exec.run("readlink -q -z -- {exec.any_argument(asked)}") catch e {
     fail NotRead { reason: "{e}" }
   }
 
-  targets = answer.unchecked_output.split(0).map(target => system.decode_file_name(target))
-  if answer.status == :exited(0) and targets.size == links.size + 1 { return targets[..links.size] }
-  if answer.status == :exited(1) and answer.error.is_empty() { return none }
-  fail NotRead { reason: "it ended with {answer.code()}, and said {answer.error.utf8_lossy()}" }
+  var targets = List<Text?>(), target: Text? = none
+  for line in answer.unchecked_output.split(0) {
+    if line.to_u64() is none {
+      target = system.decode_file_name(line)
+    } else {
+      targets.push(target.take())
+    }
+  }
+
+  if targets.size != links.size {
+    fail NotRead { reason: "it ended with {answer.code()}, and said {answer.error.utf8_lossy()}" }
+  }
+
+  targets
 }
