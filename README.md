@@ -113,7 +113,7 @@ Making or removing an excluded file still changes the folder that it's in, and s
 - The lock of a replaced or removed file is recognized by the path that it was opened by, as /proc now shows that. So unless the run saw the lock while the file was in DATA, it's missed if the file or its folder was moved out of DATA, if it was opened by a hard link outside DATA, if the path is over 4,095 bytes, or if its holder is in a `chroot` inside a container. On NFS such a file is renamed to `.nfs…`, and goes by that name.
 - It misses a lock that only a mapping keeps alive, and the descriptors and locks of a thread that doesn't share them with the rest of its process.
 - A change that leaves no trace, such as a brief mapped write on tmpfs, doesn't stop an early copy from being used. Name such files by `--copy-in-pause`.
-- All that isn't copied ahead has to fit in the pause, and that includes a database that's always open. On one ext4 disk, 2 GB took 3 s, and 100,000 small files took 8 to 13 s. As many that were copied ahead still took 0.7 s to check, and as many excluded ones 0.4 s, unless it's their folder that's excluded. As many skipped ones took 1.5 s. The search for other writers has to fit too, and took 0.4 s among 40,000 descriptors.
+- All that isn't copied ahead has to fit in the pause, and that includes a database that's always open. On one ext4 disk, 2 GB took 3 s, and 100,000 small files took 8 to 13 s. As many that were copied ahead still took 0.7 s to check, and as many excluded ones 0.4 s, unless it's their folder that's excluded. As many skipped ones took 1.5 s. The search for other writers has to fit too, and took 0.4 s among 40,000 descriptors. 2,400 locks on removed files added 0.1 s.
 - It may miss the descriptors, mappings and locks of files in a Btrfs subvolume below DATA, or on an overlay of several disks.
 - A watchdog process resumes the application if the tool is killed, suspended or stuck. If both get SIGKILL during a pause, run `kill -CONT PID` yourself.
 

@@ -10,6 +10,9 @@ from harness import (
     PROGRAM, Child, case, children, expect_end, read, start, state, wait_until, write,
 )
 
+# More would slow the searches of the scripts beside this one, so slow/crowded.py makes those.
+RUNS = int(os.environ.get("RUNS", 2))
+
 APP = """
 import time
 for number in range(1, 240):
@@ -43,8 +46,8 @@ class Family:
         return int(read(f"{self.folder}/data/jobs") or 0)
 
 
-def run_twenty(survey_size, options, code, says, meanwhile=lambda family, tool: time.sleep(0.15)):
-    families, tools = [Family(number, survey_size) for number in range(20)], []
+def run_each(count, survey_size, options, code, says, meanwhile=lambda *_: time.sleep(0.15)):
+    families, tools = [Family(number, survey_size) for number in range(count)], []
     for family in families:
         tools.append(family.start_backup(options))
         meanwhile(family, tools[-1])
@@ -63,14 +66,14 @@ def the_tool_is_killed_in_a_pause():
         wait_until(lambda: state(family.app) == "T")
         tool.kill()
 
-    run_twenty(1_000_000_000, "--max-pause 1m", -signal.SIGKILL, "", kill_in_pause)
+    run_each(RUNS, 1_000_000_000, "--max-pause 1m", -signal.SIGKILL, "", kill_in_pause)
 
 
 @case
 def the_run_goes_to_its_end():
-    run_twenty(0, "", 0, "backed up")
+    run_each(RUNS, 0, "", 0, "backed up")
 
 
 @case
 def every_attempt_is_abandoned():
-    run_twenty(1_000_000_000, "--max-pause 20ms --attempts 2", 3, "every attempt was abandoned")
+    run_each(RUNS, 1_000_000_000, "--max-pause 20ms --attempts 2", 3, "every attempt was abandoned")

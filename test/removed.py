@@ -5,6 +5,9 @@ import shutil
 
 from harness import application, back_up, case, expect_end, start_backup, write
 
+# More would slow the searches of the scripts beside this one, so slow/crowded.py takes those.
+OTHER_LOCKS = int(os.environ.get("OTHER_LOCKS", 10))
+
 REPLACE = "open('new', 'w').close(); os.rename('new', path)"
 REMOVE = "os.remove(path)"
 
@@ -86,12 +89,12 @@ def a_lock_counts_though_its_file_has_another_name_elsewhere():
 
 
 @case
-def one_lock_is_found_among_thousands_on_removed_files_elsewhere_and_the_pause_still_fits():
-    holder = application("""
+def one_lock_is_found_among_many_on_removed_files_elsewhere_and_the_pause_still_fits():
+    holder = application(f"""
         import resource
         resource.setrlimit(resource.RLIMIT_NOFILE, (4096, 4096))
         files = []
-        for path in ["scratch"] * 1200 + ["data/lock"] + ["scratch"] * 1200:
+        for path in ["scratch"] * {OTHER_LOCKS // 2} + ["data/lock"] + ["scratch"] * {OTHER_LOCKS // 2}:
             files.append(open(path, "w"))
             fcntl.flock(files[-1], fcntl.LOCK_EX)
             os.remove(path)
