@@ -1,29 +1,20 @@
 # Notes
 
-## Open questions
-- **May the tool run `readlink`?** Only /proc knows the name that a removed file had, and Stet's file calls can't read it there. So `backup` and `watch` run `readlink` when a removed file on DATA's disk is locked, and fail if they can't. The claims that no file is changed now make an exception for that one command.
-
 ## Rules that must always hold
-1. A process that I named is never left stopped by a pause, even if the backup fails or is killed.
+1. A process that I named is never left stopped by a pause, even if the backup fails or the tool is killed.
 2. A pause that uses up its allowance ends there, and its copy is thrown away.
 3. A copy is kept only if every known writer was stopped from before it began until after it ended.
-4. A copy is kept only if my conditions for quiet held after the stop, and nothing had changed since the moment was picked. None is kept under a known write lock that counts, or within `--quiet-for` of a known writer's exit.
-5. A failed attempt never costs me the backup that I had.
-6. My data is never changed, and no process is stopped unless I named it.
-7. A launcher that I named outlives the pause, unless it takes any SIGCHLD for its child's end, since it still gets one. One that I didn't name is only put at risk if I allowed it.
-8. A copy with no files never replaces a backup that has some, unless I allowed it.
-9. Excluding a temporary file or a lock file never lets a copy be kept in mid-save.
-10. A kept backup is DATA as it stood in the pause, less what was excluded or skipped. No early copy is kept of a file that has changed since, or that README.md's rule doesn't let stay.
-11. Copying ahead never pauses my application, changes my data or touches the backup that I have.
-12. A file is only skipped if I asked for that and I may not read it, and I'm told of each one.
-13. What I keep in TO is never touched, outside the names that README.md reserves.
+4. A copy is kept only if my conditions for quiet held after the stop, and nothing had changed since the moment was picked. None is kept under a known write lock that counts or beside a temporary file, even if I excluded that file, or within `--quiet-for` of a known writer's exit.
+5. Neither a failed attempt nor copying ahead ever touches the backup that I have, and a copy with no files never replaces one that has some, unless I allowed it.
+6. My data is never changed, and nor is what I keep in TO outside the names that README.md reserves. The one other program that the tool may run is `readlink`, just to name a locked file, and the claims' exception for it gets no wider.
+7. No process is stopped unless I named it, and none is stopped for copying ahead.
+8. A launcher that I named outlives the pause, unless it takes any SIGCHLD for its child's end, since it still gets one. One that I didn't name is only put at risk if I allowed it.
+9. A kept backup is DATA as it stood in the pause, less what was excluded or skipped. No early copy is kept of a file that has changed since, or that README.md's rule doesn't let stay.
+10. A file is only skipped if I asked for that and I may not read it, and I'm told of each one.
 
 ## Other rules
 - A known writer is each process given by `--pid`, and any other that this run has seen holding a data file for writing, or a write lock that counts on an excluded, replaced or removed one, until it exits. Only the given ones are ever stopped, so any other holds the backup up.
-- The conditions for quiet are options, and the defaults are strict: an application that always keeps a data file open isn't backed up until the user allows that file.
 - A run makes one backup, which replaces the one before. Scheduling and history are left to other tools.
-- A watchdog is enough for rule 1. If it and the tool both get SIGKILL in a pause, the application stays stopped.
-- 250 ms of quiet is enough by default, though a save that stalls for longer with no sign is taken for a gap.
 - A gap is picked at the age where the last 64 gaps most often had room left for the allowance, or for half of what the longest offers if that's less. With no gaps seen, or after quiet of twice the longest, any quiet moment will do.
 - After an abandoned attempt, the application runs for at least one allowance, and the tool waits for a new gap or for it to go idle.
 - Catching up happens once, straight after the abandoned attempt. A file that only comes to qualify while the tool waits for the next moment is left for that pause.
@@ -52,7 +43,6 @@
 - A process that this user may not inspect isn't known as a writer. Its changes to the data still break the quiet.
 - TO has to be new, empty, or made by this tool for the same DATA, whose path is in TO/backup-of. It's made private to its owner at first use, and nothing else may change it during a run. Neither folder may be inside the other, and a second run on the same TO is refused.
 - TO needs room for two copies, on a disk that keeps Unix modes. Early copies wait in TO/copied-ahead, and the next run removes any that a killed one left. A run that's interrupted removes its own before it ends, which took 3 s for 5 GB.
-- On a disk that can't swap two names, a crash may leave the backup as TO/current.being-replaced, until the next run puts it back. One that an older version left as TO/previous is the user's to move back.
 - If the disk fails just as a verified copy is put in place, the run fails, and either that copy or the old one is the backup.
 - A copy keeps modes, modification times, symbolic and hard links, and each owner and group that this user may set. Unless it keeps both, it drops set-id bits. Its folders are always open to their owner.
 - A link is followed after the resume, by what the copy says, through the disk as it is then. It gets no line if it leads nowhere, loops or can't be followed, or leads to a device, a pipe, a socket or an excluded part of DATA.
