@@ -1,81 +1,35 @@
 // These tests run the real main in simulated time, beside a job tracker in a fake /proc.
 import clock
-import exec { FakeExec, FakeStreams, Script, Scripts }
+import exec { Script }
 import file_details
 import io
 import sim
-import sockets { FakeSignals }
-import system { FakeDisk, FakeEnv, FakeLog, FakeStdin, FakeStdout, FileTime }
+import system { FakeStdin }
 import tasks
-import unix { FakeProcess }
+import unix
 import ./fake_linux { put }
-import ./listing
 import ./observer { Observer }
 import ./quiet { Conditions }
 import ./trees { describe }
-
-const tracker = 10
-const tracker_status = "/proc/10/task/10/status"
-const stranger = 20
-
-fn programs() -> FakeExec {
-  var fake = fake_linux.programs()
-  fake.register("/proc/self/exe", Script { steps: [:stdout("ready\n"), :read_to_end] })
-  fake
+import ./runs/fake_kernel {
+  is_told_to_stop, obey_as_family, obey_pause, obey_pause_unseen, obey_pauses, obey_with_relapses,
+  tracker_status,
+}
+import ./runs/helpers {
+  Handling, Surprise, ahead_command, backed_up, backup_command, early_copy_count,
+  expect_exact_backup, expect_resumed_with_old_backup, give_away, hasty_command, keep_saving,
+  link_line, list_backup, list_data, logged, long_ago, make_link, make_survey, metadata,
+  patient_command, printed, put_unreadable, run_beside, run_held_off, signals, skip_line,
+  start_helper, start_tracker, start_with_backup, start_with_photos, start_with_photos_backed_up,
+  start_with_private_file, wait, wait_for_copying,
 }
 
-with Env = FakeEnv { vars: Map(), arguments: [] },
-  Fs, Disk, FileInfo, FileControl = FakeDisk.new(),
-  Process, ProcessControl = FakeProcess { live_pids: [tracker, stranger] },
-  Exec, Scripts = programs(),
-  Net = FakeStreams.new(),
-  Signals = FakeSignals.new(),
-  Console, Stdout = FakeStdout.new(),
-  Log = FakeLog.new()
+with main
 
-fn start_tracker() {
-  _ = fake_linux.spawn(tracker)
-  io.make_folders("data")
-  for name in ["jobs", "index"] { io.save("data/{name}", "0") }
-}
-
-fn run_tool(arguments: Str) -> u8 {
+pub fn run_tool(arguments: Str) -> u8 {
   Env.arguments = arguments.words().map(word => "{word}")
   main()
 }
-
-// Runs the tool while `world` goes on around it.
-fn run_beside(arguments: Str, world: concurrent fn() fails io.Error) -> u8 {
-  tasks.cancel_when(
-    () => run_tool(arguments),
-    () => {
-      world() catch e {
-        if not tasks.is_canceled() { panic("the test's world failed: {e}") }
-      }
-
-      _ = tasks.sleep(forever)
-    },
-  )
-}
-
-fn wait(time: Duration) {
-  if tasks.sleep(time) is not :woke { fail io.error("clock", :canceled) }
-}
-
-// Each save writes its number to two files, which disagree in between.
-fn keep_saving(gaps: [Duration]) {
-  var number = 0
-  loop {
-    wait(gaps[number % gaps.size])
-    number += 1
-    put("data/jobs", "{number}")
-    wait(100ms)
-    put("data/index", "{number}")
-  }
-}
-
-fn printed() -> Text { Console.out.utf8_lossy() }
-fn logged(part: Str) -> Bool { Log.lines.any(line => line.contains(part)) }
 
 test "watch reports the gaps, and the moment after a burst" {
   start_tracker()
@@ -119,40 +73,6 @@ test "a process that's missing, or exits, ends the run" {
   expect exit_code == 1 and logged("process 10 has exited")
 }
 
-const backup_command = "backup data backup -p 10 --learn 1s --wait 20s"
-
-fn signals() -> Text {
-  Process.sent_signals.map(sent => "{sent.what.name} {sent.pid}").join(", ")
-}
-
-fn is_told_to_stop() -> Bool { Process.sent_signals.last()?.what == :stop }
-
-fn backed_up() -> Text {
-  io.read_text("backup/current/jobs") + " " + io.read_text("backup/current/index")
-}
-
-// Plays the kernel for one pause. The tracker gets to do `last_act` before the stop reaches it.
-fn obey_pause(last_act: fn() fails io.Error) {
-  while not is_told_to_stop() { wait(5ms) }
-  last_act()
-  var signaled = Set<Int>()
-  while is_told_to_stop() {
-    for pid in Process.sent_signals.map(sent => sent.pid) {
-      if signaled.add(pid) { fake_linux.set_state(pid, pid, "T") }
-    }
-
-    wait(1ms)
-  }
-
-  for pid in signaled { fake_linux.set_state(pid, pid, "S") }
-}
-
-fn obey_pauses() {
-  loop {
-    obey_pause(() => {})
-  }
-}
-
 test "an idle application is stopped, copied and resumed" {
   start_tracker()
   put("data/debug.log", "")
@@ -161,20 +81,6 @@ test "an idle application is stopped, copied and resumed" {
   expect printed().starts_with("backed up 2 files in a pause of ") and Log.lines == []
   expect io.list_names("backup") == ["backup-of", "current"]
   expect io.list_names("backup/current") == ["index", "jobs"]
-}
-
-// Returns the owner, group, mode and modification time.
-fn metadata(path: Path) -> (Int, Int, Int, FileTime) {
-  file = file_details.metadata(path, false) else panic("the file is missing")
-  (file.user, file.group, file.mode, file.modified)
-}
-
-const long_ago = FileTime.from_seconds(9)
-
-fn give_away(path: Path, mode: Int) {
-  file_details.chown(path, 7, 8)
-  file_details.chmod(path, mode)
-  file_details.set_times(path, long_ago, long_ago)
 }
 
 test "a backup has the data's owners, modes and times, in a folder that's private" {
@@ -230,44 +136,6 @@ test "folders that overlap are refused" {
   expect logged("inside the other") and io.list_names("data") == ["index", "jobs"]
 }
 
-// Makes a backup of version 0, and then has the tracker save version 1.
-fn start_with_backup() {
-  start_tracker()
-  expect run_beside(backup_command, obey_pauses) == 0
-  for name in ["jobs", "index"] { put("data/{name}", "1") }
-  Process.sent_signals.clear()
-}
-
-fn expect_resumed_with_old_backup() {
-  expect signals() == "stop 10, cont 10"
-  expect backed_up() == "0 0" and io.list_names("backup") == ["backup-of", "current"]
-}
-
-// What may happen between the last look and the stop.
-table Surprise   | reason: Str {
-  half_a_save    | "the data folder changed"
-  temporary_file | "the temporary file jobs.tmp exists"
-  descriptor     | "process 10 has jobs open for writing"
-  mapping        | "process 10 has jobs mapped for writing"
-  lock           | "process 10 has the data folder locked"
-  write          | "the write counters moved"
-  stuck_thread   | "these writers weren't stopped: [10]"
-  other_writer   | "these writers weren't stopped: [20]"
-}
-
-fn Surprise.spring(self) {
-  match self {
-    :half_a_save => put("data/jobs", "2")
-    :temporary_file => put("data/jobs.tmp", "")
-    :descriptor => fake_linux.open(tracker, 3, "data/jobs")
-    :mapping => fake_linux.map(tracker, "data/jobs")
-    :lock => fake_linux.open(tracker, 3, "data", to_write: false, lock: "WRITE")
-    :write => fake_linux.set_write_count(tracker, 1)
-    :stuck_thread => fake_linux.add_thread(tracker, 11)
-    :other_writer => fake_linux.open(fake_linux.spawn(stranger).pid, 3, "data/jobs")
-  }
-}
-
 test "if the evidence changes before the stop lands, nothing is copied" {
   start_with_backup()
   surprise = each(Surprise.all)
@@ -275,12 +143,6 @@ test "if the evidence changes before the stop lands, nothing is copied" {
   expect run_beside("{backup_command} --attempts 1", () => obey_pause(() => surprise.spring())) == 3
   expect logged("attempt 1 abandoned: {surprise.reason}") and Disk.copy_range.calls.size == copies
   expect_resumed_with_old_backup()
-}
-
-// Starts another of the application's processes, and returns the option that names it.
-fn start_helper(pid: Int) -> Text {
-  Process.live_pids.push(fake_linux.spawn(pid).pid)
-  "-p {pid}"
 }
 
 test "every given process is stopped and resumed, and a bystander isn't" {
@@ -508,10 +370,6 @@ fn Contents.lay_out(self) {
   }
 }
 
-fn list_backup() -> List<Text> {
-  io.walk("backup/current", _ => true).map(entry => entry.name)
-}
-
 test "whatever the backup and the data hold, only a backup that would lose all its files is spared" {
   _ = fake_linux.spawn(tracker)
   (earlier, later) = (each(Contents.all), each(Contents.all))
@@ -589,14 +447,6 @@ table Lead     | target: Str             | is_reported: Bool {
   up_from_link | "../door.log/.."        | true
 }
 
-fn make_link(folder: Path, name: Str, target: Str) {
-  expect FileControl.any_link_in(target, io.Folder.open_to_edit(folder).handle, name) is :done
-}
-
-fn warning(link: Str) -> Text {
-  "quiet-moment: the link {link} leads outside DATA, and what it leads to isn't backed up"
-}
-
 test "a link is reported just if it finally leads to a file or folder outside the data" {
   start_tracker()
   for path in ["data/hulls/7", "data/a.log", "data-old/jobs"] { Fs.write_file(path, "") }
@@ -609,7 +459,7 @@ test "a link is reported just if it finally leads to a file or folder outside th
 
   command = hasty_command.replace("data", each("data", "alias"))
   expect run_beside("{command} --exclude *.log", obey_pauses) == 0
-  expect Log.lines == if lead.is_reported { [warning("hulls/link")] } else { [] }
+  expect Log.lines == if lead.is_reported { [link_line("hulls/link")] } else { [] }
   expect file_details.link_target("backup/current/hulls/link") == lead.target.bytes
 }
 
@@ -626,7 +476,7 @@ test "the links that are reported are those that were kept, whatever the data ha
   })
 
   expect exit_code == if is_kept { 0 } else { 3 }
-  expect Log.lines.has(warning("db")) == is_kept
+  expect Log.lines.has(link_line("db")) == is_kept
 }
 
 // Unlike `is_told_to_stop`, this can look back from inside a `before`.
@@ -782,8 +632,6 @@ test "the quiet has to last for as long as the user asked, whatever broke it" {
   expect exit_code == 0
 }
 
-const patient_command = "{backup_command} --quiet-for 3s --ignore-counters"
-
 test "the time in an abandoned pause doesn't count as quiet" {
   start_tracker()
   exit_code = run_beside(patient_command, () => {
@@ -931,22 +779,6 @@ test "an excluded temporary file still holds a backup up, unless its folder is e
   io.make_folders("data/cache")
   io.rename("data/save.tmp", "data/cache/save.tmp")
   expect run_beside("{backup_command} --exclude cache", obey_pauses) == 0
-}
-
-// What a process may be doing with a file that's excluded.
-type Handling = idle | writing | mapping | read_lock | write_lock
-
-fn Handling.begin(self, pid: Int, path: Path) {
-  match self {
-    :idle => {}
-    :writing => {
-      fake_linux.open(pid, 3, path)
-      io.open_to_write(path, durable: false).write_at(0, "more")
-    }
-    :mapping => fake_linux.map(pid, path)
-    :read_lock => fake_linux.open(pid, 3, path, lock: "READ")
-    :write_lock => fake_linux.open(pid, 3, path, to_write: false, lock: "WRITE")
-  }
 }
 
 test "only a write lock on an excluded file counts, whoever takes it and whenever" {
@@ -1297,35 +1129,6 @@ test "--allow-foreground is enough for a foreground job, and doesn't cover anoth
   expect_launcher_refused(run_beside("{command} {other_job}", obey_pauses), 5)
 }
 
-// Plays the kernel for a line of processes, each the parent of the next. A stop reaches `slow` only
-// after `delay`. It fails the test if a parent could ever see its child stopped.
-fn obey_as_family(family: [Int], slow: Int, delay: Duration) {
-  var told = Map<Int, MonotonicTime>(), stopped = Set<Int>(), handled = 0
-  loop {
-    while Process.sent_signals.get(handled) is some(sent) {
-      handled += 1
-      if sent.what == :stop {
-        told[sent.pid] = Clock.monotonic()
-      } else {
-        _ = (told.swap_remove(sent.pid), stopped.swap_remove(sent.pid))
-      }
-
-      for at in 1..family.size {
-        expect stopped.has(family[at - 1]) or not told.has(family[at])
-      }
-    }
-
-    for pid in family {
-      lag = if pid == slow { delay } else { 0s }
-      if told.get(pid) is some(time) and clock.since(time) >= lag { stopped.add(pid) }
-      status = fake_linux.status(pid, pid, if stopped.has(pid) { "T" } else { "S" }, 0)
-      Fs.write_file("/proc/{pid}/task/{pid}/status", status)
-    }
-
-    wait(1ms)
-  }
-}
-
 test "no parent can see its child stopped, whatever their pids and however late a stop lands" {
   start_tracker()
   command = "{hasty_command} {start_helper(30)} {start_helper(5)} --max-pause 400ms"
@@ -1342,35 +1145,6 @@ test "no parent can see its child stopped, whatever their pids and however late 
   expect signals().ends_with("cont {family[2]}, cont {family[1]}, cont {family[0]}")
   ids = family.map(pid => "{pid}:100")
   expect Exec.calls[0][3..] == ids + ["parents"] + ids[..2]  // The watchdog keeps that order.
-}
-
-// Plays the kernel for 3 s, in which process `restless` stops itself at each of these times after
-// it was first resumed. Returns the processes that are left stopped.
-fn obey_with_relapses(restless: Int, times: [Duration]) -> List<Int> {
-  start = Clock.monotonic()
-  var is_stopped = Map<Int, Bool>(), handled = 0, relapses = 0, resumed: MonotonicTime? = none
-  while clock.since(start) < 3s {
-    while Process.sent_signals.get(handled) is some(sent) {
-      handled += 1
-      is_stopped[sent.pid] = sent.what == :stop
-      if (sent.pid, sent.what) == (restless, :cont) { resumed = resumed else Clock.monotonic() }
-    }
-
-    if resumed is some(at) and times.get(relapses) is some(time) and clock.since(at) >= time {
-      relapses += 1
-      is_stopped[restless] = true
-    }
-
-    for pid, stopped in is_stopped {
-      status = fake_linux.status(pid, pid, if stopped { "T" } else { "S" }, 0)
-      Fs.write_file("/proc/{pid}/task/{pid}/status", status)
-    }
-
-    wait(2ms)
-  }
-
-  expect relapses == times.size
-  is_stopped.keys().filter(pid => is_stopped[pid])
 }
 
 // Gives the tracker the parent 5 and the grandparent 4, and returns a command that names all three.
@@ -1524,18 +1298,6 @@ test "wherever in a pause the allowance runs out, the pause ends there" {
   }
 }
 
-// Like `obey_pause`, but makes no call on the disk, so that only the tool meets the disk's faults.
-fn obey_pause_unseen() {
-  while not is_told_to_stop() { wait(5ms) }
-  Fs.write_file(tracker_status, fake_linux.status(tracker, tracker, "T", 0))
-}
-
-fn list_data() -> List<listing.Entry> {
-  listing.list(io.Folder.open_to_read("data"), listing.Patterns {}).entries
-}
-
-const hasty_command = "backup data backup -p 10 --learn 1ms --quiet-for 1ms --attempts 1"
-
 test "whichever call fails, the tracker is resumed, its data untouched and a whole backup left" {
   set_time_limit(120s)
   start_with_backup()
@@ -1604,41 +1366,8 @@ test "whenever the power fails, a whole backup is left, with its metadata" {
   }
 }
 
-const ahead_command = "backup data backup -p 10 --learn 100ms --quiet-for 50ms --wait 30s"
-
-// Lays out a database and three photos, and lets all of the data grow old enough to copy ahead.
-fn start_with_photos() {
-  _ = fake_linux.spawn(tracker)
-  Fs.write_file("data/jobs", "0123456789")
-  for number in 1..=3 {
-    Fs.write_file("data/hulls/{number}.jpg", "{number}".repeat(1000))
-  }
-
-  in_2099 = FileTime.from_seconds(4_080_000_000)
-  file_details.set_times("data/hulls/2.jpg", in_2099, in_2099)
-  wait(3s)
-}
-
 // The fake disk copies a file in several calls.
 fn files_read() -> Int { Disk.copy_range.calls.count(call => call.args.at == 0) }
-
-fn expect_exact_backup(copied: Str) {
-  expect describe("backup/current") == describe("data")
-  expect io.list_names("backup") == ["backup-of", "current"]
-  expect printed().lines().last() == "copied {copied} in the pause"
-}
-
-// A temporary file holds the pause off until the early copies are made, and then `change` is.
-fn run_held_off(options: Str, change: concurrent fn() fails io.Error) -> u8 {
-  put("data/save.tmp", "")
-  run_beside("{ahead_command} {options}", () => {
-    wait(1500ms)
-    expect io.list_names("backup/copied-ahead") != [] and signals() == ""
-    change()
-    io.remove("data/save.tmp")
-    obey_pauses()
-  })
-}
 
 test "old files are copied ahead, unless --copy-in-pause covers them" {
   start_with_photos()
@@ -1687,7 +1416,7 @@ test "what was removed, renamed or replaced since its early copy leaves nothing 
     make_link("data", "l", "c")
   })
 
-  expect exit_code == 0 and Log.lines == [warning("e")] and describe("outside") == outside
+  expect exit_code == 0 and Log.lines == [link_line("e")] and describe("outside") == outside
   expect_exact_backup("5 files (8 bytes)")
 }
 
@@ -1787,20 +1516,6 @@ test "a descriptor only keeps a file back if it's for writing, and there as the 
   expect_exact_backup(
     if to_write and closed_after > 1s { "1 file (10 bytes)" } else { "0 files (0 bytes)" }
   )
-}
-
-// The fake disk takes its time by the call, so this takes most of a second to copy.
-fn make_survey(folder: Str) {
-  for number in 0..60 { Fs.write_file("{folder}/{number}", "x".repeat(1000)) }
-}
-
-fn early_copy_count() -> Int {
-  Fs.files.count((path, _) => path.starts_with("backup/copied-ahead/"))
-}
-
-fn wait_for_copying() {
-  calls = Disk.copy_range.calls.size
-  while Disk.copy_range.calls.size == calls { wait(1ms) }
 }
 
 test "what has come to qualify is copied before the next attempt, and early copies aren't made twice" {
@@ -1924,17 +1639,6 @@ test "data that's missing when a round is due is waited for, and still copied ah
   }
 }
 
-// Makes a backup of the photos and returns its description, and then changes the database.
-fn start_with_photos_backed_up() -> List<Text> {
-  start_with_photos()
-  expect run_beside(hasty_command, obey_pauses) == 0
-  fake_linux.set_state(tracker, tracker, "S")
-  Process.sent_signals.clear()
-  put("data/jobs", "9876543210")
-  wait(3s)
-  describe("backup/current")
-}
-
 test "a file that stays unreadable fails the run, and one that's put right doesn't" {
   kept = start_with_photos_backed_up()
   file_details.chmod("data/jobs", 0o200)
@@ -2047,24 +1751,6 @@ test "time that went on other work adds nothing to the quiet" {
 
 const skip_command = "{ahead_command} --skip-unreadable"
 
-fn put_unreadable(path: Path, text: Str) {
-  put(path, text)
-  file_details.chmod(path, 0)
-}
-
-// Lays out a database and an editor's private file, and lets all of the data grow old.
-fn start_with_private_file(add_more: fn() fails io.Error) {
-  _ = fake_linux.spawn(tracker)
-  Fs.write_file("data/jobs", "0123456789")
-  put_unreadable("data/notes.bak", "n".repeat(20))
-  add_more()
-  wait(3s)
-}
-
-fn skip_line(path: Str) -> Text {
-  "quiet-moment: the file {path} isn't readable, and wasn't backed up"
-}
-
 fn expect_summary(files: Str, copied: Str) {
   lines = printed().lines().map(line => "{line}")
   expect lines[lines.size - 2].starts_with("backed up {files} in a pause of ")
@@ -2103,7 +1789,7 @@ test "each name of a skipped file gets a line before the links do, and its folde
   )
 
   expect run_beside("{skip_command} {option}", obey_pauses) == 0
-  expect Log.lines == skipped.map(path => skip_line(path)) + [warning("out")]
+  expect Log.lines == skipped.map(path => skip_line(path)) + [link_line("out")]
   expect_summary("1 file", "0 files (0 bytes)")
   expect list_backup() == ["hulls", "jobs", "l", "out"]
 }
