@@ -12,8 +12,7 @@ import ./observer { Observer }
 import ./quiet { Conditions }
 import ./trees { describe }
 import ./runs/fake_kernel {
-  is_told_to_stop, obey_as_family, obey_pause, obey_pause_unseen, obey_pauses, obey_with_relapses,
-  tracker_status,
+  is_told_to_stop, obey_as_family, obey_pause, obey_pauses, obey_with_relapses, show_state,
 }
 import ./runs/helpers {
   Handling, Surprise, ahead_command, backed_up, backup_command, early_copy_count,
@@ -422,7 +421,7 @@ test "a call that fails never lets empty data replace the backup" {
   Contents.nothing.lay_out()
   call = each(0..=350)
   Fs.failing_calls = [call]
-  exit_code = run_beside(hasty_command, obey_pause_unseen)
+  exit_code = run_beside(hasty_command, obey_pauses)
   expect call < 350 or Fs.failing_calls != []
   Fs.failing_calls = []
   expect exit_code != 0 and backed_up() == "0 0"
@@ -584,7 +583,7 @@ test "a last switch that's counted just after the stop isn't taken for a run" {
   exit_code = run_beside("{backup_command} --attempts 1", () => {
     while not is_told_to_stop() { wait(1ms) }
     for switches in 0..50 {
-      Fs.write_file(tracker_status, fake_linux.status(tracker, tracker, "T", switches))
+      show_state(tracker, "T", switches)
       wait(1ms)
     }
   })
@@ -660,7 +659,7 @@ test "a sign that leaves no trace restarts the quiet when it ends, whenever it w
 
     ended = Clock.monotonic()
     match sign {
-      none => Fs.write_file(tracker_status, fake_linux.status(tracker, tracker, "S", 0))
+      none => show_state(tracker, "S")
       some(:mapping) => Fs.write_file("/proc/10/task/10/maps", "")
       some(_) => fake_linux.close(tracker, 3)
     }
@@ -1304,7 +1303,7 @@ test "whichever call fails, the tracker is resumed, its data untouched and a who
   data = list_data()
   call = each(0..=600)
   Fs.failing_calls = [call]
-  exit_code = run_beside(hasty_command, obey_pause_unseen)
+  exit_code = run_beside(hasty_command, obey_pauses)
   expect call < 600 or Fs.failing_calls != []  // Or else the range is too short.
   Fs.failing_calls = []
 
@@ -1327,7 +1326,7 @@ test "a call that fails never hides a sign of a save" {
     while not is_told_to_stop() { wait(5ms) }
     surprise.spring()
     Fs.failing_calls = [call]
-    obey_pause_unseen()
+    obey_pauses()
   })
 
   expect call < 170 or Fs.failing_calls != []
@@ -1342,7 +1341,7 @@ test "a call that fails never hides a lock on an excluded file" {
   Handling.write_lock.begin(each(tracker, fake_linux.spawn(stranger).pid), "data/jobs.lock")
   call = each(0..=530)
   Fs.failing_calls = [call]
-  exit_code = run_beside("{hasty_command} --wait 100ms --exclude *.lock", obey_pause_unseen)
+  exit_code = run_beside("{hasty_command} --wait 100ms --exclude *.lock", obey_pauses)
   expect call < 530 or Fs.failing_calls != []
   Fs.failing_calls = []
   expect exit_code != 0 and backed_up() == "0 0"
@@ -1354,7 +1353,7 @@ test "whenever the power fails, a whole backup is left, with its metadata" {
   give_away("data/hulls/7", 0o640)
   changes = each(0..=60)
   Disk.power_loss_after = changes
-  exit_code = run_beside(hasty_command, obey_pause_unseen)
+  exit_code = run_beside(hasty_command, obey_pauses)
   expect changes < 60 or exit_code == 0
 
   Disk.restart(each(0..3))
@@ -1692,7 +1691,7 @@ test "whichever call fails in a run that copies ahead, the data is untouched and
   data = list_data()
   call = each(0..=800)
   Fs.failing_calls = [call]
-  exit_code = run_beside("{hasty_command} --copy-in-pause index", obey_pause_unseen)
+  exit_code = run_beside("{hasty_command} --copy-in-pause index", obey_pauses)
   expect call < 800 or Fs.failing_calls != []
   Fs.failing_calls = []
 
@@ -1713,7 +1712,7 @@ test "whenever the power fails in a run that copies ahead, a whole backup is lef
   changes = each(0..=100)
   data = describe("data")
   Disk.power_loss_after = changes
-  exit_code = run_beside(hasty_command, obey_pause_unseen)
+  exit_code = run_beside(hasty_command, obey_pauses)
   expect changes < 100 or exit_code == 0
 
   Disk.restart(each(0..3))
@@ -1958,7 +1957,7 @@ test "whichever call fails, no readable file is skipped, and a run that succeeds
   start_with_private_file(() => {})
   call = each(0..=600)
   Fs.failing_calls = [call]
-  exit_code = run_beside("{hasty_command} --skip-unreadable --copy-in-pause *", obey_pause_unseen)
+  exit_code = run_beside("{hasty_command} --skip-unreadable --copy-in-pause *", obey_pauses)
   expect call < 600 or Fs.failing_calls != []
   Fs.failing_calls = []
 

@@ -1,32 +1,64 @@
 // Plays the kernel, which turns the signals that the tool sends into the states that /proc shows.
+// It makes no call on the disk, so only the tool meets the disk's faults.
 import clock
 import io
 import system
-import unix
+import unix { SentSignal }
 import ../fake_linux
-import ../main { tracker }
+import ../main
 import ./helpers { wait }
 
 with main
 
-pub const tracker_status = "/proc/10/task/10/status"
+type Kernel {
+  lags: Map<Int, Duration> = Map(),  // how long a stop takes to reach each process that's slow
+  told_at: Map<Int, MonotonicTime> = Map(),  // each process that's been told to stop, until resumed
+  stopped: Set<Int> = Set(),
+  signals_handled: Size = 0,
+}
+
+// Returns the signal that it handled, or none if the tool has sent no more.
+fn Kernel.handle_signal(edit self) -> SentSignal? {
+  sent = try Process.sent_signals.get(@signals_handled)
+  @signals_handled += 1
+  if sent.what == :stop {
+    @told_at[sent.pid] = Clock.monotonic()
+  } else {
+    _ = @told_at.swap_remove(sent.pid)
+    if @stopped.swap_remove(sent.pid) { show_state(sent.pid, "S") }
+  }
+
+  sent
+}
+
+fn Kernel.stop(edit self, pid: Int) {
+  if @stopped.add(pid) { show_state(pid, "T") }
+}
+
+// Handles the signals that are waiting, and stops each process that its signal has now reached.
+fn Kernel.catch_up(edit self) {
+  while @handle_signal() is not none {}
+  for pid, time in copy @told_at {
+    if clock.since(time) >= (@lags.get(pid) else 0s) { @stop(pid) }
+  }
+}
+
+pub fn show_state(pid: Int, state: Str, switches: Int = 0) {
+  Fs.write_file("/proc/{pid}/task/{pid}/status", fake_linux.status(pid, pid, state, switches))
+}
 
 pub fn is_told_to_stop() -> Bool { Process.sent_signals.last()?.what == :stop }
 
-// Plays the kernel for one pause. The tracker gets to do `last_act` before the stop reaches it.
+// Goes on for one pause. The tracker gets to do `last_act` before the stop reaches it.
 pub fn obey_pause(last_act: fn() fails io.Error) {
   while not is_told_to_stop() { wait(5ms) }
   last_act()
-  var signaled = Set<Int>()
-  while is_told_to_stop() {
-    for pid in Process.sent_signals.map(sent => sent.pid) {
-      if signaled.add(pid) { fake_linux.set_state(pid, pid, "T") }
-    }
-
+  var kernel = Kernel {}
+  loop {
+    kernel.catch_up()
+    if not is_told_to_stop() { return }
     wait(1ms)
   }
-
-  for pid in signaled { fake_linux.set_state(pid, pid, "S") }
 }
 
 pub fn obey_pauses() {
@@ -35,66 +67,41 @@ pub fn obey_pauses() {
   }
 }
 
-// Like `obey_pause`, but makes no call on the disk, so that only the tool meets the disk's faults.
-pub fn obey_pause_unseen() {
-  while not is_told_to_stop() { wait(5ms) }
-  Fs.write_file(tracker_status, fake_linux.status(tracker, tracker, "T", 0))
-}
-
-// Plays the kernel for a line of processes, each the parent of the next. A stop reaches `slow` only
-// after `delay`. It fails the test if a parent could ever see its child stopped.
+// Each process in `family` is the parent of the next, and a stop reaches `slow` only after `delay`.
+// It fails the test if a parent could ever see its child stopped.
 pub fn obey_as_family(family: [Int], slow: Int, delay: Duration) {
-  var told = Map<Int, MonotonicTime>(), stopped = Set<Int>(), handled = 0
+  var kernel = Kernel { lags: Map.of_pairs([(slow, delay)]) }
   loop {
-    while Process.sent_signals.get(handled) is some(sent) {
-      handled += 1
-      if sent.what == :stop {
-        told[sent.pid] = Clock.monotonic()
-      } else {
-        _ = (told.swap_remove(sent.pid), stopped.swap_remove(sent.pid))
-      }
-
+    while kernel.handle_signal() is not none {
       for at in 1..family.size {
-        expect stopped.has(family[at - 1]) or not told.has(family[at])
+        expect kernel.stopped.has(family[at - 1]) or not kernel.told_at.has(family[at])
       }
     }
 
-    for pid in family {
-      lag = if pid == slow { delay } else { 0s }
-      if told.get(pid) is some(time) and clock.since(time) >= lag { stopped.add(pid) }
-      status = fake_linux.status(pid, pid, if stopped.has(pid) { "T" } else { "S" }, 0)
-      Fs.write_file("/proc/{pid}/task/{pid}/status", status)
-    }
-
+    kernel.catch_up()
     wait(1ms)
   }
 }
 
-// Plays the kernel for 3 s, in which process `restless` stops itself at each of these times after
-// it was first resumed. Returns the processes that are left stopped.
+// Goes on for 3 s, in which process `restless` stops itself at each of these times after it was
+// first resumed. Returns the processes that are left stopped.
 pub fn obey_with_relapses(restless: Int, times: [Duration]) -> List<Int> {
   start = Clock.monotonic()
-  var is_stopped = Map<Int, Bool>(), handled = 0, relapses = 0, resumed: MonotonicTime? = none
+  var kernel = Kernel {}, relapses = 0, resumed: MonotonicTime? = none
   while clock.since(start) < 3s {
-    while Process.sent_signals.get(handled) is some(sent) {
-      handled += 1
-      is_stopped[sent.pid] = sent.what == :stop
+    while kernel.handle_signal() is some(sent) {
       if (sent.pid, sent.what) == (restless, :cont) { resumed = resumed else Clock.monotonic() }
     }
 
+    kernel.catch_up()
     if resumed is some(at) and times.get(relapses) is some(time) and clock.since(at) >= time {
       relapses += 1
-      is_stopped[restless] = true
-    }
-
-    for pid, stopped in is_stopped {
-      status = fake_linux.status(pid, pid, if stopped { "T" } else { "S" }, 0)
-      Fs.write_file("/proc/{pid}/task/{pid}/status", status)
+      kernel.stop(restless)
     }
 
     wait(2ms)
   }
 
   expect relapses == times.size
-  is_stopped.keys().filter(pid => is_stopped[pid])
+  kernel.stopped.keys()
 }
