@@ -18,9 +18,9 @@ import ./runs/helpers {
   Handling, Surprise, ahead_command, backed_up, backup_command, early_copy_count,
   expect_exact_backup, expect_resumed_with_old_backup, give_away, hasty_command, keep_saving,
   link_line, list_backup, list_data, logged, long_ago, make_link, make_survey, metadata,
-  patient_command, printed, put_unreadable, run_beside, run_held_off, signals, skip_line,
-  start_helper, start_tracker, start_with_backup, start_with_photos, start_with_photos_backed_up,
-  start_with_private_file, wait, wait_for_copying,
+  patient_command, printed, put_unreadable, run_beside, run_held_off, signals, skip_command,
+  skip_line, start_helper, start_tracker, start_with_backup, start_with_photos,
+  start_with_photos_backed_up, start_with_private_file, wait, wait_for_copying,
 }
 
 with main
@@ -328,105 +328,6 @@ test "whenever the link is turned, and even if it's turned back, only the data i
   expect exit_code == 0 or logged("is for other data")
 }
 
-test "data with no file to copy only replaces the backup with --allow-empty" {
-  _ = fake_linux.spawn(tracker)
-  Fs.write_file("data/hulls/7", "hull")
-  expect run_beside(backup_command, obey_pauses) == 0
-  io.remove("data/hulls/7")
-  file_details.make_symlink("a.log", "data/link")
-  put("data/a.log", "log")
-  Process.sent_signals.clear()
-
-  command = "{backup_command} --exclude *.log"
-  expect run_beside(command, obey_pauses) == 1 and signals() == "" and logged("--allow-empty")
-  expect io.read_text("backup/current/hulls/7") == "hull"
-  expect run_beside("{command} --allow-empty", obey_pauses) == 0
-  expect list_backup() == ["hulls", "link"]
-}
-
-table Contents | has_file: Bool {
-  nothing      | false
-  folders      | false
-  link         | false
-  pipe         | false
-  empty_file   | true
-  deep_file    | true
-  log          | true
-}
-
-// Makes this all that the data folder holds.
-fn Contents.lay_out(self) {
-  io.remove_tree("data")
-  io.make_folders("data")
-  match self {
-    :nothing => {}
-    :folders => io.make_folders("data/hulls/old")
-    :link => file_details.make_symlink("/proc/10/stat", "data/jobs")
-    :pipe => file_details.make_pipe("data/jobs", 0o600)
-    :empty_file => put("data/jobs", "")
-    :deep_file => Fs.write_file("data/hulls/old/.7", "hull")
-    :log => put("data/a.log", "log")
-  }
-}
-
-test "whatever the backup and the data hold, only a backup that would lose all its files is spared" {
-  _ = fake_linux.spawn(tracker)
-  (earlier, later) = (each(Contents.all), each(Contents.all))
-  earlier.lay_out()
-  expect run_beside(hasty_command, obey_pauses) == 0
-  kept = list_backup()
-  Process.sent_signals.clear()
-
-  later.lay_out()
-  option = each("", "--allow-empty")
-  exit_code = run_beside("{hasty_command} --exclude *.log {option}", obey_pauses)
-  if earlier.has_file and (not later.has_file or later == :log) and option == "" {
-    expect exit_code == 1 and signals() == "" and list_backup() == kept
-  } else {
-    expect exit_code == 0
-  }
-}
-
-test "whenever the data is emptied, the backup keeps its files" {
-  start_with_backup()
-  io.make_folders("mount-point")
-  delay = 10ms * each(0..30)
-  command = "{backup_command} --learn 50ms --quiet-for 50ms --max-pause 200ms"
-  exit_code = run_beside(command, () => {
-    _ = tasks.all(obey_pauses, () => {
-      wait(delay)
-      _ = io.Folder.open_to_edit(".").swap("data", "mount-point", durable: false)
-    })
-  })
-
-  expect list_backup() == ["index", "jobs"]
-  expect backed_up() == if exit_code == 0 { "1 1" } else { "0 0" }
-  expect exit_code == 0 or (exit_code == 1 and logged("--allow-empty"))
-}
-
-test "data that's only empty before a pause is due is backed up" {
-  start_with_backup()
-  Contents.nothing.lay_out()
-  exit_code = run_beside(backup_command, () => {
-    wait(500ms)
-    for name in ["jobs", "index"] { put("data/{name}", "2") }
-    obey_pauses()
-  })
-
-  expect exit_code == 0 and backed_up() == "2 2"
-}
-
-test "a call that fails never lets empty data replace the backup" {
-  start_with_backup()
-  Contents.nothing.lay_out()
-  call = each(0..=350)
-  Fs.failing_calls = [call]
-  exit_code = run_beside(hasty_command, obey_pauses)
-  expect call < 350 or Fs.failing_calls != []
-  Fs.failing_calls = []
-  expect exit_code != 0 and backed_up() == "0 0"
-}
-
 // What a link in data/hulls may be written to lead to.
 table Lead     | target: Str             | is_reported: Bool {
   file         | "../jobs"               | false
@@ -547,13 +448,6 @@ test "only an attempt that runs out of time names the largest file that it had t
 
   expect run_beside(hasty_command, () => obey_pause(() => Surprise.write.spring())) == 3
   expect Log.lines[2] == "attempt 1 abandoned: the write counters moved"
-}
-
-test "a disk that fills during the copy ends the run" {
-  start_with_backup()
-  Disk.copy_range.answer_next(:failed(:full))
-  expect run_beside(backup_command, obey_pauses) == 1
-  expect_resumed_with_old_backup()
 }
 
 test "a signal during the pause resumes the tracker" {
@@ -1297,74 +1191,6 @@ test "wherever in a pause the allowance runs out, the pause ends there" {
   }
 }
 
-test "whichever call fails, the tracker is resumed, its data untouched and a whole backup left" {
-  set_time_limit(120s)
-  start_with_backup()
-  data = list_data()
-  call = each(0..=600)
-  Fs.failing_calls = [call]
-  exit_code = run_beside(hasty_command, obey_pauses)
-  expect call < 600 or Fs.failing_calls != []  // Or else the range is too short.
-  Fs.failing_calls = []
-
-  expect signals() is "" | "stop 10, cont 10"
-  expect list_data() == data
-  if exit_code == 0 {
-    expect backed_up() == "1 1"
-  } else if FileControl.swap_in never called {
-    expect backed_up() == "0 0"
-  } else {
-    expect backed_up() is "0 0" | "1 1"
-  }
-}
-
-test "a call that fails never hides a sign of a save" {
-  start_with_backup()
-  surprise = each(Surprise.other_writer, :descriptor)
-  call = each(0..=170)
-  exit_code = run_beside(hasty_command, () => {
-    while not is_told_to_stop() { wait(5ms) }
-    surprise.spring()
-    Fs.failing_calls = [call]
-    obey_pauses()
-  })
-
-  expect call < 170 or Fs.failing_calls != []
-  Fs.failing_calls = []
-  expect exit_code != 0 and backed_up() == "0 0" and signals() == "stop 10, cont 10"
-}
-
-test "a call that fails never hides a lock on an excluded file" {
-  set_time_limit(120s)
-  start_with_backup()
-  put("data/jobs.lock", "")
-  Handling.write_lock.begin(each(tracker, fake_linux.spawn(stranger).pid), "data/jobs.lock")
-  call = each(0..=530)
-  Fs.failing_calls = [call]
-  exit_code = run_beside("{hasty_command} --wait 100ms --exclude *.lock", obey_pauses)
-  expect call < 530 or Fs.failing_calls != []
-  Fs.failing_calls = []
-  expect exit_code != 0 and backed_up() == "0 0"
-}
-
-test "whenever the power fails, a whole backup is left, with its metadata" {
-  start_with_backup()
-  Fs.write_file("data/hulls/7", "new")
-  give_away("data/hulls/7", 0o640)
-  changes = each(0..=60)
-  Disk.power_loss_after = changes
-  exit_code = run_beside(hasty_command, obey_pauses)
-  expect changes < 60 or exit_code == 0
-
-  Disk.restart(each(0..3))
-  if exit_code == 0 or backed_up() != "0 0" {
-    expect backed_up() == "1 1" and io.read_text("backup/current/hulls/7") == "new"
-    expect metadata("backup/current/hulls/7") == (7, 8, 0o640, long_ago)
-  } else {
-    expect io.list_names("backup/current") == ["index", "jobs"]
-  }
-}
-
 // The fake disk copies a file in several calls.
 fn files_read() -> Int { Disk.copy_range.calls.count(call => call.args.at == 0) }
 
@@ -1649,13 +1475,6 @@ test "a file that stays unreadable fails the run, and one that's put right doesn
   expect run_held_off("", () => file_details.chmod("data/jobs", 0o600)) == 0
 }
 
-test "a disk that fills during a round ends the run before any signal" {
-  kept = start_with_photos_backed_up()
-  Fs.free_bytes = 1500
-  expect run_tool(ahead_command) == 1 and signals() == ""
-  expect describe("backup/current") == kept and io.list_names("backup") == ["backup-of", "current"]
-}
-
 test "TO needs no room for a third copy, even if every photo changes after its early one" {
   _ = start_with_photos_backed_up()
   is_in_pause = each(false, true)
@@ -1682,42 +1501,6 @@ test "no run uses the early copies that another left" {
   io.rename("stale", "backup/copied-ahead")
   expect run_beside(ahead_command, obey_pauses) == 0
   expect_exact_backup("0 files (0 bytes)")
-}
-
-test "whichever call fails in a run that copies ahead, the data is untouched and a whole backup left" {
-  set_time_limit(120s)
-  start_with_backup()
-  wait(3s)
-  data = list_data()
-  call = each(0..=800)
-  Fs.failing_calls = [call]
-  exit_code = run_beside("{hasty_command} --copy-in-pause index", obey_pauses)
-  expect call < 800 or Fs.failing_calls != []
-  Fs.failing_calls = []
-
-  expect signals() is "" | "stop 10, cont 10"
-  expect list_data() == data
-  if exit_code == 0 {
-    expect backed_up() == "1 1"
-  } else if FileControl.swap_in never called {
-    expect backed_up() == "0 0"
-  } else {
-    expect backed_up() is "0 0" | "1 1"
-  }
-}
-
-test "whenever the power fails in a run that copies ahead, a whole backup is left" {
-  set_time_limit(120s)
-  kept = start_with_photos_backed_up()
-  changes = each(0..=100)
-  data = describe("data")
-  Disk.power_loss_after = changes
-  exit_code = run_beside(hasty_command, obey_pauses)
-  expect changes < 100 or exit_code == 0
-
-  Disk.restart(each(0..3))
-  left = describe("backup/current")
-  expect left == data or (left == kept and exit_code != 0)
 }
 
 test "a save that comes while stale copies are removed costs no attempt" {
@@ -1747,8 +1530,6 @@ test "time that went on other work adds nothing to the quiet" {
   watcher.look_again()
   expect watcher.rhythm.age == age
 }
-
-const skip_command = "{ahead_command} --skip-unreadable"
 
 fn expect_summary(files: Str, copied: Str) {
   lines = printed().lines().map(line => "{line}")
@@ -1808,52 +1589,6 @@ test "the pause decides what's skipped, and no early or older copy takes its pla
   expect exit_code == 0 and signals() == "stop 10, cont 10" and Log.lines == [skip_line("photo")]
   expect_summary("2 files", "1 file (20 bytes)")
   expect list_backup() == ["jobs", "notes.bak"]
-}
-
-test "a copy whose every file was skipped only replaces a backup with files by --allow-empty" {
-  start_with_private_file(() => {})
-  (has_backup, option) = (each(true, false), each("", "--allow-empty"))
-  if has_backup {
-    expect run_beside("{ahead_command} --exclude *.bak", obey_pauses) == 0
-  }
-
-  file_details.chmod("data/jobs", 0)
-  Process.sent_signals.clear()
-
-  exit_code = run_beside("{skip_command} {option}", obey_pauses)
-  expect signals() == "stop 10, cont 10" and io.list_names("backup") == ["backup-of", "current"]
-  if has_backup and option == "" {
-    expect exit_code == 1 and logged("no file to copy is readable") and Log.lines.size == 1
-    expect list_backup() == ["jobs"]
-  } else {
-    expect exit_code == 0 and Log.lines == [skip_line("jobs"), skip_line("notes.bak")]
-    expect list_backup() == []
-  }
-}
-
-test "a spared backup's message is true of the data, whatever that holds" {
-  start_with_backup()
-  contents = each(Contents.all)
-  contents.lay_out()
-
-  // A listing has the top's files first, but these are in byte order.
-  unreadable = each<List<Text>>([], ["b"], ["Z", "b"], ["a/z", "b"], ["a-b", "a/z"])
-  io.make_folders("data/a")
-  for name in unreadable {
-    put_unreadable(Path.inside("data", name) else panic("it's a plain path"), "")
-  }
-
-  exit_code = run_beside("{hasty_command} --skip-unreadable --exclude *.log", obey_pauses)
-  if contents.has_file and contents != :log {
-    expect exit_code == 0
-  } else {
-    expect exit_code == 1 and backed_up() == "0 0" and Log.lines.size == 1
-    expect logged("has no files") == unreadable.is_empty()
-    expect logged("--allow-empty") == unreadable.is_empty()
-    if unreadable.first() is some(first) {
-      expect logged("no file to copy is readable") and logged("the first is {first})")
-    }
-  }
 }
 
 fn has_told_of_skip() -> Bool { logged("wasn't backed up") }
@@ -1950,18 +1685,4 @@ test "an attempt that runs out of time doesn't blame a file that it skipped" {
   command = "{skip_command} --copy-in-pause * --max-pause 100ms --attempts 1"
   expect run_beside(command, obey_pauses) == 3
   expect logged("survey/0 (1,000 bytes)") and not has_told_of_skip()
-}
-
-test "whichever call fails, no readable file is skipped, and a run that succeeds names the other" {
-  set_time_limit(120s)
-  start_with_private_file(() => {})
-  call = each(0..=600)
-  Fs.failing_calls = [call]
-  exit_code = run_beside("{hasty_command} --skip-unreadable --copy-in-pause *", obey_pauses)
-  expect call < 600 or Fs.failing_calls != []
-  Fs.failing_calls = []
-
-  expect signals() is "" | "stop 10, cont 10"
-  expect Log.lines.has(skip_line("notes.bak")) == (exit_code == 0)
-  if exit_code == 0 or io.exists("backup/current") { expect list_backup() == ["jobs"] }
 }

@@ -21,6 +21,7 @@ pub const hasty_command = "backup data backup -p 10 --learn 1ms --quiet-for 1ms 
 
 pub const patient_command = "{backup_command} --quiet-for 3s --ignore-counters"
 pub const ahead_command = "backup data backup -p 10 --learn 100ms --quiet-for 50ms --wait 30s"
+pub const skip_command = "{ahead_command} --skip-unreadable"
 
 // Runs the tool while `world` goes on around it.
 pub fn run_beside(arguments: Str, world: concurrent fn() fails io.Error) -> u8 {
@@ -34,6 +35,17 @@ pub fn run_beside(arguments: Str, world: concurrent fn() fails io.Error) -> u8 {
       _ = tasks.sleep(forever)
     },
   )
+}
+
+// The test is run once for each of the tool's file calls, and that one call fails. `last_call` has
+// to be past the end of the run.
+pub fn run_with_failing_call(command: Str, last_call: Int) -> u8 {
+  call = each(0..=last_call)
+  Fs.failing_calls = [call]
+  exit_code = run_beside(command, obey_pauses)
+  expect call < last_call or Fs.failing_calls != []
+  Fs.failing_calls = []
+  exit_code
 }
 
 pub fn wait(time: Duration) {
