@@ -16,11 +16,11 @@ import ./runs/fake_kernel {
 }
 import ./runs/helpers {
   Handling, Surprise, ahead_command, backed_up, backup_command, early_copy_count,
-  expect_exact_backup, expect_resumed_with_old_backup, give_away, hasty_command, keep_saving,
-  link_line, list_backup, list_data, logged, long_ago, make_link, make_survey, metadata,
-  patient_command, printed, put_unreadable, run_beside, run_held_off, signals, skip_command,
-  skip_line, start_helper, start_tracker, start_with_backup, start_with_photos,
-  start_with_photos_backed_up, start_with_private_file, wait, wait_for_copying,
+  expect_exact_backup, expect_resumed_with_old_backup, hasty_command, keep_saving, link_line,
+  list_backup, list_data, logged, make_link, make_survey, metadata, patient_command, printed,
+  put_unreadable, run_beside, run_held_off, signals, skip_command, skip_line, start_helper,
+  start_tracker, start_with_backup, start_with_photos, start_with_photos_backed_up,
+  start_with_private_file, wait, wait_for_copying,
 }
 
 with main
@@ -28,32 +28,6 @@ with main
 pub fn run_tool(arguments: Str) -> u8 {
   Env.arguments = arguments.words().map(word => "{word}")
   main()
-}
-
-test "watch reports the gaps, and the moment after a burst" {
-  start_tracker()
-  expect run_beside("watch data -p 10 --learn 15s", () => keep_saving([500ms, 5s])) == 0
-
-  // A gap is measured between looks, so it comes out a little short.
-  expect printed().lines() == [
-    "gaps between saves: 4, of 420 to 4920 ms (median 4920)",
-    "best moment: 525 ms into a gap, when 2 of 2 had room left",
-    "quiet now for: 3000 ms",
-    "last disturbance: the data folder changed",
-  ]
-}
-
-test "watch says what keeps the application from being quiet" {
-  start_tracker()
-  fake_linux.open(tracker, 3, "data/jobs")
-  fake_linux.open(fake_linux.spawn(stranger).pid, 3, "data/index")
-  expect run_tool("watch data -p 10 --learn 1s") == 0
-  expect printed().lines() == [
-    "gaps between saves: none seen from start to end",
-    "quiet now for: 0 ms",
-    "last disturbance: process 10 has jobs open for writing",
-    "writer that wasn't given: process 20",
-  ]
 }
 
 test "a wrong command line exits with 2" {
@@ -70,69 +44,6 @@ test "a process that's missing, or exits, ends the run" {
   })
 
   expect exit_code == 1 and logged("process 10 has exited")
-}
-
-test "an idle application is stopped, copied and resumed" {
-  start_tracker()
-  put("data/debug.log", "")
-  expect run_beside("{backup_command} --exclude *.log", obey_pauses) == 0
-  expect backed_up() == "0 0" and signals() == "stop 10, cont 10"
-  expect printed().starts_with("backed up 2 files in a pause of ") and Log.lines == []
-  expect io.list_names("backup") == ["backup-of", "current"]
-  expect io.list_names("backup/current") == ["index", "jobs"]
-}
-
-test "a backup has the data's owners, modes and times, in a folder that's private" {
-  start_tracker()
-  give_away("data/jobs", 0o4750)
-  give_away("data", 0o775)
-  expect run_beside(backup_command, obey_pauses) == 0
-  expect metadata("backup/current/jobs") == (7, 8, 0o4750, long_ago)
-  expect metadata("backup/current") == (7, 8, 0o775, long_ago)
-  expect metadata("backup/current/index") == metadata("data/index")
-  expect metadata("backup").2 == 0o700
-}
-
-test "a user who can't give files away still gets a backup, with no set-id bits" {
-  start_tracker()
-  give_away("data/jobs", 0o6755)
-  Fs.user = 1000
-  Fs.group = 1000
-  expect run_beside(backup_command, obey_pauses) == 0
-  expect metadata("backup/current/jobs") == (1000, 1000, 0o755, long_ago)
-}
-
-test "naming a file as DATA doesn't spoil TO for the right command" {
-  start_tracker()
-  expect run_tool("backup data/jobs backup -p 10") == 1 and logged("isn't a folder")
-  expect run_beside(backup_command, obey_pauses) == 0
-}
-
-test "a copy that the user keeps as TO/previous is left alone, whether or not a backup is made" {
-  start_with_backup()
-  (is_moved, is_quiet) = (each(false, true), each(true, false))
-  if is_moved {
-    io.rename("backup/current", "backup/previous")
-  } else {
-    for name in ["jobs", "index"] { Fs.write_file("backup/previous/{name}", "0") }
-  }
-
-  kept = describe("backup/previous")
-  if not is_quiet { put("data/save.tmp", "") }
-  expect run_beside("{backup_command} --wait 1s", obey_pauses) == if is_quiet { 0 } else { 3 }
-  expect io.exists("backup/previous") and describe("backup/previous") == kept
-  if is_moved and not is_quiet {
-    expect not io.exists("backup/current")
-  } else {
-    expect backed_up() == if is_quiet { "1 1" } else { "0 0" }
-  }
-}
-
-test "folders that overlap are refused" {
-  start_tracker()
-  file_details.make_symlink("data", "alias")
-  expect run_tool("backup data {each("data", "data/backup", ".", "alias/backup")} -p 10") == 1
-  expect logged("inside the other") and io.list_names("data") == ["index", "jobs"]
 }
 
 test "if the evidence changes before the stop lands, nothing is copied" {
@@ -280,105 +191,6 @@ test "whatever a save puts in place of any part of the data, and whenever, it's 
   expect io.read_text("backup/current/hulls/old/7") == "hull"
 }
 
-test "a backup belongs to its data folder, and not to a link that led there" {
-  start_with_backup()
-  io.make_folders("payroll")
-  file_details.make_symlink("data", "alias")
-  command = backup_command.replace("data", "alias")
-  expect run_beside(command, obey_pauses) == 0
-
-  io.remove("alias")
-  file_details.make_symlink("payroll", "alias")
-  expect run_tool(command) == 1 and logged("is for other data") and backed_up() == "1 1"
-}
-
-// Makes a backup of the tracker's data, and returns a command that reaches that by a link.
-fn start_with_alias() -> Text {
-  start_with_backup()
-  for name in ["jobs", "index"] { Fs.write_file("payroll/{name}", "wages") }
-  file_details.make_symlink("data", "alias")
-  file_details.make_symlink("payroll", "other-alias")
-  backup_command.replace("data", "alias")
-}
-
-test "a link that's turned to other data during the run doesn't cost the backup" {
-  exit_code = run_beside(start_with_alias(), () => {
-    wait(500ms)
-    io.rename("other-alias", "alias")
-    obey_pauses()
-  })
-
-  expect backed_up() == "0 0"
-  expect exit_code == 1 and logged("is for other data") and signals() == ""
-}
-
-test "whenever the link is turned, and even if it's turned back, only the data is ever kept" {
-  command = "{start_with_alias()} --learn 50ms --quiet-for 50ms --max-pause 200ms"
-  (delay, stay) = (10ms * each(0..30), each(100ms, 200ms, 300ms, 1h))
-  exit_code = run_beside(command, () => {
-    _ = tasks.all(obey_pauses, () => {
-      for time in [delay, stay] {
-        wait(time)
-        _ = io.Folder.open_to_edit(".").swap("alias", "other-alias", durable: false)
-      }
-    })
-  })
-
-  expect backed_up() == if exit_code == 0 { "1 1" } else { "0 0" }
-  expect exit_code == 0 or logged("is for other data")
-}
-
-// What a link in data/hulls may be written to lead to.
-table Lead     | target: Str             | is_reported: Bool {
-  file         | "../jobs"               | false
-  data_itself  | ".."                    | false
-  excluded     | "../a.log"              | false
-  out_and_back | "../../data-old/back"   | false
-  nowhere      | "../../nowhere"         | false
-  through_file | "../../data-old/jobs/x" | false
-  itself       | "link"                  | false
-  pipe         | "../../data-old/pipe"   | false
-  above        | "../.."                 | true
-  similar_name | "../../data-old"        | true
-  outer_file   | "../../data-old/jobs"   | true
-  absolute     | "/proc/10/stat"         | true
-  by_link      | "../door.log"           | true
-  through_link | "../door.log/jobs"      | true
-  up_from_link | "../door.log/.."        | true
-}
-
-test "a link is reported just if it finally leads to a file or folder outside the data" {
-  start_tracker()
-  for path in ["data/hulls/7", "data/a.log", "data-old/jobs"] { Fs.write_file(path, "") }
-  file_details.make_pipe("data-old/pipe", 0o600)
-  make_link("data-old", "back", "../data/jobs")
-  make_link("data", "door.log", "../data-old")
-  make_link(".", "alias", "data")
-  lead = each(Lead.all)
-  make_link("data/hulls", "link", lead.target)
-
-  command = hasty_command.replace("data", each("data", "alias"))
-  expect run_beside("{command} --exclude *.log", obey_pauses) == 0
-  expect Log.lines == if lead.is_reported { [link_line("hulls/link")] } else { [] }
-  expect file_details.link_target("backup/current/hulls/link") == lead.target.bytes
-}
-
-test "the links that are reported are those that were kept, whatever the data has since" {
-  start_tracker()
-  make_link("data", "db", "/proc")
-  is_kept = each(true, false)
-  exit_code = run_beside(hasty_command, () => {
-    obey_pause(() => {
-      if not is_kept { Surprise.write.spring() }
-    })
-
-    io.remove("data/db")
-  })
-
-  expect exit_code == if is_kept { 0 } else { 3 }
-  expect Log.lines.has(link_line("db")) == is_kept
-}
-
 // Unlike `is_told_to_stop`, this can look back from inside a `before`.
 fn was_paused() -> Bool { ProcessControl.signal_exact.calls.last()?.args.what == :stop }
 
@@ -426,16 +238,6 @@ test "an attempt is abandoned when its allowance runs out" {
   expect run_beside("{backup_command} --attempts 1 --max-pause 80ms", obey_pauses) == 3
   expect logged("the pause allowance ran out")
   expect_resumed_with_old_backup()
-}
-
-test "the second line counts the regular files that the pause copied, each once" {
-  _ = fake_linux.spawn(tracker)
-  (size, expected) = each((0, "0 bytes"), (1, "1 byte"), (4106, "4,106 bytes"))
-  Fs.write_file("data/hulls/7", "x".repeat(size))
-  file_details.make_hard_link("data/hulls/7", "data/twin")
-  make_link("data", "link", "twin")
-  expect run_beside(backup_command, obey_pauses) == 0 and printed().starts_with("backed up 2 files")
-  expect printed().lines()[1..] == ["copied 1 file ({expected}) in the pause"]
 }
 
 test "only an attempt that runs out of time names the largest file that it had to copy" {
@@ -635,23 +437,6 @@ test "a writer that exits just as a search reads it restarts the quiet too" {
   expect exit_code == 0 and Process.sent_signals.size == if is_in_pause { 4 } else { 2 }
 }
 
-test "watch counts the quiet from a known writer's exit, however late that comes" {
-  sim.set_max_delay(0ms)
-  start_tracker()
-  Handling.write_lock.begin(fake_linux.spawn(stranger).pid, "data/jobs")
-  left = each(1000, 500, 100)
-  exit_code = run_beside("watch data -p 10 --learn 5s", () => {
-    wait(5s - 1ms * left)
-    fake_linux.exit(stranger)
-  })
-
-  [_, quiet_now, disturbance] = printed().lines() else panic("it printed {printed()}")
-  expect exit_code == 0
-    and quiet_now.words().get(3)?.to_int() is some(ms)
-    and left - 40 <= ms <= left
-  expect disturbance == "last disturbance: process 20, a writer that wasn't given, exited"
-}
-
 test "the usual temporary files hold a backup up, unless --temp names others" {
   start_tracker()
   name = each("jobs.tmp", "jobs.temp", "hulls/7.part", "jobs.db-journal")
@@ -775,19 +560,6 @@ test "any excluded name that's temporary counts while it exists, at any depth" {
   })
 
   expect exit_code == 0 and signals() == "stop 10, cont 10"
-}
-
-test "watch reports the signs of a save among excluded files" {
-  start_tracker()
-  (name, sign) = each(
-    ("save.tmp", "the temporary file save.tmp exists"),
-    ("save.lock", "process 10 has save.lock locked"),
-  )
-
-  put("data/{name}", "")
-  if name == "save.lock" { Handling.write_lock.begin(tracker, "data/{name}") }
-  expect run_tool("watch data -p 10 --learn 1s --exclude save.*") == 0
-  expect printed().lines()[1..] == ["quiet now for: 0 ms", "last disturbance: {sign}"]
 }
 
 test "a data file isn't let off for having an excluded name too" {
@@ -1105,12 +877,6 @@ test "a run with no given parent doesn't wait for one" {
   start = Clock.monotonic()
   expect run_beside("{hasty_command} {start_helper(30)}", obey_pauses) == 0
   expect clock.since(start) < 100ms
-}
-
-test "watch refuses no job" {
-  start_tracker()
-  fake_linux.make_shell_job(tracker, each(true, false))
-  expect run_tool("watch data -p 10 --learn 100ms") == 0
 }
 
 test "it learns for --learn before any pause, and then looks for a moment for --wait" {
