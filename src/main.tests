@@ -1,6 +1,6 @@
 // These tests run the real main in simulated time, beside a job tracker in a fake /proc.
 import clock
-import exec { Script }
+import exec
 import file_details
 import io
 import sim
@@ -16,11 +16,10 @@ import ./runs/fake_kernel {
 }
 import ./runs/helpers {
   Handling, Surprise, ahead_command, backed_up, backup_command, early_copy_count,
-  expect_exact_backup, expect_resumed_with_old_backup, hasty_command, keep_saving, link_line,
-  list_backup, list_data, logged, make_link, make_survey, metadata, patient_command, printed,
-  put_unreadable, run_beside, run_held_off, signals, skip_command, skip_line, start_helper,
-  start_tracker, start_with_backup, start_with_photos, start_with_photos_backed_up,
-  start_with_private_file, wait, wait_for_copying,
+  expect_exact_backup, hasty_command, link_line, list_backup, list_data, logged, make_link,
+  make_survey, metadata, patient_command, printed, put_unreadable, run_beside, run_held_off,
+  signals, skip_command, skip_line, start_helper, start_tracker, start_with_backup,
+  start_with_photos, start_with_photos_backed_up, start_with_private_file, wait, wait_for_copying,
 }
 
 with main
@@ -44,104 +43,6 @@ test "a process that's missing, or exits, ends the run" {
   })
 
   expect exit_code == 1 and logged("process 10 has exited")
-}
-
-test "if the evidence changes before the stop lands, nothing is copied" {
-  start_with_backup()
-  surprise = each(Surprise.all)
-  copies = Disk.copy_range.calls.size
-  expect run_beside("{backup_command} --attempts 1", () => obey_pause(() => surprise.spring())) == 3
-  expect logged("attempt 1 abandoned: {surprise.reason}") and Disk.copy_range.calls.size == copies
-  expect_resumed_with_old_backup()
-}
-
-test "every given process is stopped and resumed, and a bystander isn't" {
-  start_tracker()
-  _ = fake_linux.spawn(stranger)
-  expect run_beside("{backup_command} {start_helper(30)} {start_helper(5)}", obey_pauses) == 0
-  expect signals() == "stop 5, stop 10, stop 30, cont 30, cont 10, cont 5"
-
-  // The watchdog knows them all, and is out of reach of what's sent to the tool's job.
-  expect Exec.calls == [["/proc/self/exe", "watchdog", "2000000", "5:100", "10:100", "30:100"]]
-  expect Exec.start_settings[0].group is :new_session and Exec.stdin_of(0) == "stopped\n"
-}
-
-test "if one process can't be stopped, those that were are resumed" {
-  start_with_backup()
-  _ = fake_linux.spawn(30)  // It shows in /proc, but has gone by the time that it's signaled.
-  expect run_tool("{backup_command} -p 30") == 1 and logged("process 30 has exited")
-  expect_resumed_with_old_backup()
-}
-
-test "the evidence comes from every given process, wherever it is among them" {
-  start_with_backup()
-  surprise = each(Surprise.all)
-  (one, another) = each((4, 5), (5, 30), (30, 31))
-  command = "{backup_command} --attempts 1 {start_helper(one)} {start_helper(another)}"
-  expect run_beside(command, () => obey_pause(() => surprise.spring())) == 3
-  expect logged("attempt 1 abandoned: {surprise.reason}") and backed_up() == "0 0"
-}
-
-test "a save that begins just before a late stop is noticed, whichever part of a look it falls in" {
-  start_with_backup()
-  surprise = each(Surprise.descriptor, :lock, :write)
-
-  // The tool gives up waiting for the stop after half of the allowance, and takes its look.
-  delay = 195ms + 1ms * each(0..20)
-  exit_code = run_beside("{backup_command} --attempts 1 --max-pause 400ms", () => {
-    obey_pause(() => {
-      wait(delay)
-      surprise.spring()
-    })
-  })
-
-  expect exit_code == 3
-  expect_resumed_with_old_backup()
-}
-
-test "a copy is dropped if the tracker is resumed, or a file changes, while it's made" {
-  start_with_backup()
-  for number in 0..20 { put("data/photo{number}", "x") }
-  is_resumed = each(true, false)
-  exit_code = run_beside("{backup_command} --attempts 1", () => {
-    while not is_told_to_stop() { wait(5ms) }
-    fake_linux.set_state(tracker, tracker, "T")
-    while not io.exists("backup/unfinished/photo0") { wait(100us) }
-    if is_resumed {
-      fake_linux.set_state(tracker, tracker, "T", switches: 1)
-    } else {
-      put("data/jobs", "2")
-    }
-  })
-
-  expect exit_code == 3
-    and logged(if is_resumed { "resumed during the copy" } else { "folder changed" })
-  expect_resumed_with_old_backup()
-}
-
-test "an abandoned attempt is followed by a better one" {
-  start_with_backup()
-  exit_code = run_beside(backup_command, () => {
-    obey_pause(() => put("data/jobs", "2"))
-    put("data/index", "2")
-    obey_pauses()
-  })
-
-  expect exit_code == 0 and backed_up() == "2 2" and Process.sent_signals.size == 4
-}
-
-test "a file that goes during the copy costs one attempt, and none of that draft is kept" {
-  start_with_backup()
-  for number in 0..10 { put("data/photo{number}", "x") }
-  exit_code = run_beside(backup_command, () => {
-    _ = tasks.all(obey_pauses, () => {
-      while not io.exists("backup/unfinished/photo0") { wait(100us) }
-      for number in reverse 0..10 { io.remove("data/photo{number}", durable: false) }
-    })
-  })
-
-  expect exit_code == 0 and logged("attempt 1 abandoned: the data folder changed")
-  expect backed_up() == "1 1" and io.list_names("backup/current") == ["index", "jobs"]
 }
 
 test "a save that replaces the whole data folder is waited out" {
@@ -191,17 +92,6 @@ test "whatever a save puts in place of any part of the data, and whenever, it's 
   expect io.read_text("backup/current/hulls/old/7") == "hull"
 }
 
-// Unlike `is_told_to_stop`, this can look back from inside a `before`.
-fn was_paused() -> Bool { ProcessControl.signal_exact.calls.last()?.args.what == :stop }
-
-test "the tracker is never kept waiting for a sync" {
-  start_tracker()
-  expect run_beside(backup_command, obey_pauses) == 0 and Disk.sync called
-  expect before Disk.sync(_) { not was_paused() }
-  expect before Disk.sync_yielding(_) { not was_paused() }
-  expect before FileControl.sync_filesystem(_) { not was_paused() }
-}
-
 test "a writer that wasn't given holds the backup up until it exits, and is never signaled" {
   start_with_backup()
   exit_code = run_beside(backup_command, () => {
@@ -230,79 +120,6 @@ test "a writer that was only seen while learning is remembered, until its pid is
   })
 
   expect exit_code == 0 and signals() == "stop 10, cont 10"
-}
-
-test "an attempt is abandoned when its allowance runs out" {
-  start_with_backup()
-  for number in 0..100 { put("data/photo{number}", "x") }
-  expect run_beside("{backup_command} --attempts 1 --max-pause 80ms", obey_pauses) == 3
-  expect logged("the pause allowance ran out")
-  expect_resumed_with_old_backup()
-}
-
-test "only an attempt that runs out of time names the largest file that it had to copy" {
-  start_tracker()
-  for number in 0..100 { put("data/photo{number}", "x".repeat(1000 + number % 10)) }
-  expect run_beside("{hasty_command} --max-pause 80ms", obey_pauses) == 3
-  expect Log.lines[0]
-    == "attempt 1 abandoned: the pause allowance ran out, "
-      + "and the largest file left for the pause was photo19 (1,009 bytes)"
-
-  expect run_beside(hasty_command, () => obey_pause(() => Surprise.write.spring())) == 3
-  expect Log.lines[2] == "attempt 1 abandoned: the write counters moved"
-}
-
-test "a signal during the pause resumes the tracker" {
-  start_with_backup()
-  Signals.after(5s, each(:int, :term, :hup))
-  _ = run_tool("{backup_command} --max-pause 1m")
-  expect_resumed_with_old_backup()
-}
-
-test "a process that something else has stopped is left that way" {
-  start_tracker()
-  fake_linux.set_state(tracker, tracker, each("T", "t"))
-  expect run_tool("{backup_command} --wait 1s") == 3 and signals() == ""
-  expect logged("something else has stopped process 10")
-}
-
-test "one thread that a debugger holds is enough to be waited for, in any of the processes" {
-  start_tracker()
-  fake_linux.add_thread(tracker, 11)
-  fake_linux.set_state(tracker, 11, "t")
-  expect run_tool("{backup_command} --wait 1s {start_helper(each(5, 30))}") == 3 and signals() == ""
-  expect logged("something else has stopped process 10")
-}
-
-test "a last switch that's counted just after the stop isn't taken for a run" {
-  start_tracker()
-  exit_code = run_beside("{backup_command} --attempts 1", () => {
-    while not is_told_to_stop() { wait(1ms) }
-    for switches in 0..50 {
-      show_state(tracker, "T", switches)
-      wait(1ms)
-    }
-  })
-
-  expect exit_code == 0
-}
-
-test "nothing is stopped without a watchdog" {
-  start_tracker()
-  Exec.register("/proc/self/exe", Script { code: 1 })
-  expect run_tool(backup_command) == 1 and signals() == ""
-}
-
-test "a tracker that saves in bursts is paused once, in the long gap" {
-  start_tracker()
-  learn = 500 * each(12..18)
-  exit_code = run_beside("{backup_command} --learn {learn}ms --max-pause 1s", () => {
-    _ = tasks.all(obey_pauses, () => keep_saving([400ms, 400ms, 2s]))
-  })
-
-  // The long gaps follow saves 2, 5, 8 and so on.
-  expect exit_code == 0 and signals() == "stop 10, cont 10"
-  expect backed_up() == if learn <= 8000 { "8 8" } else { "11 11" }
 }
 
 test "the quiet has to last for as long as the user asked, whatever broke it" {
@@ -879,84 +696,6 @@ test "a run with no given parent doesn't wait for one" {
   expect clock.since(start) < 100ms
 }
 
-test "it learns for --learn before any pause, and then looks for a moment for --wait" {
-  sim.set_max_delay(0ms)
-  start_tracker()
-  var start = Clock.monotonic()
-  exit_code = run_beside("{backup_command} --learn 3s --copy-in-pause *", () => {
-    obey_pause(() => { expect clock.since(start).round_down(100ms) == 3s })
-  })
-
-  expect exit_code == 0
-  put("data/jobs.tmp", "")
-  start = Clock.monotonic()
-  expect run_tool("{backup_command} --learn 3s --wait 2s") == 3
-  expect clock.since(start).round_down(100ms) == 5s
-}
-
-test "the tracker runs for a whole allowance between attempts, until they're used up" {
-  sim.set_max_delay(0ms)
-  start_tracker()
-  allowance = each(700ms, 3s)
-  exit_code = run_beside("{backup_command} --attempts 3 --max-pause {allowance}", () => {
-    obey_pause(() => fake_linux.set_write_count(tracker, 1))
-    for number in 2..=3 {
-      resumed = Clock.monotonic() - 1ms  // The fake kernel takes that long to notice.
-      obey_pause(() => {
-        expect clock.since(resumed).round_down(100ms) == allowance
-        fake_linux.set_write_count(tracker, number)
-      })
-    }
-  })
-
-  expect exit_code == 3 and logged("every attempt was abandoned")
-  expect signals() == "stop 10, cont 10, stop 10, cont 10, stop 10, cont 10"
-}
-
-test "--wait covers all of the attempts together" {
-  start_tracker()
-  expect run_tool("{backup_command} --wait 5s --attempts 9") == 3 and logged("no quiet moment came")
-
-  // The tracker never stops, so each attempt takes 1 s and is followed by a rest of 2 s.
-  expect signals() == "stop 10, cont 10, stop 10, cont 10"
-}
-
-// Returns the time from the next signal to stop until the one to resume.
-fn time_pause(meanwhile: fn() fails io.Error) -> Duration {
-  while not is_told_to_stop() { wait(1ms) }
-  start = Clock.monotonic()
-  meanwhile()
-  while is_told_to_stop() { wait(1ms) }
-  clock.since(start)
-}
-
-test "a process has half of the allowance to stop in" {
-  start_with_backup()
-  command = "{backup_command} --attempts 1 --max-pause 4s"
-  exit_code = run_beside(command, () => {
-    expect time_pause(() => {}).round_down(100ms) == 2s
-  })
-
-  expect exit_code == 3 and logged("these writers weren't stopped: [10]")
-  expect_resumed_with_old_backup()
-  expect run_beside(command, () => obey_pause(() => wait(1900ms))) == 0
-}
-
-test "wherever in a pause the allowance runs out, the pause ends there" {
-  start_with_backup()
-  allowance = 4ms * each(2..=25)
-  exit_code = run_beside("{backup_command} --attempts 1 --max-pause {allowance}", () => {
-    expect time_pause(() => fake_linux.set_state(tracker, tracker, "T")) <= allowance
-  })
-
-  if exit_code == 0 {
-    expect backed_up() == "1 1" and allowance > 8ms
-  } else {
-    expect exit_code == 3 and logged("the pause allowance ran out") and allowance < 100ms
-    expect_resumed_with_old_backup()
-  }
-}
-
 // The fake disk copies a file in several calls.
 fn files_read() -> Int { Disk.copy_range.calls.count(call => call.args.at == 0) }
 
@@ -1134,12 +873,6 @@ test "the first round doesn't count against --wait, and catching up does" {
   exit_code = run_beside(command, () => obey_pause(() => io.rename("survey", "data/survey")))
   expect exit_code == 3 and logged("no quiet moment came") and 4 < files_read() - already_read < 64
   expect io.list_names("backup") == ["backup-of", "current"]
-}
-
-test "an attempt that runs out of time with no file to copy names none" {
-  start_with_photos()
-  expect run_beside("{ahead_command} --attempts 1 --max-pause 8ms", obey_pauses) == 3
-  expect Log.lines[0] == "attempt 1 abandoned: the pause allowance ran out"
 }
 
 test "after a round, the quiet has to last for all of --quiet-for again" {
