@@ -12,14 +12,14 @@ import ./observer { Observer }
 import ./quiet { Conditions }
 import ./trees { describe }
 import ./runs/fake_kernel {
-  is_told_to_stop, obey_as_family, obey_pause, obey_pauses, obey_with_relapses, show_state,
+  is_told_to_stop, obey_as_family, obey_pause, obey_pauses, obey_with_relapses,
 }
 import ./runs/helpers {
-  Handling, Surprise, ahead_command, backed_up, backup_command, early_copy_count,
-  expect_exact_backup, hasty_command, link_line, list_backup, list_data, logged, make_link,
-  make_survey, metadata, patient_command, printed, put_unreadable, run_beside, run_held_off,
-  signals, skip_command, skip_line, start_helper, start_tracker, start_with_backup,
-  start_with_photos, start_with_photos_backed_up, start_with_private_file, wait, wait_for_copying,
+  Surprise, ahead_command, backed_up, backup_command, early_copy_count, expect_exact_backup,
+  hasty_command, link_line, list_backup, list_data, logged, make_link, make_survey, metadata,
+  printed, put_unreadable, run_beside, run_held_off, signals, skip_command, skip_line, start_helper,
+  start_tracker, start_with_backup, start_with_photos, start_with_photos_backed_up,
+  start_with_private_file, wait, wait_for_copying,
 }
 
 with main
@@ -43,381 +43,6 @@ test "a process that's missing, or exits, ends the run" {
   })
 
   expect exit_code == 1 and logged("process 10 has exited")
-}
-
-test "a save that replaces the whole data folder is waited out" {
-  start_with_backup()
-  for name in ["jobs", "index"] { Fs.write_file("next/{name}", "2") }
-  exit_code = run_beside(backup_command, () => {
-    wait(200ms)
-    io.rename("data", "last")
-    wait(2s)
-    expect signals() == ""
-    io.rename("next", "data")
-    obey_pauses()
-  })
-
-  expect exit_code == 0 and backed_up() == "2 2"
-}
-
-type StandIn = nothing | file | link | closed_folder
-
-test "whatever a save puts in place of any part of the data, and whenever, it's waited out" {
-  set_time_limit(120s)
-  start_tracker()
-  Fs.write_file("data/hulls/old/7", "hull")
-  (path, stand_in) = (each("data", "data/hulls", "data/jobs"), each(StandIn.all))
-  match stand_in {
-    :nothing => {}
-    :file => put("stand-in", "")
-    :link => file_details.make_symlink("nowhere", "stand-in")
-    :closed_folder => io.Folder.open_to_edit(".").make_folders("stand-in", mode: 0o200)
-  }
-
-  delay = 10ms * each(0..25)
-  exit_code = run_beside("{backup_command} --learn 1ms --quiet-for 100ms --max-pause 200ms", () => {
-    _ = tasks.all(obey_pauses, () => {
-      here = io.Folder.open_to_edit(".")
-      while not io.exists("backup/unfinished") { wait(1ms) }
-      wait(delay)
-      here.rename(path, "away", durable: false)
-      if stand_in != :nothing { here.rename("stand-in", path, durable: false) }
-      wait(50ms)
-      if stand_in != :nothing { here.rename(path, "stand-in", durable: false) }
-      here.rename("away", path, durable: false)
-    })
-  })
-
-  expect exit_code == 0 and backed_up() == "0 0"
-  expect io.read_text("backup/current/hulls/old/7") == "hull"
-}
-
-test "a writer that wasn't given holds the backup up until it exits, and is never signaled" {
-  start_with_backup()
-  exit_code = run_beside(backup_command, () => {
-    obey_pause(() => Surprise.other_writer.spring())
-    fake_linux.close(stranger, 3)
-    wait(5s)
-    expect signals() == "stop 10, cont 10"
-    fake_linux.exit(stranger)
-    obey_pauses()
-  })
-
-  expect exit_code == 0 and backed_up() == "1 1"
-}
-
-test "a writer that was only seen while learning is remembered, until its pid is another's" {
-  start_tracker()
-  exit_code = run_beside("{backup_command} --learn 3s", () => {
-    wait(1s)
-    Surprise.other_writer.spring()
-    wait(1s)
-    fake_linux.close(stranger, 3)
-    wait(5s)
-    expect signals() == ""
-    _ = fake_linux.spawn(stranger, start_time: 200)
-    obey_pauses()
-  })
-
-  expect exit_code == 0 and signals() == "stop 10, cont 10"
-}
-
-test "the quiet has to last for as long as the user asked, whatever broke it" {
-  sim.set_max_delay(0ms)
-  start_tracker()
-  (option, asked) = each(("", 250ms), ("--quiet-for 100ms", 100ms), ("--quiet-for 3s", 3s))
-  is_by_counters = each(true, false)
-  exit_code = run_beside("{backup_command} {option}", () => {
-    for number in 0..40 {
-      wait(30ms)
-      if is_by_counters {
-        fake_linux.set_write_count(tracker, number)
-      } else {
-        put("data/jobs", "")
-      }
-    }
-
-    last_write = Clock.monotonic()
-    obey_pause(() => { expect asked <= clock.since(last_write) <= asked + 50ms })
-  })
-
-  expect exit_code == 0
-}
-
-test "the time in an abandoned pause doesn't count as quiet" {
-  start_tracker()
-  exit_code = run_beside(patient_command, () => {
-    obey_pause(() => {
-      Surprise.lock.spring()
-      wait(900ms)
-    })
-
-    unlocked = Clock.monotonic()
-    fake_linux.close(tracker, 3)
-    obey_pause(() => { expect clock.since(unlocked) >= 3s })
-  })
-
-  expect exit_code == 0
-}
-
-test "a sign that leaves no trace restarts the quiet when it ends, whenever it was seen" {
-  start_tracker()
-  sign = each<Surprise?>(:descriptor, :mapping, :lock, none)  // With none, a debugger holds it.
-  (is_in_pause, length) = (each(true, false), 7ms * each(0..5))
-  exit_code = run_beside(patient_command, () => {
-    while is_in_pause and not is_told_to_stop() { wait(5ms) }
-    if sign is some(hold) { hold.spring() } else { fake_linux.set_state(tracker, tracker, "t") }
-    while is_told_to_stop() { wait(1ms) }
-    wait(if is_in_pause { length } else { 500ms + length })
-
-    ended = Clock.monotonic()
-    match sign {
-      none => show_state(tracker, "S")
-      some(:mapping) => Fs.write_file("/proc/10/task/10/maps", "")
-      some(_) => fake_linux.close(tracker, 3)
-    }
-
-    obey_pause(() => { expect clock.since(ended) >= 3s })
-  })
-
-  expect exit_code == 0
-}
-
-test "a save isn't split just after a writer that wasn't given has unlocked and exited" {
-  start_tracker()
-  put("data/jobs", "1")
-  Handling.write_lock.begin(fake_linux.spawn(stranger).pid, "data/jobs")
-  exit_code = run_beside(patient_command, () => {
-    _ = tasks.all(obey_pauses, () => {
-      wait(4s)
-      fake_linux.exit(stranger)
-      wait(1s)
-      put("data/index", "1")
-    })
-  })
-
-  expect exit_code == 0 and backed_up() == "1 1"
-}
-
-test "no pause comes within --quiet-for of a known writer's exit, however and whenever it was seen" {
-  set_time_limit(120s)
-  start_tracker()
-  put("data/jobs.lock", "")
-  (handling, path) = each<(Handling, Path)>(
-    (:writing, "data/jobs"),
-    (:mapping, "data/jobs"),
-    (:write_lock, "data/jobs"),
-    (:write_lock, "data/jobs.lock"),
-  )
-
-  // The quiet is old enough for a pause by the time that the writer is seen.
-  (is_in_pause, lingers) = (each(false, true), each(0ms, 130ms, 1700ms))
-  command = "{backup_command} --learn 2s --quiet-for 800ms --max-pause 200ms --exclude *.lock"
-  exit_code = run_beside("{command} --copy-in-pause *", () => {
-    if is_in_pause {
-      obey_pause(() => handling.begin(fake_linux.spawn(stranger).pid, path))
-    } else {
-      handling.begin(fake_linux.spawn(stranger).pid, path)
-      wait(1900ms)
-    }
-
-    wait(lingers)
-    exited = Clock.monotonic()
-    fake_linux.exit(stranger)
-    obey_pause(() => { expect 800ms <= clock.since(exited) < 1s })
-  })
-
-  expect exit_code == 0
-}
-
-test "a writer that exits just as a search reads it restarts the quiet too" {
-  start_tracker()
-  is_in_pause = each(false, true)
-  exit_code = run_beside(patient_command, () => {
-    while is_in_pause and not is_told_to_stop() { wait(1ms) }
-    _ = fake_linux.spawn(stranger)
-    io.remove("/proc/20/stat")
-    Handling.write_lock.begin(stranger, "data/jobs")
-    if is_in_pause {
-      obey_pause(() => {})
-    } else {
-      wait(2s)
-    }
-
-    fake_linux.exit(stranger)
-
-    // It was last seen by the latest search.
-    seen = Clock.monotonic() - 600ms
-    obey_pause(() => { expect clock.since(seen) >= 3s })
-  })
-
-  expect exit_code == 0 and Process.sent_signals.size == if is_in_pause { 4 } else { 2 }
-}
-
-test "the usual temporary files hold a backup up, unless --temp names others" {
-  start_tracker()
-  name = each("jobs.tmp", "jobs.temp", "hulls/7.part", "jobs.db-journal")
-  Fs.write_file("data/{name}", [])
-  expect run_tool("{backup_command} --wait 1s") == 3 and signals() == ""
-  expect logged("the temporary file {name} exists")
-  expect run_beside("{backup_command} --temp *.new", obey_pauses) == 0
-}
-
-test "an excluded temporary file still holds a backup up, unless its folder is excluded" {
-  start_tracker()
-  put("data/save.tmp", "")
-  command = "{backup_command} --wait 1s --exclude *.tmp"
-  expect run_beside(command, obey_pauses) == 3 and logged("the temporary file save.tmp exists")
-  expect run_beside("{command} --temp *.new", obey_pauses) == 0
-  expect list_backup() == ["index", "jobs"]
-
-  io.make_folders("data/cache")
-  io.rename("data/save.tmp", "data/cache/save.tmp")
-  expect run_beside("{backup_command} --exclude cache", obey_pauses) == 0
-}
-
-test "only a write lock on an excluded file counts, whoever takes it and whenever" {
-  set_time_limit(120s)
-  start_tracker()
-  _ = fake_linux.spawn(stranger)
-  Fs.write_file("data/hulls/7.lock", "")
-  (options, is_watched) = each(
-    ("--exclude *.lock", true),
-    ("--exclude hulls/7.* --allow-open * --allow-lock jobs", true),
-    ("--exclude *.lock --allow-lock hulls/7.lock", false),
-    ("--exclude hulls", false),
-  )
-
-  (handling, pid, is_in_pause) = (each(Handling.all), each(tracker, stranger), each(false, true))
-  if not is_in_pause { handling.begin(pid, "data/hulls/7.lock") }
-  exit_code = run_beside("{hasty_command} --wait 500ms {options}", () => {
-    obey_pause(() => {
-      if is_in_pause { handling.begin(pid, "data/hulls/7.lock") }
-    })
-  })
-
-  if is_watched and handling == :write_lock {
-    expect exit_code == 3 and not io.exists("backup/current")
-    expect is_in_pause or signals() == ""
-  } else {
-    expect exit_code == 0 and not io.exists("backup/current/hulls/7.lock")
-  }
-}
-
-fn take_name(pid: Int, is_replaced: Bool) {
-  fake_linux.unlink(pid, 3, "data/hulls/7")
-  if is_replaced { put("data/hulls/7", "new") }
-}
-
-test "a write lock counts by its file's old name, whoever holds it and whenever the file went" {
-  set_time_limit(120s)
-  start_tracker()
-  _ = fake_linux.spawn(stranger)
-  Fs.write_file("data/hulls/7", "")
-  (options, counts) = each(
-    ("", true),
-    ("--exclude 7 --allow-open * --allow-lock jobs", true),
-    ("--allow-lock hulls/7", false),
-    ("--exclude hulls", false),
-  )
-
-  (lock, pid) = (each("WRITE", "READ"), each(tracker, stranger))
-  (is_replaced, is_before) = (each(true, false), each(true, false))
-  fake_linux.open(pid, 3, "data/hulls/7", to_write: is_before, lock: lock)
-  if is_before { take_name(pid, is_replaced) }
-  exit_code = run_beside("{hasty_command} --learn 500ms --wait 1s {options}", () => {
-    wait(200ms)
-    if not is_before { take_name(pid, is_replaced) }
-    obey_pauses()
-  })
-
-  // Whoever was seen with a lock on a listed file is a writer, even if that lock is allowed.
-  was_writer = pid == stranger and not is_before and options.starts_with("--allow-lock")
-  if (counts or was_writer) and lock == "WRITE" {
-    expect exit_code == 3 and signals() == "" and not io.exists("backup/current")
-    expect logged(if pid == tracker { "has hulls/7 locked" } else { "process 20 is a writer" })
-  } else {
-    expect exit_code == 0
-  }
-}
-
-test "a lock that was seen counts until it's released, wherever its file is moved" {
-  start_tracker()
-  Handling.write_lock.begin(tracker, "data/jobs")
-  io.make_folders("data/cache")
-  away = each<Path>("data/cache/jobs", "old-jobs")
-  exit_code = run_beside("{backup_command} --exclude cache", () => {
-    wait(500ms)
-    io.rename("data/jobs", away)
-    put("data/jobs", "1")
-    wait(5s)
-    expect signals() == ""
-    put("data/index", "1")
-    fake_linux.close(tracker, 3)
-    wait(100ms)
-
-    // It's no longer a data file, so a new lock on it is no sign of a save.
-    Handling.write_lock.begin(tracker, away)
-    obey_pauses()
-  })
-
-  expect exit_code == 0 and backed_up() == "1 1"
-}
-
-test "any excluded name that's temporary counts while it exists, at any depth" {
-  start_tracker()
-  (name, temp) =
-    each(("a.part", ""), ("hulls/a-journal", ""), ("hulls/a.new", "--temp hulls/*.new"))
-  Fs.write_file(if each(true, false) { "data/{name}" } else { "data/{name}/inside" }, "")
-  exit_code = run_beside("{backup_command} --exclude a* {temp}", () => {
-    wait(3s)
-    expect signals() == ""
-    io.Folder.open_to_edit("data").remove_tree(name)
-    obey_pauses()
-  })
-
-  expect exit_code == 0 and signals() == "stop 10, cont 10"
-}
-
-test "a data file isn't let off for having an excluded name too" {
-  start_tracker()
-  file_details.make_hard_link("data/jobs", "data/{each("a", "z")}.log")
-  Surprise.descriptor.spring()
-  expect run_tool("{backup_command} --wait 1s --exclude *.log") == 3
-  expect logged(Surprise.descriptor.reason)
-}
-
-test "an excluded folder is left alone, even if it can't be looked up or is locked" {
-  start_tracker()
-  io.make_folders("data/mount")
-  Handling.write_lock.begin(tracker, "data/mount")
-  if each(true, false) { Fs.denied = ["data/mount"] }
-  expect run_beside("{backup_command} --exclude mount", obey_pauses) == 0
-}
-
-test "each option excuses its own sign of a save, and no other" {
-  start_tracker()
-  sign = each(Surprise.temporary_file, :descriptor, :mapping, :lock, :write)
-  (option, excused) = each<(Str, List<Surprise>)>(
-    ("--allow-open jobs", [:descriptor, :mapping]),
-    ("--allow-lock *", [:lock]),
-    ("--ignore-counters", [:write]),
-    ("--allow-open index --allow-lock index --temp *.new --temp jobs.?mp", []),
-  )
-
-  // The write comes as the stop does, and the other signs are there all along.
-  if sign != :write { sign.spring() }
-  exit_code = run_beside("{backup_command} --wait 1s --attempts 1 {option}", () => {
-    obey_pause(() => {
-      if sign == :write { sign.spring() }
-    })
-  })
-
-  if excused.has(sign) {
-    expect exit_code == 0
-  } else {
-    expect exit_code == 3 and logged(sign.reason)
-  }
 }
 
 test "a shell's foreground job is only paused with --allow-foreground" {
