@@ -1,7 +1,5 @@
-// These tests run the real main in simulated time, beside a job tracker in a fake /proc.
+// The command line. The tests of whole runs are in runs/, by subject.
 import ./fake_linux
-import ./observer { Observer }
-import ./quiet { Conditions }
 import ./runs/helpers { logged, run_beside, start_tracker, wait }
 
 with main
@@ -25,16 +23,4 @@ test "a process that's missing, or exits, ends the run" {
   })
 
   expect exit_code == 1 and logged("process 10 has exited")
-}
-
-test "time that went on other work adds nothing to the quiet" {
-  start_tracker()
-  app = Application { folder: "data", given: processes.identify([tracker]) }
-  var watcher = Observer.new(app, Conditions { quiet_for: 1s })
-  watcher.watch_for(500ms)
-  age = watcher.rhythm.age
-  wait(1m)
-  watcher.skip_time()
-  watcher.look_again()
-  expect watcher.rhythm.age == age
 }
