@@ -9,7 +9,7 @@ import subprocess
 import sys
 
 sys.path.insert(0, os.path.join(os.path.dirname(os.path.abspath(__file__)), "..", "test"))
-from harness import PROGRAM, application, case, expect_end, start
+from harness import application, case, expect_end, start_backup
 
 
 @case
@@ -29,10 +29,9 @@ def only_the_database_is_copied_in_the_pause():
                 db.execute("insert into hours values (8)")
             time.sleep(random.uniform(2, 5))
     """)
-    line = f"backup data backup --pid {app.pid} --learn 8s --allow-open jobs.db*"
+    options = "--learn 8s --quiet-for 250ms --wait 10m --allow-open jobs.db*"
     for _ in range(2):
-        tool = start([PROGRAM, *line.split()], stderr=subprocess.STDOUT)
-        print(expect_end(tool, 0, "copied 3 files"), end="")
+        print(expect_end(start_backup(app, options), 0, "copied 3 files"), end="")
 
     subprocess.run(["diff", "-r", "data/hulls", "backup/current/hulls"], check=True)
     copy = sqlite3.connect("backup/current/jobs.db")

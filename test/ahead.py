@@ -6,8 +6,8 @@ import signal
 import time
 
 from harness import (
-    application, back_up, case, expect_end, expect_exact_backup, read, start_backup, state,
-    wait_until, write,
+    application, back_up, case, end, expect_end, expect_exact_backup, make_huge_file, read,
+    start_backup, state, wait_until, write,
 )
 
 NOTHING = "copied 0 files (0 bytes) in the pause"
@@ -32,11 +32,6 @@ def let_finish(tool, says):
     os.remove("data/save.tmp")
     expect_end(tool, 0, says)
     expect_exact_backup()
-
-
-def make_survey(path):
-    with open(path, "wb") as file:
-        file.truncate(1_000_000_000)
 
 
 @case
@@ -73,13 +68,12 @@ def a_second_write_to_a_mapped_page_is_kept():
         writer.stdout.readline()
         let_finish(tool, "copied 1 file (4,096 bytes)")
         assert read("backup/current/ledger")[0] == "2"
-        writer.kill()
-        writer.wait()
+        end(writer)
 
 
 @case
 def a_large_file_only_has_to_fit_the_pause_if_it_is_open():
-    make_survey("data/survey.mp4")
+    make_huge_file("data/survey.mp4")
     let_data_age()
     options = "--max-pause 100ms --attempts 1"
     expect_end(start_backup(application(), options), 0, NOTHING)
@@ -93,7 +87,7 @@ def a_large_file_only_has_to_fit_the_pause_if_it_is_open():
 
 @case
 def a_large_file_that_is_moved_in_is_caught_up_with():
-    make_survey("survey.mp4")
+    make_huge_file("survey.mp4")
     let_data_age()
     tool = hold_off(application(), 1, "--max-pause 100ms --attempts 2")
     os.rename("survey.mp4", "data/survey.mp4")
@@ -105,7 +99,7 @@ def a_large_file_that_is_moved_in_is_caught_up_with():
 def the_tool_is_killed_as_it_copies_ahead():
     back_up(application())
     write("data/jobs", "1")
-    make_survey("data/survey.mp4")
+    make_huge_file("data/survey.mp4")
     let_data_age()
 
     # Any pause would end with the signal that ends this application.

@@ -1,15 +1,12 @@
 #!/usr/bin/env python3
 """Tests that the built program reads real descriptors, locks, mappings and counters rightly."""
 import os
-import shutil
 import sqlite3
 
-from harness import application, back_up, case, expect_end, read, start, start_backup, write
-
-
-def expect_never_quiet(app, says, options=""):
-    expect_end(start_backup(app, f"--wait 300ms {options}"), 3, says)
-    assert not os.path.exists("backup/current")
+from harness import (
+    application, back_up, case, end, expect_end, expect_never_quiet, read, start, start_backup,
+    write,
+)
 
 
 @case
@@ -49,8 +46,7 @@ def sqlite_is_copied_between_transactions():
                 time.sleep(0.3)
         """)
         back_up(app, "--allow-open *.db* --attempts 50")
-        app.kill()
-        app.wait()
+        end(app)
         copy = sqlite3.connect(f"backup/current/{mode}.db")
         assert copy.execute("pragma integrity_check").fetchone() == ("ok",)
         assert copy.execute("select sum(n) from hours").fetchone() == (0,)
@@ -69,7 +65,6 @@ def a_descriptor_and_its_lock_are_allowed_separately():
 def a_lock_on_an_excluded_file_counts_whoever_holds_it():
     opening, options = "file = open('data/jobs.lock', 'a'); ", "--exclude *.lock"
     back_up(application(f"{opening}ready()"), options)
-    shutil.rmtree("backup")
 
     holder = application(f"{opening}fcntl.lockf(file, fcntl.LOCK_EX); ready()")
     bystander = application()

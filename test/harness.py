@@ -2,6 +2,8 @@
 import contextlib
 import os
 import pathlib
+import shlex
+import shutil
 import signal
 import subprocess
 import sys
@@ -14,12 +16,17 @@ PRELUDE = "import fcntl, mmap, os, sqlite3, threading, time\nready = lambda: pri
 started, launched = [], []
 
 
-def start(command, **options):
-    process = subprocess.Popen(
-        command, stdout=subprocess.PIPE, text=True, start_new_session=True, **options
-    )
+def start(command, **settings):
+    """`settings` are Popen's, such as `cwd` or a stream."""
+    usual = dict(stdout=subprocess.PIPE, text=True, start_new_session=True)
+    process = subprocess.Popen(command, **{**usual, **settings})
     started.append(process)
     return process
+
+
+def end(process):
+    process.kill()
+    process.wait()
 
 
 def application(code="ready()"):
@@ -52,19 +59,34 @@ def is_idle_sleep(process):
     return read(f"/proc/{process.pid}/comm") == "sleep\n" and state(process) == "S"
 
 
-def start_backup(app, options="", to="backup"):
-    line = f"backup data {to} --pid {app.pid} --learn 100ms --quiet-for 50ms --wait 30s {options}"
-    return start([PROGRAM, *line.split()], stderr=subprocess.STDOUT)
+def start_backup(app, options="", data="data", to="backup", through=(), **settings):
+    """`options` override the usual ones, and `through` is a command that launches the tool."""
+    usual = f"--pid {app.pid} --learn 100ms --quiet-for 50ms --wait 30s"
+    command = [*through, PROGRAM, "backup", data, to, *shlex.split(f"{usual} {options}")]
+    return start(command, **{"stderr": subprocess.STDOUT, **settings})
+
+
+def finish(tool, code=0):
+    """Returns what it printed to each stream that's a pipe."""
+    output, errors = tool.communicate(timeout=120)
+    assert tool.returncode == code, (tool.returncode, output, errors and errors[-1000:])
+    return output, errors
 
 
 def expect_end(tool, code=0, says="backed up"):
-    output, _ = tool.communicate(timeout=120)
-    assert tool.returncode == code and says in output, (tool.returncode, output)
+    output, _ = finish(tool, code)
+    assert says in output, output
     return output
 
 
 def back_up(app, options=""):
     return expect_end(start_backup(app, options))
+
+
+def expect_never_quiet(app, says, options=""):
+    shutil.rmtree("backup", ignore_errors=True)
+    expect_end(start_backup(app, f"--wait 300ms {options}"), 3, says)
+    assert not os.path.exists("backup/current")
 
 
 KEPT = ["st_mode", "st_uid", "st_gid", "st_nlink", "st_mtime_ns"]
@@ -109,6 +131,12 @@ def read(path):
 
 def write(path, text):
     pathlib.Path(path).write_text(text)
+
+
+def make_huge_file(path):
+    """It takes no room, but is too much to copy in a short pause."""
+    with open(path, "wb") as file:
+        file.truncate(1_000_000_000)
 
 
 def case(test):

@@ -5,7 +5,7 @@ import signal
 import sys
 
 from families import expect_running, launchers
-from harness import back_up, case, expect_end, launch, start_backup, state, wait_until, write
+from harness import back_up, case, end, expect_end, launch, start_backup, state, wait_until, write
 
 # It ignores its child's stops, and ends at SIGCONT, which follows any stop of its own.
 INDIFFERENT_PARENT = """
@@ -77,7 +77,6 @@ def a_shell_behind_wrappers_is_a_launcher():
 def a_wrapper_has_no_launcher_without_job_control_or_once_its_shell_has_gone():
     back_up(launch_wrapped(1, "set +m")[-1])
     shell, wrapper, app = launch_wrapped(1)
-    shell.kill()
-    shell.wait()
+    end(shell)
     back_up(app)
     expect_running(wrapper, app)

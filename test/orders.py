@@ -10,7 +10,7 @@ from harness import case, expect_end, start_backup
 def try_orders(launcher, app):
     for first, second in [(launcher, app), (app, launcher)] * 20:
         options = f"--pid {second.pid} --learn 1ms --quiet-for 1ms"
-        expect_end(start_backup(first, options, f"backup{app.pid}"))
+        expect_end(start_backup(first, options, to=f"backup{app.pid}"))
         expect_running(launcher, app)
 
 

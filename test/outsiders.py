@@ -2,10 +2,11 @@
 """Tests that the quiet starts again when a real writer that wasn't given exits."""
 import os
 import re
-import subprocess
 import time
 
-from harness import PROGRAM, application, case, expect_end, read, start, wait_until, write
+from harness import (
+    PROGRAM, application, case, expect_end, read, start, start_backup, wait_until, write,
+)
 
 SAVE = "sh -c 'touch begun; echo 1 > data/jobs; sleep {}'"
 SCRIPTS = [
@@ -28,9 +29,7 @@ def a_save_that_goes_on_after_its_hold_is_not_split():
         wait_until(lambda: os.path.exists(f"{folder}/begun"))
 
         # Each run has an application of its own, so that none sees another's pause.
-        line = f"backup data backup --pid {application().pid} --learn 100ms --quiet-for 3s {options}"
-        command = [PROGRAM, *line.split(), "--wait", "30s"]
-        tools[folder] = start(command, cwd=folder, stderr=subprocess.STDOUT)
+        tools[folder] = start_backup(application(), f"--quiet-for 3s {options}", cwd=folder)
 
     for folder, tool in tools.items():
         expect_end(tool)

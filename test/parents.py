@@ -7,7 +7,8 @@ import sys
 import time
 
 from harness import (
-    PROGRAM, Child, case, children, expect_end, read, start, state, wait_until, write,
+    Child, case, children, expect_end, make_huge_file, read, start, start_backup, state, wait_until,
+    write,
 )
 
 # More would slow the searches of the scripts beside this one, so slow/crowded.py makes those.
@@ -26,11 +27,12 @@ for number in range(1, 240):
 class Family:
     """An application under `script`, in a folder of its own."""
 
-    def __init__(self, number, survey_size):
+    def __init__(self, number, is_huge):
         self.folder = str(number)
         os.makedirs(f"{self.folder}/data")
-        with open(f"{self.folder}/data/survey", "wb") as file:
-            file.truncate(survey_size)
+        write(f"{self.folder}/data/survey", "")
+        if is_huge:
+            make_huge_file(f"{self.folder}/data/survey")
         write(f"{self.folder}/app.py", APP)
         line = f"exec script -qc 'exec {sys.executable} app.py' /dev/null > /dev/null"
         self.script = start(["sh", "-c", line], cwd=self.folder, stdin=subprocess.DEVNULL)
@@ -38,16 +40,15 @@ class Family:
         self.app = Child(next(children(self.script)))
 
     def start_backup(self, options):
-        line = f"backup data backup --pid {self.app.pid} --pid {self.script.pid} --learn 100ms"
-        line += f" --quiet-for 50ms --wait 30s --copy-in-pause * {options}"
-        return start([PROGRAM, *line.split()], cwd=self.folder, stderr=subprocess.STDOUT)
+        options = f"--pid {self.script.pid} --copy-in-pause * {options}"
+        return start_backup(self.app, options, cwd=self.folder)
 
     def saves(self):
         return int(read(f"{self.folder}/data/jobs") or 0)
 
 
-def run_each(count, survey_size, options, code, says, meanwhile=lambda *_: time.sleep(0.15)):
-    families, tools = [Family(number, survey_size) for number in range(count)], []
+def run_each(options, code, says, is_huge=True, meanwhile=lambda *_: time.sleep(0.15)):
+    families, tools = [Family(number, is_huge) for number in range(RUNS)], []
     for family in families:
         tools.append(family.start_backup(options))
         meanwhile(family, tools[-1])
@@ -66,14 +67,14 @@ def the_tool_is_killed_in_a_pause():
         wait_until(lambda: state(family.app) == "T")
         tool.kill()
 
-    run_each(RUNS, 1_000_000_000, "--max-pause 1m", -signal.SIGKILL, "", kill_in_pause)
+    run_each("--max-pause 1m", -signal.SIGKILL, "", meanwhile=kill_in_pause)
 
 
 @case
 def the_run_goes_to_its_end():
-    run_each(RUNS, 0, "", 0, "backed up")
+    run_each("", 0, "backed up", is_huge=False)
 
 
 @case
 def every_attempt_is_abandoned():
-    run_each(RUNS, 1_000_000_000, "--max-pause 20ms --attempts 2", 3, "every attempt was abandoned")
+    run_each("--max-pause 20ms --attempts 2", 3, "every attempt was abandoned")

@@ -6,7 +6,7 @@ import subprocess
 
 from harness import (
     KEPT, PROGRAM, application, back_up, case, children, describe, expect_end, expect_exact_backup,
-    read, start_backup, state, wait_until, write,
+    finish, read, start, start_backup, state, wait_until, write,
 )
 
 
@@ -76,23 +76,28 @@ def the_data_is_too_much_for_the_allowance():
     expect_resumed_with_old_backup(app)
 
 
-@case
-def output_that_is_lost_only_fails_watch():
-    options = f"--pid {application().pid} --learn 100ms --quiet-for 50ms"
+def dead_streams():
+    """Gives a full disk, and then a pipe that has no reader."""
     reader, closed_pipe = os.pipe()
     os.close(reader)
-    for output in [os.open("/dev/full", os.O_WRONLY), closed_pipe]:
-        for command, code in [("backup data backup", 0), ("watch data", 1)]:
-            line = [PROGRAM, *f"{command} {options}".split()]
-            tool = subprocess.run(line, stdout=output, stderr=subprocess.PIPE, timeout=120)
-            assert tool.returncode == code and b"standard output" in tool.stderr, tool
-        os.close(output)
+    for stream in [os.open("/dev/full", os.O_WRONLY), closed_pipe]:
+        yield stream
+        os.close(stream)
+
+
+@case
+def output_that_is_lost_only_fails_watch():
+    app = application()
+    watch = [PROGRAM, *f"watch data --pid {app.pid} --learn 100ms --quiet-for 50ms".split()]
+    for output in dead_streams():
+        streams = dict(stdout=output, stderr=subprocess.PIPE)
+        assert "standard output" in finish(start_backup(app, **streams), 0)[1]
+        assert "standard output" in finish(start(watch, **streams), 1)[1]
     assert read("backup/current/jobs") == "0"
 
 
-def run_backup(app, options="", **streams):
-    line = f"backup data backup --pid {app.pid} --learn 100ms --quiet-for 50ms --wait 2s {options}"
-    return subprocess.run([PROGRAM, *line.split()], stdout=subprocess.PIPE, timeout=120, **streams)
+def warnings_of_backup(app, options="", stderr=subprocess.PIPE):
+    return finish(start_backup(app, f"--wait 2s {options}", stderr=stderr, text=False))[1]
 
 
 @case
@@ -103,15 +108,13 @@ def links_that_lead_out_of_the_data_are_reported():
     for name, target in links.items():
         os.symlink(target, f"data/{name}")
 
-    tool = run_backup(app, stderr=subprocess.PIPE, text=True)
-    assert tool.returncode == 0 and tool.stderr.splitlines() == [
+    warnings = warnings_of_backup(app)
+    assert warnings.decode().splitlines() == [
         f"quiet-moment: the link {name} leads outside DATA, and what it leads to isn't backed up"
         for name in ["again", "db"]
-    ], tool
+    ], warnings
     assert {name: os.readlink(f"backup/current/{name}") for name in links} == links
-
-    tool = run_backup(app, "--exclude db --exclude again", stderr=subprocess.PIPE)
-    assert tool.returncode == 0 and tool.stderr == b"", tool
+    assert warnings_of_backup(app, "--exclude db --exclude again") == b""
 
 
 @case
@@ -122,14 +125,10 @@ def a_link_is_reported_in_one_line_whatever_its_name_and_even_if_that_is_lost():
     os.symlink(b"../big \xff", b"data/two\nlines \xff")
     for target in ["/dev/null", "../pipe"]:
         os.symlink(target, f"data/{os.path.basename(target)}")
-    tool = run_backup(app, stderr=subprocess.PIPE)
-    assert tool.returncode == 0 and tool.stderr.count(b"\n") == 1 and b"two" in tool.stderr, tool
-
-    reader, closed_pipe = os.pipe()
-    os.close(reader)
-    for output in [os.open("/dev/full", os.O_WRONLY), closed_pipe]:
-        assert run_backup(app, stderr=output).returncode == 0
-        os.close(output)
+    warnings = warnings_of_backup(app)
+    assert warnings.count(b"\n") == 1 and b"two" in warnings, warnings
+    for output in dead_streams():
+        warnings_of_backup(app, stderr=output)
 
 
 @case
@@ -161,7 +160,7 @@ def several_runs_pause_the_same_application():
     app = application()
     for number in range(300):
         write(f"data/hull{number}", str(number))
-    tools = {to: start_backup(app, "--attempts 50 --max-pause 1s", to) for to in "abc"}
+    tools = {to: start_backup(app, "--attempts 50 --max-pause 1s", to=to) for to in "abc"}
     for to, tool in tools.items():
         expect_end(tool)
         subprocess.run(["diff", "-r", "data", f"{to}/current"], check=True)

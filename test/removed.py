@@ -3,7 +3,7 @@
 import os
 import shutil
 
-from harness import application, back_up, case, expect_end, start_backup, write
+from harness import application, back_up, case, end, expect_never_quiet, write
 
 # More would slow the searches of the scripts beside this one, so slow/crowded.py takes those.
 OTHER_LOCKS = int(os.environ.get("OTHER_LOCKS", 10))
@@ -18,25 +18,14 @@ def locker(path, change, lock="fcntl.flock(file, fcntl.LOCK_EX)"):
     return application(f"path = {path!r}; file = open(path, 'a'); {lock}; {change}; ready()")
 
 
-def expect_held_up(app, says, options=""):
-    shutil.rmtree("backup", ignore_errors=True)
-    expect_end(start_backup(app, f"--wait 300ms {options}"), 3, says)
-    assert not os.path.exists("backup/current")
-
-
-def end(process):
-    process.kill()
-    process.wait()
-
-
 @case
 def a_lock_counts_whoever_holds_it_unless_it_is_allowed():
     bystander = application()
     for change in [REPLACE, REMOVE]:
         for lock in ["flock", "lockf"]:
             holder = locker("data/jobs", change, f"fcntl.{lock}(file, fcntl.LOCK_EX)")
-            expect_held_up(holder, "has jobs locked")
-            expect_held_up(bystander, f"process {holder.pid} is a writer")
+            expect_never_quiet(holder, "has jobs locked")
+            expect_never_quiet(bystander, f"process {holder.pid} is a writer")
             for app in [holder, bystander]:
                 back_up(app, "--allow-lock jobs")
             end(holder)
@@ -57,7 +46,7 @@ def a_lock_in_an_excluded_folder_or_beside_the_data_does_not_count():
     back_up(locker("data2/jobs", REMOVE))
     holder = locker("data/cache/x", REMOVE)
     back_up(holder, "--exclude cache")
-    expect_held_up(holder, "has cache/x locked")
+    expect_never_quiet(holder, "has cache/x locked")
 
 
 @case
@@ -68,9 +57,9 @@ def a_lock_on_a_removed_folder_counts_unless_that_is_excluded():
         os.rmdir("data/cache")
         ready()
     """)
-    expect_held_up(holder, "has cache locked")
+    expect_never_quiet(holder, "has cache locked")
     back_up(holder, "--exclude cache")
-    expect_held_up(locker("data/cache", REMOVE), "has cache locked", "--exclude cache")
+    expect_never_quiet(locker("data/cache", REMOVE), "has cache locked", "--exclude cache")
 
 
 @case
@@ -79,13 +68,14 @@ def the_old_name_is_found_whatever_its_bytes_and_after_its_folder_has_gone():
     shutil.rmtree("data")
     os.symlink("big \udcff", "data")
     holder = locker("data/hulls/7 \udcfe.db", f"{REMOVE}; os.rmdir('data/hulls')")
-    expect_held_up(holder, "hulls/7")
+    expect_never_quiet(holder, "hulls/7")
     back_up(holder, "--allow-lock hulls/7*.db")
 
 
 @case
 def a_lock_counts_though_its_file_has_another_name_elsewhere():
-    expect_held_up(locker("data/jobs", f"os.link(path, 'snapshot'); {REPLACE}"), "has jobs locked")
+    holder = locker("data/jobs", f"os.link(path, 'snapshot'); {REPLACE}")
+    expect_never_quiet(holder, "has jobs locked")
 
 
 @case
@@ -100,7 +90,7 @@ def one_lock_is_found_among_many_on_removed_files_elsewhere_and_the_pause_still_
             os.remove(path)
         ready()
     """)
-    expect_held_up(holder, "has lock locked")
+    expect_never_quiet(holder, "has lock locked")
     back_up(holder, "--allow-lock lock --max-pause 5s")
 
 

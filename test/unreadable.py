@@ -5,7 +5,7 @@ import signal
 import subprocess
 import time
 
-from harness import PROGRAM, application, case, start, state, write
+from harness import application, case, finish, start_backup, state, write
 
 # Without these two rights, root is held to a file's mode as any other owner is.
 ORDINARY = ["setpriv", "--bounding-set=-dac_override,-dac_read_search", "--inh-caps=-all"]
@@ -17,16 +17,13 @@ def write_unreadable(path):
 
 
 def start_skipping(app, options=""):
-    line = f"backup data backup --pid {app.pid} --learn 100ms --quiet-for 50ms --wait 30s {options}"
-    launcher = ORDINARY if os.geteuid() == 0 else []
-    return start([*launcher, PROGRAM, *line.split(), "--skip-unreadable"], stderr=subprocess.PIPE)
+    through = ORDINARY if os.geteuid() == 0 else []
+    options += " --skip-unreadable"
+    return start_backup(app, options, through=through, stderr=subprocess.PIPE)
 
 
-def finish(tool, code=0):
-    """Returns the summary, and the lines on standard error."""
-    summary, errors = tool.communicate(timeout=120)
-    assert tool.returncode == code, (tool.returncode, errors[-1000:])
-    return summary, errors.splitlines()
+def error_lines(tool, code=0):
+    return finish(tool, code)[1].splitlines()
 
 
 def skip_line(shown):
@@ -43,7 +40,8 @@ def each_name_is_skipped_and_all_else_is_kept():
     os.symlink("/", "data/out")
     time.sleep(2.1)
 
-    summary, lines = finish(start_skipping(application()))
+    summary, errors = finish(start_skipping(application()))
+    lines = errors.splitlines()
     assert "backed up 1 file " in summary and "copied 0 files (0 bytes)" in summary
     assert lines[:-1] == list(map(skip_line, ["Z", "hulls/twin", "notes.bak", r'"two\x0alines"']))
     assert "the link out leads outside DATA" in lines[-1]
@@ -55,9 +53,9 @@ def each_name_is_skipped_and_all_else_is_kept():
 @case
 def an_unreadable_file_that_is_open_holds_the_backup_up():
     app = application("file = open('data/ledger', 'w'); os.chmod('data/ledger', 0); ready()")
-    _, [line] = finish(start_skipping(app, "--wait 1s"), 3)
+    [line] = error_lines(start_skipping(app, "--wait 1s"), 3)
     assert "has ledger open for writing" in line
-    assert finish(start_skipping(app, "--allow-open ledger"))[1] == [skip_line("ledger")]
+    assert error_lines(start_skipping(app, "--allow-open ledger")) == [skip_line("ledger")]
 
 
 @case
@@ -66,7 +64,7 @@ def the_files_in_a_closed_folder_are_not_skipped():
     write("data/hulls/7", "hull")
     for mode in [0, 0o400, 0o100]:
         os.chmod("data/hulls", mode)
-        _, [line] = finish(start_skipping(application()), 1)
+        [line] = error_lines(start_skipping(application()), 1)
         assert "access is denied" in line and not os.path.exists("backup/current")
 
 
@@ -80,7 +78,7 @@ def every_line_is_printed_though_the_reader_is_slow_and_the_run_interrupted():
     assert "backed up 1 file " in tool.stdout.readline() and state(app) == "S"
     tool.send_signal(signal.SIGTERM)
     time.sleep(0.5)
-    assert finish(tool, -signal.SIGTERM)[1] == list(map(skip_line, names))
+    assert error_lines(tool, -signal.SIGTERM) == list(map(skip_line, names))
 
 
 @case
@@ -91,10 +89,10 @@ def files_that_are_all_unreadable_are_not_called_missing():
     for name in ["jobs", "index"]:
         os.chmod(f"data/{name}", 0)
 
-    _, [line] = finish(start_skipping(app), 1)
+    [line] = error_lines(start_skipping(app), 1)
     assert "no file to copy is readable" in line and "index" in line, line
     assert "has no files" not in line and "--allow-empty" not in line, line
     assert sorted(os.listdir("backup/current")) == ["index", "jobs"]
 
-    _, lines = finish(start_skipping(app, "--allow-empty"))
+    lines = error_lines(start_skipping(app, "--allow-empty"))
     assert lines == [skip_line("index"), skip_line("jobs")] and os.listdir("backup/current") == []
