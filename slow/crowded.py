@@ -8,5 +8,6 @@ import pathlib
 import subprocess
 
 tests = pathlib.Path(__file__).resolve().parent.parent / "test"
-for script, size in [("parents.py", {"RUNS": "20"}), ("removed.py", {"OTHER_LOCKS": "2400"})]:
+sizes = {"launcher_that_stops_again.py": {"RUNS": "20"}, "removed.py": {"OTHER_LOCKS": "2400"}}
+for script, size in sizes.items():
     subprocess.run([tests / script], env={**os.environ, **size}, check=True)

@@ -1,11 +1,10 @@
 #!/usr/bin/env python3
-"""Tests that whatever started a real application, and waits for it, survives a backup."""
+"""Tests which real parents count as launchers, and are refused unless they're given or allowed."""
 import os
-import signal
 import sys
 
-from families import expect_running, launchers
-from harness import back_up, case, end, expect_end, launch, start_backup, state, wait_until, write
+from harness import back_up, case, end, expect_end, launch, start_backup, write
+from launcher_helpers import expect_running, launchers
 
 # It ignores its child's stops, and ends at SIGCONT, which follows any stop of its own.
 INDIFFERENT_PARENT = """
@@ -44,22 +43,6 @@ def a_launcher_that_is_allowed_gets_no_signal():
     expect_end(start_backup(app), 1, "--allow-launcher")
     back_up(app, "--allow-launcher")
     expect_running(parent, app)
-
-
-@case
-def a_launcher_that_was_given_outlives_a_pause_that_is_cut_short():
-    for number in range(5000):
-        write(f"data/hull{number}", "x" * 4096)
-    for launcher, app in launchers():
-        options = f"--pid {launcher.pid} --learn 1ms --quiet-for 1ms --copy-in-pause *"
-        expect_end(start_backup(app, f"{options} --max-pause 20ms --attempts 3"), 3, "abandoned")
-        expect_running(launcher, app)
-        for how in [signal.SIGTERM, signal.SIGKILL]:
-            tool = start_backup(app, f"{options} --max-pause 1m")
-            wait_until(lambda: state(app) == "T")
-            tool.send_signal(how)
-            expect_end(tool, -how, "")
-            expect_running(launcher, app)
 
 
 @case

@@ -1,4 +1,4 @@
-"""Starts an idle application under each kind of launcher, for the scripts that test those."""
+"""No tests, but helpers that start an idle application under each kind of launcher."""
 import sys
 import time
 

@@ -3,8 +3,8 @@
 import time
 from concurrent.futures import ThreadPoolExecutor
 
-from families import expect_running, launchers
 from harness import case, expect_end, start_backup
+from launcher_helpers import expect_running, launchers
 
 
 def try_orders(launcher, app):
