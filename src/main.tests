@@ -1,6 +1,7 @@
 // The command line. The tests of whole runs are in runs/, by subject.
 import ./fake_linux
-import ./runs/helpers { logged, run_beside, start_tracker, wait }
+import ./runs/fake_kernel { show_state }
+import ./runs/helpers { logged, run_beside, signals, start_tracker, wait }
 
 with main
 
@@ -23,4 +24,12 @@ test "a process that's missing, or exits, ends the run" {
   })
 
   expect exit_code == 1 and logged("process 10 has exited")
+}
+
+test "the watchdog is no command, unless its arguments are just those that the tool gives it" {
+  start_tracker()
+  show_state(tracker, "T")
+  arguments = each("", "1000", "soon 10:100", "1000 10", "1000 10:100 parents x")
+  expect run_tool("watchdog {arguments}") == 2 and logged("unknown command watchdog")
+  expect signals() == ""
 }

@@ -3,7 +3,9 @@
 import os
 import sys
 
-from harness import back_up, case, end, expect_end, launch, start_backup, write
+from harness import (
+    KEPT, application, back_up, case, describe, end, expect_end, launch, read, start_backup, write,
+)
 from launcher_helpers import expect_running, launchers
 
 # It ignores its child's stops, and ends at SIGCONT, which follows any stop of its own.
@@ -63,3 +65,28 @@ def a_wrapper_has_no_launcher_without_job_control_or_once_its_shell_has_gone():
     end(shell)
     back_up(app)
     expect_running(wrapper, app)
+
+
+@case
+def a_launcher_is_refused_after_folders_that_overlap_and_before_missing_or_empty_data():
+    write("data/index", "0")
+    back_up(application())
+    kept = describe("backup/current", KEPT)
+    for name in ["jobs", "index"]:
+        os.remove(f"data/{name}")
+    shell, job = launch("bash", "-c", "set -m; sleep 60 & wait")
+
+    def switches():
+        """A signal to stop would wake the job, and so add to these."""
+        return [line for line in read(f"/proc/{job.pid}/status").splitlines() if "ctxt" in line]
+
+    before = switches()
+    for options, folders, says in [
+        ("", dict(to="data/backup"), "inside the other"),
+        ("", {}, f"process {shell.pid} launched"),
+        ("", dict(data="nowhere"), f"process {shell.pid} launched"),
+        ("--allow-launcher", {}, "DATA has no files to copy"),
+    ]:
+        expect_end(start_backup(job, f"--wait 1s {options}", **folders), 1, says)
+        assert switches() == before and describe("backup/current", KEPT) == kept
+        assert read("backup/current/jobs") == read("backup/current/index") == "0"

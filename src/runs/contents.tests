@@ -6,8 +6,8 @@ import ../fake_linux { put }
 import ../main { tracker }
 import ./fake_kernel { obey_pause, obey_pauses }
 import ./helpers {
-  Surprise, backed_up, backup_command, give_away, hasty_command, link_line, long_ago, make_link,
-  metadata, printed, run_beside, signals, start_tracker,
+  Surprise, ahead_command, backed_up, backup_command, give_away, hasty_command, link_line,
+  list_backup, long_ago, make_link, metadata, printed, run_beside, signals, start_tracker,
 }
 
 with main
@@ -101,4 +101,12 @@ test "the links that are reported are those that were kept, whatever the data ha
 
   expect exit_code == if is_kept { 0 } else { 3 }
   expect Log.lines.has(link_line("db")) == is_kept
+}
+
+test "a backslash in a pattern is an escape" {
+  start_tracker()
+  for name in ["ab", `a\b`, "*"] { Fs.write_file("data/{name}", "") }
+  (pattern, left_out) = each((`a\b`, "ab"), (`a\\b`, `a\b`), (`\*`, "*"))
+  expect run_beside("{ahead_command} --wait 1s --exclude {pattern}", obey_pauses) == 0
+  expect list_backup() == io.list_names("data").filter(name => name != left_out)
 }

@@ -155,3 +155,12 @@ test "a spared backup's message is true of the data, whatever that holds" {
     }
   }
 }
+
+test "a backup that a crash left set aside is put back, and then spared" {
+  start_with_backup()
+  io.rename("backup/current", "backup/current.being-replaced")
+  Contents.nothing.lay_out()
+  expect run_beside("{ahead_command} --wait 1s", obey_pauses) == 1
+  expect logged("DATA has no files to copy") and backed_up() == "0 0"
+  expect io.list_names("backup") == ["backup-of", "current"]
+}
