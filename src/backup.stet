@@ -10,6 +10,7 @@ import ./links
 import ./listing { Entry, Patterns, Tally }
 import ./observer { Observer }
 import ./pause
+import ./permissions { ForegroundJob, NothingReadable, NothingToCopy, Permissions, UnnamedLauncher }
 import ./processes { ProcessId }
 import ./quiet { Conditions, Lull, Objection }
 import ./remainder { Remainder }
@@ -21,10 +22,6 @@ pub data Schedule {
   wait: Duration,
   allowance: Duration,
   attempts: Int,
-  allows_foreground: Bool,
-  allows_launcher: Bool,
-  allows_empty: Bool,
-  skips_unreadable: Bool,
   in_pause: Patterns,  // what's never copied ahead
 }
 
@@ -39,27 +36,11 @@ pub type Outcome =
   | no_quiet_moment(Objection?)
   | out_of_attempts
 
-pub data NothingToCopy {}
-
-pub NothingToCopy is Shown {
-  fn text(self) -> LogLine {
-    "DATA has no files to copy, so the backup, which has some, wasn't replaced (see --allow-empty)"
-  }
-}
-
-// `first` is the first of the skipped files, in byte order.
-pub data NothingReadable { first: Text }
-
-pub NothingReadable is Shown {
-  fn text(self) -> LogLine {
-    "no file to copy is readable (the first is {@first}), so the backup wasn't replaced"
-  }
-}
-
 pub fn run(
   app: Application,
   conditions: Conditions,
   schedule: Schedule,
+  permissions: Permissions,
   to: Destination,
   take sightings: Sightings,
 ) -> Outcome {
@@ -94,14 +75,14 @@ pub fn run(
   // each.
   claim if succeeds and result is :kept(_, _, _, named, _) {
     last pause.attempt(_, _, _, _, _, copied, _) returned _
-      and (schedule.skips_unreadable or copied.skipped.is_empty())
+      and (permissions.skips_unreadable or copied.skipped.is_empty())
       and copied.skips_only_denied()
       and named == copied.skipped_paths()
   }
 
   // However many were skipped, a copy that has no files doesn't replace a backup that has some.
   claim before Destination.keep_draft(_) {
-    schedule.allows_empty
+    permissions.allows_empty
       or last Destination.has_file(to) returned false
       or (last pause.attempt(_, _, lull, _, _, copied, _) returned _
         and any entry in lull.evidence.entries {
@@ -147,17 +128,17 @@ pub fn run(
 
   // It doesn't set out to replace a backup that has files with a copy that has none.
   claim before pause.attempt(_, _, lull, _, _, _, _) {
-    schedule.allows_empty
+    permissions.allows_empty
       or listing.has_file(lull.evidence.entries)
       or last Destination.has_file(to) returned false
   }
 
   claim if fails NothingToCopy {} {
-    not schedule.allows_empty and Destination.has_file returned true
+    not permissions.allows_empty and Destination.has_file returned true
   }
 
   claim if fails NothingReadable { .. } {
-    not schedule.allows_empty and Destination.has_file returned true
+    not permissions.allows_empty and Destination.has_file returned true
   }
 
   // It never says that there's nothing to copy after a pause that found files and skipped them.
@@ -167,29 +148,16 @@ pub fn run(
     }
   }
 
-  // A job can come to the foreground at any time, so that's asked again after the latest look.
-  claim before pause.attempt(_, _, _, _, _, _, _) {
-    schedule.allows_foreground
-      or after Application.look(_, _) returned _ {
-        every process in app.given { ProcessId.is_foreground_job(process) returned false }
-      }
+  // A process can come to the foreground or gain a launcher at any time, so that's asked again
+  // after the latest look.
+  claim before pause.attempt {
+    after Application.look returned _ { permissions.have_cleared(app.given) }
   }
 
-  claim if fails processes.ForegroundJob { .. } {
-    not schedule.allows_foreground and ProcessId.is_foreground_job returned true
+  claim if fails UnnamedLauncher { .. } { not permissions.allows_launcher }
+  claim if fails ForegroundJob { .. } {
+    not permissions.allows_foreground and ProcessId.is_foreground_job returned true
   }
-
-  // The same goes for launchers, since a process can change its group, its name or its parent.
-  claim before pause.attempt(_, _, _, _, _, _, _) {
-    schedule.allows_launcher
-      or after Application.look(_, _) returned _ {
-        every process in app.given {
-          processes.is_cleared(process, app.given, schedule.allows_foreground)
-        }
-      }
-  }
-
-  claim if fails processes.UnnamedLauncher { .. } { not schedule.allows_launcher }
 
   // No attempt starts while a writer that any search has found is alive and can't be stopped.
   claim before pause.attempt(_, _, lull, _, _, _, _) {
@@ -240,13 +208,10 @@ pub fn run(
 
     // Since the run began, the data may have been moved or emptied, or a job brought forward.
     if lull.evidence.location != to.data_path { fail destination.Error.other_data(to.data_path) }
-    if not schedule.allows_empty { refuse_to_empty(to, lull.evidence.entries, []) }
-    if not schedule.allows_foreground { processes.refuse_foreground_jobs(app.given) }
-    if not schedule.allows_launcher {
-      processes.refuse_unnamed_launchers(app.given, schedule.allows_foreground)
-    }
+    permissions.refuse_empty_data(to, lull.evidence.entries)
+    permissions.refuse_risky_processes(app.given)
 
-    var left = Remainder.new(copies.left_of(lull.evidence.entries), schedule.skips_unreadable)
+    var left = Remainder.new(copies.left_of(lull.evidence.entries), permissions.skips_unreadable)
     paused_for = pause.attempt(
       app,
       conditions,
@@ -261,10 +226,9 @@ pub fn run(
       continue
     }
 
-    // The pause may have skipped every file.
     kept = left.without_skipped(lull.evidence.entries)
     skipped = left.skipped_paths()
-    if not schedule.allows_empty { refuse_to_empty(to, kept, skipped) }
+    permissions.refuse_empty_copy(to, kept, skipped)
 
     copies.move_into(draft, kept)
     copying.copy_metadata(draft, kept)
@@ -276,14 +240,6 @@ pub fn run(
   }
 
   :out_of_attempts
-}
-
-// Fails if the backup has files, and a copy of these entries would have none. `skipped` are the
-// files that were left out of them as unreadable.
-fn refuse_to_empty(to: Destination, entries: [Entry], skipped: [Text]) {
-  if listing.has_file(entries) or not to.has_file() { return }
-  if skipped.first() is some(first) { fail NothingReadable { first } }
-  fail NothingToCopy {}
 }
 
 // `left` is what the abandoned attempt had to copy.

@@ -10,6 +10,7 @@ import ./destination { Destination }
 import ./holds { Sightings }
 import ./options { BackupOptions, Options }
 import ./pause
+import ./permissions { ForegroundJob, UnnamedLauncher, is_cleared }
 import ./processes
 import ./removed
 import ./watch
@@ -41,7 +42,7 @@ claim before back_up(_, _, _, extra) {
 }
 
 // Each command only runs if the command line names it, and then with just what that says.
-claim before backup.run(app, conditions, schedule, _, _) {
+claim before backup.run(app, conditions, schedule, permissions, _, _) {
   any cli.read<Options>(_, _, _, _, _) returned chosen {
     chosen.command is :backup(_, _, extra)
       and is_named_by(chosen, app)
@@ -50,11 +51,11 @@ claim before backup.run(app, conditions, schedule, _, _) {
       and schedule.allowance == chosen.max_pause
       and schedule.wait == extra.wait
       and schedule.attempts == extra.attempts
-      and schedule.allows_foreground == extra.allow_foreground
-      and schedule.allows_launcher == extra.allow_launcher
-      and schedule.allows_empty == extra.allow_empty
-      and schedule.skips_unreadable == extra.skip_unreadable
       and schedule.in_pause.wildcards == extra.copy_in_pause
+      and permissions.allows_foreground == extra.allow_foreground
+      and permissions.allows_launcher == extra.allow_launcher
+      and permissions.allows_empty == extra.allow_empty
+      and permissions.skips_unreadable == extra.skip_unreadable
   }
 }
 
@@ -90,24 +91,23 @@ FoldersOverlap is Shown {
 
 fn back_up(app: Application, to: Path, chosen: Options, extra: BackupOptions) -> Outcome {
   // A shell's foreground job is only paused if the user allows it, and only refused if they don't.
-  claim before backup.run(_, _, _, _, _) {
+  claim before backup.run {
     extra.allow_foreground or every process in app.given {
       processes.ProcessId.is_foreground_job(process) returned false
     }
   }
 
-  claim if fails processes.ForegroundJob { .. } {
+  claim if fails ForegroundJob { .. } {
     not extra.allow_foreground and processes.ProcessId.is_foreground_job returned true
   }
 
   // A launcher that wasn't given is refused before TO is touched, unless the user allows it.
   claim before Destination.open(_, _) {
-    extra.allow_launcher or every process in app.given {
-      processes.is_cleared(process, app.given, extra.allow_foreground)
-    }
+    extra.allow_launcher
+      or every process in app.given { is_cleared(process, app.given, extra.allow_foreground) }
   }
 
-  claim if fails processes.UnnamedLauncher { .. } { not extra.allow_launcher }
+  claim if fails UnnamedLauncher { .. } { not extra.allow_launcher }
 
   // Files are only changed by steps whose own claims protect the backup.
   claim never uses files except [
@@ -122,27 +122,28 @@ fn back_up(app: Application, to: Path, chosen: Options, extra: BackupOptions) ->
   claim before Destination.open(_, _) { Application.look(app) returned _ }
 
   if io.is_within(to, app.folder) or io.is_within(app.folder, to) { fail FoldersOverlap {} }
-  if not extra.allow_foreground { processes.refuse_foreground_jobs(app.given) }
-  if not extra.allow_launcher {
-    processes.refuse_unnamed_launchers(app.given, extra.allow_foreground)
-  }
+  permissions = extra.permissions()
+  permissions.refuse_risky_processes(app.given)
 
   schedule = Schedule {
     learn: chosen.learn,
     wait: extra.wait,
     allowance: chosen.max_pause,
     attempts: extra.attempts,
-    allows_foreground: extra.allow_foreground,
-    allows_launcher: extra.allow_launcher,
-    allows_empty: extra.allow_empty,
-    skips_unreadable: extra.skip_unreadable,
     in_pause: extra.in_pause(),
   }
 
   var sightings = Sightings {}
   _ = app.look(edit sightings)
   backups = Destination.open(to, io.real_path(app.folder))
-  outcome = backup.run(app, chosen.conditions(), schedule, backups, sightings) catch e {
+  outcome = backup.run(
+    app,
+    chosen.conditions(),
+    schedule,
+    permissions,
+    backups,
+    sightings,
+  ) catch e {
     clean_up(backups)
     fail e
   }

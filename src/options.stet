@@ -1,6 +1,7 @@
 // The command line. The comments beside its fields are its --help.
 import cli
 import ./listing { Patterns }
+import ./permissions { Permissions }
 import ./quiet { Conditions }
 
 const usual_temporary_files: List<Text> = ["*.tmp", "*.temp", "*.part", "*-journal"]
@@ -100,6 +101,15 @@ pub fn Options.conditions(self) -> Conditions {
 pub fn Options.excluded(self) -> Patterns { patterns(@exclude) }
 
 pub fn BackupOptions.in_pause(self) -> Patterns { patterns(@copy_in_pause) }
+
+pub fn BackupOptions.permissions(self) -> Permissions {
+  Permissions {
+    allows_foreground: @allow_foreground,
+    allows_launcher: @allow_launcher,
+    allows_empty: @allow_empty,
+    skips_unreadable: @skip_unreadable,
+  }
+}
 
 fn patterns(given: [Pattern]) -> Patterns {
   Patterns { wildcards: given.map(pattern => "{pattern}") }

@@ -139,26 +139,6 @@ pub fn ProcessId.is_foreground_job(self) -> Bool {
   own.group == own.foreground_group and parent.session == own.session and parent.group != own.group
 }
 
-pub data ForegroundJob { pid: Int }
-
-pub ForegroundJob is Shown {
-  fn text(self) -> LogLine {
-    "process {@pid} is a shell's foreground job, and a pause would cost it its terminal (see --allow-foreground)"
-  }
-}
-
-pub fn refuse_foreground_jobs(given: [ProcessId]) {
-  claim if succeeds {
-    every process in given { ProcessId.is_foreground_job(process) returned false }
-  }
-
-  claim if fails ForegroundJob { .. } { ProcessId.is_foreground_job returned true }
-
-  for process in given {
-    if process.is_foreground_job() { fail ForegroundJob { pid: process.pid } }
-  }
-}
-
 // `job` is the launcher's own child, which is the launched process or its outermost wrapper.
 pub data Launcher { id: ProcessId, job: ProcessId }
 
@@ -198,48 +178,6 @@ fn launcher_of_wrappers(own: procfs.Stat) -> Launcher? {
   }
 
   none
-}
-
-pub data UnnamedLauncher { pid: Int, launched: Int }
-
-pub UnnamedLauncher is Shown {
-  fn text(self) -> LogLine {
-    "process {@pid} launched process {@launched}, and a pause could end both or leave it stopped (add --pid {@pid}, or see --allow-launcher)"
-  }
-}
-
-// Each launcher that the process has been found to have is stopped along with it, or launched a
-// foreground job that the user gave and allowed.
-pub spec fn is_cleared(process: ProcessId, given: [ProcessId], allows_foreground: Bool) -> Bool {
-  any ProcessId.launchers(asked) returned found {
-    asked == process and every launcher in found { launcher.is_excused(given, allows_foreground) }
-  }
-}
-
-pub spec fn Launcher.is_excused(self, given: [ProcessId], allows_foreground: Bool) -> Bool {
-  given.has(@id)
-    or (allows_foreground and given.has(@job) and ProcessId.is_foreground_job(@job) returned true)
-}
-
-pub fn refuse_unnamed_launchers(given: [ProcessId], allows_foreground: Bool) {
-  claim if succeeds {
-    every process in given { is_cleared(process, given, allows_foreground) }
-  }
-
-  for process in given { process.refuse_launchers(given, allows_foreground) }
-}
-
-fn ProcessId.refuse_launchers(self, given: [ProcessId], allows_foreground: Bool) {
-  claim if succeeds { is_cleared(self, given, allows_foreground) }
-
-  found = @launchers()
-  for at, Launcher { id, job } in found {
-    invariant every launcher in found[..at] { launcher.is_excused(given, allows_foreground) }
-
-    if given.has(id) { continue }
-    if allows_foreground and given.has(job) and job.is_foreground_job() { continue }
-    fail UnnamedLauncher { pid: id.pid, launched: @pid }
-  }
 }
 
 // Waits for all of its threads to stop, and returns whether that was seen with time left.
