@@ -5,9 +5,10 @@ import ./application { Application }
 import ./copying
 import ./destination { Destination }
 import ./early { EarlyCopies }
+import ./finishing { Report }
 import ./holds { Sightings }
 import ./links
-import ./listing { Entry, Patterns, Tally }
+import ./listing { Entry, Patterns }
 import ./observer { Observer }
 import ./pause
 import ./permissions { ForegroundJob, NothingReadable, NothingToCopy, Permissions, UnnamedLauncher }
@@ -25,16 +26,7 @@ pub data Schedule {
   in_pause: Patterns,  // what's never copied ahead
 }
 
-pub type Outcome =
-  | kept(
-    files: Size,
-    paused_for: Duration,
-    in_pause: Tally,
-    skipped: List<Text>,
-    outward_links: List<Text>,
-  )
-  | no_quiet_moment(Objection?)
-  | out_of_attempts
+pub type Outcome = kept(Report) | no_quiet_moment(Objection?) | out_of_attempts
 
 pub fn run(
   app: Application,
@@ -45,54 +37,25 @@ pub fn run(
   take sightings: Sightings,
 ) -> Outcome {
   // Only a copy whose own attempt succeeded replaces the backup, and the user is told if it did.
-  claim before Destination.keep_draft(_) { last pause.attempt returned _ }
-  claim if succeeds {
-    (result is :kept(_, _, _, _, _)) == Destination.keep_draft called
-  }
+  claim never uses Destination.keep_draft except [finishing.finish]
+  claim never uses links.leading_out except [finishing.finish]
+  claim if succeeds { (result is :kept(_)) == Destination.keep_draft called }
+  claim if succeeds and result is :kept(report) { last finishing.finish returned report }
 
-  // That copy has been given the metadata of the very listing that it was made from, less the files
-  // that its pause skipped.
-  claim before Destination.keep_draft(_) {
-    last pause.attempt(_, _, lull, _, filled, copied, _) returned _
-      and last copying.copy_metadata(finished, entries) returned _
-      and entries == copied.without_skipped(lull.evidence.entries)
-      and identical(finished, filled)
-  }
-
-  // Each file in that listing was either left for the pause, or has an early copy that's moved in.
-  // Those can all stay, going by the user's patterns and all that was seen until the pause ended.
-  claim before Destination.keep_draft(_) {
-    last pause.attempt(_, _, lull, _, filled, copied, seen) returned _
-      and last EarlyCopies.move_into(moved, completed, entries) returned _
-      and entries == copied.without_skipped(lull.evidence.entries)
-      and identical(completed, filled)
-      and moved.in_pause == schedule.in_pause
-      and moved.can_all_stay(lull.evidence.entries, seen)
-      and moved.complete(copied.entries, lull.evidence.entries)
-  }
-
-  // A file is only skipped if the user asked for that and it was denied, and the outcome names
-  // each.
-  claim if succeeds and result is :kept(_, _, _, named, _) {
-    last pause.attempt(_, _, _, _, _, copied, _) returned _
+  // That copy is finished just as its attempt left it. All that wasn't left for the pause has an
+  // early copy that can stay, going by the user's patterns and all that was seen until the pause
+  // ended. A file was only skipped if the user asked for that and it was denied.
+  claim before finishing.finish(target, finished, listed, rest, early_copies, granted, _) {
+    last pause.attempt(lull: lull, draft: filled, left: copied, sightings: seen) returned _
+      and after pause.attempt returned _ { Destination.new_draft never called }
+      and identical((target, finished, rest), (to, filled, copied))
+      and granted == permissions
+      and listed == lull.evidence.entries
+      and early_copies.in_pause == schedule.in_pause
+      and early_copies.can_all_stay(listed, seen)
+      and early_copies.complete(copied.entries, listed)
       and (permissions.skips_unreadable or copied.skipped.is_empty())
       and copied.skips_only_denied()
-      and named == copied.skipped_paths()
-  }
-
-  // However many were skipped, a copy that has no files doesn't replace a backup that has some.
-  claim before Destination.keep_draft(_) {
-    permissions.allows_empty
-      or last Destination.has_file(to) returned false
-      or (last pause.attempt(_, _, lull, _, _, copied, _) returned _
-        and any entry in lull.evidence.entries {
-          entry.kind == :file and not copied.skipped.has(entry.name)
-        })
-  }
-
-  // Nothing clears that copy away before it's kept, and no other step changes a file.
-  claim before Destination.keep_draft(_) {
-    after pause.attempt(_, _, _, _, _, _, _) returned _ { Destination.new_draft never called }
   }
 
   claim never uses files except [
@@ -104,30 +67,28 @@ pub fn run(
     EarlyCopies.discard_stale,
     Watchdog.start,
     copying.copy_contents,
-    EarlyCopies.move_into,
-    copying.copy_metadata,
-    Destination.keep_draft,
+    finishing.finish,
   ]
 
-  // Links are only followed once the copy is kept, so that adds nothing to a pause.
-  claim before links.leading_out(_, _, _) { Destination.keep_draft returned _ }
-
-  // Each attempt is held to the user's own conditions and allowance.
-  claim before pause.attempt(_, applied, _, allowance, _, _, _) {
-    applied == conditions and allowance == schedule.allowance
-  }
-
-  // It pauses this application, and copies it into a draft.
-  claim before pause.attempt(paused, _, _, _, target, _, _) {
+  // Each attempt pauses this application, under the user's own conditions and allowance, and copies
+  // it into a draft.
+  claim before pause.attempt(
+    app: paused,
+    conditions: applied,
+    allowance: allowance,
+    draft: target,
+  ) {
     identical(paused, app)
-      and any Destination.new_draft(_) returned made { identical(made, target) }
+      and applied == conditions
+      and allowance == schedule.allowance
+      and any Destination.new_draft returned made { identical(made, target) }
   }
 
   // The folder that it sets out to copy is the one that the backup is of.
-  claim before pause.attempt(_, _, lull, _, _, _, _) { lull.evidence.location == to.data_path }
+  claim before pause.attempt(lull: lull) { lull.evidence.location == to.data_path }
 
   // It doesn't set out to replace a backup that has files with a copy that has none.
-  claim before pause.attempt(_, _, lull, _, _, _, _) {
+  claim before pause.attempt(lull: lull) {
     permissions.allows_empty
       or listing.has_file(lull.evidence.entries)
       or last Destination.has_file(to) returned false
@@ -143,9 +104,7 @@ pub fn run(
 
   // It never says that there's nothing to copy after a pause that found files and skipped them.
   claim if fails NothingToCopy {} {
-    every pause.attempt(_, _, lull, _, _, _, _) returned _ {
-      not listing.has_file(lull.evidence.entries)
-    }
+    every pause.attempt(lull: lull) returned _ { not listing.has_file(lull.evidence.entries) }
   }
 
   // A process can come to the foreground or gain a launcher at any time, so that's asked again
@@ -160,7 +119,7 @@ pub fn run(
   }
 
   // No attempt starts while a writer that any search has found is alive and can't be stopped.
-  claim before pause.attempt(_, _, lull, _, _, _, _) {
+  claim before pause.attempt(lull: lull) {
     lull.writers == app.given and every writer: ProcessId {
       if observer.was_found(writer) { app.given.has(writer) or observer.has_exited(writer) }
     }
@@ -171,8 +130,8 @@ pub fn run(
   claim if succeeds and result is :out_of_attempts { pause.attempt.calls.size >= schedule.attempts }
 
   // After an abandoned attempt, the clock moves on by a whole allowance before the next.
-  claim before pause.attempt(_, _, _, _, _, _, _) {
-    after pause.attempt(_, _, _, _, _, _, _) failed _ {
+  claim before pause.attempt {
+    after pause.attempt failed _ {
       any Clock.monotonic() returned start {
         any Clock.monotonic() returned end { end >= start + schedule.allowance }
       }
@@ -226,17 +185,8 @@ pub fn run(
       continue
     }
 
-    kept = left.without_skipped(lull.evidence.entries)
-    skipped = left.skipped_paths()
-    permissions.refuse_empty_copy(to, kept, skipped)
-
-    copies.move_into(draft, kept)
-    copying.copy_metadata(draft, kept)
-    to.keep_draft()
-    files = kept.count(entry => entry.kind is :file)
-    outward_links = links.leading_out(draft, kept, to.data_path)
-    in_pause = listing.tally(left.to_copy())
-    return :kept(files, paused_for, in_pause, skipped, outward_links)
+    listed = lull.evidence.entries
+    return :kept(finishing.finish(to, draft, listed, left, copies, permissions, paused_for))
   }
 
   :out_of_attempts

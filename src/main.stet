@@ -7,6 +7,7 @@ import unix
 import ./application { Application }
 import ./backup { Outcome, Schedule }
 import ./destination { Destination }
+import ./finishing { Report }
 import ./holds { Sightings }
 import ./options { BackupOptions, Options }
 import ./pause
@@ -25,7 +26,7 @@ claim never uses pause.attempt except [backup.run]
 // Nothing is ever killed, and a process is only stopped if the user named it for a backup.
 claim before ProcessControl.signal_exact(pid, _, signal) {
   signal is :cont
-    or (signal is :stop and any cli.read<Options>(_, _, _, _, _) returned chosen {
+    or (signal is :stop and any cli.read<Options> returned chosen {
       chosen.command is :backup(_, _, _) and any named in chosen.pids { named == pid }
     })
 }
@@ -35,15 +36,20 @@ claim never uses ProcessControl except [ProcessControl.signal_exact]
 // No file is changed unless the command is `backup`.
 claim never uses files except [files.read, removed.run_readlink, back_up]
 
-claim before back_up(_, _, _, extra) {
-  any cli.read<Options>(_, _, _, _, _) returned chosen {
+claim before back_up(extra: extra) {
+  any cli.read<Options> returned chosen {
     chosen.command is :backup(_, _, asked) and extra == asked
   }
 }
 
 // Each command only runs if the command line names it, and then with just what that says.
-claim before backup.run(app, conditions, schedule, permissions, _, _) {
-  any cli.read<Options>(_, _, _, _, _) returned chosen {
+claim before backup.run(
+  app: app,
+  conditions: conditions,
+  schedule: schedule,
+  permissions: permissions,
+) {
+  any cli.read<Options> returned chosen {
     chosen.command is :backup(_, _, extra)
       and is_named_by(chosen, app)
       and options.asks_for(chosen, conditions)
@@ -60,7 +66,7 @@ claim before backup.run(app, conditions, schedule, permissions, _, _) {
 }
 
 claim before watch.run(app, conditions, time, allowance) {
-  any cli.read<Options>(_, _, _, _, _) returned chosen {
+  any cli.read<Options> returned chosen {
     chosen.command is :watch(_)
       and is_named_by(chosen, app)
       and options.asks_for(chosen, conditions)
@@ -102,7 +108,7 @@ fn back_up(app: Application, to: Path, chosen: Options, extra: BackupOptions) ->
   }
 
   // A launcher that wasn't given is refused before TO is touched, unless the user allows it.
-  claim before Destination.open(_, _) {
+  claim before Destination.open {
     extra.allow_launcher
       or every process in app.given { is_cleared(process, app.given, extra.allow_foreground) }
   }
@@ -119,7 +125,7 @@ fn back_up(app: Application, to: Path, chosen: Options, extra: BackupOptions) ->
   ]
 
   // TO is only marked as this data's once the data and the processes have been read.
-  claim before Destination.open(_, _) { Application.look(app) returned _ }
+  claim before Destination.open { Application.look(app) returned _ }
 
   if io.is_within(to, app.folder) or io.is_within(app.folder, to) { fail FoldersOverlap {} }
   permissions = extra.permissions()
@@ -161,25 +167,29 @@ fn report_skipped(path: Str) {
   Log.line("quiet-moment: the file {path} isn't readable, and wasn't backed up")
 }
 
+fn print_report(report: Report) {
+  Report { files, paused_for, in_pause, skipped, outward_links } = report
+  summary = "backed up {files.with_noun("file", "files")} in a pause of {paused_for.ms()} ms\n"
+    + "copied {in_pause.files.with_noun("file")} ({in_pause.bytes.with_noun("byte")})"
+    + " in the pause\n"
+  io.write_stdout(summary) catch e { Log.line("quiet-moment: the backup was kept, but {e}") }
+  for path in skipped { report_skipped(path) }
+  for link in outward_links {
+    Log.line(
+      "quiet-moment: the link {link} leads outside DATA, and what it leads to isn't backed up"
+    )
+  }
+}
+
 fn report(outcome: Outcome) -> u8 {
   // Each skipped file is reported, even if the summary can't be printed.
-  claim if outcome is :kept(_, _, _, skipped, _) {
-    every path in skipped { report_skipped(path) called }
+  claim if outcome is :kept(kept) {
+    every path in kept.skipped { report_skipped(path) called }
   }
 
   match outcome {
-    :kept(files, paused_for, in_pause, skipped, outward_links) => {
-      summary = "backed up {files.with_noun("file", "files")} in a pause of {paused_for.ms()} ms\n"
-        + "copied {in_pause.files.with_noun("file")} ({in_pause.bytes.with_noun("byte")})"
-        + " in the pause\n"
-      io.write_stdout(summary) catch e { Log.line("quiet-moment: the backup was kept, but {e}") }
-      for path in skipped { report_skipped(path) }
-      for link in outward_links {
-        Log.line(
-          "quiet-moment: the link {link} leads outside DATA, and what it leads to isn't backed up"
-        )
-      }
-
+    :kept(kept) => {
+      print_report(kept)
       0
     }
     :no_quiet_moment(some(obstacle)) =>

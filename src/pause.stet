@@ -29,7 +29,7 @@ pub fn attempt(
     app.given.has(ProcessId { pid, start_time })
   }
 
-  claim before processes.stop(_, _, _) {
+  claim before processes.stop {
     Watchdog.start(app.given, _, allowance) returned _ and Watchdog.dismiss never called
   }
 
@@ -41,17 +41,17 @@ pub fn attempt(
   }
 
   // However the attempt ends, they're resumed.
-  claim after processes.stop(_, _, _) returned _ { processes.resume_fully(app.given, _) called }
-  claim after processes.stop(_, _, _) failed _ { processes.resume_fully(app.given, _) called }
+  claim after processes.stop returned _ { processes.resume_fully(app.given, _) called }
+  claim after processes.stop failed _ { processes.resume_fully(app.given, _) called }
 
   // Each of them that's a parent is then watched in case it stops again, here and by the watchdog.
   claim before Watchdog.start(_, told, _) { are_all_parents(told, app.given) }
   claim before processes.resume_fully(_, told) { are_all_parents(told, app.given) }
 
   // The watchdog may leave once it hears that the stops were sent, so none comes after that.
-  claim before processes.stop(_, _, _) { Watchdog.note_stops_sent never called }
+  claim before processes.stop { Watchdog.note_stops_sent never called }
 
-  claim before copy_verified(_, _, _, _, _, _, _) {
+  claim before copy_verified {
     processes.stop(app.given, _, _) returned _ and processes.resume never called
   }
 
@@ -75,20 +75,20 @@ pub fn attempt(
 
   // A writer that it finds and can't stop is always reported, even if time has run out too.
   claim if fails Objection(objection) {
-    every Application.find_writers(_, _, _) returned found {
+    every Application.find_writers returned found {
       every writer in found { app.given.has(writer) or objection.names(writer) }
     }
   }
 
   claim if succeeds {
-    every Application.find_writers(_, _, _) returned found {
+    every Application.find_writers returned found {
       every writer in found { app.given.has(writer) }
     }
   }
 
   // The deadline is one allowance after a reading of the clock that precedes the stop.
-  claim before processes.stop(_, _, _) { Clock.monotonic called }
-  claim before copy_verified(_, _, _, _, _, deadline, _) {
+  claim before processes.stop { Clock.monotonic called }
+  claim before copy_verified(deadline: deadline) {
     Clock.monotonic.calls.first()?.result is some(start) and deadline == start + allowance
   }
 
@@ -159,12 +159,12 @@ fn copy_verified(
   edit sightings: Sightings,
 ) -> Evidence {
   // Nothing is copied until a new look has found every known writer stopped, and all still quiet.
-  claim before copying.copy_contents(_, _, entries, _) {
-    any Application.look(_, _) returned seen {
+  claim before copying.copy_contents(entries: entries) {
+    any Application.look returned seen {
       remainder.is_readable_part(entries, old left.entries)
         and is_still_quiet(conditions, lull, seen)
         and all_stand_still(lull.writers, seen)
-        and any Application.find_writers(_, searched, _) returned writers {
+        and any Application.find_writers(evidence: searched) returned writers {
           searched == seen and all_stand_still(writers, seen)
         }
     }
@@ -178,15 +178,15 @@ fn copy_verified(
   }
 
   claim if succeeds {
-    after copying.copy_contents(_, _, _, _) returned _ {
-      any Application.look(_, _) returned seen {
+    after copying.copy_contents returned _ {
+      any Application.look returned seen {
         seen.processes == result.processes and is_still_quiet(conditions, lull, seen)
       }
     }
   }
 
   claim if succeeds {
-    after Application.look(_, _) returned _ {
+    after Application.look returned _ {
       any Clock.monotonic() returned now { now < deadline }
     }
   }
