@@ -1,30 +1,22 @@
-// The command `backup`, which learns the application's rhythm, copies ahead and tries its gaps.
-import io
+// The command `backup`, which tries one lull after another until a copy can be kept.
 import system
 import ./application { Application }
 import ./copying
 import ./destination { Destination }
 import ./early { EarlyCopies }
-import ./finishing { Report }
+import ./finishing { Report, finish }
 import ./holds { Sightings }
 import ./links
-import ./listing { Entry, Patterns }
-import ./observer { Observer }
+import ./listing { Entry }
+import ./observer
 import ./pause
 import ./permissions { ForegroundJob, NothingReadable, NothingToCopy, Permissions, UnnamedLauncher }
+import ./preparation { Preparation, Schedule }
 import ./processes { ProcessId }
-import ./quiet { Conditions, Lull, Objection }
+import ./quiet { Conditions, Objection }
 import ./remainder { Remainder }
 import ./removed
 import ./watchdog { Watchdog }
-
-pub data Schedule {
-  learn: Duration,
-  wait: Duration,
-  allowance: Duration,
-  attempts: Int,
-  in_pause: Patterns,  // what's never copied ahead
-}
 
 pub type Outcome = kept(Report) | no_quiet_moment(Objection?) | out_of_attempts
 
@@ -37,15 +29,15 @@ pub fn run(
   take sightings: Sightings,
 ) -> Outcome {
   // Only a copy whose own attempt succeeded replaces the backup, and the user is told if it did.
-  claim never uses Destination.keep_draft except [finishing.finish]
-  claim never uses links.leading_out except [finishing.finish]
+  claim never uses Destination.keep_draft except [finish]
+  claim never uses links.leading_out except [finish]
   claim if succeeds { (result is :kept(_)) == Destination.keep_draft called }
-  claim if succeeds and result is :kept(report) { last finishing.finish returned report }
+  claim if succeeds and result is :kept(report) { last finish returned report }
 
   // That copy is finished just as its attempt left it. All that wasn't left for the pause has an
   // early copy that can stay, going by the user's patterns and all that was seen until the pause
   // ended. A file was only skipped if the user asked for that and it was denied.
-  claim before finishing.finish(target, finished, listed, rest, early_copies, granted, _) {
+  claim before finish(target, finished, listed, rest, early_copies, granted, _) {
     last pause.attempt(lull: lull, draft: filled, left: copied, sightings: seen) returned _
       and after pause.attempt returned _ { Destination.new_draft never called }
       and identical((target, finished, rest), (to, filled, copied))
@@ -67,7 +59,7 @@ pub fn run(
     EarlyCopies.discard_stale,
     Watchdog.start,
     copying.copy_contents,
-    finishing.finish,
+    finish,
   ]
 
   // Each attempt pauses this application, under the user's own conditions and allowance, and copies
@@ -84,38 +76,26 @@ pub fn run(
       and any Destination.new_draft returned made { identical(made, target) }
   }
 
-  // The folder that it sets out to copy is the one that the backup is of.
-  claim before pause.attempt(lull: lull) { lull.evidence.location == to.data_path }
-
-  // It doesn't set out to replace a backup that has files with a copy that has none.
+  // It only sets out to copy the folder that the backup is of, and only as the user permits. A
+  // process can gain a launcher or the foreground at any time, so that's asked after the latest
+  // look.
   claim before pause.attempt(lull: lull) {
-    permissions.allows_empty
-      or listing.has_file(lull.evidence.entries)
-      or last Destination.has_file(to) returned false
+    lull.evidence.location == to.data_path
+      and permissions.let_replace(to, lull.evidence.entries)
+      and after Application.look returned _ { permissions.have_cleared(app.given) }
   }
 
-  claim if fails NothingToCopy {} {
-    not permissions.allows_empty and Destination.has_file returned true
-  }
-
-  claim if fails NothingReadable { .. } {
-    not permissions.allows_empty and Destination.has_file returned true
-  }
-
-  // It never says that there's nothing to copy after a pause that found files and skipped them.
-  claim if fails NothingToCopy {} {
-    every pause.attempt(lull: lull) returned _ { not listing.has_file(lull.evidence.entries) }
-  }
-
-  // A process can come to the foreground or gain a launcher at any time, so that's asked again
-  // after the latest look.
-  claim before pause.attempt {
-    after Application.look returned _ { permissions.have_cleared(app.given) }
-  }
-
+  // Nothing is refused that the user allowed, or without cause. In particular, it never says that
+  // there's nothing to copy after a pause that found files and skipped them.
   claim if fails UnnamedLauncher { .. } { not permissions.allows_launcher }
   claim if fails ForegroundJob { .. } {
     not permissions.allows_foreground and ProcessId.is_foreground_job returned true
+  }
+
+  claim if fails NothingReadable { .. } { permissions.protect_backup() }
+  claim if fails NothingToCopy {} {
+    permissions.protect_backup()
+      and every pause.attempt(lull: lull) returned _ { not listing.has_file(lull.evidence.entries) }
   }
 
   // No attempt starts while a writer that any search has found is alive and can't be stopped.
@@ -138,39 +118,22 @@ pub fn run(
     }
   }
 
-  var watcher = Observer.new(app, conditions, sightings)
-  watcher.watch_for(schedule.learn)
-  var copies = EarlyCopies.new(to.early_folder(), schedule.in_pause)
-  var give_up_at = Clock.monotonic() + schedule.wait
+  var preparation = Preparation.learn(app, conditions, schedule, to, sightings)
   for number in 1..=schedule.attempts {
-    invariant watcher.application.given == app.given and watcher.accounts_for_all_found()
+    invariant preparation.watcher.application.given == app.given
+    invariant preparation.watcher.accounts_for_all_found()
     invariant pause.attempt never returned _
 
     draft = to.new_draft()
-
-    // Between two attempts, the application runs for at least as long as it may have been paused.
-    rest = if number == 1 { 0s } else { schedule.allowance }
-    earliest = Clock.monotonic() + rest
-
-    // The first round takes as long as it needs, and the wait starts when it ends.
-    deadline = if number == 1 { earliest + forever } else { give_up_at }
-    if not copy_ahead(edit watcher, edit copies, to.data_path, give_up_at, deadline) {
-      return :no_quiet_moment(watcher.obstacle())
-    }
-
-    prove watcher.accounts_for_all_found()
-    if number == 1 { give_up_at = Clock.monotonic() + schedule.wait }
-    lull = wait_for_lull(edit watcher, edit copies, schedule.allowance, earliest, give_up_at)
-      else return :no_quiet_moment(watcher.obstacle())
-
-    prove watcher.accounts_for_all_found()
+    lull = preparation.next_lull() else return :no_quiet_moment(preparation.watcher.obstacle())
+    listed = lull.evidence.entries
 
     // Since the run began, the data may have been moved or emptied, or a job brought forward.
-    if lull.evidence.location != to.data_path { fail destination.Error.other_data(to.data_path) }
-    permissions.refuse_empty_data(to, lull.evidence.entries)
+    to.refuse_other_data(lull.evidence.location)
+    permissions.refuse_empty_data(to, listed)
     permissions.refuse_risky_processes(app.given)
 
-    var left = Remainder.new(copies.left_of(lull.evidence.entries), permissions.skips_unreadable)
+    var left = Remainder.new(preparation.copies.left_of(listed), permissions.skips_unreadable)
     paused_for = pause.attempt(
       app,
       conditions,
@@ -178,15 +141,14 @@ pub fn run(
       schedule.allowance,
       draft,
       edit left,
-      edit watcher.sightings,
+      edit preparation.watcher.sightings,
     ) catch Objection(objection) {
       Log.line("attempt {number} abandoned: {explain(objection, left.to_copy())}")
-      watcher.note_failed_attempt(objection)
+      preparation.watcher.note_failed_attempt(objection)
       continue
     }
 
-    listed = lull.evidence.entries
-    return :kept(finishing.finish(to, draft, listed, left, copies, permissions, paused_for))
+    return :kept(finish(to, draft, listed, left, preparation.copies, permissions, paused_for))
   }
 
   :out_of_attempts
@@ -200,99 +162,4 @@ fn explain(objection: Objection, left: [Entry]) -> LogLine {
   }
 
   "{objection}"
-}
-
-// Copies whatever qualifies and has no copy yet. Returns false if saves kept the data from being
-// read until `latest_start`.
-fn copy_ahead(
-  edit watcher: Observer,
-  edit copies: EarlyCopies,
-  data_path: Str,
-  latest_start: MonotonicTime,
-  deadline: MonotonicTime,
-) -> Bool {
-  // It signals no process, and only changes files in the folder of the early copies.
-  claim never uses ProcessControl
-  claim never uses files except [
-    files.read,
-    removed.run_readlink,
-    EarlyCopies.copy_round,
-    EarlyCopies.discard_stale,
-  ]
-
-  claim if succeeds { watcher.remembers_since(old watcher) }
-  claim copies.in_pause == old copies.in_pause
-
-  loop {
-    was_busy = make_round(edit watcher, edit copies, data_path, deadline) catch Objection(_) {
-      watcher.restart()
-      if Clock.monotonic() < latest_start { continue } else { return false }
-    }
-
-    if was_busy { watcher.restart() } else { watcher.skip_time() }
-    return true
-  }
-}
-
-// Returns whether there was anything to remove or to copy.
-fn make_round(
-  edit watcher: Observer,
-  edit copies: EarlyCopies,
-  data_path: Str,
-  deadline: MonotonicTime,
-) -> Bool {
-  claim watcher.remembers_since(old watcher)
-
-  // Each round follows a search for the writers of the very files that it's given.
-  claim before EarlyCopies.copy_round(_, _, entries, known, _) {
-    last Application.find_writers(_, searched, seen) returned _
-      and entries == searched.entries
-      and identical(known, seen)
-  }
-
-  evidence = watcher.application.look(edit watcher.sightings)
-  if evidence.location != data_path { return false }
-
-  // This comes first, so that TO never holds a third copy.
-  has_discarded = copies.discard_stale(evidence.entries, watcher.sightings)
-  if not copies.wants_any(evidence.entries, watcher.sightings) { return has_discarded }
-
-  source = io.Folder.open_to_read(watcher.application.folder) catch e { quiet.blame_save(e) }
-  watcher.check_for_writers(evidence)
-  copies.copy_round(source, evidence.entries, watcher.sightings, deadline) or has_discarded
-}
-
-fn wait_for_lull(
-  edit watcher: Observer,
-  edit copies: EarlyCopies,
-  allowance: Duration,
-  earliest: MonotonicTime,
-  latest: MonotonicTime,
-) -> Lull? {
-  claim if succeeds { watcher.remembers_since(old watcher) }
-  claim if succeeds and result is some(lull) {
-    lull.writers == watcher.application.given
-      and watcher.outsiders.is_empty()
-      and any Clock.monotonic() returned now { now >= earliest }
-  }
-
-  claim if succeeds and result is some(lull) {
-    copies.can_all_stay(lull.evidence.entries, watcher.sightings)
-  }
-
-  claim copies.in_pause == old copies.in_pause
-
-  while Clock.monotonic() < latest {
-    invariant watcher.remembers_since(old watcher)
-
-    watcher.look_again()
-    if Clock.monotonic() >= earliest and watcher.promising_lull(allowance) is some(lull) {
-      if not copies.discard_stale(lull.evidence.entries, watcher.sightings) { return lull }
-
-      // Making room may have taken long enough for the moment to pass.
-      watcher.skip_time()
-    }
-  }
-
-  none
 }

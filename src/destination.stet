@@ -110,6 +110,11 @@ fn Destination.remove_draft(self) {
   @folder.remove_tree(draft)
 }
 
+// `location` is the real path that DATA leads to now.
+pub fn Destination.refuse_other_data(self, location: Str) {
+  if location != @data_path { fail Error.other_data(@data_path) }
+}
+
 // Whether there's a backup, with a regular file at any depth.
 pub fn Destination.has_file(self) -> Bool {
   @folder.exists(current)

@@ -5,13 +5,14 @@ import sockets
 import tasks
 import unix
 import ./application { Application }
-import ./backup { Outcome, Schedule }
+import ./backup { Outcome }
 import ./destination { Destination }
 import ./finishing { Report }
 import ./holds { Sightings }
 import ./options { BackupOptions, Options }
 import ./pause
 import ./permissions { ForegroundJob, UnnamedLauncher, is_cleared }
+import ./preparation { Schedule }
 import ./processes
 import ./removed
 import ./watch

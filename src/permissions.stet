@@ -106,6 +106,16 @@ fn refuse_launchers_of(process: ProcessId, given: [ProcessId], allows_foreground
   }
 }
 
+// A copy of these entries has files, or the backup was last found to have none, or that's waived.
+pub spec fn Permissions.let_replace(self, to: Destination, entries: [Entry]) -> Bool {
+  @allows_empty or listing.has_file(entries) or last Destination.has_file(to) returned false
+}
+
+// The backup has been found to have files, and the user hasn't allowed it to lose them all.
+pub spec fn Permissions.protect_backup(self) -> Bool {
+  not @allows_empty and Destination.has_file returned true
+}
+
 // Comes before a pause. `listed` is all that the pause would copy.
 pub fn Permissions.refuse_empty_data(self, to: Destination, listed: [Entry]) {
   if @forbid_emptying(to, listed) { fail NothingToCopy {} }
