@@ -1,15 +1,16 @@
-// The application that's being backed up, and how evidence about it is gathered.
+// The application that's being backed up, as the user describes it, and how evidence about it is
+// gathered.
 import io
 import unix
 import ./holds { DataFiles, Sightings }
 import ./listing { Listing, Patterns }
 import ./processes { ProcessId }
-import ./quiet { Evidence, ProcessState, blame_save }
+import ./quiet { Conditions, Evidence, ProcessState, blame_save }
 
 pub data Application {
   folder: Path,
-  excluded: Patterns = Patterns {},
-  may_stay_locked: Patterns = Patterns {},  // Such a lock on an unlisted file isn't even a hold.
+  exclusions: Patterns = Patterns {},
+  conditions: Conditions,
   given: List<ProcessId>,
 }
 
@@ -31,7 +32,7 @@ pub fn Application.look(self, edit sightings: Sightings) -> Evidence {
   // It has the whole listing, and the holds, counters and threads of every given process.
   claim if succeeds {
     any listing.list(_, patterns) returned listed {
-      patterns == @excluded
+      patterns == @exclusions
         and listed.entries == result.entries
         and listed.excluded == result.excluded
     }
@@ -39,7 +40,7 @@ pub fn Application.look(self, edit sightings: Sightings) -> Evidence {
 
   claim if succeeds {
     every process in @given {
-      any DataFiles.held_by(_, pid, _) returned held {
+      any DataFiles.held_by(pid: pid) returned held {
         pid == process.pid and every hold in held { result.holds.has(hold) }
       }
     }
@@ -58,9 +59,9 @@ pub fn Application.look(self, edit sightings: Sightings) -> Evidence {
   // The folder is opened anew each time, since a save may replace all of it.
   folder = io.Folder.open_to_read(@folder) catch e { blame_save(e) }
   location = real_path(folder) catch e { blame_save(e) }
-  Listing { entries, excluded } = listing.list(folder, @excluded) catch e { blame_save(e) }
-  files = DataFiles.new(folder, location, entries, excluded, @excluded, @may_stay_locked)
-  holds = @given.flat_map(process => files.held_by(process.pid, edit sightings))
+  Listing { entries, excluded } = listing.list(folder, @exclusions) catch e { blame_save(e) }
+  files = DataFiles.new(folder, location, entries, excluded, @exclusions)
+  holds = @given.flat_map(process => files.held_by(process.pid, @conditions, edit sightings))
   Evidence {
     location,
     entries,
@@ -85,7 +86,6 @@ pub fn Application.find_writers(
   edit sightings: Sightings,
 ) -> List<ProcessId> {
   folder = io.Folder.open_to_read(@folder) catch e { blame_save(e) }
-  DataFiles.new(
-    folder, evidence.location, evidence.entries, evidence.excluded, @excluded, @may_stay_locked,
-  ).find_writers(edit sightings)
+  DataFiles.new(folder, evidence.location, evidence.entries, evidence.excluded, @exclusions)
+    .find_writers(@conditions, edit sightings)
 }

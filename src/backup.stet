@@ -13,7 +13,7 @@ import ./pause
 import ./permissions { ForegroundJob, NothingReadable, NothingToCopy, Permissions, UnnamedLauncher }
 import ./preparation { Preparation, Schedule }
 import ./processes { ProcessId }
-import ./quiet { Conditions, Objection }
+import ./quiet { Objection }
 import ./remainder { Remainder }
 import ./removed
 import ./watchdog { Watchdog }
@@ -22,7 +22,6 @@ pub type Outcome = kept(Report) | no_quiet_moment(Objection?) | out_of_attempts
 
 pub fn run(
   app: Application,
-  conditions: Conditions,
   schedule: Schedule,
   permissions: Permissions,
   to: Destination,
@@ -62,16 +61,9 @@ pub fn run(
     finish,
   ]
 
-  // Each attempt pauses this application, under the user's own conditions and allowance, and copies
-  // it into a draft.
-  claim before pause.attempt(
-    app: paused,
-    conditions: applied,
-    allowance: allowance,
-    draft: target,
-  ) {
+  // Each attempt pauses this application, for the user's own allowance, and copies it into a draft.
+  claim before pause.attempt(app: paused, allowance: allowance, draft: target) {
     identical(paused, app)
-      and applied == conditions
       and allowance == schedule.allowance
       and any Destination.new_draft returned made { identical(made, target) }
   }
@@ -118,7 +110,7 @@ pub fn run(
     }
   }
 
-  var preparation = Preparation.learn(app, conditions, schedule, to, sightings)
+  var preparation = Preparation.learn(app, schedule, to, sightings)
   for number in 1..=schedule.attempts {
     invariant preparation.watcher.application.given == app.given
     invariant preparation.watcher.accounts_for_all_found()
@@ -136,7 +128,6 @@ pub fn run(
     var left = Remainder.new(preparation.copies.left_of(listed), permissions.skips_unreadable)
     paused_for = pause.attempt(
       app,
-      conditions,
       lull,
       schedule.allowance,
       draft,

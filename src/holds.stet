@@ -7,7 +7,7 @@ import ./listing { Entry, Excluded, FileId, Patterns }
 import ./mounts { Mount }
 import ./processes { ProcessId, list_numbers, read_proc }
 import ./procfs
-import ./quiet { blame_save }
+import ./quiet { Conditions, blame_save }
 import ./removed
 
 pub table Way | phrase: LogLine {
@@ -39,7 +39,6 @@ pub type DataFiles {
   devices: Set<Int>,
   excluded: [Excluded],
   exclusions: read Patterns,
-  may_stay_locked: read Patterns,
   own_mounts: Map<Int, Mount>,
   // On Btrfs, a listing gives the device of the subvolume, and /proc that of the file system.
   listed_device: Int,
@@ -52,9 +51,8 @@ pub fn DataFiles.new(
   entries: [Entry],
   excluded: [Excluded],
   exclusions: Patterns,
-  may_stay_locked: Patterns,
 ) -> DataFiles {
-  from folder, location, excluded, exclusions, may_stay_locked
+  from folder, location, excluded, exclusions
 
   own_mounts = read_mounts("/proc/{Process.pid()}")
   mount_device = match FileInfo.id_of(folder.handle) {
@@ -71,7 +69,6 @@ pub fn DataFiles.new(
     devices: Set.of(entries.map(entry => entry.id.device)),
     excluded,
     exclusions,
-    may_stay_locked,
     own_mounts,
     listed_device: entries[0].id.device,
     mount_device,
@@ -170,18 +167,29 @@ fn live_thread_folder(pid: Int) -> Path? {
   none
 }
 
-pub fn DataFiles.held_by(self, pid: Int, edit sightings: Sightings) -> List<Hold> {
+pub fn DataFiles.held_by(
+  self,
+  pid: Int,
+  conditions: Conditions,
+  edit sightings: Sightings,
+) -> List<Hold> {
   // A thread that exits meanwhile leaves files in /proc that can't be read. It has no descriptors
   // by then, so a second reading doesn't need those files. What the first one found still counts.
   var holds = Set<Hold>()
-  @read_holds(pid, edit holds, edit sightings) catch io.Error(_) {
-    @read_holds(pid, edit holds, edit sightings)
+  @read_holds(pid, conditions, edit holds, edit sightings) catch io.Error(_) {
+    @read_holds(pid, conditions, edit holds, edit sightings)
   }
 
   holds.keys()
 }
 
-fn DataFiles.read_holds(self, pid: Int, edit holds: Set<Hold>, edit sightings: Sightings) {
+fn DataFiles.read_holds(
+  self,
+  pid: Int,
+  conditions: Conditions,
+  edit holds: Set<Hold>,
+  edit sightings: Sightings,
+) {
   folder = live_thread_folder(pid) else return
   var locked = Map<FileId, Text>(), unlisted = List<UnlistedLock>()
   for number in list_numbers("{folder}/fdinfo") {
@@ -202,11 +210,11 @@ fn DataFiles.read_holds(self, pid: Int, edit holds: Set<Hold>, edit sightings: S
   }
 
   for id, file in @name_locks(unlisted, folder, sightings.locked.get(pid) else Map()) {
-    if not @may_stay_locked.matches(file) { holds.add(Hold { pid, file, way: :locked }) }
+    if not conditions.may_stay_locked.matches(file) { holds.add(Hold { pid, file, way: :locked }) }
     locked[id] = file
   }
 
-  locked.retain((_, file) => not @may_stay_locked.matches(file))
+  locked.retain((_, file) => not conditions.may_stay_locked.matches(file))
   _ = sightings.locked.swap_remove(pid)
   if not locked.is_empty() { sightings.locked[pid] = locked }
 
@@ -218,10 +226,17 @@ fn DataFiles.read_holds(self, pid: Int, edit holds: Set<Hold>, edit sightings: S
 
 // Searches every process that this user may inspect, which for root is normally all of them. One
 // that has exited since it was read is a writer too, as the quiet has to start again.
-pub fn DataFiles.find_writers(self, edit sightings: Sightings) -> List<ProcessId> {
+pub fn DataFiles.find_writers(
+  self,
+  conditions: Conditions,
+  edit sightings: Sightings,
+) -> List<ProcessId> {
   var writers = List<ProcessId>()
   for pid in list_numbers("/proc") {
-    holds = @held_by(pid, edit sightings) catch io.Error { reason: :denied, .. } { continue }
+    holds = @held_by(pid, conditions, edit sightings) catch io.Error { reason: :denied, .. } {
+      continue
+    }
+
     if not holds.is_empty() { writers.push(processes.find(pid) else ProcessId.gone(pid)) }
   }
 

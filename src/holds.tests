@@ -7,6 +7,7 @@ import ./application { Application }
 import ./fake_linux { open, put, spawn }
 
 const no_patterns = Patterns {}
+const strict = Conditions { quiet_for: 1s }
 
 fn disk() -> FakeDisk {
   var disk = FakeDisk.new()
@@ -21,17 +22,17 @@ with Fs, Disk, FileInfo, FileControl = disk(),
 
 fn data_files(folder: io.Folder) -> DataFiles {
   entries = listing.list(folder, no_patterns).entries
-  DataFiles.new(folder, "/here/data", entries, [], no_patterns, no_patterns)
+  DataFiles.new(folder, "/here/data", entries, [], no_patterns)
 }
 
 fn held_by(pid: Int) -> List<Hold> {
   var seen = Sightings {}
-  data_files(io.Folder.open_to_read("data")).held_by(pid, edit seen)
+  data_files(io.Folder.open_to_read("data")).held_by(pid, strict, edit seen)
 }
 
 fn find_writers() -> List<ProcessId> {
   var seen = Sightings {}
-  data_files(io.Folder.open_to_read("data")).find_writers(edit seen)
+  data_files(io.Folder.open_to_read("data")).find_writers(strict, edit seen)
 }
 
 test "descriptors, write locks and mappings are holds" {
@@ -68,7 +69,8 @@ test "the same inode on another device is another file, unless that's the data's
 test "an excluded file's lock is matched by device and inode, as a data file's is" {
   app = Application {
     folder: "data",
-    excluded: Patterns { wildcards: ["lock"] },
+    exclusions: Patterns { wildcards: ["lock"] },
+    conditions: strict,
     given: [spawn(10)],
   }
 
@@ -104,7 +106,7 @@ test "an inode that has left the data folder since the listing doesn't count" {
   io.rename("data/jobs", "elsewhere")
   open(10, 3, "elsewhere")
   var seen = Sightings {}
-  expect files.find_writers(edit seen) == []
+  expect files.find_writers(strict, edit seen) == []
 }
 
 type Who = Int where 10 <= it <= 12
@@ -129,7 +131,7 @@ test "the holds and writers are those of a plain model, among any descriptors" (
     if is_locked { expected.add(Hold { pid, file, way: :locked }) }
   }
 
-  app = Application { folder: "data", given: everyone }
+  app = Application { folder: "data", conditions: strict, given: everyone }
   var seen = Sightings {}
   evidence = app.look(edit seen)
   expect Set.of(evidence.holds) == expected
@@ -167,7 +169,7 @@ test "a process that's seen holding a file is a writer, whenever in the search i
   delay = 1ms * each(0..40)
   var seen = Sightings {}
   (found, _) = tasks.all(
-    () => data_files(io.Folder.open_to_read("data")).find_writers(edit seen),
+    () => data_files(io.Folder.open_to_read("data")).find_writers(strict, edit seen),
     () => {
       _ = tasks.sleep(delay)
 
@@ -194,7 +196,7 @@ test "whichever one call fails as a process is read, its holds are still found" 
   call = each(0..=50)
   Fs.failing_calls = [call]
   var seen = Sightings {}
-  expect files.held_by(10, edit seen).map(hold => hold.file) == ["jobs", "lock"]
+  expect files.held_by(10, strict, edit seen).map(hold => hold.file) == ["jobs", "lock"]
   expect call < 50 or Fs.failing_calls != []  // Or else the range is too short.
 }
 
@@ -227,7 +229,7 @@ test "a file that's open or mapped for writing is sighted, even if it has moved 
   }
 
   var seen = Sightings {}
-  _ = files.find_writers(edit seen)
+  _ = files.find_writers(strict, edit seen)
   expect seen.open.map(id => files.names[id]) == ["jobs"]
   expect seen.mapped.map(id => files.names[id]) == ["hulls/old/.7"]
 }
@@ -239,7 +241,7 @@ test "a sighting has the listing's id, where /proc gives the file another device
   jobs = listing.list(folder, no_patterns).entries[2]
   put("/proc/10/task/10/maps", "7f00-7f10 rw-s 0 00:77 {jobs.id.inode} /x\n")
   var seen = Sightings {}
-  _ = files.held_by(10, edit seen)
+  _ = files.held_by(10, strict, edit seen)
   expect seen.mapped.keys() == [jobs.id]
 }
 
@@ -268,8 +270,11 @@ test "whether a file has kept its name, and however it was reached, its lock cou
   (is_removed, is_locked) = (each(true, false), each(true, false))
   app = Application {
     folder: "data",
-    excluded: Patterns { wildcards: ["cache", "*.log"] },
-    may_stay_locked: Patterns { wildcards: ["b (deleted).log"] },
+    exclusions: Patterns { wildcards: ["cache", "*.log"] },
+    conditions: Conditions {
+      ..strict,
+      may_stay_locked: Patterns { wildcards: ["b (deleted).log"] },
+    },
     given: [spawn(10)],
   }
 
@@ -295,7 +300,7 @@ test "whether a file has kept its name, and however it was reached, its lock cou
 }
 
 test "a removed file is only the data's if it was in the same folder of the same disk" {
-  app = Application { folder: "data", given: [spawn(10)] }
+  app = Application { folder: "data", conditions: strict, given: [spawn(10)] }
   open(10, 3, "data/jobs", lock: "WRITE")
   fake_linux.unlink(10, 3, "data/jobs")
 
@@ -322,7 +327,7 @@ fn lock_removed_files(names: [Str]) -> Application {
     fake_linux.unlink(10, number, "data/{name}")
   }
 
-  Application { folder: "data", given }
+  Application { folder: "data", conditions: strict, given }
 }
 
 test "whichever descriptors are closed before readlink runs, one run names all of the rest" {
@@ -374,6 +379,6 @@ test "whichever one call fails as a process is read, its lock on a removed file 
   call = each(0..=50)
   Fs.failing_calls = [call]
   var seen = Sightings {}
-  expect files.held_by(10, edit seen).map(hold => hold.file) == ["a"]
+  expect files.held_by(10, strict, edit seen).map(hold => hold.file) == ["a"]
   expect call < 50 or Fs.failing_calls != []
 }

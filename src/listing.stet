@@ -94,13 +94,13 @@ pub data Listing { entries: List<Entry> = [], excluded: List<Excluded> = [] }
 
 // Lists the folder and all below it, with each folder before what it holds. No link is followed,
 // and no excluded folder is entered.
-pub fn list(folder: io.Folder, excluded: Patterns) -> Listing {
+pub fn list(folder: io.Folder, exclusions: Patterns) -> Listing {
   var listed = Listing { entries: [Entry.of("", file_details.metadata_of(folder))] }
   var next = 0
   while next < listed.entries.size {
     if listed.entries[next].kind is :folder {
       // A running application may have removed it since. That shows in its parent's times.
-      children = list_children(folder, listed.entries[next].name, excluded) catch e {
+      children = list_children(folder, listed.entries[next].name, exclusions) catch e {
         if e.reason is :missing | :not_folder | :link { Listing {} } else { fail e }
       }
 
@@ -118,11 +118,11 @@ fn path_of(parent: Str, name: Str) -> Text {
   if parent.is_empty() { "{name}" } else { "{parent}/{name}" }
 }
 
-fn list_children(top: io.Folder, parent: Str, excluded: Patterns) -> Listing {
+fn list_children(top: io.Folder, parent: Str, exclusions: Patterns) -> Listing {
   var entries = List<Entry>(), left_out = List<Text>()
   for name in top.list_names(parent) {
     path = path_of(parent, name)
-    if excluded.matches(path) {
+    if exclusions.matches(path) {
       left_out.push(path)
     } else if file_details.metadata_in(top, path) is some(metadata) {
       entries.push(Entry.of(path, metadata))

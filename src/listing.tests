@@ -12,8 +12,8 @@ fn disk() -> FakeDisk {
 
 with Fs, Disk, FileInfo, FileControl = disk()
 
-fn list_data(excluded: List<Text> = []) -> List<Entry> {
-  list(io.Folder.open_to_read("data"), Patterns { wildcards: excluded }).entries
+fn list_data(exclusions: List<Text> = []) -> List<Entry> {
+  list(io.Folder.open_to_read("data"), Patterns { wildcards: exclusions }).entries
 }
 
 test "a pattern is about the last name, unless it has a slash" {

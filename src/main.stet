@@ -44,16 +44,10 @@ claim before back_up(extra: extra) {
 }
 
 // Each command only runs if the command line names it, and then with just what that says.
-claim before backup.run(
-  app: app,
-  conditions: conditions,
-  schedule: schedule,
-  permissions: permissions,
-) {
+claim before backup.run(app: app, schedule: schedule, permissions: permissions) {
   any cli.read<Options> returned chosen {
     chosen.command is :backup(_, _, extra)
       and is_named_by(chosen, app)
-      and options.asks_for(chosen, conditions)
       and schedule.learn == chosen.learn
       and schedule.allowance == chosen.max_pause
       and schedule.wait == extra.wait
@@ -66,19 +60,18 @@ claim before backup.run(
   }
 }
 
-claim before watch.run(app, conditions, time, allowance) {
+claim before watch.run(app, time, allowance) {
   any cli.read<Options> returned chosen {
     chosen.command is :watch(_)
       and is_named_by(chosen, app)
-      and options.asks_for(chosen, conditions)
       and time == chosen.learn
       and allowance == chosen.max_pause
   }
 }
 
 spec fn is_named_by(chosen: Options, app: Application) -> Bool {
-  app.excluded.wildcards == chosen.exclude
-    and app.may_stay_locked.wildcards == chosen.allow_lock
+  app.exclusions.wildcards == chosen.exclude
+    and options.asks_for(chosen, app.conditions)
     and every process in app.given {
       any pid in chosen.pids { process.pid == pid }
     }
@@ -143,14 +136,7 @@ fn back_up(app: Application, to: Path, chosen: Options, extra: BackupOptions) ->
   var sightings = Sightings {}
   _ = app.look(edit sightings)
   backups = Destination.open(to, io.real_path(app.folder))
-  outcome = backup.run(
-    app,
-    chosen.conditions(),
-    schedule,
-    permissions,
-    backups,
-    sightings,
-  ) catch e {
+  outcome = backup.run(app, schedule, permissions, backups, sightings) catch e {
     clean_up(backups)
     fail e
   }
@@ -204,8 +190,8 @@ fn find_application(data: cli.File, chosen: Options) -> Application {
   given = processes.identify(chosen.pids.map(pid => Int(pid)))
   Application {
     folder: data.path(),
-    excluded: chosen.excluded(),
-    may_stay_locked: chosen.conditions().may_stay_locked,
+    exclusions: chosen.exclusions(),
+    conditions: chosen.conditions(),
     given,
   }
 }
@@ -223,7 +209,7 @@ fn run(chosen: Options) -> u8 {
     :backup(data, to, extra) =>
       report(back_up(find_application(data, chosen), to.path(), chosen, extra))
     :watch(data) => {
-      watch.run(find_application(data, chosen), chosen.conditions(), chosen.learn, chosen.max_pause)
+      watch.run(find_application(data, chosen), chosen.learn, chosen.max_pause)
       0
     }
   }

@@ -4,7 +4,7 @@ import tasks
 import ./application { Application }
 import ./holds { Sightings }
 import ./processes { ProcessId }
-import ./quiet { Conditions, Evidence, Lull, Objection }
+import ./quiet { Evidence, Lull, Objection }
 import ./rhythm { Rhythm }
 
 // Looks and searches that take long are spaced further apart than this, to leave the machine free.
@@ -19,7 +19,6 @@ pub Interrupted is Shown {
 
 pub type Observer {
   pub readonly application: Application,
-  conditions: Conditions,
   pub readonly rhythm: Rhythm,
   // Writers that weren't given. Each stays known until it exits, since it may write again.
   pub readonly outsiders: List<ProcessId> = [],
@@ -39,7 +38,7 @@ pub type Observer {
   }
 
 pub spec fn was_found(writer: ProcessId) -> Bool {
-  any Application.find_writers(_, _, _) returned found { found.has(writer) }
+  any Application.find_writers returned found { found.has(writer) }
 }
 
 pub spec fn has_exited(process: ProcessId) -> Bool {
@@ -61,19 +60,14 @@ pub spec fn Observer.remembers_since(self, earlier: Observer) -> Bool {
     and @accounts_for_all_found()
 }
 
-pub fn Observer.new(
-  app: Application,
-  conditions: Conditions,
-  take sightings: Sightings = Sightings {},
-) -> Observer {
+pub fn Observer.new(app: Application, take sightings: Sightings = Sightings {}) -> Observer {
   claim if succeeds { result.application.given == app.given }
 
   latest = app.look(edit sightings)
   now = Clock.monotonic()
   Observer {
     application: app,
-    conditions,
-    rhythm: Rhythm.new(conditions.quiet_for),
+    rhythm: Rhythm.new(app.conditions.quiet_for),
     sightings,
     latest,
     looked_at: now,
@@ -95,9 +89,10 @@ pub fn Observer.look_again(edit self) {
 
   // The quiet starts again from nothing unless all is unchanged, and every thread free to run.
   claim if succeeds and @rhythm.age != 0s {
-    quiet.is_unchanged(@conditions, old @latest, @latest) and every process in @latest.processes {
-      every thread in process.threads { thread.state is :running }
-    }
+    quiet.is_unchanged(@application.conditions, old @latest, @latest)
+      and every process in @latest.processes {
+        every thread in process.threads { thread.state is :running }
+      }
   }
 
   if Clock.monotonic() >= @next_search { @search() }
@@ -141,7 +136,8 @@ fn Observer.disturbance_in(self, evidence: Evidence) -> Objection? {
     evidence.processes.first_where(seen => seen.threads.any(thread => thread.state is not :running))
   if halted is some(process) { return :already_stopped(process.id.pid) }
 
-  @conditions.sign_of_save(evidence) else @conditions.change_between(@latest, evidence)
+  conditions = @application.conditions
+  conditions.sign_of_save(evidence) else conditions.change_between(@latest, evidence)
 }
 
 fn Observer.search(edit self) {

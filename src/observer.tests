@@ -10,8 +10,9 @@ with Fs, Disk, FileInfo, FileControl = FakeDisk.new(),
 
 test "time that went on other work adds nothing to the quiet" {
   Fs.write_file("data/jobs", "0")
-  app = Application { folder: "data", given: [fake_linux.spawn(10)] }
-  var watcher = Observer.new(app, Conditions { quiet_for: 1s })
+  conditions = quiet.Conditions { quiet_for: 1s }
+  app = Application { folder: "data", conditions, given: [fake_linux.spawn(10)] }
+  var watcher = Observer.new(app)
   watcher.watch_for(500ms)
   age = watcher.rhythm.age
   _ = tasks.sleep(1m)

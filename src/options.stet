@@ -98,7 +98,7 @@ pub fn Options.conditions(self) -> Conditions {
   }
 }
 
-pub fn Options.excluded(self) -> Patterns { patterns(@exclude) }
+pub fn Options.exclusions(self) -> Patterns { patterns(@exclude) }
 
 pub fn BackupOptions.in_pause(self) -> Patterns { patterns(@copy_in_pause) }
 

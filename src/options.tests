@@ -3,7 +3,7 @@ import system { FakeEnv }
 test "the defaults are those in README.md"
     with Env = FakeEnv { vars: Map(), arguments: ["backup", "data", "to", "-p", "10"] } {
   chosen = cli.read<Options>("quiet-moment")
-  expect (chosen.learn, chosen.max_pause, chosen.excluded()) == (30s, 2s, Patterns {})
+  expect (chosen.learn, chosen.max_pause, chosen.exclusions()) == (30s, 2s, Patterns {})
   expect chosen.conditions() == Conditions {
     quiet_for: 250ms,
     temporary: Patterns { wildcards: ["*.tmp", "*.temp", "*.part", "*-journal"] },

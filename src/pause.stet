@@ -7,7 +7,7 @@ import ./application { Application }
 import ./copying
 import ./holds { Sightings }
 import ./processes { Elder, ProcessId }
-import ./quiet { Conditions, Evidence, Lull, Objection, all_stand_still, is_still_quiet }
+import ./quiet { Evidence, Lull, Objection, all_stand_still, is_still_quiet }
 import ./remainder { Remainder }
 import ./watchdog { Watchdog }
 
@@ -16,7 +16,6 @@ import ./watchdog { Watchdog }
 // can't be kept, but a later attempt might do better.
 pub fn attempt(
   app: Application,
-  conditions: Conditions,
   lull: Lull,
   allowance: Duration,
   draft: io.Folder,
@@ -55,7 +54,11 @@ pub fn attempt(
     processes.stop(app.given, _, _) returned _ and processes.resume never called
   }
 
-  claim if succeeds { copy_verified(conditions: conditions, lull: lull) returned _ }
+  claim if succeeds {
+    any copy_verified(app: paused, lull: checked) returned _ {
+      identical(paused, app) and checked == lull
+    }
+  }
 
   // It only succeeds if it saw no file mapped that wasn't known to be.
   claim if succeeds { sightings.mapped == old sightings.mapped }
@@ -104,7 +107,7 @@ pub fn attempt(
     processes.stop(app.given, elders, stop_by)
     guard.note_stops_sent()
     wait_for_stop(app, stop_by)
-    _ = copy_verified(app, conditions, lull, draft, edit left, deadline, edit sightings)
+    _ = copy_verified(app, lull, draft, edit left, deadline, edit sightings)
   }) catch e {
     is_late = Clock.monotonic() >= deadline
     release(app, parents, guard)
@@ -151,7 +154,6 @@ fn wait_for_stop(app: Application, limit: MonotonicTime) {
 // Returns the evidence on which the copy was begun.
 fn copy_verified(
   app: Application,
-  conditions: Conditions,
   lull: Lull,
   draft: io.Folder,
   edit left: Remainder,
@@ -162,7 +164,7 @@ fn copy_verified(
   claim before copying.copy_contents(entries: entries) {
     any Application.look returned seen {
       remainder.is_readable_part(entries, old left.entries)
-        and is_still_quiet(conditions, lull, seen)
+        and is_still_quiet(app.conditions, lull, seen)
         and all_stand_still(lull.writers, seen)
         and any Application.find_writers(evidence: searched) returned writers {
           searched == seen and all_stand_still(writers, seen)
@@ -174,13 +176,13 @@ fn copy_verified(
   // still quiet, and there was still time.
   claim if succeeds { copying.copy_contents returned _ }
   claim if succeeds {
-    all_stand_still(lull.writers, result) and is_still_quiet(conditions, lull, result)
+    all_stand_still(lull.writers, result) and is_still_quiet(app.conditions, lull, result)
   }
 
   claim if succeeds {
     after copying.copy_contents returned _ {
       any Application.look returned seen {
-        seen.processes == result.processes and is_still_quiet(conditions, lull, seen)
+        seen.processes == result.processes and is_still_quiet(app.conditions, lull, seen)
       }
     }
   }
@@ -197,7 +199,7 @@ fn copy_verified(
   known_mappings = sightings.mapped
   stopped = app.look(edit sightings)
   found = app.find_writers(stopped, edit sightings)
-  if quiet.objection_to_pause(conditions, lull, stopped, found) is some(objection) {
+  if quiet.objection_to_pause(app.conditions, lull, stopped, found) is some(objection) {
     fail objection
   }
 
@@ -212,7 +214,7 @@ fn copy_verified(
     }
   }
 
-  if quiet.objection_to_copy(conditions, stopped, app.look(edit sightings)) is some(objection) {
+  if quiet.objection_to_copy(app.conditions, stopped, app.look(edit sightings)) is some(objection) {
     fail objection
   }
 

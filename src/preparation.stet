@@ -6,7 +6,7 @@ import ./early { EarlyCopies }
 import ./holds { Sightings }
 import ./listing { Patterns }
 import ./observer { Observer }
-import ./quiet { Conditions, Lull, Objection }
+import ./quiet { Lull, Objection }
 import ./removed
 
 pub data Schedule {
@@ -29,12 +29,11 @@ pub type Preparation {
 // Watches the application for as long as the schedule says to learn.
 pub fn Preparation.learn(
   app: Application,
-  conditions: Conditions,
   schedule: Schedule,
   to: Destination,
   take sightings: Sightings,
 ) -> Preparation {
-  var watcher = Observer.new(app, conditions, sightings)
+  var watcher = Observer.new(app, sightings)
   watcher.watch_for(schedule.learn)
   copies = EarlyCopies.new(to.early_folder(), schedule.in_pause)
   Preparation { schedule, watcher, copies, data_path: to.data_path }

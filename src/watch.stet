@@ -4,15 +4,14 @@ import io
 import unix
 import ./application { Application }
 import ./observer { Observer }
-import ./quiet { Conditions }
 import ./removed
 
-pub fn run(app: Application, conditions: Conditions, time: Duration, pause: Duration) {
+pub fn run(app: Application, time: Duration, pause: Duration) {
   // Watching never stops a process or changes a file.
   claim never uses ProcessControl
   claim never uses files except [files.read, removed.run_readlink]
 
-  var watcher = Observer.new(app, conditions)
+  var watcher = Observer.new(app)
   watcher.watch_for(time)
 
   var lines = List<Text>()
