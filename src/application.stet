@@ -2,10 +2,12 @@
 // gathered.
 import io
 import unix
-import ./holds { DataFiles, Sightings }
+import ./data_files { DataFiles }
+import ./holds
 import ./listing { Listing, Patterns }
 import ./processes { ProcessId }
 import ./quiet { Conditions, Evidence, ProcessState, blame_save }
+import ./sightings { Sightings }
 
 pub data Application {
   folder: Path,
@@ -40,7 +42,7 @@ pub fn Application.look(self, edit sightings: Sightings) -> Evidence {
 
   claim if succeeds {
     every process in @given {
-      any DataFiles.held_by(pid: pid) returned held {
+      any holds.of_process(pid: pid) returned held {
         pid == process.pid and every hold in held { result.holds.has(hold) }
       }
     }
@@ -61,12 +63,13 @@ pub fn Application.look(self, edit sightings: Sightings) -> Evidence {
   location = real_path(folder) catch e { blame_save(e) }
   Listing { entries, excluded } = listing.list(folder, @exclusions) catch e { blame_save(e) }
   files = DataFiles.new(folder, location, entries, excluded, @exclusions)
-  holds = @given.flat_map(process => files.held_by(process.pid, @conditions, edit sightings))
+  held =
+    @given.flat_map(process => holds.of_process(process.pid, files, @conditions, edit sightings))
   Evidence {
     location,
     entries,
     excluded,
-    holds,
+    holds: held,
     counters: @given.map(process => process.write_counters()),
     processes: @states(),
   }
@@ -86,6 +89,6 @@ pub fn Application.find_writers(
   edit sightings: Sightings,
 ) -> List<ProcessId> {
   folder = io.Folder.open_to_read(@folder) catch e { blame_save(e) }
-  DataFiles.new(folder, evidence.location, evidence.entries, evidence.excluded, @exclusions)
-    .find_writers(@conditions, edit sightings)
+  files = DataFiles.new(folder, evidence.location, evidence.entries, evidence.excluded, @exclusions)
+  holds.search(files, @conditions, edit sightings)
 }

@@ -5,7 +5,6 @@ import ./copying
 import ./destination { Destination }
 import ./early { EarlyCopies }
 import ./finishing { Report, finish }
-import ./holds { Sightings }
 import ./links
 import ./listing { Entry }
 import ./observer
@@ -16,6 +15,7 @@ import ./processes { ProcessId }
 import ./quiet { Objection }
 import ./remainder { Remainder }
 import ./removed
+import ./sightings { Sightings }
 import ./watchdog { Watchdog }
 
 pub type Outcome = kept(Report) | no_quiet_moment(Objection?) | out_of_attempts

@@ -6,8 +6,8 @@ import io
 import system { FileTime }
 import tasks
 import ./copying
-import ./holds { Sightings }
 import ./listing { Entry, FileId, Patterns }
+import ./sightings { Sightings }
 
 // On a disk with coarse times, a file that changed more recently could change again unnoticed.
 const settling_time = 2s

@@ -4,7 +4,7 @@ import ./trees { describe }
 
 with Fs, Disk, FileInfo, FileControl = FakeDisk.new()
 
-const unseen = Sightings {}
+const unseen = Sightings.new()
 
 fn data() -> io.Folder { io.Folder.open_to_edit("data") }
 
@@ -63,8 +63,9 @@ test "a file is only copied once its change time is 2 s old" {
 
 test "a file that's open or mapped isn't copied, and only a mapping costs it a copy that it has" {
   var copies = start()
-  (jobs, is_mapped) = (Set.of([id_of("jobs")]), each(false, true))
-  sightings = if is_mapped { Sightings { mapped: jobs } } else { Sightings { open: jobs } }
+  (jobs, is_mapped) = (id_of("jobs"), each(false, true))
+  var sightings = Sightings.new()
+  if is_mapped { sightings.note_mapped(jobs) } else { sightings.note_open(jobs) }
   copies.copy_all(list(), sightings)
   expect copies.files_left() == "jobs"
 

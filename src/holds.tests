@@ -5,6 +5,8 @@ import tasks
 import unix { FakeProcess }
 import ./application { Application }
 import ./fake_linux { open, put, spawn }
+import ./listing { Patterns }
+import ./removed
 
 const no_patterns = Patterns {}
 const strict = Conditions { quiet_for: 1s }
@@ -20,19 +22,19 @@ with Fs, Disk, FileInfo, FileControl = disk(),
   Exec, Scripts = fake_linux.programs(),
   Net = FakeStreams.new()
 
-fn data_files(folder: io.Folder) -> DataFiles {
+fn files_of(folder: io.Folder) -> DataFiles {
   entries = listing.list(folder, no_patterns).entries
   DataFiles.new(folder, "/here/data", entries, [], no_patterns)
 }
 
 fn held_by(pid: Int) -> List<Hold> {
-  var seen = Sightings {}
-  data_files(io.Folder.open_to_read("data")).held_by(pid, strict, edit seen)
+  var seen = Sightings.new()
+  of_process(pid, files_of(io.Folder.open_to_read("data")), strict, edit seen)
 }
 
 fn find_writers() -> List<ProcessId> {
-  var seen = Sightings {}
-  data_files(io.Folder.open_to_read("data")).find_writers(strict, edit seen)
+  var seen = Sightings.new()
+  search(files_of(io.Folder.open_to_read("data")), strict, edit seen)
 }
 
 test "descriptors, write locks and mappings are holds" {
@@ -76,7 +78,7 @@ test "an excluded file's lock is matched by device and inode, as a data file's i
 
   file_details.make_hard_link("data/lock", "alias")
   open(10, 3, "alias", lock: "WRITE")
-  var seen = Sightings {}
+  var seen = Sightings.new()
   locked: List<Hold> = [Hold { pid: 10, file: "lock", way: :locked }]
   expect app.look(edit seen).holds == locked
 
@@ -102,11 +104,11 @@ test "the search passes over a process that can't be inspected, but asking about
 test "an inode that has left the data folder since the listing doesn't count" {
   _ = spawn(10)
   folder = io.Folder.open_to_read("data")
-  files = data_files(folder)
+  files = files_of(folder)
   io.rename("data/jobs", "elsewhere")
   open(10, 3, "elsewhere")
-  var seen = Sightings {}
-  expect files.find_writers(strict, edit seen) == []
+  var seen = Sightings.new()
+  expect search(files, strict, edit seen) == []
 }
 
 type Who = Int where 10 <= it <= 12
@@ -132,7 +134,7 @@ test "the holds and writers are those of a plain model, among any descriptors" (
   }
 
   app = Application { folder: "data", conditions: strict, given: everyone }
-  var seen = Sightings {}
+  var seen = Sightings.new()
   evidence = app.look(edit seen)
   expect Set.of(evidence.holds) == expected
   expect app.find_writers(evidence, edit seen)
@@ -167,9 +169,9 @@ test "a process that's seen holding a file is a writer, whenever in the search i
   _ = spawn(10)
   open(10, 3, "data/jobs")
   delay = 1ms * each(0..40)
-  var seen = Sightings {}
+  var seen = Sightings.new()
   (found, _) = tasks.all(
-    () => data_files(io.Folder.open_to_read("data")).find_writers(strict, edit seen),
+    () => search(files_of(io.Folder.open_to_read("data")), strict, edit seen),
     () => {
       _ = tasks.sleep(delay)
 
@@ -192,11 +194,11 @@ test "whichever one call fails as a process is read, its holds are still found" 
   open(10, 3, "data/jobs")
   fake_linux.map(10, "data/lock")
   folder = io.Folder.open_to_read("data")
-  files = data_files(folder)
+  files = files_of(folder)
   call = each(0..=50)
   Fs.failing_calls = [call]
-  var seen = Sightings {}
-  expect files.held_by(10, strict, edit seen).map(hold => hold.file) == ["jobs", "lock"]
+  var seen = Sightings.new()
+  expect of_process(10, files, strict, edit seen).map(hold => hold.file) == ["jobs", "lock"]
   expect call < 50 or Fs.failing_calls != []  // Or else the range is too short.
 }
 
@@ -223,25 +225,28 @@ test "a file that's open or mapped for writing is sighted, even if it has moved 
   open(10, 5, "elsewhere")
   fake_linux.map(10, "data/hulls/old/.7")
   folder = io.Folder.open_to_read("data")
-  files = data_files(folder)
+  files = files_of(folder)
+  names = Map.of(listing.list(folder, no_patterns).entries, entry => (entry.id, entry.name))
   if each(true, false) {
     for name in ["jobs", "hulls"] { io.rename("data/{name}", "./{name}") }
   }
 
-  var seen = Sightings {}
-  _ = files.find_writers(strict, edit seen)
-  expect seen.open.map(id => files.names[id]) == ["jobs"]
-  expect seen.mapped.map(id => files.names[id]) == ["hulls/old/.7"]
+  var seen = Sightings.new()
+  _ = search(files, strict, edit seen)
+  expect seen.open.map(id => names[id]) == ["jobs"]
+  expect seen.mapped.map(id => names[id]) == ["hulls/old/.7"]
 }
 
 test "a sighting has the listing's id, where /proc gives the file another device" {
   fake_linux.map(spawn(10).pid, "data/jobs")
   folder = io.Folder.open_to_read("data")
-  files = DataFiles { ..data_files(folder), mount_device: 0x77 }
+  fake_linux.set_own_mounts("10 1 0:{0x77} / /\n")
+  FileInfo.id_of.answer_next(:ok(unix.FileIdentity { mount: 10, created: none }))
+  files = files_of(folder)
   jobs = listing.list(folder, no_patterns).entries[2]
   put("/proc/10/task/10/maps", "7f00-7f10 rw-s 0 00:77 {jobs.id.inode} /x\n")
-  var seen = Sightings {}
-  _ = files.held_by(10, strict, edit seen)
+  var seen = Sightings.new()
+  _ = of_process(10, files, strict, edit seen)
   expect seen.mapped.keys() == [jobs.id]
 }
 
@@ -289,7 +294,7 @@ test "whether a file has kept its name, and however it was reached, its lock cou
   point = view.point.replace(" ", `\040`)
   put("/proc/10/task/10/mountinfo", fake_linux.mount_line(10, "data", view.root, point))
 
-  var seen = Sightings {}
+  var seen = Sightings.new()
   evidence = app.look(edit seen)
   if is_locked and place.counts_as is some(file) {
     expect evidence.holds == [Hold { pid: 10, file, way: :locked }]
@@ -315,7 +320,7 @@ test "a removed file is only the data's if it was in the same folder of the same
 
   put("/proc/10/task/10/mountinfo", mounts)
   fake_linux.show_path(10, 3, "{shown} (deleted)")
-  var seen = Sightings {}
+  var seen = Sightings.new()
   expect app.look(edit seen).holds.map(hold => hold.file) == if counts { ["jobs"] } else { [] }
 }
 
@@ -342,7 +347,7 @@ test "whichever descriptors are closed before readlink runs, one run names all o
 
   links = [0, 1, 2, 3].map(number => "/proc/10/task/10/fd/{number}")
   Exec.register("readlink", fake_linux.readlink_of(targets), links)
-  var seen = Sightings {}
+  var seen = Sightings.new()
   expect app.look(edit seen).holds.map(hold => hold.file).join("") == left.join("")
   expect Exec.calls.size == 1
 }
@@ -354,7 +359,7 @@ test "a process that exits with many such locks costs one run of readlink" {
     Exec.register("readlink", script, ["/proc/10/task/10/fd/{number}"])
   }
 
-  var seen = Sightings {}
+  var seen = Sightings.new()
   expect app.look(edit seen).holds == [] and Exec.calls.size == 1
 }
 
@@ -367,7 +372,7 @@ test "a readlink that's missing or unfit fails the search, and isn't taken for n
   )
 
   Exec.register("readlink", script, ["/proc/10/task/10/fd/0"])
-  var seen = Sightings {}
+  var seen = Sightings.new()
   expect app.look(edit seen) fails removed.NotRead { .. }
   expect find_writers() fails removed.NotRead { .. }
 }
@@ -375,10 +380,10 @@ test "a readlink that's missing or unfit fails the search, and isn't taken for n
 test "whichever one call fails as a process is read, its lock on a removed file is still found" {
   _ = lock_removed_files(["a"])
   folder = io.Folder.open_to_read("data")
-  files = data_files(folder)
+  files = files_of(folder)
   call = each(0..=50)
   Fs.failing_calls = [call]
-  var seen = Sightings {}
-  expect files.held_by(10, strict, edit seen).map(hold => hold.file) == ["a"]
+  var seen = Sightings.new()
+  expect of_process(10, files, strict, edit seen).map(hold => hold.file) == ["a"]
   expect call < 50 or Fs.failing_calls != []
 }

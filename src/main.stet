@@ -8,13 +8,13 @@ import ./application { Application }
 import ./backup { Outcome }
 import ./destination { Destination }
 import ./finishing { Report }
-import ./holds { Sightings }
 import ./options { BackupOptions, Options }
 import ./pause
 import ./permissions { ForegroundJob, UnnamedLauncher, is_cleared }
 import ./preparation { Schedule }
 import ./processes
 import ./removed
+import ./sightings { Sightings }
 import ./watch
 import ./watchdog
 
@@ -133,7 +133,7 @@ fn back_up(app: Application, to: Path, chosen: Options, extra: BackupOptions) ->
     in_pause: extra.in_pause(),
   }
 
-  var sightings = Sightings {}
+  var sightings = Sightings.new()
   _ = app.look(edit sightings)
   backups = Destination.open(to, io.real_path(app.folder))
   outcome = backup.run(app, schedule, permissions, backups, sightings) catch e {

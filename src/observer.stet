@@ -2,10 +2,10 @@
 import clock
 import tasks
 import ./application { Application }
-import ./holds { Sightings }
 import ./processes { ProcessId }
 import ./quiet { Evidence, Lull, Objection }
 import ./rhythm { Rhythm }
+import ./sightings { Sightings }
 
 // Looks and searches that take long are spaced further apart than this, to leave the machine free.
 const look_interval = 20ms
@@ -60,7 +60,7 @@ pub spec fn Observer.remembers_since(self, earlier: Observer) -> Bool {
     and @accounts_for_all_found()
 }
 
-pub fn Observer.new(app: Application, take sightings: Sightings = Sightings {}) -> Observer {
+pub fn Observer.new(app: Application, take sightings: Sightings = Sightings.new()) -> Observer {
   claim if succeeds { result.application.given == app.given }
 
   latest = app.look(edit sightings)
@@ -151,11 +151,10 @@ fn Observer.search(edit self) {
   @next_search = Clock.monotonic() + max(search_interval, clock.since(start) * 10)
 }
 
-// Searches at once, and leaves `sightings.open` with just what this search found.
+// Searches at once, for the files in `evidence`, whether or not a search is due.
 pub fn Observer.check_for_writers(edit self, evidence: Evidence) {
   claim @remembers_since(old self)
 
-  @sightings.open.clear()
   @note_writers(@application.find_writers(evidence, edit @sightings))
 }
 

@@ -5,10 +5,10 @@ import tasks
 import unix
 import ./application { Application }
 import ./copying
-import ./holds { Sightings }
 import ./processes { Elder, ProcessId }
 import ./quiet { Evidence, Lull, Objection, all_stand_still, is_still_quiet }
 import ./remainder { Remainder }
+import ./sightings { Sightings }
 import ./watchdog { Watchdog }
 
 // Copies what's `left` of the lull's entries to `draft`, apart from the files that it marks as

@@ -3,11 +3,11 @@ import io
 import ./application { Application }
 import ./destination { Destination }
 import ./early { EarlyCopies }
-import ./holds { Sightings }
 import ./listing { Patterns }
 import ./observer { Observer }
 import ./quiet { Lull, Objection }
 import ./removed
+import ./sightings { Sightings }
 
 pub data Schedule {
   learn: Duration,
