@@ -15,12 +15,13 @@ import ./preparation { Schedule }
 import ./processes
 import ./removed
 import ./sightings { Sightings }
+import ./stopping
 import ./watch
 import ./watchdog
 
 // No other code stops a process or replaces a backup, so the claims of `pause.attempt` and
 // `backup.run` hold for the whole program.
-claim never uses ProcessControl except [pause.attempt, processes.resume]
+claim never uses ProcessControl except [pause.attempt, stopping.send_continue]
 claim never uses Destination.keep_draft except [backup.run]
 claim never uses pause.attempt except [backup.run]
 

@@ -9,6 +9,7 @@ import ./processes { Elder, ProcessId }
 import ./quiet { Evidence, Lull, Objection, all_stand_still, is_still_quiet }
 import ./remainder { Remainder }
 import ./sightings { Sightings }
+import ./stopping
 import ./watchdog { Watchdog }
 
 // Copies what's `left` of the lull's entries to `draft`, apart from the files that it marks as
@@ -23,35 +24,35 @@ pub fn attempt(
   edit sightings: Sightings,
 ) -> Duration {
   // Only the given processes are stopped, and never without a watchdog.
-  claim never uses ProcessControl except [processes.stop, processes.resume]
+  claim never uses ProcessControl except [stopping.stop, stopping.send_continue]
   claim before ProcessControl.signal_exact(pid, start_time, _) {
     app.given.has(ProcessId { pid, start_time })
   }
 
-  claim before processes.stop {
+  claim before stopping.stop {
     Watchdog.start(app.given, _, allowance) returned _ and Watchdog.dismiss never called
   }
 
   // So that `stop` can wait for each elder, it's given the elders that were just read.
-  claim before processes.stop(stopped, known, _) {
+  claim before stopping.stop(stopped, known, _) {
     stopped == app.given and any processes.elders_among(asked) returned found {
       asked == app.given and identical(found, known)
     }
   }
 
   // However the attempt ends, they're resumed.
-  claim after processes.stop returned _ { processes.resume_fully(app.given, _) called }
-  claim after processes.stop failed _ { processes.resume_fully(app.given, _) called }
+  claim after stopping.stop returned _ { stopping.end_pause(app.given, _) called }
+  claim after stopping.stop failed _ { stopping.end_pause(app.given, _) called }
 
   // Each of them that's a parent is then watched in case it stops again, here and by the watchdog.
   claim before Watchdog.start(_, told, _) { are_all_parents(told, app.given) }
-  claim before processes.resume_fully(_, told) { are_all_parents(told, app.given) }
+  claim before stopping.end_pause(_, told) { are_all_parents(told, app.given) }
 
   // The watchdog may leave once it hears that the stops were sent, so none comes after that.
-  claim before processes.stop { Watchdog.note_stops_sent never called }
+  claim before stopping.stop { Watchdog.note_stops_sent never called }
 
   claim before copy_verified {
-    processes.stop(app.given, _, _) returned _ and processes.resume never called
+    stopping.stop(app.given, _, _) returned _ and stopping.send_continue never called
   }
 
   claim if succeeds {
@@ -90,7 +91,7 @@ pub fn attempt(
   }
 
   // The deadline is one allowance after a reading of the clock that precedes the stop.
-  claim before processes.stop { Clock.monotonic called }
+  claim before stopping.stop { Clock.monotonic called }
   claim before copy_verified(deadline: deadline) {
     Clock.monotonic.calls.first()?.result is some(start) and deadline == start + allowance
   }
@@ -104,7 +105,7 @@ pub fn attempt(
   start = Clock.monotonic()
   stop_by = start + allowance / 2
   tasks.limit_waits(deadline - start, () => {
-    processes.stop(app.given, elders, stop_by)
+    stopping.stop(app.given, elders, stop_by)
     guard.note_stops_sent()
     wait_for_stop(app, stop_by)
     _ = copy_verified(app, lull, draft, edit left, deadline, edit sightings)
@@ -136,7 +137,7 @@ spec fn are_all_parents(watched: [ProcessId], given: [ProcessId]) -> Bool {
 // This process and the watchdog both do all of it, side by side, since either may be killed.
 fn release(app: Application, parents: [ProcessId], take guard: Watchdog) {
   guard.dismiss()
-  processes.resume_fully(app.given, parents)
+  stopping.end_pause(app.given, parents)
   guard.wait_for_end()
 }
 

@@ -1,23 +1,11 @@
-// Identifies other processes, reads their state from /proc, and stops and resumes them.
+// Identifies other processes, and reads their state from /proc.
 import io
-import system
-import tasks
-import unix
 import ./procfs { Thread, WriteCounters }
-
-// How long a parent is watched after the resume, in case it stops again.
-const relapse_time = 1s
 
 // Linux reuses a pid, but never along with the same start time.
 pub data ProcessId { pid: Int, start_time: Int }
 
-pub type Error =
-  | missing(Int)
-  | is_thread(Int, process: Int)
-  | exited(Int)
-  | not_stopped(Int, system.FsError)
-  | not_resumed(Int, system.FsError)
-  | unknown_format(Text)
+pub type Error = missing(Int) | is_thread(Int, process: Int) | exited(Int) | unknown_format(Text)
 
 pub Error is Shown {
   fn text(self) -> LogLine {
@@ -25,8 +13,6 @@ pub Error is Shown {
       :missing(pid) => "there's no process {pid}"
       :is_thread(pid, process) => "{pid} is a thread of process {process}"
       :exited(pid) => "process {pid} has exited"
-      :not_stopped(pid, reason) => "can't stop process {pid}: {reason}"
-      :not_resumed(pid, reason) => "can't resume process {pid}: {reason}"
       :unknown_format(path) => "{path} isn't in the format of Linux 5.14 or later"
     }
   }
@@ -178,98 +164,4 @@ fn launcher_of_wrappers(own: procfs.Stat) -> Launcher? {
   }
 
   none
-}
-
-// Waits for all of its threads to stop, and returns whether that was seen with time left.
-fn ProcessId.stops_before(self, limit: MonotonicTime) -> Bool {
-  claim if succeeds and result {
-    last ProcessId.threads(self) returned threads
-      and every thread in threads { thread.state is :stopped }
-  }
-
-  loop {
-    has_stopped = @threads().all(thread => thread.state is :stopped)
-    if Clock.monotonic() >= limit { return false }
-    if has_stopped { return true }
-    if tasks.sleep(1ms) is not :woke { return false }
-  }
-}
-
-// Asks the processes to stop, which they do a little later. Elders go first here and last in
-// `resume`, so that none is running while what it started is stopped. If one hasn't stopped by
-// `limit`, that process and the rest are left running.
-pub fn stop(given: [ProcessId], elders: Elders, limit: MonotonicTime) {
-  claim before ProcessControl.signal_exact(pid, start_time, _) {
-    if elders.get(ProcessId { pid, start_time }) is some(elder) {
-      last ProcessId.stops_before(elder.id, limit) returned true
-    }
-  }
-
-  for process in given {
-    if elders.get(process) is some(elder) and not elder.id.stops_before(limit) { return }
-    match ProcessControl.signal_exact(process.pid, process.start_time, :stop) {
-      :done => {}
-      :failed(:missing) => fail Error.exited(process.pid)
-      :failed(reason) => fail Error.not_stopped(process.pid, reason)
-    }
-  }
-}
-
-pub fn resume(given: [ProcessId]) {
-  // One that can't be resumed doesn't leave the others stopped.
-  claim every process in given {
-    ProcessControl.signal_exact(process.pid, process.start_time, :cont) called
-  }
-
-  claim before ProcessControl.signal_exact(pid, start_time, signal) {
-    signal is :cont and given.has(ProcessId { pid, start_time })
-  }
-
-  var failure: Error? = none
-  for process in reverse given {
-    match ProcessControl.signal_exact(process.pid, process.start_time, :cont) {
-      :done | :failed(:missing) => {}
-      :failed(reason) => failure = Error.not_resumed(process.pid, reason)
-    }
-  }
-
-  if failure is some(error) { fail error }
-}
-
-// Resumes the processes, and then each of `parents` that stops again within a second. Once it runs,
-// a parent still hears that its child had stopped, and one such as `script` then stops itself.
-pub fn resume_fully(given: [ProcessId], parents: [ProcessId]) {
-  claim resume(given) called
-  claim keep_running(parents) called
-  claim before keep_running(_) { resume(given) called }
-
-  resume(given) catch e {
-    keep_running(parents)
-    fail e
-  }
-
-  keep_running(parents)
-}
-
-fn keep_running(parents: [ProcessId]) {
-  claim before ProcessControl.signal_exact(pid, start_time, signal) {
-    signal is :cont and parents.has(ProcessId { pid, start_time })
-  }
-
-  if parents.is_empty() { return }
-  end = Clock.monotonic() + relapse_time
-  tasks.uncanceled(forever, () => {
-    var is_over = false
-    while not is_over {
-      _ = tasks.sleep(10ms)
-      is_over = Clock.monotonic() >= end
-      resume(parents.filter(parent => parent.may_be_stopped()))
-    }
-  })
-}
-
-// If that can't be read, a needless resume does less harm than a missed one.
-fn ProcessId.may_be_stopped(self) -> Bool {
-  threads = @threads() catch _ { return true }
-  threads.any(thread => thread.state is :stopped)
 }

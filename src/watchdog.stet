@@ -11,6 +11,7 @@ import sockets
 import streams
 import tasks
 import ./processes { ProcessId }
+import ./stopping
 
 pub const command = "watchdog"
 
@@ -102,8 +103,8 @@ fn parse_id(text: Str) -> ProcessId? {
 
 fn guard(given: [ProcessId], parents: [ProcessId], allowance: Duration) {
   // Once it has said that it's ready, it never leaves without resuming them, whatever it reads.
-  claim after io.write_stdout(_) returned _ { processes.resume_fully(given, parents) called }
-  claim after Stdin.read(_) returned _ { processes.resume_fully(given, parents) called }
+  claim after io.write_stdout(_) returned _ { stopping.end_pause(given, parents) called }
+  claim after Stdin.read(_) returned _ { stopping.end_pause(given, parents) called }
 
   var next_resume = Clock.monotonic() + allowance, were_stops_sent = false
   io.write_stdout("ready\n")
@@ -114,12 +115,12 @@ fn guard(given: [ProcessId], parents: [ProcessId], allowance: Duration) {
         if were_stops_sent { break }
 
         // A parent that was held up may yet send its stops, and then be held up again.
-        processes.resume(given) catch _ { break }
+        stopping.send_continue(given) catch _ { break }
         next_resume = Clock.monotonic() + min(allowance, 100ms)
       }
       :closed | :canceled | :failed(_) | :malformed => break
     }
   }
 
-  processes.resume_fully(given, parents)
+  stopping.end_pause(given, parents)
 }
