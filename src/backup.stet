@@ -4,6 +4,7 @@ import ./application { Application }
 import ./copying
 import ./destination { Destination }
 import ./early { EarlyCopies }
+import ./families
 import ./finishing { Report, finish }
 import ./links
 import ./listing { Entry }
@@ -81,7 +82,7 @@ pub fn run(
   // there's nothing to copy after a pause that found files and skipped them.
   claim if fails UnnamedLauncher { .. } { not permissions.allows_launcher }
   claim if fails ForegroundJob { .. } {
-    not permissions.allows_foreground and ProcessId.is_foreground_job returned true
+    not permissions.allows_foreground and families.is_foreground_job returned true
   }
 
   claim if fails NothingReadable { .. } { permissions.protect_backup() }

@@ -7,6 +7,7 @@ import unix
 import ./application { Application }
 import ./backup { Outcome }
 import ./destination { Destination }
+import ./families { Family, is_foreground_job }
 import ./finishing { Report }
 import ./options { BackupOptions, Options }
 import ./pause
@@ -93,13 +94,12 @@ FoldersOverlap is Shown {
 fn back_up(app: Application, to: Path, chosen: Options, extra: BackupOptions) -> Outcome {
   // A shell's foreground job is only paused if the user allows it, and only refused if they don't.
   claim before backup.run {
-    extra.allow_foreground or every process in app.given {
-      processes.ProcessId.is_foreground_job(process) returned false
-    }
+    extra.allow_foreground
+      or every process in app.given { is_foreground_job(process) returned false }
   }
 
   claim if fails ForegroundJob { .. } {
-    not extra.allow_foreground and processes.ProcessId.is_foreground_job returned true
+    not extra.allow_foreground and is_foreground_job returned true
   }
 
   // A launcher that wasn't given is refused before TO is touched, unless the user allows it.
@@ -188,12 +188,12 @@ fn report(outcome: Outcome) -> u8 {
 }
 
 fn find_application(data: cli.File, chosen: Options) -> Application {
-  given = processes.identify(chosen.pids.map(pid => Int(pid)))
+  named = processes.identify(chosen.pids.map(pid => Int(pid)))
   Application {
     folder: data.path(),
     exclusions: chosen.exclusions(),
     conditions: chosen.conditions(),
-    given,
+    given: Family.of(named).eldest_first(),
   }
 }
 

@@ -5,7 +5,8 @@ import tasks
 import unix
 import ./application { Application }
 import ./copying
-import ./processes { Elder, ProcessId }
+import ./families { Family }
+import ./processes { ProcessId }
 import ./quiet { Evidence, Lull, Objection, all_stand_still, is_still_quiet }
 import ./remainder { Remainder }
 import ./sightings { Sightings }
@@ -33,11 +34,10 @@ pub fn attempt(
     Watchdog.start(app.given, _, allowance) returned _ and Watchdog.dismiss never called
   }
 
-  // So that `stop` can wait for each elder, it's given the elders that were just read.
-  claim before stopping.stop(stopped, known, _) {
-    stopped == app.given and any processes.elders_among(asked) returned found {
-      asked == app.given and identical(found, known)
-    }
+  // So that `stop` can wait for each elder, it's given the family as it was just read.
+  claim before stopping.stop(family: stopped) {
+    stopped.members == app.given
+      and any Family.of(asked) returned found { asked == app.given and identical(found, stopped) }
   }
 
   // However the attempt ends, they're resumed.
@@ -52,7 +52,7 @@ pub fn attempt(
   claim before stopping.stop { Watchdog.note_stops_sent never called }
 
   claim before copy_verified {
-    stopping.stop(app.given, _, _) returned _ and stopping.send_continue never called
+    stopping.stop returned _ and stopping.send_continue never called
   }
 
   claim if succeeds {
@@ -96,8 +96,8 @@ pub fn attempt(
     Clock.monotonic.calls.first()?.result is some(start) and deadline == start + allowance
   }
 
-  elders = processes.elders_among(app.given)
-  parents = app.given.filter(id => elders.values().has(Elder { id, is_parent: true }))
+  family = Family.of(app.given)
+  parents = family.parents()
 
   // The watchdog's clock starts later than this one, so it doesn't cut short a copy that's in time.
   deadline = Clock.monotonic() + allowance
@@ -105,7 +105,7 @@ pub fn attempt(
   start = Clock.monotonic()
   stop_by = start + allowance / 2
   tasks.limit_waits(deadline - start, () => {
-    stopping.stop(app.given, elders, stop_by)
+    stopping.stop(family, stop_by)
     guard.note_stops_sent()
     wait_for_stop(app, stop_by)
     _ = copy_verified(app, lull, draft, edit left, deadline, edit sightings)
@@ -127,10 +127,8 @@ pub fn attempt(
 }
 
 spec fn are_all_parents(watched: [ProcessId], given: [ProcessId]) -> Bool {
-  any processes.elders_among(asked) returned found {
-    asked == given and every id in given {
-      watched.has(id) == found.values().has(Elder { id, is_parent: true })
-    }
+  any Family.of(asked) returned family {
+    asked == given and every id in given { watched.has(id) == family.has_child_of(id) }
   }
 }
 

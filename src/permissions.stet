@@ -1,7 +1,8 @@
 // What a backup refuses to do unless the user allows it, and the messages of those refusals.
 import ./destination { Destination }
+import ./families { Elder, is_foreground_job, launchers_of }
 import ./listing { Entry }
-import ./processes { Launcher, ProcessId }
+import ./processes { ProcessId }
 
 pub data Permissions {
   allows_foreground: Bool,
@@ -45,8 +46,7 @@ pub NothingReadable is Shown {
 
 // The processes have been found to be safe to pause, in each way that the user didn't waive.
 pub spec fn Permissions.have_cleared(self, given: [ProcessId]) -> Bool {
-  (@allows_foreground
-      or every process in given { ProcessId.is_foreground_job(process) returned false })
+  (@allows_foreground or every process in given { is_foreground_job(process) returned false })
     and (@allows_launcher
       or every process in given { is_cleared(process, given, @allows_foreground) })
 }
@@ -60,29 +60,29 @@ pub fn Permissions.refuse_risky_processes(self, given: [ProcessId]) {
 
 fn refuse_foreground_jobs(given: [ProcessId]) {
   claim if succeeds {
-    every process in given { ProcessId.is_foreground_job(process) returned false }
+    every process in given { is_foreground_job(process) returned false }
   }
 
-  claim if fails ForegroundJob { .. } { ProcessId.is_foreground_job returned true }
+  claim if fails ForegroundJob { .. } { is_foreground_job returned true }
 
   for process in given {
-    if process.is_foreground_job() { fail ForegroundJob { pid: process.pid } }
+    if is_foreground_job(process) { fail ForegroundJob { pid: process.pid } }
   }
 }
 
 // Each launcher that the process has been found to have is stopped along with it, or launched a
 // foreground job that the user gave and allowed.
 pub spec fn is_cleared(process: ProcessId, given: [ProcessId], allows_foreground: Bool) -> Bool {
-  any ProcessId.launchers(asked) returned found {
+  any launchers_of(asked) returned found {
     asked == process and every launcher in found { is_excused(launcher, given, allows_foreground) }
   }
 }
 
-spec fn is_excused(launcher: Launcher, given: [ProcessId], allows_foreground: Bool) -> Bool {
+spec fn is_excused(launcher: Elder, given: [ProcessId], allows_foreground: Bool) -> Bool {
   given.has(launcher.id)
     or (allows_foreground
-      and given.has(launcher.job)
-      and ProcessId.is_foreground_job(launcher.job) returned true)
+      and given.has(launcher.child)
+      and is_foreground_job(launcher.child) returned true)
 }
 
 fn refuse_unnamed_launchers(given: [ProcessId], allows_foreground: Bool) {
@@ -96,12 +96,12 @@ fn refuse_unnamed_launchers(given: [ProcessId], allows_foreground: Bool) {
 fn refuse_launchers_of(process: ProcessId, given: [ProcessId], allows_foreground: Bool) {
   claim if succeeds { is_cleared(process, given, allows_foreground) }
 
-  found = process.launchers()
-  for at, Launcher { id, job } in found {
+  found = launchers_of(process)
+  for at, Elder { id, child } in found {
     invariant every launcher in found[..at] { is_excused(launcher, given, allows_foreground) }
 
     if given.has(id) { continue }
-    if allows_foreground and given.has(job) and job.is_foreground_job() { continue }
+    if allows_foreground and given.has(child) and is_foreground_job(child) { continue }
     fail UnnamedLauncher { pid: id.pid, launched: process.pid }
   }
 }

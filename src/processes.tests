@@ -18,20 +18,6 @@ test "a process lives on after its first thread" {
   expect process.threads().map(thread => thread.id) == [11]
 }
 
-test "a shell's foreground job is told from its background job" {
-  job = spawn(10)
-  is_foreground = each(false, true)
-  fake_linux.make_shell_job(10, is_foreground)
-  expect job.is_foreground_job() == is_foreground
-}
-
-test "a job's own child, or a program that has a terminal to itself, isn't a foreground job" {
-  (process, parent) = (spawn(10), each("S 1 10 5", "S 1 4 4"))
-  fake_linux.make_shell_job(10, true)
-  put("/proc/5/stat", "5 (parent) {parent} 0 -1{" 0".repeat(14)}")
-  expect not process.is_foreground_job()
-}
-
 test "a thread's id isn't taken for its process's" {
   put("/proc/{spawn(11).pid}/status", fake_linux.status(10, 11, "S", 0))
   expect identify([11]) fails Error.is_thread(11, 10)

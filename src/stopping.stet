@@ -2,7 +2,8 @@
 import system
 import tasks
 import unix
-import ./processes { Elders, ProcessId }
+import ./families { Family }
+import ./processes { ProcessId }
 
 // How long a parent is watched after the resume, in case it stops again.
 const relapse_time = 1s
@@ -36,15 +37,15 @@ fn stops_before(process: ProcessId, limit: MonotonicTime) -> Bool {
 // Asks the processes to stop, which they do a little later. Elders go first here and last in
 // `send_continue`, so that none is running while what it started is stopped. If one hasn't stopped
 // by `limit`, that process and the rest are left running.
-pub fn stop(given: [ProcessId], elders: Elders, limit: MonotonicTime) {
+pub fn stop(family: Family, limit: MonotonicTime) {
   claim before ProcessControl.signal_exact(pid, start_time, _) {
-    if elders.get(ProcessId { pid, start_time }) is some(elder) {
+    if family.elders.get(ProcessId { pid, start_time }) is some(elder) {
       last stops_before(elder.id, limit) returned true
     }
   }
 
-  for process in given {
-    if elders.get(process) is some(elder) and not stops_before(elder.id, limit) { return }
+  for process in family.members {
+    if family.elders.get(process) is some(elder) and not stops_before(elder.id, limit) { return }
     match ProcessControl.signal_exact(process.pid, process.start_time, :stop) {
       :done => {}
       :failed(:missing) => fail processes.Error.exited(process.pid)

@@ -9,8 +9,8 @@ fn signals() -> List<(Int, SignalKind)> { Process.sent_signals.map(sent => (sent
 
 test "a parent is stopped first and resumed last" {
   _ = (spawn(20, start_time: 1), spawn(10, start_time: 2))
-  given = processes.identify([10, 20, 10])
-  stop(given, Map(), Clock.monotonic() + 1s)
+  given = Family.of(processes.identify([10, 20, 10])).eldest_first()
+  stop(Family.of(given), Clock.monotonic() + 1s)
   send_continue(given)
   expect signals() == [(20, :stop), (10, :stop), (10, :cont), (20, :cont)]
 }
@@ -24,5 +24,5 @@ test "a failure to resume is reported, and the rest are still resumed" {
 
 test "a stop that's refused is reported" {
   ProcessControl.signal_exact.answer_next(:failed(:denied))
-  expect stop([spawn(10)], Map(), Clock.monotonic() + 1s) fails Error.not_stopped(10, :denied)
+  expect stop(Family.of([spawn(10)]), Clock.monotonic() + 1s) fails Error.not_stopped(10, :denied)
 }
