@@ -11,7 +11,7 @@ import ./listing { Entry }
 import ./observer
 import ./pause
 import ./permissions { ForegroundJob, NothingReadable, NothingToCopy, Permissions, UnnamedLauncher }
-import ./preparation { Preparation, Schedule }
+import ./preparation { Preparation, Schedule, has_rested_for }
 import ./processes { ProcessId }
 import ./quiet { Objection }
 import ./remainder { Remainder }
@@ -32,7 +32,9 @@ pub fn run(
   claim never uses Destination.keep_draft except [finish]
   claim never uses links.leading_out except [finish]
   claim if succeeds { (result is :kept(_)) == Destination.keep_draft called }
-  claim if succeeds and result is :kept(report) { last finish returned report }
+  claim if succeeds and result is :kept(report) {
+    last finish returned made and identical(made, report)
+  }
 
   // That copy is finished just as its attempt left it. All that wasn't left for the pause has an
   // early copy that can stay, going by the user's patterns and all that was seen until the pause
@@ -40,7 +42,9 @@ pub fn run(
   claim before finish(target, finished, listed, rest, early_copies, granted, _) {
     last pause.attempt(lull: lull, draft: filled, left: copied, sightings: seen) returned _
       and after pause.attempt returned _ { Destination.new_draft never called }
-      and identical((target, finished, rest), (to, filled, copied))
+      and identical(target, to)
+      and identical(finished, filled)
+      and identical(rest, copied)
       and granted == permissions
       and listed == lull.evidence.entries
       and early_copies.in_pause == schedule.in_pause
@@ -104,18 +108,16 @@ pub fn run(
 
   // After an abandoned attempt, the clock moves on by a whole allowance before the next.
   claim before pause.attempt {
-    after pause.attempt failed _ {
-      any Clock.monotonic() returned start {
-        any Clock.monotonic() returned end { end >= start + schedule.allowance }
-      }
-    }
+    after pause.attempt failed _ { has_rested_for(schedule.allowance) }
   }
 
   var preparation = Preparation.learn(app, schedule, to, sightings)
   for number in 1..=schedule.attempts {
     invariant preparation.watcher.application.given == app.given
     invariant preparation.watcher.accounts_for_all_found()
+    invariant preparation.schedule == schedule and preparation.copies.in_pause == schedule.in_pause
     invariant pause.attempt never returned _
+    invariant pause.attempt never called or preparation.give_up_at is not none
 
     draft = to.new_draft()
     lull = preparation.next_lull() else return :no_quiet_moment(preparation.watcher.obstacle())

@@ -5,7 +5,7 @@ import ./destination { Destination }
 import ./early { EarlyCopies }
 import ./links
 import ./listing { Entry, Tally }
-import ./permissions { Permissions }
+import ./permissions { NothingReadable, NothingToCopy, Permissions }
 import ./remainder { Remainder }
 
 // What the user is told of a backup that was kept.
@@ -50,7 +50,14 @@ pub fn finish(
       or any entry in listed { entry.kind == :file and not left.skipped.has(entry.name) }
   }
 
-  claim if succeeds { result.skipped == left.skipped_paths() }
+  claim if fails NothingReadable { .. } { permissions.protect_backup() }
+  claim if fails NothingToCopy {} {
+    permissions.protect_backup() and not listing.has_file(listed)
+  }
+
+  claim if succeeds {
+    Destination.keep_draft called and result.skipped == left.skipped_paths()
+  }
 
   // Links are only followed once the copy is kept, so that adds nothing to a pause.
   claim before links.leading_out { Destination.keep_draft returned _ }

@@ -26,6 +26,19 @@ pub type Preparation {
   pub readonly give_up_at: MonotonicTime? = none,
 }
 
+// Every known writer can be stopped, and every early copy can stay.
+pub spec fn Preparation.is_ready_for(self, lull: Lull) -> Bool {
+  lull.writers == @watcher.application.given
+    and @watcher.outsiders.is_empty()
+    and @copies.can_all_stay(lull.evidence.entries, @watcher.sightings)
+}
+
+pub spec fn has_rested_for(time: Duration) -> Bool {
+  any Clock.monotonic() returned start {
+    any Clock.monotonic() returned end { end >= start + time }
+  }
+}
+
 // Watches the application for as long as the schedule says to learn.
 pub fn Preparation.learn(
   app: Application,
@@ -33,6 +46,13 @@ pub fn Preparation.learn(
   to: Destination,
   take sightings: Sightings,
 ) -> Preparation {
+  claim if succeeds {
+    result.schedule == schedule
+      and result.copies.in_pause == schedule.in_pause
+      and result.watcher.application.given == app.given
+      and result.watcher.accounts_for_all_found()
+  }
+
   var watcher = Observer.new(app, sightings)
   watcher.watch_for(schedule.learn)
   copies = EarlyCopies.new(to.early_folder(), schedule.in_pause)
@@ -41,6 +61,15 @@ pub fn Preparation.learn(
 
 // Copies ahead, and then returns the lull for the next attempt, or none if none came in time.
 pub fn Preparation.next_lull(edit self) -> Lull? {
+  claim @schedule == old @schedule and @copies.in_pause == old @copies.in_pause
+  claim if succeeds { @watcher.remembers_since(old @watcher) }
+  claim if succeeds and result is some(lull) { @is_ready_for(lull) and @give_up_at is not none }
+
+  // Each lull but the first comes after the clock has moved on by a whole allowance.
+  claim if succeeds and result is not none and (old @give_up_at) is not none {
+    has_rested_for(@schedule.allowance)
+  }
+
   if @give_up_at is some(latest) { @later_lull(latest) } else { @first_lull() }
 }
 
@@ -114,13 +143,7 @@ fn Preparation.make_round(edit self, deadline: MonotonicTime) -> Bool {
 fn Preparation.wait_for_lull(edit self, earliest: MonotonicTime, latest: MonotonicTime) -> Lull? {
   claim if succeeds { @watcher.remembers_since(old @watcher) }
   claim if succeeds and result is some(lull) {
-    lull.writers == @watcher.application.given
-      and @watcher.outsiders.is_empty()
-      and any Clock.monotonic() returned now { now >= earliest }
-  }
-
-  claim if succeeds and result is some(lull) {
-    @copies.can_all_stay(lull.evidence.entries, @watcher.sightings)
+    @is_ready_for(lull) and any Clock.monotonic() returned now { now >= earliest }
   }
 
   claim @copies.in_pause == old @copies.in_pause
