@@ -1,4 +1,4 @@
-// Copies the entries of a listing. Only the contents need the application to be paused, so the
+// Copies the entries of a listing, or one file ahead of the pause. To keep a pause short, the
 // metadata is a second step, and nothing here waits for a sync.
 import file_details
 import io
@@ -39,7 +39,7 @@ pub fn copy_contents(
   }
 }
 
-// The link is kept as it's written, wherever it leads. This tool never follows one.
+// The link is kept as it's written, wherever it leads. Copying never follows one.
 fn copy_link(source: io.Folder, target: io.Folder, path: Str) {
   leads_to = file_details.link_target_in(source, path)
   target.with_parent(path, (parent, name) => {

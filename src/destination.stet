@@ -1,5 +1,5 @@
 // The folder that backups go to. A copy is built under another name, and takes the place of the
-// previous backup in one step, once it's on the disk.
+// previous backup once it's on the disk. That's one step, if the disk can swap two names.
 import file_details
 import file_trees
 import io
@@ -68,21 +68,22 @@ pub fn Destination.open(path: Path, data_path: Str) -> Destination {
   destination
 }
 
-// Removes all of this tool's copies but the latest whole backup.
+// Leaves the latest whole backup as `current`, and removes all of this tool's other copies.
 pub fn Destination.tidy(self) {
-  claim never uses files except [Destination.remove_draft, io.Folder.remove_tree]
+  claim never uses files except [Destination.restore_and_clear, io.Folder.remove_tree]
   claim before io.Folder.remove_tree(_, name, _) {
     (name == draft or name == set_aside or name == early) and io.Folder.sync returned _
   }
 
   claim before io.Folder.remove_tree(_, name, _) { is_reserved(name) }
 
-  @remove_draft()
+  @restore_and_clear()
   @folder.remove_tree(early)
 }
 
-// Does the same, but leaves the early copies.
-fn Destination.remove_draft(self) {
+// Puts back a backup that was set aside and never replaced. Then it removes the draft, and any
+// backup that was replaced.
+fn Destination.restore_and_clear(self) {
   // The backup is never removed or moved away, and nothing is removed until the names are synced.
   claim never uses files except [
     files.read,
@@ -123,22 +124,22 @@ pub fn Destination.has_file(self) -> Bool {
 
 // Returns an empty folder to copy into.
 pub fn Destination.new_draft(self) -> io.Folder {
-  // The folder is never the backup, and nothing is removed but by `remove_draft`.
+  // The folder is never the backup, and nothing is removed or moved but by `restore_and_clear`.
   claim never uses files except [
     files.read,
     io.Folder.make_folders,
     io.Folder.subfolder,
-    Destination.remove_draft,
+    Destination.restore_and_clear,
   ]
   claim before io.Folder.make_folders(_, name, _, _) {
-    name == draft and is_reserved(name) and Destination.remove_draft returned _
+    name == draft and is_reserved(name) and Destination.restore_and_clear returned _
   }
 
   claim if succeeds {
     any io.Folder.subfolder(_, name) returned opened { name == draft and identical(opened, result) }
   }
 
-  @remove_draft()
+  @restore_and_clear()
   @folder.make_folders(draft, mode: 0o700)
   @folder.subfolder(draft)
 }

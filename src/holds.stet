@@ -32,16 +32,11 @@ pub fn search(
   sightings.begin_search()
   var writers = List<ProcessId>()
   for pid in list_numbers("/proc") {
-    holds = of_process(
-      pid,
-      files,
-      conditions,
-      edit sightings,
-    ) catch io.Error { reason: :denied, .. } {
-      continue
+    held = of_process(pid, files, conditions, edit sightings) catch io.Error(error) {
+      if error.reason is :denied { continue } else { fail error }
     }
 
-    if not holds.is_empty() { writers.push(processes.find(pid) else ProcessId.gone(pid)) }
+    if not held.is_empty() { writers.push(processes.find(pid) else ProcessId.gone(pid)) }
   }
 
   writers

@@ -49,7 +49,7 @@ claim before back_up(extra: extra) {
 claim before backup.run(app: app, schedule: schedule, permissions: permissions) {
   any cli.read<Options> returned chosen {
     chosen.command is :backup(_, _, extra)
-      and is_named_by(chosen, app)
+      and is_described_by(chosen, app)
       and schedule.learn == chosen.learn
       and schedule.allowance == chosen.max_pause
       and schedule.wait == extra.wait
@@ -65,13 +65,13 @@ claim before backup.run(app: app, schedule: schedule, permissions: permissions) 
 claim before watch.run(app, time, allowance) {
   any cli.read<Options> returned chosen {
     chosen.command is :watch(_)
-      and is_named_by(chosen, app)
+      and is_described_by(chosen, app)
       and time == chosen.learn
       and allowance == chosen.max_pause
   }
 }
 
-spec fn is_named_by(chosen: Options, app: Application) -> Bool {
+spec fn is_described_by(chosen: Options, app: Application) -> Bool {
   app.exclusions.wildcards == chosen.exclude
     and options.asks_for(chosen, app.conditions)
     and every process in app.given {

@@ -18,8 +18,8 @@ pub data Stat {
   start_time: Int,
 }
 
-// From /proc/PID/status. `switches` counts the times that it has left a processor, so it can't run
-// and stop again without that changing.
+// From the status of a process or a thread in /proc. `switches` counts the times that it has left a
+// processor, so it can't run and stop again without that changing.
 pub data Thread { id: Int, process: Int, state: State, switches: (Int, Int) }
 
 // From /proc/PID/io. These count writes to anything, including pipes and terminals.

@@ -28,7 +28,7 @@ pub data Evidence {
 pub data ProcessState { id: ProcessId, threads: List<Thread> }
 
 // A moment that was picked for a pause: `evidence` had stayed the same for `length`. `writers` are
-// all those known so far, whether they were given or found.
+// the given processes, since no moment is picked while any other writer is known.
 pub data Lull { evidence: Evidence, length: Duration, writers: List<ProcessId> }
 
 // A reason not to pause, or not to keep a copy.

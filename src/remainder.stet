@@ -33,7 +33,7 @@ pub spec fn is_readable_part(part: [Entry], entries: [Entry]) -> Bool {
   }
 }
 
-// Fills the empty folder `draft`.
+// Marks the files that have to be skipped, and copies the rest into the empty folder `draft`.
 pub fn Remainder.copy_into(
   edit self,
   draft: io.Folder,

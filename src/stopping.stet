@@ -34,9 +34,9 @@ fn stops_before(process: ProcessId, limit: MonotonicTime) -> Bool {
   }
 }
 
-// Asks the processes to stop, which they do a little later. Elders go first here and last in
-// `send_continue`, so that none is running while what it started is stopped. If one hasn't stopped
-// by `limit`, that process and the rest are left running.
+// Asks the processes to stop, which they do a little later. The members come eldest first, and
+// `send_continue` goes through them backward, so that none is running while what it started is
+// stopped. If one hasn't stopped by `limit`, that process and the rest are left running.
 pub fn stop(family: Family, limit: MonotonicTime) {
   claim before ProcessControl.signal_exact(pid, start_time, _) {
     if family.elders.get(ProcessId { pid, start_time }) is some(elder) {

@@ -1,6 +1,6 @@
 // A second process that resumes the application when the allowance is over, or when the first
-// process dies. The first can't promise that by itself, as it may be killed, suspended or stuck on
-// a disk.
+// process dismisses it or dies. The first can't promise that by itself, as it may be killed,
+// suspended or stuck on a disk.
 //
 // The watchdog prints a line once its clock is running. It's sent a line once every stop has been
 // sent, and its input ends when it's dismissed or its parent dies.

@@ -1,5 +1,7 @@
 #!/usr/bin/env python3
-"""Tests that a real application is resumed, and the old backup kept, whatever befalls the tool."""
+"""Tests whole runs: that a real application is resumed and the old backup kept, whatever befalls
+the tool, and what a run that succeeds copies and prints.
+"""
 import os
 import signal
 import subprocess
