@@ -82,8 +82,8 @@ pub fn run(
       and after Application.look returned _ { permissions.have_cleared(app.given) }
   }
 
-  // Nothing is refused that the user allowed, or without cause. In particular, it never says that
-  // there's nothing to copy after a pause that found files and skipped them.
+  // Nothing is refused that the user allowed. Nor does it say that there's nothing to copy after a
+  // pause that found files and skipped them.
   claim if fails UnnamedLauncher { .. } { not permissions.allows_launcher }
   claim if fails ForegroundJob { .. } {
     not permissions.allows_foreground and families.is_foreground_job returned true
