@@ -53,6 +53,8 @@ pub spec fn Permissions.have_cleared(self, given: [ProcessId]) -> Bool {
 
 pub fn Permissions.refuse_risky_processes(self, given: [ProcessId]) {
   claim if succeeds { @have_cleared(given) }
+  claim if fails UnnamedLauncher { .. } { not @allows_launcher }
+  claim if fails ForegroundJob { .. } { not @allows_foreground and is_foreground_job returned true }
 
   if not @allows_foreground { refuse_foreground_jobs(given) }
   if not @allows_launcher { refuse_unnamed_launchers(given, @allows_foreground) }
@@ -118,6 +120,9 @@ pub spec fn Permissions.protect_backup(self) -> Bool {
 
 // Comes before a pause. `listed` is all that the pause would copy.
 pub fn Permissions.refuse_empty_data(self, to: Destination, listed: [Entry]) {
+  claim if succeeds { @let_replace(to, listed) }
+  claim if fails NothingToCopy {} { @protect_backup() }
+
   if @forbid_emptying(to, listed) { fail NothingToCopy {} }
 }
 
